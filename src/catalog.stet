@@ -1,15 +1,76 @@
-// The routes by which staff say what the library lends.
+// The routes by which staff say what the library lends, and to whom. Each PUT adds a row or
+// replaces it.
+import error
+import json { Json }
 import server/http { Request, Response }
 import server/verbs { Verbs }
 import ./accounts { Clerk }
 import ./fines { Terms }
-import ./state { Code, database }
+import ./state { Code, database, Email, Item, Name, Patron, Title }
 
-pub fn add_routes(edit router: http.Router<Text>) { router.write("PUT /classes/:id", put_class) }
+pub fn add_routes(edit router: http.Router<Text>) {
+  // allow(mass-assignment): staff set all of the terms.
+  router.write("PUT /classes/:id", put_class)
+  router.read("GET /classes/:id", get_class)
+  router.write("PUT /titles/:id", put_title)
+  router.read("GET /titles/:id", get_title)
+  router.write("PUT /items/:id", put_item)
+  router.read("GET /items/:id", get_item)
+  router.write("PUT /patrons/:id", put_patron)
+  router.read("GET /patrons/:id", get_patron)
+}
+
+// Returns the row that a field of the request names, or fails with a 400 about that field.
+pub fn named_by<T>(field: Str, take row: T?) -> T { error.check_field(field, row, "is unknown") }
 
 fn put_class(clerk: Clerk, request: Request, id: Code, terms: Terms) -> Response {
   database.write(request, clerk, (state, _) => {
     state.classes.put(id, terms)
     http.json_of(200, terms)
   })
+}
+
+fn get_class(_: Clerk, id: Code) -> Terms { error.found(database.state().classes.get(id)) }
+
+data TitleBody is Json { name: Name }
+
+fn put_title(clerk: Clerk, request: Request, id: Code, body: TitleBody) -> Response {
+  database.write(request, clerk, (state, _) => {
+    state.titles.put(id, Title { name: body.name })
+    http.json_of(200, body)
+  })
+}
+
+fn get_title(_: Clerk, id: Code) -> TitleBody {
+  TitleBody { name: error.found(database.state().titles.get(id)).name }
+}
+
+data ItemBody is Json { title: Code, class: Code }
+
+fn put_item(clerk: Clerk, request: Request, id: Code, body: ItemBody) -> Response {
+  database.write(request, clerk, (state, _) => {
+    _ = named_by("title", state.titles.get(body.title))
+    _ = named_by("class", state.classes.get(body.class))
+    state.items.put(id, Item { title: body.title, class: body.class })
+    http.json_of(200, body)
+  })
+}
+
+fn get_item(_: Clerk, id: Code) -> ItemBody {
+  item = error.found(database.state().items.get(id))
+  ItemBody { title: item.title, class: item.class }
+}
+
+data PatronBody is Json { name: Name, email: Email }
+
+fn put_patron(clerk: Clerk, request: Request, id: Code, body: PatronBody) -> Response {
+  database.write(request, clerk, (state, _) => {
+    state.patrons.put(id, Patron { name: body.name, email: body.email })
+    http.json_of(200, body)
+  })
+}
+
+fn get_patron(_: Clerk, id: Code) -> PatronBody {
+  patron = error.found(database.state().patrons.get(id))
+  PatronBody { name: patron.name, email: patron.email }
 }

@@ -1,5 +1,5 @@
-import server/scenarios { anonymous }
-import ./scene { log_in, with_server }
+import server/scenarios { anonymous, kill, start }
+import ./scene { log_in, stock_library, with_server }
 
 test "staff set a class's daily fine and its cap" with scenarios {
   with_server(() => {
@@ -8,5 +8,28 @@ test "staff set a class's daily fine and its cap" with scenarios {
     expect anonymous().put("/classes/book", terms).status() == 401
     expect staff.put("/classes/book", `{"daily_fine":-1,"cap":5}`).status() == 400
     expect staff.put("/classes/book", `{"daily_fine":0.125,"cap":5}`).status() == 400
+  })
+}
+
+test "the catalog is read back after a crash" with scenarios {
+  with_server(() => {
+    staff = stock_library()
+    kill()
+    start([])
+    expect staff.get("/classes/book").body == `{"daily_fine":0.25,"cap":2.00}`
+    expect staff.get("/titles/dune").text_at("name") == "Dune"
+    expect staff.get("/items/d1").text_at("title") == "dune"
+    expect staff.get("/patrons/ann").text_at("email") == "ann@example.com"
+    expect staff.get("/items/d9").status() == 404
+  })
+}
+
+test "an item needs a known title and class, and a patron needs an address" with scenarios {
+  with_server(() => {
+    staff = stock_library()
+    expect staff.put("/items/x", `{"title":"emma","class":"book"}`).text_at("field") == "title"
+    expect staff.put("/items/x", `{"title":"dune","class":"dvd"}`).text_at("field") == "class"
+    expect staff.put("/patrons/x", `{"name":"X","email":"nowhere"}`).text_at("field") == "email"
+    expect staff.get("/items/x").status() == 404
   })
 }

@@ -1,4 +1,5 @@
 // Helpers for the tests that run the whole server. A scene begins on 2027-03-01, at 09:00 UTC.
+import json
 import server/scenarios { TestClient, anonymous, as_user }
 import ./main
 
@@ -9,4 +10,22 @@ pub fn with_server(scene: fn()) {
 pub fn log_in(name: Str) -> TestClient {
   as_user(name)
     .with_login(anonymous().post("/login", "name={name}&password={name}+password", :form))
+}
+
+// Adds the copies d1, d2 and d3 of Dune, at 0.25 a day up to 2.00, and four patrons. Returns the
+// admin's client.
+pub fn stock_library() -> TestClient {
+  staff = log_in("admin")
+  expect staff.put("/classes/book", `{"daily_fine":0.25,"cap":2.00}`).status() == 200
+  expect staff.put("/titles/dune", `{"name":"Dune"}`).status() == 200
+  for barcode in ["d1", "d2", "d3"] {
+    expect staff.put("/items/{barcode}", `{"title":"dune","class":"book"}`).status() == 200
+  }
+
+  for name in ["ann", "bo", "cy", "di"] {
+    patron = json.object().put("name", name).put("email", "{name}@example.com").finish()
+    expect staff.put("/patrons/{name}", patron).status() == 200
+  }
+
+  staff
 }

@@ -1,4 +1,5 @@
 // The stored data, and the rules that every change to it has to follow.
+import smtp
 import server/saved_state { Tx }
 import server/store
 import ./fines { Terms }
@@ -11,7 +12,26 @@ fn is_code(text: Str) -> Bool {
     and text.bytes.all(byte => byte is 'a'..='z' | 'A'..='Z' | '0'..='9' | '-' | '_')
 }
 
-pub type State { pub classes: store.Table<Text, Terms> = store.Table() }
+pub type Name = Text where not it.is_blank() and it.size <= 500, "must be 1 to 500 bytes"
+
+pub type Email = Text
+  where smtp.Address.parse_international(it) is not none, "must be an email address"
+
+// A work, of which the library may own several copies.
+pub data Title { name: Name }
+
+// One copy of a title.
+pub data Item { title: Code, class: Code }
+
+pub data Patron { name: Name, email: Email }
+
+pub type State {
+  pub classes: store.Table<Text, Terms> = store.Table(),
+  pub titles: store.Table<Text, Title> = store.Table(),
+  pub items: store.Table<Text, Item> = store.Table(),      // by barcode
+  pub patrons: store.Table<Text, Patron> = store.Table(),  // by card number
+}
+
 pub State is store.Tables
 
 pub const database = saved_state.Database<State>.new()
@@ -21,9 +41,12 @@ pub State is saved_state.Stored {
 
   fn rules(before: State, after: State, edit tx: Tx) {
     // A new table won't compile until it's listed here.
-    State { classes } = after
+    State { classes, titles, items, patrons } = after
 
-    classes_stay = classes.all_changes(before.classes, (_, _, row) => row is not none)
-    tx.guard_rule("a class is never removed, since items refer to it", classes_stay)
+    catalog_stays = classes.all_changes(before.classes, (_, _, row) => row is not none)
+      and titles.all_changes(before.titles, (_, _, row) => row is not none)
+      and items.all_changes(before.items, (_, _, row) => row is not none)
+      and patrons.all_changes(before.patrons, (_, _, row) => row is not none)
+    tx.guard_rule("the catalog's rows stay, since others refer to them", catalog_stays)
   }
 }
