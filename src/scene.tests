@@ -29,3 +29,10 @@ pub fn stock_library() -> TestClient {
 
   staff
 }
+
+// Adds a kiosk, or gives it a new key, and returns a client that has the key.
+pub fn add_kiosk(admin: TestClient, id: Str) -> TestClient {
+  expect admin.put("/kiosks/{id}", `{"name":"Book drop"}`).status() == 200
+  key = admin.post("/kiosks/{id}/key", `{"password":"admin password"}`).text_at("key")
+  as_user(id).with_header("authorization", "Bearer {key}")
+}

@@ -25,11 +25,14 @@ pub data Item { title: Code, class: Code }
 
 pub data Patron { name: Name, email: Email }
 
+pub data Kiosk { name: Name }
+
 pub type State {
   pub classes: store.Table<Text, Terms> = store.Table(),
   pub titles: store.Table<Text, Title> = store.Table(),
   pub items: store.Table<Text, Item> = store.Table(),      // by barcode
   pub patrons: store.Table<Text, Patron> = store.Table(),  // by card number
+  pub kiosks: store.Table<Text, Kiosk> = store.Table(),
 }
 
 pub State is store.Tables
@@ -41,12 +44,13 @@ pub State is saved_state.Stored {
 
   fn rules(before: State, after: State, edit tx: Tx) {
     // A new table won't compile until it's listed here.
-    State { classes, titles, items, patrons } = after
+    State { classes, titles, items, patrons, kiosks } = after
 
     catalog_stays = classes.all_changes(before.classes, (_, _, row) => row is not none)
       and titles.all_changes(before.titles, (_, _, row) => row is not none)
       and items.all_changes(before.items, (_, _, row) => row is not none)
       and patrons.all_changes(before.patrons, (_, _, row) => row is not none)
+      and kiosks.all_changes(before.kiosks, (_, _, row) => row is not none)
     tx.guard_rule("the catalog's rows stay, since others refer to them", catalog_stays)
   }
 }
