@@ -1,6 +1,6 @@
 // Helpers for the tests that run the whole server. A scene begins on 2027-03-01, at 09:00 UTC.
 import json
-import server/scenarios { TestClient, anonymous, as_user }
+import server/scenarios { Reply, TestClient, anonymous, as_user }
 import ./main
 
 pub fn with_server(scene: fn()) {
@@ -35,4 +35,19 @@ pub fn add_kiosk(admin: TestClient, id: Str) -> TestClient {
   expect admin.put("/kiosks/{id}", `{"name":"Book drop"}`).status() == 200
   key = admin.post("/kiosks/{id}/key", `{"password":"admin password"}`).text_at("key")
   as_user(id).with_header("authorization", "Bearer {key}")
+}
+
+// A time in February 2027, written as "05T09:30".
+pub fn february(day_and_time: Str) -> Text { "2027-02-{day_and_time}:00.000Z" }
+
+// Records a loan that began at a time in February, and is due on a day of that month.
+pub fn lend(
+  staff: TestClient,
+  item: Str,
+  patron: Str,
+  at: Str = "01T10:00",
+  due: Str = "10",
+) -> Reply {
+  loan = json.object().put("item", item).put("patron", patron)
+  staff.post("/loans", loan.put("lent_at", february(at)).put("due", "2027-02-{due}").finish())
 }

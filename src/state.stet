@@ -1,5 +1,6 @@
 // The stored data, and the rules that every change to it has to follow.
 import smtp
+import time
 import server/saved_state { Tx }
 import server/store
 import ./fines { Terms }
@@ -27,12 +28,25 @@ pub data Patron { name: Name, email: Email }
 
 pub data Kiosk { name: Name }
 
+// A loan's key is its item's barcode and the time that it was lent.
+pub type LoanKey = (Text, Moment)
+
+// `terms` are those that the item's class had when the loan was recorded.
+pub data Loan { patron: Code, due: time.Date, terms: Terms }
+
+pub data LoanIndexes { patron: store.Index<(Text, Moment)> }
+
+pub LoanIndexes is store.Indexes<LoanKey, Loan> {
+  fn add_keys(edit self, key: LoanKey, loan: Loan) { @patron.add((loan.patron, key.1)) }
+}
+
 pub type State {
   pub classes: store.Table<Text, Terms> = store.Table(),
   pub titles: store.Table<Text, Title> = store.Table(),
   pub items: store.Table<Text, Item> = store.Table(),      // by barcode
   pub patrons: store.Table<Text, Patron> = store.Table(),  // by card number
   pub kiosks: store.Table<Text, Kiosk> = store.Table(),
+  pub loans: store.Table<LoanKey, Loan, store.InMemory, LoanIndexes> = store.Table(),
 }
 
 pub State is store.Tables
@@ -44,7 +58,7 @@ pub State is saved_state.Stored {
 
   fn rules(before: State, after: State, edit tx: Tx) {
     // A new table won't compile until it's listed here.
-    State { classes, titles, items, patrons, kiosks } = after
+    State { classes, titles, items, patrons, kiosks, loans } = after
 
     catalog_stays = classes.all_changes(before.classes, (_, _, row) => row is not none)
       and titles.all_changes(before.titles, (_, _, row) => row is not none)
@@ -52,5 +66,15 @@ pub State is saved_state.Stored {
       and patrons.all_changes(before.patrons, (_, _, row) => row is not none)
       and kiosks.all_changes(before.kiosks, (_, _, row) => row is not none)
     tx.guard_rule("the catalog's rows stay, since others refer to them", catalog_stays)
+
+    loans_are_fixed = loans.all_changes(before.loans, (_, earlier, later) => {
+      was = earlier else return true
+      later is some(loan)
+        and loan.patron == was.patron
+        and loan.due == was.due
+        and loan.terms == was.terms
+    })
+
+    tx.guard_rule("a loan keeps its patron, its due date and its terms", loans_are_fixed)
   }
 }

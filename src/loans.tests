@@ -1,0 +1,54 @@
+import server/scenarios { kill, start }
+import ./scene { february, lend, stock_library, with_server }
+
+test "a loan is listed for its item and its patron, newest first" with scenarios {
+  with_server(() => {
+    staff = stock_library()
+    expect lend(staff, "d2", "ann", at: "01T10:00").status() == 201
+    expect lend(staff, "d1", "ann", at: "02T10:00").status() == 201
+    expect staff.post("/loans", `{"item":"d1","patron":"bo","due":"2027-03-01"}`).status() == 201
+
+    expect staff.get("/items/d1/loans").text_at("items.0.patron") == "bo"
+    first = staff.get("/patrons/ann/loans?limit=1")
+    expect first.text_at("items.0.lent_at") == february("02T10:00")
+    rest = staff.get("/patrons/ann/loans?from={first.text_at("next")}")
+    expect rest.int_at("items.size") == 1 and rest.text_at("items.0.item") == "d2"
+  })
+}
+
+test "a loan keeps the terms that it began with" with scenarios {
+  with_server(() => {
+    staff = stock_library()
+    _ = lend(staff, "d1", "ann")
+    _ = staff.put("/classes/book", `{"daily_fine":9,"cap":99}`)
+    expect staff.get("/items/d1/loans").json_at("items.0.terms.cap") == "2.00"
+    expect lend(staff, "d2", "ann").json_at("terms.cap") == "99.00"
+  })
+}
+
+test "a loan that can't have happened is refused" with scenarios {
+  with_server(() => {
+    staff = stock_library()
+    expect lend(staff, "d9", "ann").text_at("field") == "item"
+    expect lend(staff, "d1", "zed").text_at("field") == "patron"
+    expect lend(staff, "d1", "ann", at: "11T10:00", due: "10").status() == 400
+    for year in ["0027", "2028"] {
+      loan = json.object().put("item", "d1").put("patron", "ann").put("due", "2028-02-01")
+      expect staff.post("/loans", loan.put("lent_at", "{year}-01-01T00:00:00Z").finish()).status()
+        == 400
+    }
+
+    expect lend(staff, "d1", "ann", at: "02T10:00").status() == 201
+    expect lend(staff, "d1", "bo", at: "02T10:00").text_at("error") == "overlaps"
+    expect lend(staff, "d1", "bo", at: "01T10:00").text_at("error") == "overlaps"
+  })
+}
+
+test "a due date is in the library's time zone" with scenarios {
+  with_server(() => {
+    staff = stock_library()
+    kill()
+    start(["TIME_ZONE=America/Chicago"])
+    expect lend(staff, "d1", "ann", at: "11T02:00", due: "10").status() == 201
+  })
+}
