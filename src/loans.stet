@@ -10,6 +10,7 @@ import ./accounts { Clerk }
 import ./catalog { named_by }
 import ./fines { Terms }
 import ./paging { Page, Wanted }
+import ./stamps { Stamp }
 import ./state { Code, database, Loan, LoanKey, State }
 
 pub fn add_routes(edit router: http.Router<Text>) {
@@ -25,6 +26,11 @@ pub fn last_loan(state: State, barcode: Str, before: Moment? = none) -> (LoanKey
   loans.reversed().limit(1).to_list().first()
 }
 
+fn first_scan_after(state: State, barcode: Str, moment: Moment) -> Stamp? {
+  later = state.scans.all_by(it => it.item).under(barcode).after((barcode, moment)).to_list()
+  later.map(((key, scan)) => scan.stamp(key)).min()
+}
+
 // Starts a loan. The item's last loan needn't have been returned, since its scan may still be
 // waiting in a kiosk that's offline.
 pub fn start_loan(
@@ -38,19 +44,51 @@ pub fn start_loan(
   _ = named_by("patron", state.patrons.get(patron))
   terms = state.classes.get(item.class) else panic("a class is never removed")
 
-  if last_loan(state, barcode) is some(((_, last_lent_at), _)) and lent_at <= last_lent_at {
-    fail error.conflict("the item's last loan wasn't over by then", code: "overlaps")
+  if last_loan(state, barcode) is some(((_, last_lent_at), last)) {
+    is_over = lent_at > last_lent_at and lent_at >= (last.returned?.scanned_at else lent_at)
+    if not is_over {
+      fail error.conflict("the item's last loan wasn't over by then", code: "overlaps")
+    }
   }
 
-  loan = Loan { patron, due, terms }
+  // A loan that's recorded after the fact may have been returned already.
+  loan = Loan { patron, due, terms, returned: first_scan_after(state, barcode, lent_at) }
   state.loans.insert((barcode, lent_at), loan)
   loan
 }
 
-data LoanView is Json { item: Text, patron: Text, lent_at: Moment, due: time.Date, terms: Terms }
+// An `unscanned` loan's item has been lent again, but no scan of its return has arrived.
+type Status = out | returned | unscanned
 
-fn view(key: LoanKey, loan: Loan) -> LoanView {
-  LoanView { item: key.0, patron: loan.patron, lent_at: key.1, due: loan.due, terms: loan.terms }
+data LoanView is Json {
+  item: Text,
+  patron: Text,
+  lent_at: Moment,
+  due: time.Date,
+  terms: Terms,
+  status: Status,
+  returned: Stamp?,
+}
+
+fn view(state: State, key: LoanKey, loan: Loan) -> LoanView {
+  (item, lent_at) = key
+  status: Status = if loan.returned is not none {
+    :returned
+  } else if last_loan(state, item) is some((last_key, _)) and last_key != key {
+    :unscanned
+  } else {
+    :out
+  }
+
+  LoanView {
+    item,
+    patron: loan.patron,
+    lent_at,
+    due: loan.due,
+    terms: loan.terms,
+    status,
+    returned: loan.returned,
+  }
 }
 
 // A fine is worked out day by day, so this keeps a mistyped year from making that take long.
@@ -68,7 +106,7 @@ fn add_loan(clerk: Clerk, request: Request, new: NewLoan) -> Response {
     error.check(new.due >= local.to_local(lent_at).date, "due is before the day of the loan")
 
     loan = start_loan(edit state, new.item, new.patron, lent_at, new.due)
-    http.json_of(201, view((new.item, lent_at), loan))
+    http.json_of(201, view(state, (new.item, lent_at), loan))
   })
 }
 
@@ -76,7 +114,7 @@ fn list_for_item(_: Clerk, request: Request, id: Code, wanted: Wanted) -> Page<L
   database.read(request, state => {
     _ = error.found(state.items.get(id))
     loans = state.loans.all().under(id).reversed()
-    Page(loans.page(wanted.from, wanted.limit, (key, loan) => view(key, loan)))
+    Page(loans.page(wanted.from, wanted.limit, (key, loan) => view(state, key, loan)))
   })
 }
 
@@ -84,6 +122,6 @@ fn list_for_patron(_: Clerk, request: Request, id: Code, wanted: Wanted) -> Page
   database.read(request, state => {
     _ = error.found(state.patrons.get(id))
     loans = state.loans.all_by(it => it.patron).under(id).reversed()
-    Page(loans.page(wanted.from, wanted.limit, (key, loan) => view(key, loan)))
+    Page(loans.page(wanted.from, wanted.limit, (key, loan) => view(state, key, loan)))
   })
 }

@@ -15,6 +15,7 @@ import ./accounts
 import ./catalog
 import ./kiosks
 import ./loans
+import ./scans
 import ./state { database }
 
 fn add_routes(edit router: http.Router<Text>) {
@@ -22,6 +23,7 @@ fn add_routes(edit router: http.Router<Text>) {
   catalog.add_routes(edit router)
   kiosks.add_routes(edit router)
   loans.add_routes(edit router)
+  scans.add_routes(edit router)
   router.health("/healthz", () => true)
 }
 

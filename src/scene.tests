@@ -51,3 +51,12 @@ pub fn lend(
   loan = json.object().put("item", item).put("patron", patron)
   staff.post("/loans", loan.put("lent_at", february(at)).put("due", "2027-02-{due}").finish())
 }
+
+// One scan of a batch, made at a time in February.
+pub fn scan(sequence: Int, item: Str, at: Str) -> Text {
+  json.object().put("sequence", sequence).put("item", item).put("scanned_at", february(at)).finish()
+}
+
+pub fn post_scans(kiosk: TestClient, batch: [Text]) -> Reply {
+  kiosk.post("/scans", `{"scans":[` + batch.join(",") + "]}")
+}

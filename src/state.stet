@@ -4,6 +4,7 @@ import time
 import server/saved_state { Tx }
 import server/store
 import ./fines { Terms }
+import ./stamps { Stamp }
 
 // An id that staff choose, such as a barcode or a card number. It's safe in a URL's path.
 pub type Code = Text where is_code(it), "must be 1 to 64 letters, digits, hyphens or underscores"
@@ -31,13 +32,31 @@ pub data Kiosk { name: Name }
 // A loan's key is its item's barcode and the time that it was lent.
 pub type LoanKey = (Text, Moment)
 
-// `terms` are those that the item's class had when the loan was recorded.
-pub data Loan { patron: Code, due: time.Date, terms: Terms }
+// `terms` are those that the item's class had when the loan was recorded. `returned` is the
+// item's first scan after it was lent, and no later than its next loan. The fine isn't stored, so
+// it can't fall behind a scan or a window of downtime that comes in late.
+pub data Loan { patron: Code, due: time.Date, terms: Terms, returned: Stamp? = none }
 
 pub data LoanIndexes { patron: store.Index<(Text, Moment)> }
 
 pub LoanIndexes is store.Indexes<LoanKey, Loan> {
   fn add_keys(edit self, key: LoanKey, loan: Loan) { @patron.add((loan.patron, key.1)) }
+}
+
+// A scan's key is its kiosk and its sequence number.
+pub type ScanKey = (Text, stamps.Sequence)
+
+// `item` is whatever the kiosk read, which needn't be one of the library's barcodes.
+pub data Scan { item: Text, scanned_at: Moment, received_at: Moment }
+
+pub fn Scan.stamp(self, key: ScanKey) -> Stamp {
+  Stamp { scanned_at: @scanned_at, kiosk: key.0, sequence: key.1 }
+}
+
+pub data ScanIndexes { item: store.Index<(Text, Moment)> }
+
+pub ScanIndexes is store.Indexes<ScanKey, Scan> {
+  fn add_keys(edit self, _key: ScanKey, scan: Scan) { @item.add((scan.item, scan.scanned_at)) }
 }
 
 pub type State {
@@ -47,6 +66,7 @@ pub type State {
   pub patrons: store.Table<Text, Patron> = store.Table(),  // by card number
   pub kiosks: store.Table<Text, Kiosk> = store.Table(),
   pub loans: store.Table<LoanKey, Loan, store.InMemory, LoanIndexes> = store.Table(),
+  pub scans: store.Table<ScanKey, Scan, store.InMemory, ScanIndexes> = store.Table(),
 }
 
 pub State is store.Tables
@@ -58,7 +78,7 @@ pub State is saved_state.Stored {
 
   fn rules(before: State, after: State, edit tx: Tx) {
     // A new table won't compile until it's listed here.
-    State { classes, titles, items, patrons, kiosks, loans } = after
+    State { classes, titles, items, patrons, kiosks, loans, scans } = after
 
     catalog_stays = classes.all_changes(before.classes, (_, _, row) => row is not none)
       and titles.all_changes(before.titles, (_, _, row) => row is not none)
@@ -76,5 +96,15 @@ pub State is saved_state.Stored {
     })
 
     tx.guard_rule("a loan keeps its patron, its due date and its terms", loans_are_fixed)
+
+    scans_are_fixed = scans.all_old_rows(before.scans, _ => false)
+    tx.guard_rule("a scan is never replaced or removed", scans_are_fixed)
+
+    returns_stand = loans.all_changes(before.loans, (_, earlier, later) => {
+      was = earlier?.returned else return true
+      later?.returned is some(stamp) and stamp <= was
+    })
+
+    tx.guard_rule("a loan's return only ever moves to an earlier scan", returns_stand)
   }
 }

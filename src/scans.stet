@@ -1,0 +1,93 @@
+// Taking in the kiosks' scans, which may come late, out of order or more than once.
+import error
+import json { Json }
+import server/api_keys
+import server/http { Request, Response, SignedIn }
+import server/verbs { Verbs }
+import ./accounts { Clerk }
+import ./loans { last_loan }
+import ./paging { Page, Wanted }
+import ./stamps { first_of, Sequence }
+import ./state { Code, database, Scan, ScanKey, State }
+
+pub fn add_routes(edit router: http.Router<Text>) {
+  router.with(http.Options { caller_kinds: ["team_key"], max_body: 1 << 20 }, group => {
+    group.write("POST /scans", post_batch)
+  })
+
+  router.read("GET /kiosks/:id/scans", list_scans)
+}
+
+// How far ahead of the server's clock a kiosk's may be. A scan from later than that could charge a
+// patron for days that haven't happened.
+const clock_allowance = 5m
+
+// A `conflict` is a different scan under a sequence number that's already been seen.
+pub type Outcome = recorded | duplicate | conflict | in_future
+
+pub fn record_scan(edit state: State, key: ScanKey, scan: Scan) -> Outcome {
+  if state.scans.get(key) is some(seen) {
+    is_same = seen.item == scan.item and seen.scanned_at == scan.scanned_at
+    return if is_same { :duplicate } else { :conflict }
+  }
+
+  if scan.scanned_at > scan.received_at + clock_allowance { return :in_future }
+  state.scans.insert(key, scan)
+
+  // The scan belongs to the loan that was running when it was made, which may not be the last one.
+  if last_loan(state, scan.item, before: scan.scanned_at) is some((loan_key, _)) {
+    _ = state.loans.update(loan_key, loan => {
+      loan.returned = first_of(loan.returned, scan.stamp(key))
+    })
+  }
+
+  :recorded
+}
+
+type Reading = Text where it.size <= 256
+data SentScan is Json { sequence: Sequence, item: Reading, scanned_at: Moment }
+
+type SentScans = List<SentScan> where it.size <= 1_000, "must have at most 1,000 scans"
+data Batch is Json { scans: SentScans }
+
+data Receipt is Json { sequence: Sequence, outcome: Outcome }
+data Receipts is Json { results: List<Receipt> }
+
+// The key says which kiosk this is, so a kiosk can't post as another.
+fn post_batch(caller: SignedIn<Text>, request: Request, batch: Batch) -> Response {
+  database.write(request, caller, (state, tx) => {
+    kiosk = api_keys.team_of(tx.members, caller) else fail error.forbidden()
+    var results = List<Receipt>()
+    for sent in batch.scans {
+      scan = Scan { item: sent.item, scanned_at: sent.scanned_at, received_at: tx.now }
+      outcome = record_scan(edit state, (kiosk, sent.sequence), scan)
+      results.push(Receipt { sequence: sent.sequence, outcome })
+    }
+
+    refused = results.count(result => result.outcome is :conflict | :in_future)
+    if refused > 0 {
+      tx.log_after_commit(
+        "refused {refused} scans: check the clock and the counter of kiosk {kiosk}"
+      )
+    }
+
+    http.json_of(200, Receipts { results })
+  })
+}
+
+data ScanView is Json { sequence: Sequence, item: Text, scanned_at: Moment, received_at: Moment }
+
+fn list_scans(_: Clerk, request: Request, id: Code, wanted: Wanted) -> Page<ScanView> {
+  database.read(request, state => {
+    _ = error.found(state.kiosks.get(id))
+    scans = state.scans.all().under(id).reversed()
+    Page(scans.page(wanted.from, wanted.limit, ((_, sequence), scan) => {
+      ScanView {
+        sequence,
+        item: scan.item,
+        scanned_at: scan.scanned_at,
+        received_at: scan.received_at,
+      }
+    }))
+  })
+}

@@ -1,0 +1,114 @@
+import tasks
+import server/scenarios { Reply, TestClient, anonymous, checkpoint }
+import ./scene { add_kiosk, february, lend, post_scans, scan, stock_library, with_server }
+
+fn outcomes(reply: Reply) -> List<Text> {
+  List.filled_by(reply.int_at("results.size"), i => reply.text_at("results.{i}.outcome"))
+}
+
+// Says when and where an item's last loan was returned, or the one that's `back` before that.
+fn return_of(staff: TestClient, item: Str, back: Int = 0) -> (Text, Text) {
+  loans = staff.get("/items/{item}/loans")
+  (loans.text_at("items.{back}.returned.scanned_at"), loans.text_at("items.{back}.returned.kiosk"))
+}
+
+test "the first scan returns a loan, even if it's the last to arrive" with scenarios {
+  with_server(() => {
+    staff = stock_library()
+    (north, south) = (add_kiosk(staff, "north"), add_kiosk(staff, "south"))
+    expect lend(staff, "d1", "ann").text_at("status") == "out"
+
+    _ = post_scans(south, [scan(1, "d1", "14T09:00")])
+    expect return_of(staff, "d1") == (february("14T09:00"), "south")
+    _ = post_scans(north, [scan(2, "d1", "15T09:00"), scan(1, "d1", "12T09:00")])
+    expect return_of(staff, "d1") == (february("12T09:00"), "north")
+  })
+}
+
+test "a late scan returns the loan that it was made during, and not the next patron's"
+    with scenarios {
+  with_server(() => {
+    staff = stock_library()
+    north = add_kiosk(staff, "north")
+    _ = lend(staff, "d1", "ann")
+    _ = lend(staff, "d1", "bo", at: "08T10:00", due: "20")
+    expect staff.get("/items/d1/loans").text_at("items.1.status") == "unscanned"
+
+    _ = post_scans(north, [scan(1, "d1", "08T10:00")])
+    expect return_of(staff, "d1", back: 1) == (february("08T10:00"), "north")
+    expect staff.get("/items/d1/loans").text_at("items.0.status") == "out"
+  })
+}
+
+test "a loan that's recorded late finds its scan, and can't take another loan's" with scenarios {
+  with_server(() => {
+    staff = stock_library()
+    batch = [scan(1, "d1", "01T10:00"), scan(2, "d1", "09T10:00"), scan(3, "not ours", "09T10:00")]
+    expect outcomes(post_scans(add_kiosk(staff, "north"), batch)).all(it => it == "recorded")
+    expect lend(staff, "d1", "ann").text_at("returned.scanned_at") == february("09T10:00")
+    expect lend(staff, "d1", "bo", at: "05T10:00").text_at("error") == "overlaps"
+    expect lend(staff, "d1", "bo", at: "09T10:00").text_at("status") == "out"
+  })
+}
+
+test "each of a kiosk's sequence numbers is applied once" with scenarios {
+  with_server(() => {
+    staff = stock_library()
+    (north, south) = (add_kiosk(staff, "north"), add_kiosk(staff, "south"))
+    _ = lend(staff, "d1", "ann")
+    (first, since) = (scan(7, "d1", "12T09:00"), checkpoint())
+    expect outcomes(post_scans(north, [first, first])) == ["recorded", "duplicate"]
+
+    again = [scan(7, "d1", "11T09:00"), scan(7, "d2", "12T09:00"), first]
+    expect outcomes(post_scans(north, again)) == ["conflict", "conflict", "duplicate"]
+    expect return_of(staff, "d1") == (february("12T09:00"), "north")
+    expect since.was_logged("refused 2 scans")
+    expect outcomes(post_scans(south, [first])) == ["recorded"]
+  })
+}
+
+test "a scan from the future is refused, and the rest of its batch isn't" with scenarios {
+  with_server(() => {
+    north = add_kiosk(stock_library(), "north")
+    batch: List<Text> = [
+      `{"sequence":1,"item":"d1","scanned_at":"2027-03-01T09:06:00Z"}`,
+      `{"sequence":2,"item":"d2","scanned_at":"2027-03-01T09:04:00Z"}`,
+    ]
+    expect outcomes(post_scans(north, batch)) == ["in_future", "recorded"]
+    expect outcomes(post_scans(north, [scan(1, "d1", "12T09:00")])) == ["recorded"]
+  })
+}
+
+test "only a kiosk's current key posts scans, and a new key carries on its numbers" with scenarios {
+  with_server(() => {
+    (staff, batch) = (stock_library(), [scan(1, "d1", "12T09:00")])
+    first_key = add_kiosk(staff, "north")
+    expect post_scans(anonymous(), batch).status() == 401
+      and post_scans(staff, batch).status() == 401
+    expect outcomes(post_scans(first_key, batch)) == ["recorded"]
+
+    second_key = add_kiosk(staff, "north")
+    expect post_scans(first_key, batch).status() == 401
+    expect outcomes(post_scans(second_key, batch)) == ["duplicate"]
+    _ = staff.delete("/kiosks/north/key")
+    expect post_scans(second_key, batch).status() == 401
+  })
+}
+
+test "whatever fails, an acknowledged scan is kept, and one that's sent again counts once"
+    with scenarios {
+  with_server(() => {
+    staff = stock_library()
+    north = add_kiosk(staff, "north")
+    _ = lend(staff, "d1", "ann")
+    batch = [scan(2, "d1", "13T09:00"), scan(1, "d1", "12T09:00")]
+    replies = simulate(() => tasks.map_index(3, _ => post_scans(north, batch)))
+
+    answered = replies.filter(reply => reply.end is :status(200))
+    expect answered.count(reply => outcomes(reply).has("recorded")) <= 1
+    retried = outcomes(post_scans(north, batch))
+    if not answered.is_empty() { expect retried == ["duplicate", "duplicate"] }
+    expect staff.get("/kiosks/north/scans").int_at("items.size") == 2
+    expect return_of(staff, "d1") == (february("12T09:00"), "north")
+  })
+}

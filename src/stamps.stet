@@ -1,0 +1,22 @@
+// The order of scans, which is the same however they arrive.
+import json { Json }
+
+pub type Sequence = Int where it >= 0
+
+// When a scan was made, and which scan it was. Stamps compare field by field.
+pub data Stamp is Json { scanned_at: Moment, kiosk: Text, sequence: Sequence }
+pub Stamp is Ordered
+
+pub spec fn comes_before(a: Stamp, b: Stamp) -> Bool {
+  if a.scanned_at != b.scanned_at { return a.scanned_at < b.scanned_at }
+  if a.kiosk != b.kiosk { return a.kiosk < b.kiosk }
+  a.sequence < b.sequence
+}
+
+// Returns whichever comes first, of the first scan so far and one that has just arrived.
+pub fn first_of(so_far: Stamp?, arrived: Stamp) -> Stamp {
+  claim result
+    == if so_far is some(first) and comes_before(first, arrived) { first } else { arrived }
+
+  if so_far is some(first) and first < arrived { first } else { arrived }
+}
