@@ -8,7 +8,7 @@ import server/http { Request, Response }
 import server/verbs { Verbs }
 import ./accounts { Clerk }
 import ./catalog { named_by }
-import ./fines { Terms }
+import ./fines { Fine, Terms }
 import ./paging { Page, Wanted }
 import ./stamps { Stamp }
 import ./state { Code, database, Loan, LoanKey, State }
@@ -57,6 +57,13 @@ pub fn start_loan(
   loan
 }
 
+// Returns none until the loan's return has been scanned.
+pub fn fine_for(state: State, loan: Loan, local: Zone) -> Fine? {
+  stamp = try loan.returned
+  days = fines.overdue_days(loan.due, stamp.scanned_at, local)
+  fines.assess(loan.terms, days, state.downtime.all().under(stamp.kiosk).values())
+}
+
 // An `unscanned` loan's item has been lent again, but no scan of its return has arrived.
 type Status = out | returned | unscanned
 
@@ -68,9 +75,10 @@ data LoanView is Json {
   terms: Terms,
   status: Status,
   returned: Stamp?,
+  fine: Fine?,
 }
 
-fn view(state: State, key: LoanKey, loan: Loan) -> LoanView {
+fn view(state: State, key: LoanKey, loan: Loan, local: Zone) -> LoanView {
   (item, lent_at) = key
   status: Status = if loan.returned is not none {
     :returned
@@ -88,6 +96,7 @@ fn view(state: State, key: LoanKey, loan: Loan) -> LoanView {
     terms: loan.terms,
     status,
     returned: loan.returned,
+    fine: fine_for(state, loan, local),
   }
 }
 
@@ -106,22 +115,24 @@ fn add_loan(clerk: Clerk, request: Request, new: NewLoan) -> Response {
     error.check(new.due >= local.to_local(lent_at).date, "due is before the day of the loan")
 
     loan = start_loan(edit state, new.item, new.patron, lent_at, new.due)
-    http.json_of(201, view(state, (new.item, lent_at), loan))
+    http.json_of(201, view(state, (new.item, lent_at), loan, local))
   })
 }
 
 fn list_for_item(_: Clerk, request: Request, id: Code, wanted: Wanted) -> Page<LoanView> {
+  local = settings.Given<Zone>.get()
   database.read(request, state => {
     _ = error.found(state.items.get(id))
     loans = state.loans.all().under(id).reversed()
-    Page(loans.page(wanted.from, wanted.limit, (key, loan) => view(state, key, loan)))
+    Page(loans.page(wanted.from, wanted.limit, (key, loan) => view(state, key, loan, local)))
   })
 }
 
 fn list_for_patron(_: Clerk, request: Request, id: Code, wanted: Wanted) -> Page<LoanView> {
+  local = settings.Given<Zone>.get()
   database.read(request, state => {
     _ = error.found(state.patrons.get(id))
     loans = state.loans.all_by(it => it.patron).under(id).reversed()
-    Page(loans.page(wanted.from, wanted.limit, (key, loan) => view(state, key, loan)))
+    Page(loans.page(wanted.from, wanted.limit, (key, loan) => view(state, key, loan, local)))
   })
 }

@@ -13,6 +13,7 @@ import server/members
 import server/saved_state
 import ./accounts
 import ./catalog
+import ./downtime
 import ./kiosks
 import ./loans
 import ./scans
@@ -24,6 +25,7 @@ fn add_routes(edit router: http.Router<Text>) {
   kiosks.add_routes(edit router)
   loans.add_routes(edit router)
   scans.add_routes(edit router)
+  downtime.add_routes(edit router)
   router.health("/healthz", () => true)
 }
 

@@ -60,3 +60,9 @@ pub fn scan(sequence: Int, item: Str, at: Str) -> Text {
 pub fn post_scans(kiosk: TestClient, batch: [Text]) -> Reply {
   kiosk.post("/scans", `{"scans":[` + batch.join(",") + "]}")
 }
+
+// Records that a kiosk was out of service between two times in February.
+pub fn add_downtime(staff: TestClient, kiosk: Str, from: Str, until: Str) -> Reply {
+  window = json.object().put("from", february(from)).put("until", february(until))
+  staff.post("/kiosks/{kiosk}/downtime", window.finish())
+}

@@ -3,7 +3,7 @@ import smtp
 import time
 import server/saved_state { Tx }
 import server/store
-import ./fines { Terms }
+import ./fines { Span, Terms }
 import ./stamps { Stamp }
 
 // An id that staff choose, such as a barcode or a card number. It's safe in a URL's path.
@@ -67,6 +67,7 @@ pub type State {
   pub kiosks: store.Table<Text, Kiosk> = store.Table(),
   pub loans: store.Table<LoanKey, Loan, store.InMemory, LoanIndexes> = store.Table(),
   pub scans: store.Table<ScanKey, Scan, store.InMemory, ScanIndexes> = store.Table(),
+  pub downtime: store.Table<(Text, Text), Span> = store.Table(),  // by kiosk and id
 }
 
 pub State is store.Tables
@@ -78,7 +79,7 @@ pub State is saved_state.Stored {
 
   fn rules(before: State, after: State, edit tx: Tx) {
     // A new table won't compile until it's listed here.
-    State { classes, titles, items, patrons, kiosks, loans, scans } = after
+    State { classes, titles, items, patrons, kiosks, loans, scans, downtime: _ } = after
 
     catalog_stays = classes.all_changes(before.classes, (_, _, row) => row is not none)
       and titles.all_changes(before.titles, (_, _, row) => row is not none)
