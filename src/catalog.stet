@@ -6,6 +6,7 @@ import server/http { Request, Response }
 import server/verbs { Verbs }
 import ./accounts { Clerk }
 import ./fines { Terms }
+import ./holds
 import ./state { Code, database, Email, Item, Name, Patron, Title }
 
 pub fn add_routes(edit router: http.Router<Text>) {
@@ -51,7 +52,12 @@ fn put_item(clerk: Clerk, request: Request, id: Code, body: ItemBody) -> Respons
   database.write(request, clerk, (state, _) => {
     _ = named_by("title", state.titles.get(body.title))
     _ = named_by("class", state.classes.get(body.class))
-    state.items.put(id, Item { title: body.title, class: body.class })
+    earlier = state.items.get(id)
+    if earlier is some(item) and item.title != body.title { holds.check_is_spare(state, item) }
+
+    is_out = earlier?.is_out else false
+    state.items.put(id, Item { title: body.title, class: body.class, is_out })
+    holds.advance(edit state, body.title)
     http.json_of(200, body)
   })
 }

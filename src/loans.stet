@@ -9,6 +9,7 @@ import server/verbs { Verbs }
 import ./accounts { Clerk }
 import ./catalog { named_by }
 import ./fines { Fine, Terms }
+import ./holds
 import ./paging { Page, Wanted }
 import ./stamps { Stamp }
 import ./state { Code, database, Loan, LoanKey, State }
@@ -17,13 +18,6 @@ pub fn add_routes(edit router: http.Router<Text>) {
   router.write("POST /loans", add_loan)
   router.read("GET /items/:id/loans", list_for_item)
   router.read("GET /patrons/:id/loans", list_for_patron)
-}
-
-// Returns the item's last loan, or the last that began before a given time.
-pub fn last_loan(state: State, barcode: Str, before: Moment? = none) -> (LoanKey, Loan)? {
-  var loans = state.loans.all().under(barcode)
-  if before is some(moment) { loans = loans.before((barcode, moment)) }
-  loans.reversed().limit(1).to_list().first()
 }
 
 fn first_scan_after(state: State, barcode: Str, moment: Moment) -> Stamp? {
@@ -44,16 +38,19 @@ pub fn start_loan(
   _ = named_by("patron", state.patrons.get(patron))
   terms = state.classes.get(item.class) else panic("a class is never removed")
 
-  if last_loan(state, barcode) is some(((_, last_lent_at), last)) {
+  if state.last_loan(barcode) is some(((_, last_lent_at), last)) {
     is_over = lent_at > last_lent_at and lent_at >= (last.returned?.scanned_at else lent_at)
     if not is_over {
       fail error.conflict("the item's last loan wasn't over by then", code: "overlaps")
     }
   }
 
+  holds.take_turn(edit state, item, patron)
+
   // A loan that's recorded after the fact may have been returned already.
   loan = Loan { patron, due, terms, returned: first_scan_after(state, barcode, lent_at) }
   state.loans.insert((barcode, lent_at), loan)
+  holds.set_out(edit state, barcode, loan.returned is none)
   loan
 }
 
@@ -82,7 +79,7 @@ fn view(state: State, key: LoanKey, loan: Loan, local: Zone) -> LoanView {
   (item, lent_at) = key
   status: Status = if loan.returned is not none {
     :returned
-  } else if last_loan(state, item) is some((last_key, _)) and last_key != key {
+  } else if state.last_loan(item) is some((last_key, _)) and last_key != key {
     :unscanned
   } else {
     :out

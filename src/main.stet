@@ -14,6 +14,7 @@ import server/saved_state
 import ./accounts
 import ./catalog
 import ./downtime
+import ./holds
 import ./kiosks
 import ./loans
 import ./scans
@@ -26,6 +27,7 @@ fn add_routes(edit router: http.Router<Text>) {
   loans.add_routes(edit router)
   scans.add_routes(edit router)
   downtime.add_routes(edit router)
+  holds.add_routes(edit router)
   router.health("/healthz", () => true)
 }
 

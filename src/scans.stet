@@ -5,7 +5,7 @@ import server/api_keys
 import server/http { Request, Response, SignedIn }
 import server/verbs { Verbs }
 import ./accounts { Clerk }
-import ./loans { last_loan }
+import ./holds
 import ./paging { Page, Wanted }
 import ./stamps { first_of, Sequence }
 import ./state { Code, database, Scan, ScanKey, State }
@@ -35,10 +35,12 @@ pub fn record_scan(edit state: State, key: ScanKey, scan: Scan) -> Outcome {
   state.scans.insert(key, scan)
 
   // The scan belongs to the loan that was running when it was made, which may not be the last one.
-  if last_loan(state, scan.item, before: scan.scanned_at) is some((loan_key, _)) {
+  if state.last_loan(scan.item, before: scan.scanned_at) is some((loan_key, _)) {
     _ = state.loans.update(loan_key, loan => {
       loan.returned = first_of(loan.returned, scan.stamp(key))
     })
+
+    if state.last_loan(scan.item)?.0 == loan_key { holds.set_out(edit state, scan.item, false) }
   }
 
   :recorded

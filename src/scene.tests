@@ -66,3 +66,27 @@ pub fn add_downtime(staff: TestClient, kiosk: Str, from: Str, until: Str) -> Rep
   window = json.object().put("from", february(from)).put("until", february(until))
   staff.post("/kiosks/{kiosk}/downtime", window.finish())
 }
+
+pub fn place_hold(staff: TestClient, patron: Str) -> Reply {
+  staff.post("/titles/dune/holds", json.object().put("patron", patron).finish())
+}
+
+// Lends every copy of Dune to Di, and then puts Ann, Bo and Cy in line for it.
+pub fn form_queue(staff: TestClient) {
+  for item in ["d1", "d2", "d3"] { expect lend(staff, item, "di").status() == 201 }
+  for patron in ["ann", "bo", "cy"] {
+    expect place_hold(staff, patron).text_at("status") == "waiting"
+  }
+}
+
+// Describes the queue for Dune, as in "ann:d2 bo", where Ann's hold is ready and Bo's is waiting.
+pub fn queue(staff: TestClient) -> Text {
+  reply = staff.get("/titles/dune/holds")
+  places = List.filled_by(reply.int_at("holds.size"), i => {
+    patron = reply.text_at("holds.{i}.patron")
+    is_ready = reply.text_at("holds.{i}.status") == "ready"
+    if is_ready { "{patron}:{reply.text_at("holds.{i}.copy.item")}" } else { patron }
+  })
+
+  places.join(" ")
+}

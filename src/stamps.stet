@@ -20,3 +20,22 @@ pub fn first_of(so_far: Stamp?, arrived: Stamp) -> Stamp {
 
   if so_far is some(first) and first < arrived { first } else { arrived }
 }
+
+// A copy that isn't out. `returned` is none if it has never been lent.
+pub data FreeCopy is Json { item: Text, returned: Stamp? }
+
+// Returns the order in which copies go to a queue of holds. Those that were never lent come first.
+pub fn in_scan_order(copies: [FreeCopy]) -> List<FreeCopy> {
+  claim is_permutation(result, copies)
+  claim every i in 0..result.size, j in i..result.size {
+    if result[i].returned is some(first) {
+      result[j].returned is some(second) and not comes_before(second, first)
+    }
+  }
+
+  var sorted = copy copies
+  sorted.sort_with(
+    (a, b) => b.returned is some(second) and (a.returned is not some(first) or first < second)
+  )
+  sorted
+}

@@ -22,8 +22,17 @@ pub type Email = Text
 // A work, of which the library may own several copies.
 pub data Title { name: Name }
 
-// One copy of a title.
-pub data Item { title: Code, class: Code }
+// One copy of a title. It's out from when it's lent until a scan of its return has arrived, and is
+// otherwise free.
+pub data Item { title: Code, class: Code, is_out: Bool = false }
+
+pub data ItemIndexes { free: store.Index<Text> }  // by title
+
+pub ItemIndexes is store.Indexes<Text, Item> {
+  fn add_keys(edit self, _barcode: Text, item: Item) {
+    if not item.is_out { @free.add(item.title) }
+  }
+}
 
 pub data Patron { name: Name, email: Email }
 
@@ -59,15 +68,36 @@ pub ScanIndexes is store.Indexes<ScanKey, Scan> {
   fn add_keys(edit self, _key: ScanKey, scan: Scan) { @item.add((scan.item, scan.scanned_at)) }
 }
 
+// A hold's key is its title and an id. Ids rise, so a title's holds are in the order of its queue.
+pub type HoldKey = (Text, Text)
+
+// A hold is removed when it's collected or canceled. Which copy a ready hold gets isn't stored,
+// since a late scan can change that.
+pub data Hold { patron: Code, placed_at: Moment, is_ready: Bool = false }
+
+pub data HoldIndexes {
+  ready: store.Index<Text>,           // by title
+  waiting: store.Index<Text>,         // by title
+  patron: store.Index<(Text, Text)>,  // by title and patron
+}
+
+pub HoldIndexes is store.Indexes<HoldKey, Hold> {
+  fn add_keys(edit self, key: HoldKey, hold: Hold) {
+    if hold.is_ready { @ready.add(key.0) } else { @waiting.add(key.0) }
+    @patron.add_unique((key.0, hold.patron))
+  }
+}
+
 pub type State {
   pub classes: store.Table<Text, Terms> = store.Table(),
   pub titles: store.Table<Text, Title> = store.Table(),
-  pub items: store.Table<Text, Item> = store.Table(),      // by barcode
+  pub items: store.Table<Text, Item, store.InMemory, ItemIndexes> = store.Table(),  // by barcode
   pub patrons: store.Table<Text, Patron> = store.Table(),  // by card number
   pub kiosks: store.Table<Text, Kiosk> = store.Table(),
   pub loans: store.Table<LoanKey, Loan, store.InMemory, LoanIndexes> = store.Table(),
   pub scans: store.Table<ScanKey, Scan, store.InMemory, ScanIndexes> = store.Table(),
   pub downtime: store.Table<(Text, Text), Span> = store.Table(),  // by kiosk and id
+  pub holds: store.Table<HoldKey, Hold, store.InMemory, HoldIndexes> = store.Table(),
 }
 
 pub State is store.Tables
@@ -79,7 +109,7 @@ pub State is saved_state.Stored {
 
   fn rules(before: State, after: State, edit tx: Tx) {
     // A new table won't compile until it's listed here.
-    State { classes, titles, items, patrons, kiosks, loans, scans, downtime: _ } = after
+    State { classes, titles, items, patrons, kiosks, loans, scans, downtime: _, holds } = after
 
     catalog_stays = classes.all_changes(before.classes, (_, _, row) => row is not none)
       and titles.all_changes(before.titles, (_, _, row) => row is not none)
@@ -107,5 +137,53 @@ pub State is saved_state.Stored {
     })
 
     tx.guard_rule("a loan's return only ever moves to an earlier scan", returns_stand)
+
+    out_matches = items.all_changes(before.items, (barcode, _, _) => after.knows_if_out(barcode))
+      and loans.all_changes(before.loans, ((barcode, _), _, _) => after.knows_if_out(barcode))
+    tx.guard_rule("an item is out just when its last loan hasn't been returned", out_matches)
+
+    ready_stays = holds.all_changes(before.holds, (_, earlier, later) => {
+      not (earlier?.is_ready == true and later?.is_ready == false)
+    })
+
+    tx.guard_rule("a ready hold never goes back to waiting", ready_stays)
+
+    queues_are_fair = holds.all_changes(
+      before.holds,
+      ((title, _), _, _) => after.is_queue_fair(title),
+    )
+      and items.all_changes(before.items, (_, earlier, later) => {
+        (earlier is not some(was) or after.is_queue_fair(was.title))
+          and (later is not some(item) or after.is_queue_fair(item.title))
+      })
+
+    tx.guard_rule(
+      "the holds at the front of a queue are ready, one for each free copy",
+      queues_are_fair,
+    )
   }
 }
+
+fn State.knows_if_out(self, barcode: Str) -> Bool {
+  has_open_loan = @last_loan(barcode) is some((_, loan)) and loan.returned is none
+  @items.get(barcode)?.is_out == has_open_loan
+}
+
+fn State.is_queue_fair(self, title: Str) -> Bool {
+  ready = @holds.count_by(it => it.ready, title)
+  if ready != min(@free_copies(title), @holds.count_under(title)) { return false }
+
+  first_waiting =
+    @holds.all_with_key(it => it.waiting, title).limit(1).keys().first() else return true
+  @holds.all().under(title).before(first_waiting).count() == ready
+}
+
+// Returns the item's last loan, or the last that began before a given time.
+pub fn State.last_loan(self, barcode: Str, before: Moment? = none) -> (LoanKey, Loan)? {
+  var loans = @loans.all().under(barcode)
+  if before is some(moment) { loans = loans.before((barcode, moment)) }
+  loans.reversed().limit(1).to_list().first()
+}
+
+// This includes the copies that are kept for ready holds.
+pub fn State.free_copies(self, title: Str) -> Int { @items.count_by(it => it.free, title) }

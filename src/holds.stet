@@ -1,0 +1,116 @@
+// Each title's queue of holds. The first hold gets the first free copy in scan order, the second
+// gets the second, and so on. So a queue depends on which scans have arrived, and not on when.
+import error
+import json { Json }
+import server/http { Request, Response }
+import server/verbs { Verbs }
+import ./accounts { Clerk }
+import ./catalog { named_by }
+import ./stamps { FreeCopy }
+import ./state { Code, database, Hold, HoldKey, Item, State }
+
+pub fn add_routes(edit router: http.Router<Text>) {
+  router.write("POST /titles/:id/holds", add_hold)
+  router.read("GET /titles/:id/holds", list_holds)
+  router.write("DELETE /titles/:id/holds/:patron", cancel_hold)
+}
+
+// Returns how many of a title's free copies aren't kept for a ready hold.
+fn spare_copies(state: State, title: Str) -> Int {
+  state.free_copies(title) - state.holds.count_by(it => it.ready, title)
+}
+
+fn find_hold(state: State, title: Str, patron: Str) -> HoldKey? {
+  state.holds.find(it => it.patron, (title, patron))?.0
+}
+
+// Makes the next hold in line ready for each spare copy. Any change to a title's copies or holds
+// has to end with this, or `State.rules` refuses it.
+pub fn advance(edit state: State, title: Str) {
+  next = state.holds.all_with_key(it => it.waiting, title).limit(spare_copies(state, title))
+  for key in next.keys() {
+    _ = state.holds.update(key, hold => { hold.is_ready = true })
+  }
+}
+
+// Records that a copy has gone out or come back.
+pub fn set_out(edit state: State, barcode: Str, is_out: Bool) {
+  var item = state.items.get(barcode) else panic("an item that's been lent is never removed")
+  item.is_out = is_out
+  state.items.put(barcode, item)
+  advance(edit state, item.title)
+}
+
+fn on_hold() -> error.Error {
+  error.conflict("this copy is needed for a hold", code: "on_hold")
+}
+
+// Lets a patron borrow this copy if that leaves one for everybody who's ahead of them, and ends
+// their own hold. It makes no difference whether the scan that returned this copy has arrived.
+pub fn take_turn(edit state: State, item: Item, patron: Str) {
+  own_hold = find_hold(state, item.title, patron)
+  ahead = state.holds.all().under(item.title).before(own_hold).count()
+  other_copies = state.free_copies(item.title) - if item.is_out { 0 } else { 1 }
+  if other_copies < ahead { fail on_hold() }
+  if own_hold is some(key) { state.holds.remove(key) }
+}
+
+// Fails if taking this copy away from its title would leave a ready hold without one.
+pub fn check_is_spare(state: State, item: Item) {
+  if not item.is_out and spare_copies(state, item.title) == 0 { fail on_hold() }
+}
+
+type Status = waiting | ready
+
+data HoldView { patron: Text, placed_at: Moment, status: Status, kept: FreeCopy? }
+HoldView is Json { kept as "copy" }
+
+fn free_in_scan_order(state: State, title: Str) -> List<FreeCopy> {
+  barcodes = state.items.all_with_key(it => it.free, title).keys()
+  stamps.in_scan_order(barcodes.map(item => FreeCopy {
+    item,
+    returned: state.last_loan(item)?.1.returned,
+  }))
+}
+
+fn view(hold: Hold, take kept: FreeCopy?) -> HoldView {
+  status: Status = if hold.is_ready { :ready } else { :waiting }
+  HoldView { patron: hold.patron, placed_at: hold.placed_at, status, kept }
+}
+
+data NewHold is Json { patron: Code }
+
+fn add_hold(clerk: Clerk, request: Request, id: Code, new: NewHold) -> Response {
+  database.write(request, clerk, (state, tx) => {
+    _ = error.found(state.titles.get(id))
+    _ = named_by("patron", state.patrons.get(new.patron))
+    if find_hold(state, id, new.patron) is not none {
+      fail error.conflict("this patron is already in line", code: "already_held")
+    }
+
+    ahead = state.holds.count_under(id)
+    key: HoldKey = (id, tx.new_id())
+    state.holds.insert(key, Hold { patron: new.patron, placed_at: tx.now })
+    advance(edit state, id)
+    hold = state.holds.get(key) else panic("it has just been added")
+    http.json_of(201, view(hold, free_in_scan_order(state, id).get(ahead)))
+  })
+}
+
+data HoldList is Json { holds: List<HoldView> }
+
+fn list_holds(_: Clerk, request: Request, id: Code) -> HoldList {
+  database.read(request, state => {
+    _ = error.found(state.titles.get(id))
+    (queue, copies) = (state.holds.all().under(id).values(), free_in_scan_order(state, id))
+    HoldList { holds: List.filled_by(queue.size, place => view(queue[place], copies.get(place))) }
+  })
+}
+
+fn cancel_hold(clerk: Clerk, request: Request, id: Code, patron: Code) -> Response {
+  database.write(request, clerk, (state, _) => {
+    state.holds.remove(error.found(find_hold(state, id, patron)))
+    advance(edit state, id)
+    http.empty(204)
+  })
+}
