@@ -7,6 +7,7 @@ import server/verbs { Verbs }
 import ./accounts { Clerk }
 import ./fines { Terms }
 import ./holds
+import ./notices
 import ./state { Code, database, Email, Item, Name, Patron, Title }
 
 pub fn add_routes(edit router: http.Router<Text>) {
@@ -49,7 +50,7 @@ fn get_title(_: Clerk, id: Code) -> TitleBody {
 data ItemBody is Json { title: Code, class: Code }
 
 fn put_item(clerk: Clerk, request: Request, id: Code, body: ItemBody) -> Response {
-  database.write(request, clerk, (state, _) => {
+  database.write(request, clerk, (state, tx) => {
     _ = named_by("title", state.titles.get(body.title))
     _ = named_by("class", state.classes.get(body.class))
     earlier = state.items.get(id)
@@ -57,7 +58,7 @@ fn put_item(clerk: Clerk, request: Request, id: Code, body: ItemBody) -> Respons
 
     is_out = earlier?.is_out else false
     state.items.put(id, Item { title: body.title, class: body.class, is_out })
-    holds.advance(edit state, body.title)
+    holds.advance(edit state, edit tx, body.title)
     http.json_of(200, body)
   })
 }
@@ -70,8 +71,9 @@ fn get_item(_: Clerk, id: Code) -> ItemBody {
 data PatronBody is Json { name: Name, email: Email }
 
 fn put_patron(clerk: Clerk, request: Request, id: Code, body: PatronBody) -> Response {
-  database.write(request, clerk, (state, _) => {
+  database.write(request, clerk, (state, tx) => {
     state.patrons.put(id, Patron { name: body.name, email: body.email })
+    notices.retry_for(edit tx, id)
     http.json_of(200, body)
   })
 }

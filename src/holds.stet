@@ -3,9 +3,11 @@
 import error
 import json { Json }
 import server/http { Request, Response }
+import server/saved_state { Tx }
 import server/verbs { Verbs }
 import ./accounts { Clerk }
 import ./catalog { named_by }
+import ./notices
 import ./stamps { FreeCopy }
 import ./state { Code, database, Hold, HoldKey, Item, State }
 
@@ -24,21 +26,22 @@ fn find_hold(state: State, title: Str, patron: Str) -> HoldKey? {
   state.holds.find(it => it.patron, (title, patron))?.0
 }
 
-// Makes the next hold in line ready for each spare copy. Any change to a title's copies or holds
-// has to end with this, or `State.rules` refuses it.
-pub fn advance(edit state: State, title: Str) {
+// Makes the next hold in line ready for each spare copy, and has its patron mailed. Any change to a
+// title's copies or holds has to end with this, or `State.rules` refuses it.
+pub fn advance(edit state: State, edit tx: Tx, title: Str) {
   next = state.holds.all_with_key(it => it.waiting, title).limit(spare_copies(state, title))
-  for key in next.keys() {
-    _ = state.holds.update(key, hold => { hold.is_ready = true })
+  for (key, hold) in next.to_list() {
+    state.holds.put(key, Hold { ..hold, is_ready: true })
+    notices.add(edit tx, hold.patron, key)
   }
 }
 
 // Records that a copy has gone out or come back.
-pub fn set_out(edit state: State, barcode: Str, is_out: Bool) {
+pub fn set_out(edit state: State, edit tx: Tx, barcode: Str, is_out: Bool) {
   var item = state.items.get(barcode) else panic("an item that's been lent is never removed")
   item.is_out = is_out
   state.items.put(barcode, item)
-  advance(edit state, item.title)
+  advance(edit state, edit tx, item.title)
 }
 
 fn on_hold() -> error.Error {
@@ -62,7 +65,7 @@ pub fn check_is_spare(state: State, item: Item) {
 
 type Status = waiting | ready
 
-data HoldView { patron: Text, placed_at: Moment, status: Status, kept: FreeCopy? }
+data HoldView { patron: Text, placed_at: Moment, status: Status, mailed: Bool, kept: FreeCopy? }
 HoldView is Json { kept as "copy" }
 
 fn free_in_scan_order(state: State, title: Str) -> List<FreeCopy> {
@@ -75,7 +78,7 @@ fn free_in_scan_order(state: State, title: Str) -> List<FreeCopy> {
 
 fn view(hold: Hold, take kept: FreeCopy?) -> HoldView {
   status: Status = if hold.is_ready { :ready } else { :waiting }
-  HoldView { patron: hold.patron, placed_at: hold.placed_at, status, kept }
+  HoldView { patron: hold.patron, placed_at: hold.placed_at, status, mailed: hold.is_mailed, kept }
 }
 
 data NewHold is Json { patron: Code }
@@ -91,7 +94,7 @@ fn add_hold(clerk: Clerk, request: Request, id: Code, new: NewHold) -> Response 
     ahead = state.holds.count_under(id)
     key: HoldKey = (id, tx.new_id())
     state.holds.insert(key, Hold { patron: new.patron, placed_at: tx.now })
-    advance(edit state, id)
+    advance(edit state, edit tx, id)
     hold = state.holds.get(key) else panic("it has just been added")
     http.json_of(201, view(hold, free_in_scan_order(state, id).get(ahead)))
   })
@@ -108,9 +111,9 @@ fn list_holds(_: Clerk, request: Request, id: Code) -> HoldList {
 }
 
 fn cancel_hold(clerk: Clerk, request: Request, id: Code, patron: Code) -> Response {
-  database.write(request, clerk, (state, _) => {
+  database.write(request, clerk, (state, tx) => {
     state.holds.remove(error.found(find_hold(state, id, patron)))
-    advance(edit state, id)
+    advance(edit state, edit tx, id)
     http.empty(204)
   })
 }

@@ -5,6 +5,7 @@ import settings
 import time
 import zone { Zone }
 import server/http { Request, Response }
+import server/saved_state { Tx }
 import server/verbs { Verbs }
 import ./accounts { Clerk }
 import ./catalog { named_by }
@@ -29,6 +30,7 @@ fn first_scan_after(state: State, barcode: Str, moment: Moment) -> Stamp? {
 // waiting in a kiosk that's offline.
 pub fn start_loan(
   edit state: State,
+  edit tx: Tx,
   barcode: Str,
   patron: Code,
   lent_at: Moment,
@@ -50,7 +52,7 @@ pub fn start_loan(
   // A loan that's recorded after the fact may have been returned already.
   loan = Loan { patron, due, terms, returned: first_scan_after(state, barcode, lent_at) }
   state.loans.insert((barcode, lent_at), loan)
-  holds.set_out(edit state, barcode, loan.returned is none)
+  holds.set_out(edit state, edit tx, barcode, loan.returned is none)
   loan
 }
 
@@ -111,7 +113,7 @@ fn add_loan(clerk: Clerk, request: Request, new: NewLoan) -> Response {
     error.check(time.date(lent_at).year >= earliest_loan_year, "lent_at is too long ago")
     error.check(new.due >= local.to_local(lent_at).date, "due is before the day of the loan")
 
-    loan = start_loan(edit state, new.item, new.patron, lent_at, new.due)
+    loan = start_loan(edit state, edit tx, new.item, new.patron, lent_at, new.due)
     http.json_of(201, view(state, (new.item, lent_at), loan, local))
   })
 }

@@ -17,10 +17,13 @@ import ./downtime
 import ./holds
 import ./kiosks
 import ./loans
+import ./notices
 import ./scans
 import ./state { database }
 
-fn add_routes(edit router: http.Router<Text>) {
+fn add_routes(edit router: http.Router<Text>, mailer: notices.Mailer) {
+  from mailer
+
   accounts.add_routes(edit router)
   catalog.add_routes(edit router)
   kiosks.add_routes(edit router)
@@ -28,6 +31,7 @@ fn add_routes(edit router: http.Router<Text>) {
   scans.add_routes(edit router)
   downtime.add_routes(edit router)
   holds.add_routes(edit router)
+  router.background(() => notices.send_all(mailer))
   router.health("/healthz", () => true)
 }
 
@@ -49,16 +53,18 @@ fn main() {
 
   // Check the settings first, since opening the data may upgrade it, and that can't be undone.
   http_config.validate(host)
+  _ = notices.Mailer.from_settings()
   with saved_state.Store = database.open(), settings.Given = settings.give(local) {
     members.add_admin_from_env("ADMIN_NAME", "ADMIN_PASSWORD", database)
     cores.each(config.core_count(port), _ => {
+      mailer = notices.Mailer.from_settings()
       http.serve(
         host,
         port,
         http_config,
         sign_in,
         http.coded_errors,
-        add_routes,
+        router => add_routes(edit router, mailer),
         store: database.upkeep(),
       )
     })

@@ -3,6 +3,7 @@ import error
 import json { Json }
 import server/api_keys
 import server/http { Request, Response, SignedIn }
+import server/saved_state { Tx }
 import server/verbs { Verbs }
 import ./accounts { Clerk }
 import ./holds
@@ -25,7 +26,7 @@ const clock_allowance = 5m
 // A `conflict` is a different scan under a sequence number that's already been seen.
 pub type Outcome = recorded | duplicate | conflict | in_future
 
-pub fn record_scan(edit state: State, key: ScanKey, scan: Scan) -> Outcome {
+pub fn record_scan(edit state: State, edit tx: Tx, key: ScanKey, scan: Scan) -> Outcome {
   if state.scans.get(key) is some(seen) {
     is_same = seen.item == scan.item and seen.scanned_at == scan.scanned_at
     return if is_same { :duplicate } else { :conflict }
@@ -40,7 +41,9 @@ pub fn record_scan(edit state: State, key: ScanKey, scan: Scan) -> Outcome {
       loan.returned = first_of(loan.returned, scan.stamp(key))
     })
 
-    if state.last_loan(scan.item)?.0 == loan_key { holds.set_out(edit state, scan.item, false) }
+    if state.last_loan(scan.item)?.0 == loan_key {
+      holds.set_out(edit state, edit tx, scan.item, false)
+    }
   }
 
   :recorded
@@ -62,7 +65,7 @@ fn post_batch(caller: SignedIn<Text>, request: Request, batch: Batch) -> Respons
     var results = List<Receipt>()
     for sent in batch.scans {
       scan = Scan { item: sent.item, scanned_at: sent.scanned_at, received_at: tx.now }
-      outcome = record_scan(edit state, (kiosk, sent.sequence), scan)
+      outcome = record_scan(edit state, edit tx, (kiosk, sent.sequence), scan)
       results.push(Receipt { sequence: sent.sequence, outcome })
     }
 

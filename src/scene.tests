@@ -1,10 +1,16 @@
 // Helpers for the tests that run the whole server. A scene begins on 2027-03-01, at 09:00 UTC.
 import json
-import server/scenarios { Reply, TestClient, anonymous, as_user }
+import server/scenarios { Reply, TestClient, anonymous, as_user, mail_relay_address }
 import ./main
 
 pub fn with_server(scene: fn()) {
-  scenarios.run(main.main, settings: ["ADMIN_NAME=admin", "ADMIN_PASSWORD=admin password"], scene)
+  settings: List<Text> = [
+    "ADMIN_NAME=admin",
+    "ADMIN_PASSWORD=admin password",
+    "SMTP={mail_relay_address("smtp")}",
+    "MAIL_FROM=library@example.com",
+  ]
+  scenarios.run(main.main, settings: settings, scene)
 }
 
 pub fn log_in(name: Str) -> TestClient {

@@ -73,7 +73,7 @@ pub type HoldKey = (Text, Text)
 
 // A hold is removed when it's collected or canceled. Which copy a ready hold gets isn't stored,
 // since a late scan can change that.
-pub data Hold { patron: Code, placed_at: Moment, is_ready: Bool = false }
+pub data Hold { patron: Code, placed_at: Moment, is_ready: Bool = false, is_mailed: Bool = false }
 
 pub data HoldIndexes {
   ready: store.Index<Text>,           // by title
@@ -106,6 +106,7 @@ pub const database = saved_state.Database<State>.new()
 
 pub State is saved_state.Stored {
   keeps_members = true
+  keeps_jobs = true
 
   fn rules(before: State, after: State, edit tx: Tx) {
     // A new table won't compile until it's listed here.

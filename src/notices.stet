@@ -1,0 +1,70 @@
+// Mailing a patron that their hold is ready. Each mail is a job, which is saved in the change that
+// makes the hold ready, so neither a crash nor a relay's outage loses it.
+import json { Json }
+import settings
+import smtp
+import server/jobs
+import server/mail
+import server/saved_state { Tx }
+import ./state { database, HoldKey, State }
+
+data Notice { title: Text, hold: Text }
+Notice is Json { is_saved = true }
+
+// A job's owner is the patron that it's for.
+data Notices {}
+
+Notices is jobs.Queue {
+  name = "hold_notices"
+  Value = Notice
+}
+
+pub fn add(edit tx: Tx, patron: Str, key: HoldKey) {
+  Notices {}.add(edit tx, patron, Notice { title: key.0, hold: key.1 })
+}
+
+// Tries again whatever couldn't be sent to this patron, since their address may have been mended.
+pub fn retry_for(edit tx: Tx, patron: Str) { Notices {}.retry_now_for(edit tx, patron) }
+
+pub type Mailer { relay: mail.Relay, sender: smtp.Address }
+
+pub fn Mailer.from_settings() -> Mailer {
+  sender = settings.parsed("MAIL_FROM", smtp.Address.parse, "an email address")
+    else fail settings.invalid("MAIL_FROM", "it isn't set")
+  var relay = mail.relay("SMTP")
+  if settings.has("SMTP_LOGIN") { relay = relay.with_login_from_env("SMTP_LOGIN") }
+  Mailer { relay, sender }
+}
+
+// Runs until the server stops. A notice is worth sending for as long as its hold is waiting to be
+// collected, so only the relay's refusal of the address ends its tries sooner.
+pub fn send_all(mailer: Mailer) {
+  options = jobs.Options { give_up: :not_ever }
+  Notices {}.run(database, :one_peer, job => send(mailer, job), mark_mailed, options)
+}
+
+// Returns false if the hold has been collected or canceled, so that there's nothing to send.
+fn send(mailer: Mailer, job: jobs.Job<Notice>) -> Bool {
+  message = compose(database.state(), mailer.sender, job.value) else return false
+  jobs.require_sent(mail.try_send_smtp(mailer.relay, job.idempotency_key, message))
+  true
+}
+
+fn compose(state: State, sender: smtp.Address, notice: Notice) -> smtp.Mail? {
+  hold = try state.holds.get((notice.title, notice.hold))
+  title = state.titles.get(notice.title) else panic("a title is never removed")
+  patron = state.patrons.get(hold.patron) else panic("a patron is never removed")
+  address = smtp.Address.parse_international(patron.email) else panic("an Email is an address")
+  smtp.Mail {
+    sender: smtp.Mailbox { name: "", address: sender },
+    to: [smtp.Mailbox { name: "", address }],
+    subject: "Your hold is ready: {title.name}",
+    text: "Hello {patron.name},\n\n{title.name} is ready for you to pick up at the library.\n",
+  }
+}
+
+fn mark_mailed(edit state: State, edit _tx: Tx, notice: Notice, was_sent: Bool) {
+  if was_sent {
+    _ = state.holds.update((notice.title, notice.hold), hold => { hold.is_mailed = true })
+  }
+}

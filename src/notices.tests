@@ -1,0 +1,97 @@
+import server/scenarios {
+  Checkpoint, becomes_true, checkpoint, last_as_reply, power_loss, set_peer, start, wait,
+}
+import ./scene {
+  add_kiosk, form_queue, place_hold, post_scans, queue, scan, stock_library, with_server,
+}
+
+// How many mails Ann, Bo and Cy have each been sent.
+fn mails(since: Checkpoint) -> List<Int> {
+  ["ann", "bo", "cy"].map(name => since.outgoing_calls("MAIL {name}@example.com").size)
+}
+
+test "each patron is mailed once, when their hold becomes ready" with scenarios {
+  with_server(() => {
+    staff = stock_library()
+    (north, since) = (add_kiosk(staff, "north"), checkpoint())
+    form_queue(staff)
+
+    for _ in 0..2 { _ = post_scans(north, [scan(2, "d1", "09T11:00")]) }
+    wait(1m)
+    expect mails(since) == [1, 0, 0]
+    expect last_as_reply(since.outgoing_calls("MAIL")).header("subject")
+      == "Your hold is ready: Dune"
+    expect staff.get("/titles/dune/holds").json_at("holds.0.mailed") == "true"
+
+    // This earlier scan gives Ann another copy, which is no news to her.
+    _ = post_scans(north, [scan(1, "d2", "09T10:00")])
+    wait(1m)
+    expect mails(since) == [1, 1, 0]
+
+    _ = staff.delete("/titles/dune/holds/ann")
+    wait(1m)
+    expect mails(since) == [1, 1, 1]
+  })
+}
+
+test "a notice outlasts a long outage and a power loss, unless its hold is canceled"
+    with scenarios {
+  with_server(() => {
+    staff = stock_library()
+    set_peer("smtp", :down)
+    for patron in ["ann", "bo"] {
+      expect place_hold(staff, patron).text_at("status") == "ready"
+    }
+
+    _ = staff.delete("/titles/dune/holds/bo")
+    wait(96h)
+    expect staff.get("/titles/dune/holds").json_at("holds.0.mailed") == "false"
+
+    power_loss()
+    set_peer("smtp", :ok)
+    since = checkpoint()
+    start([])
+    wait(30m)
+    expect mails(since) == [1, 0, 0]
+  })
+}
+
+test "a notice that the relay refused is sent once the address is mended" with scenarios {
+  with_server(() => {
+    staff = stock_library()
+    set_peer("smtp", :status(550))
+    _ = place_hold(staff, "ann")
+    wait(1m)
+    expect staff.get("/titles/dune/holds").json_at("holds.0.mailed") == "false"
+
+    set_peer("smtp", :ok)
+    since = checkpoint()
+    _ = staff.put("/patrons/ann", `{"name":"Ann","email":"ann@example.org"}`)
+    expect becomes_true(10s, () => since.outgoing_calls("MAIL ann@example.org").size == 1)
+  })
+}
+
+test "whatever fails, a returned copy reaches the first in line, who is mailed" with scenarios {
+  with_server(() => {
+    staff = stock_library()
+    north = add_kiosk(staff, "north")
+    form_queue(staff)
+    (batch, since) = ([scan(1, "d1", "09T10:00")], checkpoint())
+    simulate(() => {
+      _ = post_scans(north, batch)
+      wait(1s)
+    })
+
+    expect post_scans(north, batch).status() == 200
+    expect queue(staff) == "ann:d1 bo cy"
+    expect becomes_true(
+      30m,
+      () => staff.get("/titles/dune/holds").json_at("holds.0.mailed") == "true",
+    )
+
+    // A mail whose confirmation was lost is sent again, under the same id.
+    ids = since.outgoing_calls("MAIL ann@example.com").map(call => call.header("message-id"))
+    expect ids.first() is some(first) and ids.all(id => id == first)
+    expect mails(since)[1..] == [0, 0]
+  })
+}
