@@ -13,6 +13,7 @@ import server/members
 import server/saved_state
 import ./accounts
 import ./catalog
+import ./daily_sheet
 import ./downtime
 import ./holds
 import ./kiosks
@@ -31,6 +32,7 @@ fn add_routes(edit router: http.Router<Text>, mailer: notices.Mailer) {
   scans.add_routes(edit router)
   downtime.add_routes(edit router)
   holds.add_routes(edit router)
+  daily_sheet.add_routes(edit router)
   router.background(() => notices.send_all(mailer))
   router.health("/healthz", () => true)
 }

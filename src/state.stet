@@ -46,10 +46,18 @@ pub type LoanKey = (Text, Moment)
 // it can't fall behind a scan or a window of downtime that comes in late.
 pub data Loan { patron: Code, due: time.Date, terms: Terms, returned: Stamp? = none }
 
-pub data LoanIndexes { patron: store.Index<(Text, Moment)> }
+pub data LoanIndexes {
+  patron: store.Index<(Text, Moment)>,         // by patron and the time that it was lent
+  returned: store.Index<(Moment, Text, Int)>,  // in scan order
+}
 
 pub LoanIndexes is store.Indexes<LoanKey, Loan> {
-  fn add_keys(edit self, key: LoanKey, loan: Loan) { @patron.add((loan.patron, key.1)) }
+  fn add_keys(edit self, key: LoanKey, loan: Loan) {
+    @patron.add((loan.patron, key.1))
+    if loan.returned is some(stamp) {
+      @returned.add((stamp.scanned_at, stamp.kiosk, stamp.sequence))
+    }
+  }
 }
 
 // A scan's key is its kiosk and its sequence number.
