@@ -39,8 +39,8 @@ pub fn stock_library() -> TestClient {
 // Adds a kiosk, or gives it a new key, and returns a client that has the key.
 pub fn add_kiosk(admin: TestClient, id: Str) -> TestClient {
   expect admin.put("/kiosks/{id}", `{"name":"Book drop"}`).status() == 200
-  key = admin.post("/kiosks/{id}/key", `{"password":"admin password"}`).text_at("key")
-  as_user(id).with_header("authorization", "Bearer {key}")
+  issued = admin.post("/kiosks/{id}/key", `{"password":"admin password"}`)
+  as_user("kiosk {id}").with_login(issued, token_at: "key")
 }
 
 // A time in February 2027, written as "05T09:30".

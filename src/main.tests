@@ -1,0 +1,58 @@
+// These tests find every route by themselves, including any that's added later.
+import json
+import server/access_test { Customer }
+import server/request_search
+import server/scenarios { TestClient, anonymous, as_user }
+import ./scene {
+  add_downtime, add_kiosk, lend, log_in, post_scans, scan, stock_library, with_server,
+}
+
+// Staff share all of the library's data, so each "customer" here is just a clerk and a kiosk.
+fn set_up(name: Str) -> Customer {
+  admin = stock_library()
+  _ = admin.post(
+    "/staff",
+    json.object().put("name", name).put("password", "{name}0 password").finish(),
+  )
+  passwords =
+    json.object().put("old_password", "{name}0 password").put("password", "{name} password")
+  first_login = anonymous().post("/login", "name={name}&password={name}0+password", :form)
+  _ = as_user(name).with_login(first_login).post("/password", passwords.finish())
+
+  (clerk, kiosk) = (log_in(name), add_kiosk(admin, name))
+  use_every_table(clerk, kiosk, name)
+  Customer {
+    people: [admin, clerk, kiosk],
+    refused: [
+      (kiosk, "/* except /scans /login /healthz"),
+      (clerk, "POST /scans"),
+      (clerk, "/staff/*"),
+      (clerk, "PUT /kiosks/:id"),
+      (clerk, "/kiosks/:id/key"),
+    ],
+  }
+}
+
+fn use_every_table(clerk: TestClient, kiosk: TestClient, name: Str) {
+  _ = clerk.put("/titles/{name}", json.object().put("name", name).finish())
+  _ = clerk.put("/items/{name}", json.object().put("title", name).put("class", "book").finish())
+  _ = lend(clerk, name, "ann")
+  for patron in ["bo", "cy"] {
+    _ = clerk.post("/titles/{name}/holds", json.object().put("patron", patron).finish())
+  }
+
+  _ = add_downtime(clerk, name, "11T00:00", "12T00:00")
+  _ = post_scans(kiosk, [scan(1, name, "13T09:00")])
+  _ = clerk.get("/fines/2027-02-13")
+}
+
+test "strangers, kiosks and clerks are each kept to their own routes" with scenarios {
+  set_time_limit(5m)
+  access_test.run(with_server, set_up, [:shared("/*")])
+}
+
+test "no sequence of requests breaks a rule or causes a panic" (seed: request_search.Seed)
+    with scenarios {
+  set_time_limit(5m)
+  request_search.run(with_server, seed, set_up)
+}
