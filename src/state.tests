@@ -1,0 +1,74 @@
+// These tests break each rule in `State.rules` on purpose. The routes never do, so nothing else
+// would notice if a rule were weakened.
+
+fn hour(n: Int) -> Moment { Moment.epoch() + 1h * n }
+fn stamp_at(n: Int) -> Stamp { Stamp { scanned_at: hour(n), kiosk: "north", sequence: 1 } }
+
+// The one copy of Dune was returned at hour 5. Ann's hold is ready, and Bo is waiting.
+fn sample() -> State {
+  var state = State {}
+  terms = Terms { daily_fine: 0.25, cap: 2 }
+  state.titles.put("dune", Title { name: "Dune" })
+  state.items.put("d1", Item { title: "dune", class: "book" })
+  loan = Loan { patron: "di", due: time.date(hour(0)), terms, returned: stamp_at(5) }
+  state.loans.put(("d1", hour(0)), loan)
+  state.scans.put(("north", 1), Scan { item: "d1", scanned_at: hour(5), received_at: hour(9) })
+  set_hold(edit state, "1", "ann", true)
+  set_hold(edit state, "2", "bo", false)
+  state
+}
+
+fn set_hold(edit state: State, id: Str, patron: Code, is_ready: Bool) {
+  state.holds.put(("dune", id), Hold { patron, placed_at: hour(1), is_ready })
+}
+
+fn edit_loan(edit state: State, change: fn(edit Loan)) {
+  expect state.loans.update(("d1", hour(0)), loan => change(edit loan))
+}
+
+// Returns the name of the first rule that this edit breaks, or "".
+fn broken_by(make_edit: fn(edit State)) -> Text {
+  before = sample()
+  var after = copy before, tx = saved_state.fake_tx("kim", hour(9))
+  make_edit(edit after)
+  saved_state.run_rules(before, after, edit tx)
+  if tx.broken_rule is some(rule) { "{rule.text()}" } else { "" }
+}
+
+test "the catalog, loans and scans can't be rewritten" {
+  expect broken_by(state => state.titles.remove("dune")).contains("catalog")
+  expect broken_by(state => state.loans.remove(("d1", hour(0)))).contains("a loan keeps")
+  expect broken_by(state => edit_loan(edit state, loan => loan.terms.cap = 9))
+    .contains("a loan keeps")
+  expect broken_by(state => state.scans.remove(("north", 1))).contains("a scan is never")
+}
+
+test "a return can only move to an earlier scan" {
+  expect broken_by(state => edit_loan(edit state, loan => loan.returned = stamp_at(4))) == ""
+  for later in [some(stamp_at(6)), none] {
+    expect broken_by(state => edit_loan(edit state, loan => loan.returned = later))
+      .contains("earlier scan")
+  }
+}
+
+test "a returned item can't be out" {
+  item = Item { title: "dune", class: "book", is_out: true }
+  expect broken_by(state => state.items.put("d1", item)).contains("an item is out")
+}
+
+test "a queue can't be jumped, stalled or promised a copy that isn't there" {
+  spare = Item { title: "dune", class: "book" }
+  expect broken_by(state => set_hold(edit state, "1", "ann", false)).contains("back to waiting")
+  expect broken_by(state => set_hold(edit state, "2", "bo", true)).contains("front of a queue")
+  expect broken_by(state => state.items.put("d2", spare)).contains("front of a queue")
+  expect broken_by(state => state.holds.remove(("dune", "1"))).contains("front of a queue")
+  expect broken_by(state => {
+    state.holds.remove(("dune", "1"))
+    set_hold(edit state, "3", "cy", true)
+  }).contains("front of a queue")
+
+  expect broken_by(state => {
+    state.items.put("d2", spare)
+    set_hold(edit state, "2", "bo", true)
+  }) == ""
+}
