@@ -40,29 +40,42 @@ pub fn overdue_days(due: time.Date, scanned_at: Moment, local: Zone) -> List<Spa
   days
 }
 
-// Returns whether the windows, which are in order of their starts, leave no gap in the day.
-fn covers(windows: [Span], day: Span) -> Bool {
-  proved require every i in 0..windows.size, j in i..windows.size {
-    windows[i].from <= windows[j].from
-  }
+// Counts the days in which downtime leaves no gap, in one pass over the days and the windows.
+fn count_waived(days: [Span], downtime: [Span]) -> Int {
+  claim result == days.count(day => is_down_throughout(day, downtime))
 
-  claim result == is_down_throughout(day, windows)
+  (sorted_days, windows) = (days.sorted_by(day => day.from), downtime.sorted_by(it => it.from))
 
-  var reached = day.from
-  for at, window in windows {
-    invariant reached >= day.from
+  // The kiosk is down from the start of the day until `reached`. The windows before `next` have all
+  // ended by then.
+  var reached = (sorted_days.first() else return 0).from, next = 0, waived = 0
+  for done, day in sorted_days {
+    invariant 0 <= next <= windows.size
+    invariant waived == sorted_days[..done].count(it => is_down_throughout(it, downtime))
+    invariant every passed in windows[..next] { passed.until <= reached }
     invariant every moment: Moment {
-      if day.from <= moment < reached { is_down(moment, windows) }
+      if sorted_days[max(done - 1, 0)].from <= moment < reached { is_down(moment, downtime) }
     }
 
-    invariant every earlier in windows[..at] { earlier.until <= reached }
+    reached = max(reached, day.from)
+    while next < windows.size and windows[next].from <= reached {
+      invariant 0 <= next <= windows.size and reached >= day.from
+      invariant every passed in windows[..next] { passed.until <= reached }
+      invariant every moment: Moment {
+        if day.from <= moment < reached { is_down(moment, downtime) }
+      }
 
-    if window.from > reached { break }
-    reached = max(reached, window.until)
+      reached = max(reached, windows[next].until)
+      next += 1
+    }
+
+    prove not is_down(reached, windows)
+    prove not is_down(reached, downtime)
+    prove (reached >= day.until) == is_down_throughout(day, downtime)
+    if reached >= day.until { waived += 1 }
   }
 
-  prove not is_down(reached, windows)
-  reached >= day.until
+  waived
 }
 
 // Works out the fine for some overdue days. The windows may be in any order, and may overlap.
@@ -78,8 +91,7 @@ pub fn assess(terms: Terms, days: [Span], downtime: [Span]) -> Fine {
   // Nobody pays if the kiosk was out of service for as long as the book was overdue.
   claim if every day in days { is_down_throughout(day, downtime) } { result.charged == 0 }
 
-  windows = downtime.sorted_by(window => window.from)
-  waived_days = days.count(day => covers(windows, day))
+  waived_days = count_waived(days, downtime)
   charged = min(terms.daily_fine * (days.size - waived_days), terms.cap)
   unwaived = min(terms.daily_fine * days.size, terms.cap)
   Fine { overdue_days: days.size, waived_days, charged, waived: unwaived - charged }
