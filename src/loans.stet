@@ -12,8 +12,8 @@ import ./catalog { named_by }
 import ./fines { Fine, Terms }
 import ./holds
 import ./paging { Page, Wanted }
-import ./stamps { Stamp }
-import ./state { Code, database, Loan, LoanKey, State }
+import ./stamps { comes_before, first_of, Stamp }
+import ./state { Code, database, Loan, LoanKey, ScanKey, State }
 
 pub fn add_routes(edit router: http.Router<Text>) {
   router.write("POST /loans", add_loan)
@@ -22,8 +22,39 @@ pub fn add_routes(edit router: http.Router<Text>) {
 }
 
 fn first_scan_after(state: State, barcode: Str, moment: Moment) -> Stamp? {
-  later = state.scans.all_by(it => it.item).under(barcode).after((barcode, moment)).to_list()
-  later.map(((key, scan)) => scan.stamp(key)).min()
+  claim if result is some(first) {
+    state.scans.row((first.kiosk, first.sequence)) is some(scan)
+      and scan.item == barcode
+      and scan.scanned_at == first.scanned_at
+      and moment < scan.scanned_at
+  }
+
+  claim every key: ScanKey {
+    if state.scans.row(key) is some(scan) and scan.item == barcode and moment < scan.scanned_at {
+      result is some(first) and not comes_before(scan.stamp(key), first)
+    }
+  }
+
+  scans = state.scans.all_with_key(it => it.item, barcode).to_list()
+  var so_far: Stamp? = none
+  for done, (key, scan) in scans {
+    invariant if so_far is some(first) {
+      state.scans.row((first.kiosk, first.sequence)) is some(found)
+        and found.item == barcode
+        and found.scanned_at == first.scanned_at
+        and moment < found.scanned_at
+    }
+
+    invariant every (seen_key, seen) in scans[..done] {
+      if moment < seen.scanned_at {
+        so_far is some(first) and not comes_before(seen.stamp(seen_key), first)
+      }
+    }
+
+    if moment < scan.scanned_at { so_far = first_of(so_far, scan.stamp(key)) }
+  }
+
+  so_far
 }
 
 // Starts a loan. The item's last loan needn't have been returned, since its scan may still be
@@ -36,6 +67,8 @@ pub fn start_loan(
   lent_at: Moment,
   due: time.Date,
 ) -> Loan {
+  claim if succeeds and (old state).has_right_returns() { state.has_right_returns() }
+
   item = named_by("item", state.items.get(barcode))
   _ = named_by("patron", state.patrons.get(patron))
   terms = state.classes.get(item.class) else panic("a class is never removed")

@@ -27,6 +27,18 @@ const clock_allowance = 5m
 pub type Outcome = recorded | duplicate | conflict | in_future
 
 pub fn record_scan(edit state: State, edit tx: Tx, key: ScanKey, scan: Scan) -> Outcome {
+  claim if (old state).has_right_returns() { state.has_right_returns() }
+  claim state.keeps_loans_of(old state)
+
+  // A number that's been seen changes nothing, and any other is kept unless it's from the future.
+  claim (result is :recorded)
+    == ((old state).scans.row(key) is none and scan.scanned_at <= scan.received_at + 5m)
+  claim if result is :recorded {
+    state.scans.row(key) == scan
+  } else {
+    identical(state, old state) and identical(tx, old tx)
+  }
+
   if state.scans.get(key) is some(seen) {
     is_same = seen.item == scan.item and seen.scanned_at == scan.scanned_at
     return if is_same { :duplicate } else { :conflict }
@@ -63,7 +75,11 @@ fn post_batch(caller: SignedIn<Text>, request: Request, batch: Batch) -> Respons
   database.write(request, caller, (state, tx) => {
     kiosk = api_keys.team_of(tx.members, caller) else fail error.forbidden()
     var results = List<Receipt>()
+    spec at_first = state
     for sent in batch.scans {
+      invariant state.keeps_loans_of(at_first)
+      invariant if at_first.has_right_returns() { state.has_right_returns() }
+
       scan = Scan { item: sent.item, scanned_at: sent.scanned_at, received_at: tx.now }
       outcome = record_scan(edit state, edit tx, (kiosk, sent.sequence), scan)
       results.push(Receipt { sequence: sent.sequence, outcome })

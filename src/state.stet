@@ -4,7 +4,7 @@ import time
 import server/saved_state { Tx }
 import server/store
 import ./fines { Span, Terms }
-import ./stamps { Stamp }
+import ./stamps { comes_before, Stamp }
 
 // An id that staff choose, such as a barcode or a card number. It's safe in a URL's path.
 pub type Code = Text where is_code(it), "must be 1 to 64 letters, digits, hyphens or underscores"
@@ -70,10 +70,10 @@ pub fn Scan.stamp(self, key: ScanKey) -> Stamp {
   Stamp { scanned_at: @scanned_at, kiosk: key.0, sequence: key.1 }
 }
 
-pub data ScanIndexes { item: store.Index<(Text, Moment)> }
+pub data ScanIndexes { item: store.Index<Text> }
 
 pub ScanIndexes is store.Indexes<ScanKey, Scan> {
-  fn add_keys(edit self, _key: ScanKey, scan: Scan) { @item.add((scan.item, scan.scanned_at)) }
+  fn add_keys(edit self, _key: ScanKey, scan: Scan) { @item.add(scan.item) }
 }
 
 // A hold's key is its title and an id. Ids rise, so a title's holds are in the order of its queue.
@@ -125,7 +125,9 @@ pub State is saved_state.Stored {
       and items.all_changes(before.items, (_, _, row) => row is not none)
       and patrons.all_changes(before.patrons, (_, _, row) => row is not none)
       and kiosks.all_changes(before.kiosks, (_, _, row) => row is not none)
-    tx.guard_rule("the catalog's rows stay, since others refer to them", catalog_stays)
+    kept_catalog_stays =
+      tx.keeps_rule("the catalog's rows stay, since others refer to them", catalog_stays)
+    proved require kept_catalog_stays
 
     loans_are_fixed = loans.all_changes(before.loans, (_, earlier, later) => {
       was = earlier else return true
@@ -135,17 +137,22 @@ pub State is saved_state.Stored {
         and loan.terms == was.terms
     })
 
-    tx.guard_rule("a loan keeps its patron, its due date and its terms", loans_are_fixed)
+    kept_loans_are_fixed =
+      tx.keeps_rule("a loan keeps its patron, its due date and its terms", loans_are_fixed)
+    proved require kept_loans_are_fixed
 
     scans_are_fixed = scans.all_old_rows(before.scans, _ => false)
-    tx.guard_rule("a scan is never replaced or removed", scans_are_fixed)
+    kept_scans_are_fixed = tx.keeps_rule("a scan is never replaced or removed", scans_are_fixed)
+    proved require kept_scans_are_fixed
 
     returns_stand = loans.all_changes(before.loans, (_, earlier, later) => {
       was = earlier?.returned else return true
       later?.returned is some(stamp) and stamp <= was
     })
 
-    tx.guard_rule("a loan's return only ever moves to an earlier scan", returns_stand)
+    kept_returns_stand =
+      tx.keeps_rule("a loan's return only ever moves to an earlier scan", returns_stand)
+    proved require kept_returns_stand
 
     out_matches = items.all_changes(before.items, (barcode, _, _) => after.knows_if_out(barcode))
       and loans.all_changes(before.loans, ((barcode, _), _, _) => after.knows_if_out(barcode))
@@ -155,7 +162,8 @@ pub State is saved_state.Stored {
       not (earlier?.is_ready == true and later?.is_ready == false)
     })
 
-    tx.guard_rule("a ready hold never goes back to waiting", ready_stays)
+    kept_ready_stays = tx.keeps_rule("a ready hold never goes back to waiting", ready_stays)
+    proved require kept_ready_stays
 
     queues_are_fair = holds.all_changes(
       before.holds,
@@ -170,6 +178,11 @@ pub State is saved_state.Stored {
       "the holds at the front of a queue are ready, one for each free copy",
       queues_are_fair,
     )
+
+    // This one is about every row, so it's proved and never run.
+    if not tx.skips_proof {
+      proved require if before.has_right_returns() { after.has_right_returns() }
+    }
   }
 }
 
@@ -187,8 +200,57 @@ fn State.is_queue_fair(self, title: Str) -> Bool {
   @holds.all().under(title).before(first_waiting).count() == ready
 }
 
+// Whether a scan is of a loan's item, after it was lent and no later than the item's next loan.
+pub spec fn State.is_during(self, scan: Scan, loan: LoanKey) -> Bool {
+  scan.item == loan.0 and loan.1 < scan.scanned_at and every other: LoanKey {
+    if other.0 == loan.0 and loan.1 < other.1 < scan.scanned_at { @loans.row(other) is none }
+  }
+}
+
+// Each loan's return is the first, in scan order, of the scans that were made during it. That
+// leaves no part for the order in which they arrived.
+pub spec fn State.has_right_returns(self) -> Bool {
+  (every key: LoanKey {
+    if @loans.row(key)?.returned is some(first) {
+      @scans.row((first.kiosk, first.sequence)) is some(scan)
+        and scan.scanned_at == first.scanned_at
+        and @is_during(scan, key)
+    }
+  })
+    and every key: LoanKey, scan_key: ScanKey {
+      if @loans.row(key) is some(loan)
+          and @scans.row(scan_key) is some(scan)
+          and @is_during(scan, key) {
+        loan.returned is some(first) and not comes_before(scan.stamp(scan_key), first)
+      }
+    }
+}
+
+pub proof fn new_state_has_right_returns() { claim State {}.has_right_returns() }
+
+// Two histories that recorded the same loans and scans agree on every return.
+pub proof fn order_of_arrival_is_ignored(a: State, b: State, key: LoanKey) {
+  require a.has_right_returns() and b.has_right_returns()
+  require every scan: ScanKey { a.scans.row(scan) == b.scans.row(scan) }
+  require every loan: LoanKey { (a.loans.row(loan) is none) == (b.loans.row(loan) is none) }
+
+  claim a.loans.row(key)?.returned == b.loans.row(key)?.returned
+}
+
 // Returns the item's last loan, or the last that began before a given time.
 pub fn State.last_loan(self, barcode: Str, before: Moment? = none) -> (LoanKey, Loan)? {
+  claim if result is some((key, loan)) {
+    key.0 == barcode and @loans.row(key) == loan and (before is not some(end) or key.1 < end)
+  }
+
+  claim every key: LoanKey {
+    if key.0 == barcode
+        and @loans.row(key) is not none
+        and (before is not some(end) or key.1 < end) {
+      result is some((last, _)) and key.1 <= last.1
+    }
+  }
+
   var loans = @loans.all().under(barcode)
   if before is some(moment) { loans = loans.before((barcode, moment)) }
   loans.reversed().limit(1).to_list().first()
@@ -196,3 +258,14 @@ pub fn State.last_loan(self, barcode: Str, before: Moment? = none) -> (LoanKey, 
 
 // This includes the copies that are kept for ready holds.
 pub fn State.free_copies(self, title: Str) -> Int { @items.count_by(it => it.free, title) }
+
+// Whether every loan of an earlier State is still here on the same terms, and returned no later.
+pub spec fn State.keeps_loans_of(self, earlier: State) -> Bool {
+  every key: LoanKey {
+    if earlier.loans.row(key) is some(was) {
+      @loans.row(key) is some(loan)
+        and loan == Loan { ..was, returned: loan.returned }
+        and (was.returned is not some(first) or (loan.returned is some(stamp) and stamp <= first))
+    }
+  }
+}
