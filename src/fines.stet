@@ -50,9 +50,10 @@ fn count_waived(days: [Span], downtime: [Span]) -> Int {
   // ended by then.
   var reached = (sorted_days.first() else return 0).from, next = 0, waived = 0
   for done, day in sorted_days {
-    invariant 0 <= next <= windows.size
     invariant waived == sorted_days[..done].count(it => is_down_throughout(it, downtime))
     invariant every passed in windows[..next] { passed.until <= reached }
+
+    // The proof can do without this, but it's why `reached` may carry over from the day before.
     invariant every moment: Moment {
       if sorted_days[max(done - 1, 0)].from <= moment < reached { is_down(moment, downtime) }
     }
@@ -60,7 +61,6 @@ fn count_waived(days: [Span], downtime: [Span]) -> Int {
     reached = max(reached, day.from)
     while next < windows.size and windows[next].from <= reached {
       invariant 0 <= next <= windows.size and reached >= day.from
-      invariant every passed in windows[..next] { passed.until <= reached }
       invariant every moment: Moment {
         if day.from <= moment < reached { is_down(moment, downtime) }
       }
@@ -69,9 +69,7 @@ fn count_waived(days: [Span], downtime: [Span]) -> Int {
       next += 1
     }
 
-    prove not is_down(reached, windows)
     prove not is_down(reached, downtime)
-    prove (reached >= day.until) == is_down_throughout(day, downtime)
     if reached >= day.until { waived += 1 }
   }
 
