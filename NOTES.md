@@ -3,7 +3,7 @@
 ## Open questions about the spec
 - **How much of a day has to be downtime for it to be waived?** All of it, from midnight to midnight. On the day of the return, it's from midnight to the scan. A shorter outage waives nothing.
 - **What if a kiosk reuses a sequence number for a different scan?** "Applied once" and "any order gives the same fines" then disagree. The first to arrive stands, and the other is reported as a `conflict`, and logged.
-- **What if a class's fine or cap changes?** A loan keeps those that its item's class had when the loan was recorded.
+- **What if a class's fine or cap changes?** A loan keeps those that its item's class had when the loan was recorded, even if the new cap is lower.
 - **What if an earlier scan arrives after a patron has been mailed?** They stay ready. The copies are dealt out again in scan order, so the mail names the title and not the copy.
 
 ## Rules that must always hold
@@ -14,3 +14,19 @@
 5. Nobody jumps the hold queue, and copies go to it in order of scan time, kiosk id and sequence number.
 6. When my hold is ready I'm mailed, and a copy is kept for me.
 7. A kiosk's key can only post that kiosk's scans, and only staff can see or change anything else.
+
+## Other rules
+- A book is on time through the midnight that ends its due date. Each calendar day that's begun after that is overdue, whether or not the library is open.
+- Days are waived before the cap applies. The amount `waived` is what the patron saved, so it's 0 if the other days reach the cap.
+- A fine is never final. An earlier scan, or a change to the downtime, changes it, and changes the sheet for its day. Payments aren't recorded.
+- A loan has no fine until its return is scanned. To return books at the desk, register the desk as a kiosk. There are no renewals.
+- An item can be lent again before its scan arrives. The old loan is `unscanned` until then. A scan at the very instant of a new loan returns the old one.
+- A loan can't begin before its item's last loan began or was returned (409 `overlaps`), in the future, or before the year 2000.
+- Kiosks' clocks are trusted. A scan that returns no loan, such as one of an unknown barcode, is kept, and counts if its loan is recorded later.
+- Kiosk ids are compared as text, so `k10` comes before `k2`. A kiosk's sequence numbers have to carry on when it gets a new key.
+- A hold is on a title, and a patron has at most one on each. It never expires.
+- A hold is ready at once if there's a spare copy. Copies that were never lent go to the queue first, by barcode.
+- A patron can borrow any copy of a title if that leaves one for everybody ahead of them, and otherwise gets 409 `on_hold`. So the copy that's shown for a ready hold can change, as it does when an earlier hold is canceled.
+- A copy can't be moved to another title while a ready hold needs it. Nothing in the catalog can be deleted, so to withdraw a copy, move it to a title that's kept for that.
+- A notice is tried until it's sent or its hold ends. One whose address the relay refuses is tried again if the patron is saved within 30 days. After a crash, a mail can arrive twice.
+- An id or an item's barcode is 1 to 64 letters, digits, hyphens or underscores, and case matters. A daily fine or a cap is 0 to 1,000,000, with at most two decimal places.
