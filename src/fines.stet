@@ -33,6 +33,7 @@ pub fn overdue_days(due: time.Date, scanned_at: Moment, local: Zone) -> List<Spa
   while from < scanned_at {
     date = date.plus_days(1) else panic("no scan is from the far future")
     midnight = local.start_of_day(date)
+    if midnight <= from { continue }  // The clocks skipped a whole date.
     days.push(Span { from, until: min(midnight, scanned_at) })
     from = midnight
   }

@@ -83,3 +83,10 @@ test "a fine matches one that's counted hour by hour" (scanned: Hour, outages: L
   expect found.overdue_days == overdue.size and found.waived_days == overdue.size - charged.size
   expect found.charged.units == min(25 * charged.size, 200)
 }
+
+test "a date that the library's clocks skipped is neither overdue nor waived" {
+  // Samoa went from December 29 to December 31.
+  days = days_late("2011-12-28", at("2011-12-31T12:00:00+14:00"), "Pacific/Apia")
+  expect assess(terms, days, [])
+    == Fine { overdue_days: 2, waived_days: 0, charged: 0.50, waived: 0 }
+}
