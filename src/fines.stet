@@ -25,14 +25,96 @@ spec fn is_down_throughout(day: Span, downtime: [Span]) -> Bool {
   }
 }
 
-// Returns the days on which a book was overdue, by the library's own clocks. The first begins as
-// the due date ends, and the last is cut short at the scan.
+// Whether `moment` is when one of the dates after `due` begins, by the library's clocks.
+spec fn is_midnight_after(due: time.Date, moment: Moment, local: Zone) -> Bool {
+  any date: time.Date { due.is_before(date) and local.start_of_day(date) == moment }
+}
+
+// Whether no date after `due` begins partway through `day`. A Zone promises nothing about the
+// years 0 and 9999, in which no loan is overdue.
+spec fn has_no_midnight(day: Span, due: time.Date, local: Zone) -> Bool {
+  every date: time.Date {
+    if 0 < due.year and due.is_before(date) and date.year < 9999 {
+      not (day.from < local.start_of_day(date) < day.until)
+    }
+  }
+}
+
+proof fn dates_begin_in_order(first: time.Date, later: time.Date, local: Zone) {
+  require 0 < first.year and later.year < 9999 and not later.is_before(first)
+  claim local.start_of_day(first) <= local.start_of_day(later)
+
+  time.epoch_day_is_monotonic(later, first)
+}
+
+// Returns the days on which a book was overdue, by the library's own clocks.
 pub fn overdue_days(due: time.Date, scanned_at: Moment, local: Zone) -> List<Span> {
+  // The days run from the end of the due date to the scan, with no gap and no overlap.
+  claim if due.plus_days(1) is some(next) and local.start_of_day(next) < scanned_at {
+    not result.is_empty()
+      and result[0].from == local.start_of_day(next)
+      and result[result.size - 1].until == scanned_at
+  } else {
+    result.is_empty()
+  }
+
+  claim every i in 1..result.size { result[i].from == result[i - 1].until }
+  claim every day in result { day.from < day.until }
+
+  // They're divided at each midnight, and nowhere else.
+  claim every day in result { is_midnight_after(due, day.from, local) }
+  claim every day in result { has_no_midnight(day, due, local) }
+
   var days = List<Span>(), date = due.plus_days(1) else return []
   var from = local.start_of_day(date)
+  spec first = from
+  proof time.date_round_trip_from_day(time.epoch_day(due) + 1)
+  prove every other: time.Date {
+    if due.is_before(other) and not date.is_before(other) { other == date }
+  } by {
+    time.epoch_day_round_trip(other)
+  }
+
   while from < scanned_at {
+    invariant due.is_before(date) and is_midnight_after(due, from, local)
+    invariant every passed: time.Date {
+      if due.is_before(passed) and not date.is_before(passed) { local.start_of_day(passed) <= from }
+    }
+
+    invariant if days.is_empty() {
+      from == first
+    } else {
+      days[0].from == first
+        and first < scanned_at
+        and days[days.size - 1].until == min(from, scanned_at)
+    }
+
+    invariant every i in 1..days.size { days[i].from == days[i - 1].until }
+    invariant every day in days {
+      day.from < day.until and is_midnight_after(due, day.from, local)
+    }
+
+    invariant every day in days { has_no_midnight(day, due, local) }
+
+    proof time.date_round_trip_from_day(time.epoch_day(date) + 1)
     date = date.plus_days(1) else panic("no scan is from the far future")
     midnight = local.start_of_day(date)
+    prove every other: time.Date {
+      if time.epoch_day(other) == time.epoch_day(date) { other == date }
+    } by {
+      time.epoch_day_round_trip(other)
+      time.epoch_day_round_trip(date)
+    }
+
+    prove every later: time.Date {
+      if 0 < due.year and not later.is_before(date) and later.year < 9999 {
+        midnight <= local.start_of_day(later)
+      }
+    } by {
+      time.epoch_day_is_monotonic(due, date)
+      dates_begin_in_order(date, later, local)
+    }
+
     if midnight <= from { continue }  // The clocks skipped a whole date.
     days.push(Span { from, until: min(midnight, scanned_at) })
     from = midnight
