@@ -15,11 +15,11 @@ pub data Span { from: Moment, until: Moment }
 // `waived` is how much more the patron would have paid if there had been no downtime.
 pub data Fine is Json { overdue_days: Int, waived_days: Int, charged: Money, waived: Money }
 
-spec fn is_down(moment: Moment, downtime: [Span]) -> Bool {
+pub spec fn is_down(moment: Moment, downtime: [Span]) -> Bool {
   any window in downtime { window.from <= moment < window.until }
 }
 
-spec fn is_down_throughout(day: Span, downtime: [Span]) -> Bool {
+pub spec fn is_down_throughout(day: Span, downtime: [Span]) -> Bool {
   every moment: Moment {
     if day.from <= moment < day.until { is_down(moment, downtime) }
   }
@@ -59,7 +59,7 @@ pub fn overdue_days(due: time.Date, scanned_at: Moment, local: Zone) -> List<Spa
   }
 
   claim every i in 1..result.size { result[i].from == result[i - 1].until }
-  claim every day in result { day.from < day.until }
+  claim every day in result { result[0].from <= day.from < day.until <= scanned_at }
 
   // They're divided at each midnight, and nowhere else.
   claim every day in result { is_midnight_after(due, day.from, local) }
@@ -76,7 +76,7 @@ pub fn overdue_days(due: time.Date, scanned_at: Moment, local: Zone) -> List<Spa
   }
 
   while from < scanned_at {
-    invariant due.is_before(date) and is_midnight_after(due, from, local)
+    invariant first <= from and due.is_before(date) and is_midnight_after(due, from, local)
     invariant every passed: time.Date {
       if due.is_before(passed) and not date.is_before(passed) { local.start_of_day(passed) <= from }
     }

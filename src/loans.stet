@@ -9,7 +9,7 @@ import server/saved_state { Tx }
 import server/verbs { Verbs }
 import ./accounts { Clerk }
 import ./catalog { named_by }
-import ./fines { Fine, Terms }
+import ./fines { Fine, Span, Terms }
 import ./holds
 import ./paging { Page, Wanted }
 import ./stamps { comes_before, first_of, Stamp }
@@ -89,11 +89,94 @@ pub fn start_loan(
   loan
 }
 
+fn downtime_of(state: State, kiosk: Text) -> List<Span> {
+  claim every moment: Moment {
+    fines.is_down(moment, result) == state.was_down(kiosk, moment)
+  }
+
+  state.downtime.all().under(kiosk).values()
+}
+
 // Returns none until the loan's return has been scanned.
 pub fn fine_for(state: State, loan: Loan, local: Zone) -> Fine? {
+  claim (result is none) == (loan.returned is none)
+  claim if result is some(fine) and loan.returned is some(stamp) {
+    days = fines.overdue_days(loan.due, stamp.scanned_at, local)
+    Terms { daily_fine, cap } = loan.terms
+    fine.overdue_days == days.size
+      and fine.waived_days == days.count(day => state.was_down_throughout(stamp.kiosk, day))
+      and fine.charged == min(daily_fine * (fine.overdue_days - fine.waived_days), cap)
+      and fine.charged + fine.waived == min(daily_fine * fine.overdue_days, cap)
+  }
+
+  // Nobody pays more than the cap, or is paid for being late.
+  claim if result is some(fine) { 0 <= fine.charged <= loan.terms.cap and fine.waived >= 0 }
+
+  // Nobody pays if the book was on time, or the kiosk was down from then until it was scanned.
+  claim if result is some(fine)
+      and loan.returned is some(stamp)
+      and loan.due.plus_days(1) is some(next) {
+    late = Span { from: local.start_of_day(next), until: stamp.scanned_at }
+    if state.was_down_throughout(stamp.kiosk, late) { fine.charged == 0 }
+  }
+
+  // The library waives nothing for a kiosk that was never down, whatever the others did.
+  claim if result is some(fine) and loan.returned is some(stamp) {
+    if every moment: Moment { not state.was_down(stamp.kiosk, moment) } {
+      fine.waived_days == 0 and fine.waived == 0
+    }
+  }
+
   stamp = try loan.returned
   days = fines.overdue_days(loan.due, stamp.scanned_at, local)
-  fines.assess(loan.terms, days, state.downtime.all().under(stamp.kiosk).values())
+  downtime = downtime_of(state, stamp.kiosk)
+  prove every day in days {
+    fines.is_down_throughout(day, downtime) == state.was_down_throughout(stamp.kiosk, day)
+  }
+
+  proof count_same(
+    days,
+    day => fines.is_down_throughout(day, downtime),
+    day => state.was_down_throughout(stamp.kiosk, day),
+  )
+  prove every day in days {
+    if state.was_down_throughout(stamp.kiosk, day) { state.was_down(stamp.kiosk, day.from) }
+  }
+
+  proof count_range(days, day => state.was_down_throughout(stamp.kiosk, day))
+  fines.assess(loan.terms, days, downtime)
+}
+
+// Two histories that have the same loans, scans and downtime agree on every fine. The scans may
+// have arrived in any order, and the downtime may have been entered as different windows.
+pub proof fn fines_ignore_order_of_arrival(a: State, b: State, key: LoanKey, local: Zone) {
+  require a.has_right_returns() and b.has_right_returns() and a.has_scans_of(b)
+  require every loan: LoanKey { a.loans.row(loan)?.due == b.loans.row(loan)?.due }
+  require a.loans.row(key)?.terms == b.loans.row(key)?.terms
+  require every kiosk: Text, moment: Moment {
+    a.was_down(kiosk, moment) == b.was_down(kiosk, moment)
+  }
+
+  claim if a.loans.row(key) is some(in_a) and b.loans.row(key) is some(in_b) {
+    if fine_for(a, in_a, local) returns first and fine_for(b, in_b, local) returns second {
+      first == second
+    }
+  }
+
+  state.order_of_arrival_is_ignored(a, b, key)
+  if a.loans.row(key) is some(loan) and loan.returned is some(stamp) {
+    if fines.overdue_days(loan.due, stamp.scanned_at, local) returns days {
+      prove every day in days {
+        a.was_down_throughout(stamp.kiosk, day) == b.was_down_throughout(stamp.kiosk, day)
+      }
+
+      count_same(
+        days,
+        day => a.was_down_throughout(stamp.kiosk, day),
+        day => b.was_down_throughout(stamp.kiosk, day),
+      )
+    }
+  }
 }
 
 // An `unscanned` loan's item has been lent again, but no scan of its return has arrived.
@@ -111,6 +194,9 @@ data LoanView is Json {
 }
 
 fn view(state: State, key: LoanKey, loan: Loan, local: Zone) -> LoanView {
+  claim (result.item, result.lent_at) == key and result.patron == loan.patron
+  claim result.returned == loan.returned and result.fine == fine_for(state, loan, local)
+
   (item, lent_at) = key
   status: Status = if loan.returned is not none {
     :returned

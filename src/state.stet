@@ -228,13 +228,33 @@ pub spec fn State.has_right_returns(self) -> Bool {
 
 pub proof fn new_state_has_right_returns() { claim State {}.has_right_returns() }
 
+// Whether two States have the same scans, apart from when each of them arrived.
+pub spec fn State.has_scans_of(self, other: State) -> Bool {
+  every key: ScanKey {
+    @scans.row(key)?.item == other.scans.row(key)?.item
+      and @scans.row(key)?.scanned_at == other.scans.row(key)?.scanned_at
+  }
+}
+
 // Two histories that recorded the same loans and scans agree on every return.
 pub proof fn order_of_arrival_is_ignored(a: State, b: State, key: LoanKey) {
-  require a.has_right_returns() and b.has_right_returns()
-  require every scan: ScanKey { a.scans.row(scan) == b.scans.row(scan) }
+  require a.has_right_returns() and b.has_right_returns() and a.has_scans_of(b)
   require every loan: LoanKey { (a.loans.row(loan) is none) == (b.loans.row(loan) is none) }
 
   claim a.loans.row(key)?.returned == b.loans.row(key)?.returned
+}
+
+// Whether one of this kiosk's own windows of downtime has the moment.
+pub spec fn State.was_down(self, kiosk: Text, moment: Moment) -> Bool {
+  any key: (Text, Text) {
+    key.0 == kiosk and @downtime.row(key) is some(window) and window.from <= moment < window.until
+  }
+}
+
+pub spec fn State.was_down_throughout(self, kiosk: Text, span: Span) -> Bool {
+  every moment: Moment {
+    if span.from <= moment < span.until { @was_down(kiosk, moment) }
+  }
 }
 
 // Returns the item's last loan, or the last that began before a given time.
