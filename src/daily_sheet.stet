@@ -7,8 +7,10 @@ import server/http { Request, Response }
 import server/sheets
 import server/verbs { Verbs }
 import ./accounts { Clerk }
-import ./loans
-import ./state { database, State }
+import ./fines { Fine }
+import ./loans { fine_for }
+import ./stamps { is_earlier }
+import ./state { database, Loan, LoanKey, Patron, State }
 
 pub fn add_routes(edit router: http.Router<Text>) { router.read("GET /fines/:date", download) }
 
@@ -34,25 +36,94 @@ const columns: List<(Text, csv.ColumnFormat)> = [
   ("waived", :general),
 ]
 
-// Has a row for each overdue loan whose return was scanned on that date, in scan order.
+spec fn is_returned_between(loan: Loan, from: Moment, until: Moment?) -> Bool {
+  loan.returned is some(stamp)
+    and from <= stamp.scanned_at
+    and (until is not some(end) or stamp.scanned_at < end)
+}
+
+fn returns_between(state: State, from: Moment, until: Moment?) -> List<(LoanKey, Loan)> {
+  claim every (key, loan) in result {
+    state.loans.row(key) == loan and is_returned_between(loan, from, until)
+  }
+
+  claim every key: LoanKey {
+    if state.loans.row(key) is some(loan) and is_returned_between(loan, from, until) {
+      any (listed, _) in result { listed == key }
+    }
+  }
+
+  var returns = state.loans.all_by(it => it.returned).from(from)
+  if until is some(end) { returns = returns.before(end) }
+  returns.to_list()
+}
+
+// A row of the sheet.
+data Entry { key: LoanKey, loan: Loan, fine: Fine }
+
+// Returns the overdue loans whose return was scanned in that time, in scan order.
+fn entries_between(state: State, from: Moment, until: Moment?, local: Zone) -> List<Entry> {
+  claim every entry in result {
+    state.loans.row(entry.key) == entry.loan
+      and is_returned_between(entry.loan, from, until)
+      and entry.fine.overdue_days > 0
+  }
+
+  claim every entry in result {
+    if fine_for(state, entry.loan, local) returns fine { fine == entry.fine }
+  }
+
+  // No fine or waiver is left out.
+  claim every key: LoanKey {
+    if state.loans.row(key) is some(loan)
+        and is_returned_between(loan, from, until)
+        and fine_for(state, loan, local) returns some(fine) {
+      fine.overdue_days == 0 or any entry in result { entry.key == key }
+    }
+  }
+
+  returns = returns_between(state, from, until)
+  var entries = List<Entry>()
+  for done, (key, loan) in returns {
+    invariant every entry in entries {
+      state.loans.row(entry.key) == entry.loan
+        and is_returned_between(entry.loan, from, until)
+        and entry.fine.overdue_days > 0
+    }
+
+    invariant every entry in entries {
+      if fine_for(state, entry.loan, local) returns fine { fine == entry.fine }
+    }
+
+    invariant every (seen_key, seen) in returns[..done] {
+      if fine_for(state, seen, local) returns some(fine) {
+        fine.overdue_days == 0 or any entry in entries { entry.key == seen_key }
+      }
+    }
+
+    fine = fine_for(state, loan, local) else panic("a returned loan has a fine")
+    if fine.overdue_days > 0 { entries.push(Entry { key, loan, fine }) }
+  }
+
+  entries.sort_with((a, b) => is_earlier(a.loan.returned, b.loan.returned))
+  entries
+}
+
+// Has a row for each overdue loan whose return was scanned on that date.
 fn sheet_for(state: State, date: time.Date, local: Zone) -> csv.Writer {
   var sheet = csv.Writer.for_people(',', columns.map(column => column.1))
   sheet.write_row(columns.map(column => column.0))
 
-  var returns = state.loans.all_by(it => it.returned).from(local.start_of_day(date))
-  if date.plus_days(1) is some(next) { returns = returns.before(local.start_of_day(next)) }
-  for row in take returns {
-    loan = row.value()
-    stamp = loan.returned else panic("the index has only returned loans")
-    fine = loans.fine_for(state, loan, local) else panic("a returned loan has a fine")
-    if fine.overdue_days == 0 { continue }
-
+  until = date.plus_days(1).map(next => local.start_of_day(next))
+  for entry in entries_between(state, local.start_of_day(date), until, local) {
+    Entry { key, loan, fine } = entry
+    stamp = loan.returned else panic("only a returned loan has a fine")
     patron = state.patrons.get(loan.patron) else panic("a patron is never removed")
     sheet.write_row([
       local.format("%Y-%m-%d %H:%M:%S", stamp.scanned_at),
       stamp.kiosk,
       "{stamp.sequence}",
-      row.key().0,
+      key.0,
       loan.patron,
       patron.name,
       "{loan.due}",

@@ -21,6 +21,11 @@ pub fn first_of(so_far: Stamp?, arrived: Stamp) -> Stamp {
   if so_far is some(first) and first < arrived { first } else { arrived }
 }
 
+// The order of returns, in which none comes first.
+pub fn is_earlier(a: Stamp?, b: Stamp?) -> Bool {
+  b is some(second) and (a is not some(first) or first < second)
+}
+
 // A copy that isn't out. `returned` is none if it has never been lent.
 pub data FreeCopy is Json { item: Text, returned: Stamp? }
 
@@ -34,8 +39,6 @@ pub fn in_scan_order(copies: [FreeCopy]) -> List<FreeCopy> {
   }
 
   var sorted = copy copies
-  sorted.sort_with(
-    (a, b) => b.returned is some(second) and (a.returned is not some(first) or first < second)
-  )
+  sorted.sort_with((a, b) => is_earlier(a.returned, b.returned))
   sorted
 }

@@ -47,16 +47,14 @@ pub type LoanKey = (Text, Moment)
 pub data Loan { patron: Code, due: time.Date, terms: Terms, returned: Stamp? = none }
 
 pub data LoanIndexes {
-  patron: store.Index<(Text, Moment)>,         // by patron and the time that it was lent
-  returned: store.Index<(Moment, Text, Int)>,  // in scan order
+  patron: store.Index<(Text, Moment)>,  // by patron and the time that it was lent
+  returned: store.Index<Moment>,        // by the time of the scan
 }
 
 pub LoanIndexes is store.Indexes<LoanKey, Loan> {
   fn add_keys(edit self, key: LoanKey, loan: Loan) {
     @patron.add((loan.patron, key.1))
-    if loan.returned is some(stamp) {
-      @returned.add((stamp.scanned_at, stamp.kiosk, stamp.sequence))
-    }
+    if loan.returned is some(stamp) { @returned.add(stamp.scanned_at) }
   }
 }
 
