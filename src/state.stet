@@ -139,6 +139,17 @@ pub State is saved_state.Stored {
       tx.keeps_rule("a loan keeps its patron, its due date and its terms", loans_are_fixed)
     proved require kept_loans_are_fixed
 
+    terms_are_right = loans.all_changes(before.loans, ((barcode, _), earlier, later) => {
+      if earlier is not none { return true }
+      items.get(barcode) is some(item)
+        and classes.get(item.class) is some(terms)
+        and later?.terms == terms
+    })
+
+    kept_terms_are_right =
+      tx.keeps_rule("a new loan has the terms of its item's class", terms_are_right)
+    proved require kept_terms_are_right
+
     scans_are_fixed = scans.all_old_rows(before.scans, _ => false)
     kept_scans_are_fixed = tx.keeps_rule("a scan is never replaced or removed", scans_are_fixed)
     proved require kept_scans_are_fixed
@@ -277,13 +288,15 @@ pub fn State.last_loan(self, barcode: Str, before: Moment? = none) -> (LoanKey, 
 // This includes the copies that are kept for ready holds.
 pub fn State.free_copies(self, title: Str) -> Int { @items.count_by(it => it.free, title) }
 
-// Whether every loan of an earlier State is still here on the same terms, and returned no later.
+// Whether this has just the loans of an earlier State, on the same terms, and returned no later.
 pub spec fn State.keeps_loans_of(self, earlier: State) -> Bool {
   every key: LoanKey {
     if earlier.loans.row(key) is some(was) {
       @loans.row(key) is some(loan)
         and loan == Loan { ..was, returned: loan.returned }
         and (was.returned is not some(first) or (loan.returned is some(stamp) and stamp <= first))
+    } else {
+      @loans.row(key) is none
     }
   }
 }

@@ -8,6 +8,8 @@ fn stamp_at(n: Int) -> Stamp { Stamp { scanned_at: hour(n), kiosk: "north", sequ
 fn sample() -> State {
   var state = State {}
   terms = Terms { daily_fine: 0.25, cap: 2 }
+  state.classes.put("book", terms)
+  state.classes.put("dvd", Terms { daily_fine: 1, cap: 20 })
   state.titles.put("dune", Title { name: "Dune" })
   state.items.put("d1", Item { title: "dune", class: "book" })
   loan = Loan { patron: "di", due: time.date(hour(0)), terms, returned: stamp_at(5) }
@@ -41,6 +43,23 @@ test "the catalog, loans and scans can't be rewritten" {
   expect broken_by(state => edit_loan(edit state, loan => loan.terms.cap = 9))
     .contains("a loan keeps")
   expect broken_by(state => state.scans.remove(("north", 1))).contains("a scan is never")
+}
+
+// Records a loan at hour 6, which has already been returned.
+fn add_past_loan(edit state: State, barcode: Str, class: Str) {
+  terms = state.classes.get(class) else panic("the sample has that class")
+  loan = Loan { patron: "di", due: time.date(hour(6)), terms, returned: stamp_at(7) }
+  state.loans.put((barcode, hour(6)), loan)
+}
+
+test "a new loan can't have another class's terms" {
+  expect broken_by(state => add_past_loan(edit state, "d1", "dvd")).contains("item's class")
+  expect broken_by(state => add_past_loan(edit state, "d9", "book")).contains("item's class")
+  expect broken_by(state => {
+    state.holds.remove(("dune", "1"))
+    state.holds.remove(("dune", "2"))
+    add_past_loan(edit state, "d1", "book")
+  }) == ""
 }
 
 test "a return can only move to an earlier scan" {
