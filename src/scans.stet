@@ -24,9 +24,9 @@ pub fn add_routes(edit router: http.Router<Text>) {
 const clock_allowance = 5m
 
 // A `conflict` is a different scan under a sequence number that's already been seen.
-pub type Outcome = recorded | duplicate | conflict | in_future
+type Outcome = recorded | duplicate | conflict | in_future
 
-pub fn record_scan(edit state: State, edit tx: Tx, key: ScanKey, scan: Scan) -> Outcome {
+fn record_scan(edit state: State, edit tx: Tx, key: ScanKey, scan: Scan) -> Outcome {
   claim if (old state).has_right_returns() { state.has_right_returns() }
   claim state.keeps_loans_of(old state)
 
@@ -34,9 +34,20 @@ pub fn record_scan(edit state: State, edit tx: Tx, key: ScanKey, scan: Scan) -> 
   claim (result is :recorded)
     == ((old state).scans.row(key) is none and scan.scanned_at <= scan.received_at + 5m)
   claim if result is :recorded {
-    state.scans.row(key) == scan
+    state.scans.row(key) == scan and state.scans.differs_only_at(old state.scans, key)
   } else {
     identical(state, old state) and identical(tx, old tx)
+  }
+
+  claim if (old state).scans.row(key) is some(seen) {
+    result
+      == if seen.item == scan.item and seen.scanned_at == scan.scanned_at {
+        :duplicate
+      } else {
+        :conflict
+      }
+  } else {
+    result is :recorded | :in_future
   }
 
   if state.scans.get(key) is some(seen) {
@@ -70,29 +81,92 @@ data Batch is Json { scans: SentScans }
 data Receipt is Json { sequence: Sequence, outcome: Outcome }
 data Receipts is Json { results: List<Receipt> }
 
-// The key says which kiosk this is, so a kiosk can't post as another.
+// Whether this very scan is saved, under this kiosk and its number.
+spec fn is_kept(state: State, kiosk: Text, sent: SentScan) -> Bool {
+  state.scans.row((kiosk, sent.sequence)) is some(scan)
+    and scan.item == sent.item
+    and scan.scanned_at == sent.scanned_at
+}
+
+// Whether a scan's outcome tells its kiosk the truth, given the State before and after its batch.
+spec fn is_truthful(
+  outcome: Outcome,
+  sent: SentScan,
+  kiosk: Text,
+  before: State,
+  after: State,
+  now: Moment,
+) -> Bool {
+  match outcome {
+    :recorded => is_kept(after, kiosk, sent) and before.scans.row((kiosk, sent.sequence)) is none
+    :duplicate => is_kept(after, kiosk, sent)
+    :conflict =>
+      after.scans.row((kiosk, sent.sequence)) is not none and not is_kept(after, kiosk, sent)
+    :in_future => sent.scanned_at > now + 5m
+  }
+}
+
+// Whether every scan of `before` is still there, and each new one is one of `sent`, from `kiosk`.
+spec fn adds_only(sent: [SentScan], kiosk: Text, before: State, after: State) -> Bool {
+  every key: ScanKey {
+    after.scans.row(key) == before.scans.row(key)
+      or (before.scans.row(key) is none
+        and key.0 == kiosk
+        and any scan in sent { scan.sequence == key.1 and is_kept(after, kiosk, scan) })
+  }
+}
+
+// The caller's key says which kiosk this is, so a kiosk can't post as another.
+fn record_batch(
+  edit state: State,
+  edit tx: Tx,
+  caller: SignedIn<Text>,
+  scans: [SentScan],
+) -> List<Receipt> {
+  claim succeeds == (api_keys.team_of((old tx).members, caller) is not none)
+  claim if succeeds and api_keys.team_of((old tx).members, caller) is some(kiosk) {
+    result.size == scans.size
+      and adds_only(scans, kiosk, old state, state)
+      and every i, sent in scans {
+        result[i].sequence == sent.sequence
+          and is_truthful(result[i].outcome, sent, kiosk, old state, state, (old tx).now)
+      }
+  }
+
+  kiosk = api_keys.team_of(tx.members, caller) else fail error.forbidden()
+  var results = List<Receipt>()
+  now = tx.now
+  spec at_first = state
+  for done, sent in scans {
+    invariant state.keeps_loans_of(at_first)
+    invariant if at_first.has_right_returns() { state.has_right_returns() }
+    invariant results.size == done and adds_only(scans, kiosk, at_first, state)
+    invariant every i in 0..done {
+      results[i].sequence == scans[i].sequence
+        and is_truthful(results[i].outcome, scans[i], kiosk, at_first, state, now)
+    }
+
+    scan = Scan { item: sent.item, scanned_at: sent.scanned_at, received_at: now }
+    outcome = record_scan(edit state, edit tx, (kiosk, sent.sequence), scan)
+    results.push(Receipt { sequence: sent.sequence, outcome })
+  }
+
+  refused = results.count(result => result.outcome is :conflict | :in_future)
+  if refused > 0 {
+    tx.log_after_commit("refused {refused} scans: check the clock and the counter of kiosk {kiosk}")
+  }
+
+  results
+}
+
 fn post_batch(caller: SignedIn<Text>, request: Request, batch: Batch) -> Response {
+  claim before record_batch(_, _, by, scans) { identical(by, caller) and scans == batch.scans }
+  claim before http.json_of<Receipts>(_, reply) {
+    any record_batch returned results { results == reply.results }
+  }
+
   database.write(request, caller, (state, tx) => {
-    kiosk = api_keys.team_of(tx.members, caller) else fail error.forbidden()
-    var results = List<Receipt>()
-    spec at_first = state
-    for sent in batch.scans {
-      invariant state.keeps_loans_of(at_first)
-      invariant if at_first.has_right_returns() { state.has_right_returns() }
-
-      scan = Scan { item: sent.item, scanned_at: sent.scanned_at, received_at: tx.now }
-      outcome = record_scan(edit state, edit tx, (kiosk, sent.sequence), scan)
-      results.push(Receipt { sequence: sent.sequence, outcome })
-    }
-
-    refused = results.count(result => result.outcome is :conflict | :in_future)
-    if refused > 0 {
-      tx.log_after_commit(
-        "refused {refused} scans: check the clock and the counter of kiosk {kiosk}"
-      )
-    }
-
-    http.json_of(200, Receipts { results })
+    http.json_of(200, Receipts { results: record_batch(edit state, edit tx, caller, batch.scans) })
   })
 }
 

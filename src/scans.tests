@@ -1,5 +1,6 @@
+import json
 import tasks
-import server/scenarios { Reply, TestClient, anonymous, checkpoint }
+import server/scenarios { Reply, TestClient, anonymous, checkpoint, power_loss, start }
 import ./scene { add_kiosk, february, lend, post_scans, scan, stock_library, with_server }
 
 fn outcomes(reply: Reply) -> List<Text> {
@@ -76,6 +77,34 @@ test "a scan from the future is refused, and the rest of its batch isn't" with s
     ]
     expect outcomes(post_scans(north, batch)) == ["in_future", "recorded"]
     expect outcomes(post_scans(north, [scan(1, "d1", "12T09:00")])) == ["recorded"]
+  })
+}
+
+test "a scan's time is kept exactly, so it's still a duplicate after a power loss" with scenarios {
+  with_server(() => {
+    north = add_kiosk(stock_library(), "north")
+    at = each("2027-02-12T09:00:00.123456789Z", "2027-02-12T09:00:00+05:45", "0001-01-01T00:00:00Z")
+    batch = [
+      json.object().put("sequence", Int.max_value()).put("item", "").put("scanned_at", at).finish(),
+    ]
+    expect outcomes(post_scans(north, batch)) == ["recorded"]
+    power_loss()
+    start([])
+    expect outcomes(post_scans(north, batch)) == ["duplicate"]
+  })
+}
+
+test "a batch that's malformed or too long is refused whole" with scenarios {
+  with_server(() => {
+    staff = stock_library()
+    batch: List<Text> = if each(true, false) {
+      [scan(1, "d1", "12T09:00"), scan(-1, "d2", "12T09:00")]
+    } else {
+      List.filled_by(1_001, sequence => scan(sequence, "d1", "12T09:00"))
+    }
+
+    expect post_scans(add_kiosk(staff, "north"), batch).status() == 400
+    expect staff.get("/kiosks/north/scans").int_at("items.size") == 0
   })
 }
 
