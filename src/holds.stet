@@ -8,6 +8,9 @@ import server/verbs { Verbs }
 import ./accounts { Clerk }
 import ./catalog { named_by }
 import ./notices
+import ./queues {
+  counted, free_copies, holds_ahead, is_ahead, leaves_enough, only_readies, subset_is_no_larger,
+}
 import ./stamps { FreeCopy }
 import ./state { Code, database, Hold, HoldKey, Item, State }
 
@@ -23,12 +26,18 @@ fn spare_copies(state: State, title: Str) -> Int {
 }
 
 fn find_hold(state: State, title: Str, patron: Str) -> HoldKey? {
+  claim every key: HoldKey {
+    (result == key) == (key.0 == title and state.holds.row(key)?.patron == patron)
+  }
+
   state.holds.find(it => it.patron, (title, patron))?.0
 }
 
 // Makes the next hold in line ready for each spare copy, and has its patron mailed. Any change to a
 // title's copies or holds has to end with this, or `State.rules` refuses it.
 pub fn advance(edit state: State, edit tx: Tx, title: Str) {
+  claim only_readies(old state, state)
+
   next = state.holds.all_with_key(it => it.waiting, title).limit(spare_copies(state, title))
   for (key, hold) in next.to_list() {
     state.holds.put(key, Hold { ..hold, is_ready: true })
@@ -38,6 +47,8 @@ pub fn advance(edit state: State, edit tx: Tx, title: Str) {
 
 // Records that a copy has gone out or come back.
 pub fn set_out(edit state: State, edit tx: Tx, barcode: Str, is_out: Bool) {
+  claim only_readies(old state, state)
+
   var item = state.items.get(barcode) else panic("an item that's been lent is never removed")
   item.is_out = is_out
   state.items.put(barcode, item)
@@ -50,12 +61,30 @@ fn on_hold() -> error.Error {
 
 // Lets a patron borrow this copy if that leaves one for everybody who's ahead of them, and ends
 // their own hold. It makes no difference whether the scan that returned this copy has arrived.
-pub fn take_turn(edit state: State, item: Item, patron: Str) {
+pub fn take_turn(edit state: State, barcode: Str, patron: Str) {
+  claim succeeds == leaves_enough(old state, barcode, patron)
+  claim if succeeds {
+    every key: HoldKey {
+      is_own = key.0 == (old state).items.row(barcode)?.title
+        and (old state).holds.row(key)?.patron == patron
+      state.holds.row(key) == if is_own { none } else { (old state).holds.row(key) }
+    }
+  }
+
+  item = state.items.get(barcode) else panic("the caller has found the item")
   own_hold = find_hold(state, item.title, patron)
-  ahead = state.holds.all().under(item.title).before(own_hold).count()
   other_copies = state.free_copies(item.title) - if item.is_out { 0 } else { 1 }
-  if other_copies < ahead { fail on_hold() }
+  if other_copies < count_ahead(state, item.title, patron) { fail on_hold() }
   if own_hold is some(key) { state.holds.remove(key) }
+}
+
+fn count_ahead(state: State, title: Text, patron: Text) -> Int {
+  claim result == counted(holds_ahead(state, title, patron).size())
+
+  ahead = state.holds.all().under(title).before(find_hold(state, title, patron))
+  proof subset_is_no_larger(ahead.plan.rows, holds_ahead(state, title, patron))
+  proof subset_is_no_larger(holds_ahead(state, title, patron), ahead.plan.rows)
+  ahead.count()
 }
 
 // Fails if taking this copy away from its title would leave a ready hold without one.

@@ -12,8 +12,9 @@ import ./catalog { named_by }
 import ./fines { Fine, Span, Terms }
 import ./holds
 import ./paging { Page, Wanted }
+import ./queues
 import ./stamps { comes_before, first_of, Stamp }
-import ./state { Code, database, Loan, LoanKey, ScanKey, State }
+import ./state { Code, database, HoldKey, Loan, LoanKey, ScanKey, State }
 
 pub fn add_routes(edit router: http.Router<Text>) {
   router.write("POST /loans", add_loan)
@@ -57,6 +58,12 @@ fn first_scan_after(state: State, barcode: Str, moment: Moment) -> Stamp? {
   so_far
 }
 
+// Whether the item's last loan began before that moment, and isn't known to have run past it.
+spec fn follows_last_loan(state: State, barcode: Str, moment: Moment) -> Bool {
+  state.last_loan(barcode) is not some(((_, lent_at), last))
+    or (lent_at < moment and (last.returned is not some(stamp) or stamp.scanned_at <= moment))
+}
+
 // Starts a loan. The item's last loan needn't have been returned, since its scan may still be
 // waiting in a kiosk that's offline.
 pub fn start_loan(
@@ -68,6 +75,22 @@ pub fn start_loan(
   due: time.Date,
 ) -> Loan {
   claim if succeeds and (old state).has_right_returns() { state.has_right_returns() }
+  claim succeeds
+    == ((old state).patrons.row(patron) is not none
+      and follows_last_loan(old state, barcode, lent_at)
+      and queues.leaves_enough(old state, barcode, patron))
+  claim if succeeds {
+    state.loans.row((barcode, lent_at)) == result and result.patron == patron and result.due == due
+  }
+
+  // The borrower's hold on the title ends, and nobody else loses their place.
+  claim if succeeds {
+    every key: HoldKey {
+      holder = (old state).holds.row(key)?.patron
+      is_collected = holder == patron and key.0 == (old state).items.row(barcode)?.title
+      state.holds.row(key)?.patron == if is_collected { none } else { holder }
+    }
+  }
 
   item = named_by("item", state.items.get(barcode))
   _ = named_by("patron", state.patrons.get(patron))
@@ -80,7 +103,7 @@ pub fn start_loan(
     }
   }
 
-  holds.take_turn(edit state, item, patron)
+  holds.take_turn(edit state, barcode, patron)
 
   // A loan that's recorded after the fact may have been returned already.
   loan = Loan { patron, due, terms, returned: first_scan_after(state, barcode, lent_at) }

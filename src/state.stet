@@ -286,7 +286,14 @@ pub fn State.last_loan(self, barcode: Str, before: Moment? = none) -> (LoanKey, 
 }
 
 // This includes the copies that are kept for ready holds.
-pub fn State.free_copies(self, title: Str) -> Int { @items.count_by(it => it.free, title) }
+pub fn State.free_copies(self, title: Str) -> Int {
+  claim every barcode: Text {
+    @items.rows_with(it => it.free, title).has(barcode)
+      == (@items.row(barcode) is some(item) and item.title == title and not item.is_out)
+  }
+
+  @items.count_by(it => it.free, title)
+}
 
 // Whether this has just the loans of an earlier State, on the same terms, and returned no later.
 pub spec fn State.keeps_loans_of(self, earlier: State) -> Bool {
