@@ -53,12 +53,7 @@ fn put_item(clerk: Clerk, request: Request, id: Code, body: ItemBody) -> Respons
   database.write(request, clerk, (state, tx) => {
     _ = named_by("title", state.titles.get(body.title))
     _ = named_by("class", state.classes.get(body.class))
-    earlier = state.items.get(id)
-    if earlier is some(item) and item.title != body.title { holds.check_is_spare(state, item) }
-
-    is_out = earlier?.is_out else false
-    state.items.put(id, Item { title: body.title, class: body.class, is_out })
-    holds.advance(edit state, edit tx, body.title)
+    holds.put_copy(edit state, edit tx, id, body.title, body.class)
     http.json_of(200, body)
   })
 }

@@ -22,6 +22,8 @@ pub fn add_routes(edit router: http.Router<Text>) {
 
 // Returns how many of a title's free copies aren't kept for a ready hold.
 fn spare_copies(state: State, title: Str) -> Int {
+  claim result == queues.count_free(state, title) - queues.count_ready(state, title)
+
   state.free_copies(title) - state.holds.count_by(it => it.ready, title)
 }
 
@@ -37,10 +39,43 @@ fn find_hold(state: State, title: Str, patron: Str) -> HoldKey? {
 // title's copies or holds has to end with this, or `State.rules` refuses it.
 pub fn advance(edit state: State, edit tx: Tx, title: Str) {
   claim only_readies(old state, state)
+  claim if queues.are_fair_once_advanced(old state, title) { queues.are_fair(state) }
 
-  next = state.holds.all_with_key(it => it.waiting, title).limit(spare_copies(state, title))
-  for (key, hold) in next.to_list() {
+  spec at_first = state
+  next =
+    state.holds.all_with_key(it => it.waiting, title).limit(spare_copies(state, title)).to_list()
+  prove every (key, hold) in next {
+    key.0 == title and state.holds.row(key) == hold and not hold.is_ready
+  }
+
+  prove every i in 0..next.size, j in 0..i { next[j].0 < next[i].0 }
+  prove every key: HoldKey {
+    if key.0 == title
+        and state.holds.row(key)?.is_ready == false
+        and not next.any(it => it.0 == key) {
+      next.size >= queues.count_free(state, title) - queues.count_ready(state, title)
+        and every (first, _) in next { first < key }
+    }
+  }
+
+  for done, (key, hold) in next {
+    invariant every other: HoldKey {
+      state.holds.row(other)
+        == if next[..done].any(it => it.0 == other) and at_first.holds.row(other) is some(was) {
+          Hold { ..was, is_ready: true }
+        } else {
+          at_first.holds.row(other)
+        }
+    }
+
+    invariant every each: Text {
+      queues.ready_holds(state, each).size()
+        == queues.ready_holds(at_first, each).size() + if each == title { done } else { 0 }
+    }
+
+    spec earlier = state
     state.holds.put(key, Hold { ..hold, is_ready: true })
+    proof queues.one_hold_changed(earlier, state, key)
     notices.add(edit tx, hold.patron, key)
   }
 }
@@ -48,10 +83,16 @@ pub fn advance(edit state: State, edit tx: Tx, title: Str) {
 // Records that a copy has gone out or come back.
 pub fn set_out(edit state: State, edit tx: Tx, barcode: Str, is_out: Bool) {
   claim only_readies(old state, state)
+  claim if (old state).items.row(barcode) is some(was)
+      and queues.are_fair_once_advanced(old state, was.title)
+      and (not is_out or queues.is_spare(old state, was)) {
+    queues.are_fair(state)
+  }
 
   var item = state.items.get(barcode) else panic("an item that's been lent is never removed")
   item.is_out = is_out
   state.items.put(barcode, item)
+  proof queues.one_item_changed(old state, state, barcode)
   advance(edit state, edit tx, item.title)
 }
 
@@ -71,11 +112,37 @@ pub fn take_turn(edit state: State, barcode: Str, patron: Str) {
     }
   }
 
+  claim if succeeds and queues.are_fair(old state) and state.items.row(barcode) is some(lent) {
+    queues.are_fair_once_advanced(state, lent.title) and queues.is_spare(state, lent)
+  }
+
   item = state.items.get(barcode) else panic("the caller has found the item")
   own_hold = find_hold(state, item.title, patron)
   other_copies = state.free_copies(item.title) - if item.is_out { 0 } else { 1 }
   if other_copies < count_ahead(state, item.title, patron) { fail on_hold() }
-  if own_hold is some(key) { state.holds.remove(key) }
+
+  // Unless the patron's own hold is ready, every ready hold is ahead of them.
+  prove if queues.are_in_order(state)
+      and (own_hold is not some(own) or state.holds.row(own)?.is_ready == false) {
+    queues.ready_holds(state, item.title).size() <= holds_ahead(state, item.title, patron).size()
+  } by {
+    subset_is_no_larger(
+      queues.ready_holds(state, item.title),
+      holds_ahead(state, item.title, patron),
+    )
+  }
+
+  if own_hold is some(key) { remove(edit state, key) }
+}
+
+fn remove(edit state: State, key: HoldKey) {
+  claim if queues.are_fair(old state) { queues.are_fair_once_advanced(state, key.0) }
+  claim queues.ready_holds(state, key.0).size()
+    == queues.ready_holds(old state, key.0).size()
+      - Int((old state).holds.row(key)?.is_ready == true)
+
+  state.holds.remove(key)
+  proof queues.one_hold_changed(old state, state, key)
 }
 
 fn count_ahead(state: State, title: Text, patron: Text) -> Int {
@@ -87,9 +154,33 @@ fn count_ahead(state: State, title: Text, patron: Text) -> Int {
   ahead.count()
 }
 
-// Fails if taking this copy away from its title would leave a ready hold without one.
-pub fn check_is_spare(state: State, item: Item) {
-  if not item.is_out and spare_copies(state, item.title) == 0 { fail on_hold() }
+// Adds a copy or changes it. It can't leave its title if a ready hold there needs it.
+pub fn put_copy(edit state: State, edit tx: Tx, barcode: Str, title: Code, class: Code) {
+  claim if succeeds and queues.are_fair(old state) { queues.are_fair(state) }
+
+  earlier = state.items.get(barcode)
+  if earlier is some(item) and item.title != title and not item.is_out {
+    if spare_copies(state, item.title) == 0 { fail on_hold() }
+  }
+
+  state.items.put(barcode, Item { title, class, is_out: earlier?.is_out else false })
+  proof queues.one_item_changed(old state, state, barcode)
+  advance(edit state, edit tx, title)
+}
+
+// Puts a patron at the back of a title's queue.
+fn join_queue(edit state: State, edit tx: Tx, title: Str, patron: Code) -> HoldKey {
+  claim result.0 == title
+    and state.holds.row(result)?.patron == patron
+    and (old state).is_at_back(result)
+  claim if queues.are_fair(old state) { queues.are_fair(state) }
+
+  key: HoldKey = (title, tx.new_id())
+  if not state.is_at_back(key) { panic("the store's ids rise") }
+  state.holds.insert(key, Hold { patron, placed_at: tx.now })
+  proof queues.one_hold_changed(old state, state, key)
+  advance(edit state, edit tx, title)
+  key
 }
 
 type Status = waiting | ready
@@ -121,9 +212,7 @@ fn add_hold(clerk: Clerk, request: Request, id: Code, new: NewHold) -> Response 
     }
 
     ahead = state.holds.count_under(id)
-    key: HoldKey = (id, tx.new_id())
-    state.holds.insert(key, Hold { patron: new.patron, placed_at: tx.now })
-    advance(edit state, edit tx, id)
+    key = join_queue(edit state, edit tx, id, new.patron)
     hold = state.holds.get(key) else panic("it has just been added")
     http.json_of(201, view(hold, free_in_scan_order(state, id).get(ahead)))
   })
@@ -141,7 +230,7 @@ fn list_holds(_: Clerk, request: Request, id: Code) -> HoldList {
 
 fn cancel_hold(clerk: Clerk, request: Request, id: Code, patron: Code) -> Response {
   database.write(request, clerk, (state, tx) => {
-    state.holds.remove(error.found(find_hold(state, id, patron)))
+    remove(edit state, error.found(find_hold(state, id, patron)))
     advance(edit state, edit tx, id)
     http.empty(204)
   })

@@ -1,5 +1,5 @@
 import tasks
-import server/scenarios
+import server/scenarios { move_clock, power_loss, start }
 import ./scene {
   add_kiosk, form_queue, lend, place_hold, post_scans, queue, scan, stock_library, with_server,
 }
@@ -89,6 +89,19 @@ test "a copy on the shelf serves a hold, and only a spare one can go elsewhere" 
     expect queue(staff) == "ann:d3 bo"
     _ = staff.put("/items/d4", as_dune)
     expect queue(staff) == "ann:d3 bo:d4"
+  })
+}
+
+test "a new hold goes to the back, even if the clock is set back during a power loss"
+    with scenarios {
+  with_server(() => {
+    staff = stock_library()
+    form_queue(staff)
+    power_loss()
+    move_clock(-48h)
+    start([])
+    expect place_hold(staff, "di").status() == 201
+    expect queue(staff) == "ann bo cy di"
   })
 }
 

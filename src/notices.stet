@@ -6,6 +6,7 @@ import smtp
 import server/jobs
 import server/mail
 import server/saved_state { Tx }
+import ./queues
 import ./state { database, HoldKey, State }
 
 data Notice { title: Text, hold: Text }
@@ -64,7 +65,12 @@ fn compose(state: State, sender: smtp.Address, notice: Notice) -> smtp.Mail? {
 }
 
 fn mark_mailed(edit state: State, edit _tx: Tx, notice: Notice, was_sent: Bool) {
+  claim if queues.are_fair(old state) { queues.are_fair(state) }
+
+  key = (notice.title, notice.hold)
   if was_sent {
-    _ = state.holds.update((notice.title, notice.hold), hold => { hold.is_mailed = true })
+    _ = state.holds.update(key, hold => { hold.is_mailed = true })
   }
+
+  proof queues.one_hold_changed(old state, state, key)
 }

@@ -8,6 +8,7 @@ import server/verbs { Verbs }
 import ./accounts { Clerk }
 import ./holds
 import ./paging { Page, Wanted }
+import ./queues
 import ./stamps { first_of, Sequence }
 import ./state { Code, database, Scan, ScanKey, State }
 
@@ -28,7 +29,8 @@ type Outcome = recorded | duplicate | conflict | in_future
 
 fn record_scan(edit state: State, edit tx: Tx, key: ScanKey, scan: Scan) -> Outcome {
   claim if (old state).has_right_returns() { state.has_right_returns() }
-  claim state.keeps_loans_of(old state)
+  claim state.keeps_loans_of(old state) and queues.only_readies(old state, state)
+  claim if queues.are_fair(old state) { queues.are_fair(state) }
 
   // A number that's been seen changes nothing, and any other is kept unless it's from the future.
   claim (result is :recorded)
@@ -138,7 +140,8 @@ fn record_batch(
   now = tx.now
   spec at_first = state
   for done, sent in scans {
-    invariant state.keeps_loans_of(at_first)
+    invariant state.keeps_loans_of(at_first) and queues.only_readies(at_first, state)
+    invariant if queues.are_fair(at_first) { queues.are_fair(state) }
     invariant if at_first.has_right_returns() { state.has_right_returns() }
     invariant results.size == done and adds_only(scans, kiosk, at_first, state)
     invariant every i in 0..done {

@@ -4,6 +4,7 @@ import time
 import server/saved_state { Tx }
 import server/store
 import ./fines { Span, Terms }
+import ./queues
 import ./stamps { comes_before, Stamp }
 
 // An id that staff choose, such as a barcode or a card number. It's safe in a URL's path.
@@ -174,6 +175,24 @@ pub State is saved_state.Stored {
     kept_ready_stays = tx.keeps_rule("a ready hold never goes back to waiting", ready_stays)
     proved require kept_ready_stays
 
+    places_are_kept = holds.all_changes(before.holds, (key, earlier, later) => {
+      hold = later else return true
+      if earlier is some(was) { hold.patron == was.patron } else { before.is_at_back(key) }
+    })
+
+    kept_places_are_kept =
+      tx.keeps_rule("a hold begins at the back of its queue, and keeps its patron", places_are_kept)
+    proved require kept_places_are_kept
+
+    nobody_is_passed = loans.all_changes(before.loans, ((barcode, _), earlier, later) => {
+      if earlier is not none { return true }
+      (item, loan) = (items.get(barcode) else return false, later else return true)
+      own_hold = before.holds.find(it => it.patron, (item.title, loan.patron))?.0
+      holds.all_with_key(it => it.waiting, item.title).before(own_hold).limit(1).keys().is_empty()
+    })
+
+    tx.guard_rule("nobody borrows a copy while someone ahead of them is waiting", nobody_is_passed)
+
     queues_are_fair = holds.all_changes(
       before.holds,
       ((title, _), _, _) => after.is_queue_fair(title),
@@ -188,11 +207,27 @@ pub State is saved_state.Stored {
       queues_are_fair,
     )
 
-    // This one is about every row, so it's proved and never run.
+    // These are about every row, so they're proved and never run.
     if not tx.skips_proof {
       proved require if before.has_right_returns() { after.has_right_returns() }
+      proved require if queues.are_fair(before) { queues.are_fair(after) }
+      proved require every key: LoanKey {
+        if before.loans.row(key) is none and loans.row(key) is some(loan) {
+          queues.leaves_enough(before, key.0, loan.patron)
+        }
+      }
     }
   }
+}
+
+// Whether a hold with this key would be behind all of its title's holds.
+pub fn State.is_at_back(self, key: HoldKey) -> Bool {
+  claim result == every other: HoldKey {
+    if other.0 == key.0 and @holds.row(other) is not none { other < key }
+  }
+
+  last = @holds.all().under(key.0).reversed().limit(1).keys().first() else return true
+  last < key
 }
 
 fn State.knows_if_out(self, barcode: Str) -> Bool {
@@ -287,10 +322,7 @@ pub fn State.last_loan(self, barcode: Str, before: Moment? = none) -> (LoanKey, 
 
 // This includes the copies that are kept for ready holds.
 pub fn State.free_copies(self, title: Str) -> Int {
-  claim every barcode: Text {
-    @items.rows_with(it => it.free, title).has(barcode)
-      == (@items.row(barcode) is some(item) and item.title == title and not item.is_out)
-  }
+  claim result == queues.count_free(self, title)
 
   @items.count_by(it => it.free, title)
 }

@@ -91,3 +91,23 @@ test "a queue can't be jumped, stalled or promised a copy that isn't there" {
     set_hold(edit state, "2", "bo", true)
   }) == ""
 }
+
+test "a hold can't be slipped into a queue, or handed to someone else" {
+  expect broken_by(state => set_hold(edit state, "15", "cy", false)).contains("back of its queue")
+  expect broken_by(state => set_hold(edit state, "2", "cy", false)).contains("keeps its patron")
+  expect broken_by(state => set_hold(edit state, "3", "cy", false)) == ""
+}
+
+// Lends the copy that's on the shelf, and ends the given holds.
+fn lend_to(edit state: State, patron: Code, ended: [Str]) {
+  terms = state.classes.get("book") else panic("the sample has that class")
+  state.loans.put(("d1", hour(6)), Loan { patron, due: time.date(hour(6)), terms })
+  state.items.put("d1", Item { title: "dune", class: "book", is_out: true })
+  for id in ended { state.holds.remove(("dune", id)) }
+}
+
+test "a copy can't be lent past someone who's waiting" {
+  expect broken_by(state => lend_to(edit state, "cy", ["1"])).contains("someone ahead")
+  expect broken_by(state => lend_to(edit state, "bo", ["2"])).contains("front of a queue")
+  expect broken_by(state => lend_to(edit state, "ann", ["1"])) == ""
+}
