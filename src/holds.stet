@@ -188,15 +188,62 @@ type Status = waiting | ready
 data HoldView { patron: Text, placed_at: Moment, status: Status, mailed: Bool, kept: FreeCopy? }
 HoldView is Json { kept as "copy" }
 
+// Returns the title's free copies, each with the return of its last loan.
 fn free_in_scan_order(state: State, title: Str) -> List<FreeCopy> {
+  claim result.size == free_copies(state, title).size() and result.all_distinct(it => it.item)
+  claim every free in result { free_copies(state, title).has(free.item) }
+  claim every free in result { free.returned == state.last_loan(free.item)?.1.returned }
+  claim stamps.are_in_scan_order(result)
+
   barcodes = state.items.all_with_key(it => it.free, title).keys()
-  stamps.in_scan_order(barcodes.map(item => FreeCopy {
-    item,
-    returned: state.last_loan(item)?.1.returned,
-  }))
+  copies = barcodes.map(item => FreeCopy { item, returned: state.last_loan(item)?.1.returned })
+  proof pigeonhole(barcodes, item => item, free_copies(state, title).keys())
+  proof pigeonhole(free_copies(state, title).keys(), item => item, barcodes)
+  prove copies.all_distinct(it => it.item)
+  stamps.in_scan_order(copies)
+}
+
+// A hold, and the copy that's kept for it.
+data Place { key: HoldKey, hold: Hold, kept: FreeCopy? }
+
+fn deal_copies(state: State, title: Str) -> List<Place> {
+  // These are just the title's holds, from the front of its queue to the back.
+  claim every place in result {
+    place.key.0 == title and state.holds.row(place.key) == place.hold
+  }
+
+  claim every key: HoldKey {
+    if key.0 == title and state.holds.row(key) is not none {
+      any place in result { place.key == key }
+    }
+  }
+
+  claim every i in 0..result.size, j in 0..i { result[j].key < result[i].key }
+
+  // The first gets the first copy in scan order, the second gets the second, and so on.
+  claim every i, place in result { place.kept == free_in_scan_order(state, title).get(i) }
+
+  // Nobody's told that a hold is ready with no copy to collect, or waits while one is kept for
+  // them.
+  claim if queues.are_fair(state) {
+    every place in result { place.hold.is_ready == (place.kept is not none) }
+  }
+
+  (queue, copies) = (state.holds.all().under(title).to_list(), free_in_scan_order(state, title))
+  spec keys = queue.map(row => row.0)
+  prove every i in 0..queue.size {
+    if queues.are_fair(state) { queue[i].1.is_ready == (i < copies.size) }
+  } by {
+    queues.front_is_ready(state, title, keys, i)
+  }
+
+  List.filled_by(queue.size, i => Place { key: queue[i].0, hold: queue[i].1, kept: copies.get(i) })
 }
 
 fn view(hold: Hold, take kept: FreeCopy?) -> HoldView {
+  claim result.patron == hold.patron and (result.status is :ready) == hold.is_ready
+  claim result.kept == old kept
+
   status: Status = if hold.is_ready { :ready } else { :waiting }
   HoldView { patron: hold.patron, placed_at: hold.placed_at, status, mailed: hold.is_mailed, kept }
 }
@@ -223,8 +270,7 @@ data HoldList is Json { holds: List<HoldView> }
 fn list_holds(_: Clerk, request: Request, id: Code) -> HoldList {
   database.read(request, state => {
     _ = error.found(state.titles.get(id))
-    (queue, copies) = (state.holds.all().under(id).values(), free_in_scan_order(state, id))
-    HoldList { holds: List.filled_by(queue.size, place => view(queue[place], copies.get(place))) }
+    HoldList { holds: deal_copies(state, id).map(place => view(place.hold, place.kept)) }
   })
 }
 

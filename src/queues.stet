@@ -139,3 +139,21 @@ pub proof fn one_item_changed(before: State, after: State, barcode: Text) {
     sizes_differ_at(free_copies(after, title), free_copies(before, title), barcode)
   }
 }
+
+// In a fair queue, the holds that are ready are the first few, one for each free copy.
+pub proof fn front_is_ready(state: State, title: Text, queue: [HoldKey], place: Int) {
+  require are_fair(state) and 0 <= place < queue.size <= 1 << 48
+  require every key: HoldKey {
+    queue.has(key) == (key.0 == title and state.holds.row(key) is not none)
+  }
+
+  require every i in 0..queue.size, j in 0..i { queue[j] < queue[i] }
+  claim state.holds.row(queue[place])?.is_ready == (place < free_copies(state, title).size())
+
+  ready = ready_holds(state, title).keys()
+  if state.holds.row(queue[place])?.is_ready == true {
+    pigeonhole(queue[..place + 1], key => key, ready)
+  } else {
+    pigeonhole(ready, key => key, queue[..place])
+  }
+}

@@ -29,14 +29,17 @@ pub fn is_earlier(a: Stamp?, b: Stamp?) -> Bool {
 // A copy that isn't out. `returned` is none if it has never been lent.
 pub data FreeCopy is Json { item: Text, returned: Stamp? }
 
-// Returns the order in which copies go to a queue of holds. Those that were never lent come first.
-pub fn in_scan_order(copies: [FreeCopy]) -> List<FreeCopy> {
-  claim is_permutation(result, copies)
-  claim every i in 0..result.size, j in i..result.size {
-    if result[i].returned is some(first) {
-      result[j].returned is some(second) and not comes_before(second, first)
+// The order in which copies go to a queue of holds. Those that were never lent come first.
+pub spec fn are_in_scan_order(copies: [FreeCopy]) -> Bool {
+  every i in 0..copies.size, j in i..copies.size {
+    if copies[i].returned is some(first) {
+      copies[j].returned is some(second) and not comes_before(second, first)
     }
   }
+}
+
+pub fn in_scan_order(copies: [FreeCopy]) -> List<FreeCopy> {
+  claim is_permutation(result, copies) and are_in_scan_order(result)
 
   var sorted = copy copies
   sorted.sort_with((a, b) => is_earlier(a.returned, b.returned))
