@@ -75,6 +75,7 @@ pub fn start_loan(
   due: time.Date,
 ) -> Loan {
   claim if succeeds and (old state).has_right_returns() { state.has_right_returns() }
+  claim if succeeds and (old state).knows_what_is_out() { state.knows_what_is_out() }
   claim if succeeds and queues.are_fair(old state) { queues.are_fair(state) }
   claim succeeds
     == ((old state).patrons.row(patron) is not none

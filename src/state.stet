@@ -210,6 +210,7 @@ pub State is saved_state.Stored {
     // These are about every row, so they're proved and never run.
     if not tx.skips_proof {
       proved require if before.has_right_returns() { after.has_right_returns() }
+      proved require if before.knows_what_is_out() { after.knows_what_is_out() }
       proved require if queues.are_fair(before) { queues.are_fair(after) }
       proved require every key: LoanKey {
         if before.loans.row(key) is none and loans.row(key) is some(loan) {
@@ -270,7 +271,29 @@ pub spec fn State.has_right_returns(self) -> Bool {
     }
 }
 
-pub proof fn new_state_has_right_returns() { claim State {}.has_right_returns() }
+spec fn State.is_last_loan(self, key: LoanKey) -> Bool {
+  every later: LoanKey {
+    if later.0 == key.0 and key.1 < later.1 { @loans.row(later) is none }
+  }
+}
+
+// An item is out just when it has been lent, and its last loan hasn't been returned.
+pub spec fn State.knows_what_is_out(self) -> Bool {
+  (every key: LoanKey {
+    if @loans.row(key) is some(loan) and @is_last_loan(key) {
+      @items.row(key.0)?.is_out == (loan.returned is none)
+    }
+  })
+    and every barcode: Text {
+      if @items.row(barcode)?.is_out == true {
+        any key: LoanKey { key.0 == barcode and @loans.row(key) is not none }
+      }
+    }
+}
+
+pub proof fn new_state_is_valid() {
+  claim State {}.has_right_returns() and State {}.knows_what_is_out()
+}
 
 // Whether two States have the same scans, apart from when each of them arrived.
 pub spec fn State.has_scans_of(self, other: State) -> Bool {
