@@ -39,6 +39,7 @@ fn find_hold(state: State, title: Str, patron: Str) -> HoldKey? {
 // title's copies or holds has to end with this, or `State.rules` refuses it.
 pub fn advance(edit state: State, edit tx: Tx, title: Str) {
   claim only_readies(old state, state)
+  claim notices.were_added(old state, state)
   claim if queues.are_fair_once_advanced(old state, title) { queues.are_fair(state) }
 
   spec at_first = state
@@ -68,6 +69,7 @@ pub fn advance(edit state: State, edit tx: Tx, title: Str) {
         }
     }
 
+    invariant notices.were_added(at_first, state)
     invariant every each: Text {
       queues.ready_holds(state, each).size()
         == queues.ready_holds(at_first, each).size() + if each == title { done } else { 0 }
@@ -83,6 +85,7 @@ pub fn advance(edit state: State, edit tx: Tx, title: Str) {
 // Records that a copy has gone out or come back.
 pub fn set_out(edit state: State, edit tx: Tx, barcode: Str, is_out: Bool) {
   claim only_readies(old state, state)
+  claim notices.were_added(old state, state)
   claim if (old state).items.row(barcode) is some(was)
       and queues.are_fair_once_advanced(old state, was.title)
       and (not is_out or queues.is_spare(old state, was)) {
@@ -157,6 +160,7 @@ fn count_ahead(state: State, title: Text, patron: Text) -> Int {
 // Adds a copy or changes it. It can't leave its title if a ready hold there needs it.
 pub fn put_copy(edit state: State, edit tx: Tx, barcode: Str, title: Code, class: Code) {
   claim if succeeds and queues.are_fair(old state) { queues.are_fair(state) }
+  claim if succeeds { notices.were_added(old state, state) }
 
   earlier = state.items.get(barcode)
   if earlier is some(item) and item.title != title and not item.is_out {
@@ -174,6 +178,7 @@ fn join_queue(edit state: State, edit tx: Tx, title: Str, patron: Code) -> HoldK
     and state.holds.row(result)?.patron == patron
     and (old state).is_at_back(result)
   claim if queues.are_fair(old state) { queues.are_fair(state) }
+  claim notices.were_added(old state, state)
 
   key: HoldKey = (title, tx.new_id())
   if not state.is_at_back(key) { panic("the store's ids rise") }
@@ -181,6 +186,23 @@ fn join_queue(edit state: State, edit tx: Tx, title: Str, patron: Code) -> HoldK
   proof queues.one_hold_changed(old state, state, key)
   advance(edit state, edit tx, title)
   key
+}
+
+fn leave_queue(edit state: State, edit tx: Tx, title: Str, patron: Str) {
+  claim if succeeds and queues.are_fair(old state) { queues.are_fair(state) }
+  claim if succeeds { notices.were_added(old state, state) }
+
+  // Nobody else loses their place.
+  claim if succeeds {
+    every key: HoldKey {
+      holder = (old state).holds.row(key)?.patron
+      state.holds.row(key)?.patron
+        == if key.0 == title and holder == patron { none } else { holder }
+    }
+  }
+
+  remove(edit state, error.found(find_hold(state, title, patron)))
+  advance(edit state, edit tx, title)
 }
 
 type Status = waiting | ready
@@ -276,8 +298,7 @@ fn list_holds(_: Clerk, request: Request, id: Code) -> HoldList {
 
 fn cancel_hold(clerk: Clerk, request: Request, id: Code, patron: Code) -> Response {
   database.write(request, clerk, (state, tx) => {
-    remove(edit state, error.found(find_hold(state, id, patron)))
-    advance(edit state, edit tx, id)
+    leave_queue(edit state, edit tx, id, patron)
     http.empty(204)
   })
 }

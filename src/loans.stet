@@ -11,6 +11,7 @@ import ./accounts { Clerk }
 import ./catalog { named_by }
 import ./fines { Fine, Span, Terms }
 import ./holds
+import ./notices
 import ./paging { Page, Wanted }
 import ./queues
 import ./stamps { comes_before, first_of, Stamp }
@@ -77,6 +78,7 @@ pub fn start_loan(
   claim if succeeds and (old state).has_right_returns() { state.has_right_returns() }
   claim if succeeds and (old state).knows_what_is_out() { state.knows_what_is_out() }
   claim if succeeds and queues.are_fair(old state) { queues.are_fair(state) }
+  claim if succeeds { notices.were_added(old state, state) }
   claim succeeds
     == ((old state).patrons.row(patron) is not none
       and follows_last_loan(old state, barcode, lent_at)

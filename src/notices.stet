@@ -21,8 +21,23 @@ Notices is jobs.Queue {
 }
 
 pub fn add(edit tx: Tx, patron: Str, key: HoldKey) {
+  claim jobs.Queue.add(owner: patron) called
+
   Notices {}.add(edit tx, patron, Notice { title: key.0, hold: key.1 })
 }
+
+// Whether a notice has been added for each hold that became ready between two States.
+pub spec fn were_added(before: State, after: State) -> Bool {
+  every key: HoldKey {
+    if after.holds.row(key) is some(hold)
+        and hold.is_ready
+        and before.holds.row(key)?.is_ready != true {
+      add(patron: hold.patron, key: key) called
+    }
+  }
+}
+
+pub fn is_any_waiting_for(tx: Tx, patron: Str) -> Bool { Notices {}.count_for(tx, patron) > 0 }
 
 // Tries again whatever couldn't be sent to this patron, since their address may have been mended.
 pub fn retry_for(edit tx: Tx, patron: Str) { Notices {}.retry_now_for(edit tx, patron) }
@@ -46,12 +61,19 @@ pub fn send_all(mailer: Mailer) {
 
 // Returns false if the hold has been collected or canceled, so that there's nothing to send.
 fn send(mailer: Mailer, job: jobs.Job<Notice>) -> Bool {
+  // A job only ends once the relay has taken its mail, or there's none to send.
+  claim if succeeds {
+    if result { mail.try_send_smtp returned :done(_) } else { compose returned none }
+  }
+
   message = compose(database.state(), mailer.sender, job.value) else return false
   jobs.require_sent(mail.try_send_smtp(mailer.relay, job.idempotency_key, message))
   true
 }
 
 fn compose(state: State, sender: smtp.Address, notice: Notice) -> smtp.Mail? {
+  claim (result is none) == (state.holds.row((notice.title, notice.hold)) is none)
+
   hold = try state.holds.get((notice.title, notice.hold))
   title = state.titles.get(notice.title) else panic("a title is never removed")
   patron = state.patrons.get(hold.patron) else panic("a patron is never removed")

@@ -7,6 +7,7 @@ import server/saved_state { Tx }
 import server/verbs { Verbs }
 import ./accounts { Clerk }
 import ./holds
+import ./notices
 import ./paging { Page, Wanted }
 import ./queues
 import ./stamps { first_of, Sequence }
@@ -32,6 +33,7 @@ fn record_scan(edit state: State, edit tx: Tx, key: ScanKey, scan: Scan) -> Outc
   claim state.keeps_loans_of(old state) and queues.only_readies(old state, state)
   claim if (old state).knows_what_is_out() { state.knows_what_is_out() }
   claim if queues.are_fair(old state) { queues.are_fair(state) }
+  claim notices.were_added(old state, state)
 
   // A number that's been seen changes nothing, and any other is kept unless it's from the future.
   claim (result is :recorded)
@@ -126,6 +128,7 @@ fn record_batch(
   caller: SignedIn<Text>,
   scans: [SentScan],
 ) -> List<Receipt> {
+  claim if succeeds { notices.were_added(old state, state) }
   claim succeeds == (api_keys.team_of((old tx).members, caller) is not none)
   claim if succeeds and api_keys.team_of((old tx).members, caller) is some(kiosk) {
     result.size == scans.size
@@ -145,6 +148,7 @@ fn record_batch(
     invariant if at_first.knows_what_is_out() { state.knows_what_is_out() }
     invariant if queues.are_fair(at_first) { queues.are_fair(state) }
     invariant if at_first.has_right_returns() { state.has_right_returns() }
+    invariant notices.were_added(at_first, state)
     invariant results.size == done and adds_only(scans, kiosk, at_first, state)
     invariant every i in 0..done {
       results[i].sequence == scans[i].sequence

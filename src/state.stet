@@ -4,6 +4,7 @@ import time
 import server/saved_state { Tx }
 import server/store
 import ./fines { Span, Terms }
+import ./notices
 import ./queues
 import ./stamps { comes_before, Stamp }
 
@@ -206,6 +207,13 @@ pub State is saved_state.Stored {
       "the holds at the front of a queue are ready, one for each free copy",
       queues_are_fair,
     )
+
+    ready_is_told = holds.all_changes(before.holds, (_, earlier, later) => {
+      hold = later else return true
+      not hold.is_ready or earlier?.is_ready == true or notices.is_any_waiting_for(tx, hold.patron)
+    })
+
+    tx.guard_rule("a hold only becomes ready with a notice for its patron", ready_is_told)
 
     // These are about every row, so they're proved and never run.
     if not tx.skips_proof {

@@ -28,11 +28,13 @@ fn edit_loan(edit state: State, change: fn(edit Loan)) {
   expect state.loans.update(("d1", hour(0)), loan => change(edit loan))
 }
 
-// Returns the name of the first rule that this edit breaks, or "".
-fn broken_by(make_edit: fn(edit State)) -> Text {
+// Returns the name of the first rule that this edit breaks, or "". The change also adds a notice
+// for `notified`.
+fn broken_by(make_edit: fn(edit State), notified: Str? = none) -> Text {
   before = sample()
   var after = copy before, tx = saved_state.fake_tx("kim", hour(9))
   make_edit(edit after)
+  if notified is some(patron) { notices.add(edit tx, patron, ("dune", "2")) }
   saved_state.run_rules(before, after, edit tx)
   if tx.broken_rule is some(rule) { "{rule.text()}" } else { "" }
 }
@@ -86,10 +88,17 @@ test "a queue can't be jumped, stalled or promised a copy that isn't there" {
     set_hold(edit state, "3", "cy", true)
   }).contains("front of a queue")
 
-  expect broken_by(state => {
-    state.items.put("d2", spare)
-    set_hold(edit state, "2", "bo", true)
-  }) == ""
+  expect broken_by(add_copy_for_bo, notified: "bo") == ""
+}
+
+fn add_copy_for_bo(edit state: State) {
+  state.items.put("d2", Item { title: "dune", class: "book" })
+  set_hold(edit state, "2", "bo", true)
+}
+
+test "a hold can't become ready without a notice for its patron" {
+  expect broken_by(add_copy_for_bo).contains("a notice")
+  expect broken_by(add_copy_for_bo, notified: "ann").contains("a notice")
 }
 
 test "a hold can't be slipped into a queue, or handed to someone else" {
