@@ -1,33 +1,44 @@
-// Compares the server with a plain model, which keeps only a list of what happened and works out
-// everything else from that. The model calls none of the server's code.
-import random
-import server/scenarios { TestClient }
-import ./scene {
-  add_downtime, add_kiosk, lend, place_hold, post_scans, queue, scan, stock_library, with_server,
-}
+// A plain model of the library, which keeps only a list of what happened and works out everything
+// else from that. It calls none of the server's code. histories.tests compares the two.
 
-// Time goes in half days from February 1. There are few of each thing, so that ties are common.
-type Tick = Int where 0 <= it <= 27
-type Sequence = Int where 0 <= it <= 11
-type Barcode = d1 | d2 | d3
-type Kiosk = north | south
-type Patron = ann | bo | cy | di
+// Time goes by the library's own clocks, over ten days of three ticks each: 00:00, 12:00 and 23:30.
+// There are few of each thing, so that ties are common.
+pub type Tick = Int where 0 <= it < 30
+pub type Sequence = Int where 0 <= it <= 11
+pub type Barcode = d1 | d2 | d3 | d4
+pub type Title = dune | emma
+pub type Class = book | dvd
+pub type Kiosk = k10 | k2  // in the order of their ids
+pub type Patron = ann | bo | cy | di
+pub type Cents = Int where 0 <= it <= 300
+pub type Grace = Int where 0 <= it <= 2
 
-data Scan { at: Tick, kiosk: Kiosk, sequence: Sequence, item: Barcode }
-data Loan { at: Tick, item: Barcode, patron: Patron }  // It's due on the day that it's lent.
-data Outage { kiosk: Kiosk, from: Tick, until: Tick }
-type Step = scan(Scan) | lend(Loan) | outage(Outage) | hold(Patron) | cancel(Patron)
+pub fn day_of(tick: Tick) -> Int { tick / 3 }
 
-data Model {
+pub data Terms { daily_fine: Cents, cap: Cents }
+pub data Copy { title: Title, class: Class }
+pub data Scan { at: Tick, kiosk: Kiosk, sequence: Sequence, item: Barcode }
+pub data Outage { kiosk: Kiosk, from: Tick, until: Tick }
+pub data Hold { title: Title, patron: Patron, was_mailed: Bool = false }
+pub data Fine { overdue_days: Int, waived_days: Int, charged: Int, waived: Int }
+
+// It's due `grace` days after the day that it's lent.
+pub data NewLoan { at: Tick, item: Barcode, patron: Patron, grace: Grace }
+pub data Loan { at: Tick, item: Barcode, patron: Patron, due: Int, terms: Terms }
+
+pub data Model {
+  terms: Map<Class, Terms> = Map(),
+  copies: Map<Barcode, Copy> = Map(),
   scans: List<Scan> = [],
   loans: List<Loan> = [],
   outages: List<Outage> = [],
-  line: List<Patron> = [],
+  holds: List<Hold> = [],
+  mails: List<(Patron, Title)> = [],
 }
 
-fn Scan.order(self) -> (Int, Int, Int) { (@at, Int(@kiosk), @sequence) }
+pub fn Scan.order(self) -> (Int, Int, Int) { (@at, Int(@kiosk), @sequence) }
 
-fn Model.return_of(self, loan: Loan) -> Scan? {
+pub fn Model.return_of(self, loan: Loan) -> Scan? {
   @scans
     .filter(seen => seen.item == loan.item and seen.at > loan.at)
     .filter(seen => not @loans.any(next => next.item == loan.item and loan.at < next.at < seen.at))
@@ -36,8 +47,9 @@ fn Model.return_of(self, loan: Loan) -> Scan? {
 
 fn Model.last_loan(self, item: Barcode) -> Loan? { @loans.last_where(loan => loan.item == item) }
 
-fn Model.free_copies(self) -> List<Barcode> {
+pub fn Model.free_copies(self, title: Title) -> List<Barcode> {
   Barcode.all
+    .filter(item => @copies.get(item)?.title == title)
     .filter(item => @last_loan(item) is not some(loan) or @return_of(loan) is not none)
     .sorted_by(item => {
       loan = @last_loan(item) else return (-1, 0, 0)
@@ -45,132 +57,83 @@ fn Model.free_copies(self) -> List<Barcode> {
     })
 }
 
-fn Model.may_lend(self, loan: Loan) -> Bool {
-  if @last_loan(loan.item) is some(last) {
-    if loan.at <= last.at or (@return_of(last) is some(back) and loan.at < back.at) { return false }
-  }
-
-  ahead = @line.find(loan.patron) else @line.size
-  @free_copies().count(item => item != loan.item) >= ahead
+pub fn Model.line(self, title: Title) -> List<Patron> {
+  @holds.filter(hold => hold.title == title).map(hold => hold.patron)
 }
 
-// In cents.
-fn Model.fine(self, loan: Loan, back: Scan) -> Int {
-  var charged_days = Set<Int>()
+pub fn Model.fine(self, loan: Loan, back: Scan) -> Fine {
+  var overdue = Set<Int>(), charged = Set<Int>()
   for tick in 0..back.at {
+    if day_of(tick) <= loan.due { continue }
+    overdue.add(day_of(tick))
     is_down = @outages.any(it => it.kiosk == back.kiosk and it.from <= tick < it.until)
-    if tick / 2 > loan.at / 2 and not is_down { charged_days.add(tick / 2) }
+    if not is_down { charged.add(day_of(tick)) }
   }
 
-  min(25 * charged_days.size, 200)
-}
-
-fn day_of(tick: Tick) -> Text { (tick / 2 + 1).zero_pad(2) }
-fn time_of(tick: Tick) -> Text { "{day_of(tick)}T{(tick % 2 * 12).zero_pad(2)}:00" }
-
-data Library { staff: TestClient, kiosks: List<TestClient> }
-
-fn open_library() -> Library {
-  staff = stock_library()
-  Library { staff, kiosks: Kiosk.all.map(kiosk => add_kiosk(staff, kiosk.name)) }
-}
-
-// Takes a step on the server and in the model.
-fn Library.take_step(self, edit model: Model, step: Step) {
-  match step {
-    :scan(new) => {
-      batch = [scan(new.sequence, new.item.name, time_of(new.at))]
-      expect post_scans(@kiosks[Int(new.kiosk)], batch).status() == 200
-      is_repeat = model.scans.any(seen => seen.kiosk == new.kiosk and seen.sequence == new.sequence)
-      if not is_repeat { model.scans.push(new) }
-    }
-    :lend(loan) => {
-      reply = lend(@staff, loan.item.name, loan.patron.name, time_of(loan.at), day_of(loan.at))
-      expect reply.status() == if model.may_lend(loan) { 201 } else { 409 }
-      if model.may_lend(loan) {
-        model.loans.push(loan)
-        model.line.retain(patron => patron != loan.patron)
-      }
-    }
-    :outage(outage) => {
-      _ = add_downtime(@staff, outage.kiosk.name, time_of(outage.from), time_of(outage.until))
-      model.outages.push(outage)
-    }
-    :hold(patron) => {
-      _ = place_hold(@staff, patron.name)
-      model.line.push_unique(patron)
-    }
-    :cancel(leaver) => {
-      _ = @staff.delete("/titles/dune/holds/{leaver.name}")
-      model.line.retain(patron => patron != leaver)
-    }
+  Terms { daily_fine, cap } = loan.terms
+  cents = min(daily_fine * charged.size, cap)
+  Fine {
+    overdue_days: overdue.size,
+    waived_days: overdue.size - charged.size,
+    charged: cents,
+    waived: min(daily_fine * overdue.size, cap) - cents,
   }
 }
 
-fn Library.expect_to_match(self, model: Model) {
-  copies = model.free_copies()
-  places = List.filled_by(model.line.size, place => {
-    name = model.line[place].name
-    if copies.get(place) is some(item) { "{name}:{item.name}" } else { "{name}" }
-  })
+// Returns the scan's outcome.
+pub fn Model.receive(edit self, new: Scan) -> Text {
+  if @scans.has(new) { return "duplicate" }
+  if @scans.any(seen => seen.kiosk == new.kiosk and seen.sequence == new.sequence) { return "conflict" }
+  @scans.push(new)
+  "recorded"
+}
 
-  expect queue(@staff) == places.join(" ")
+// This and the other changes return the HTTP status that's due.
+pub fn Model.lend(edit self, new: NewLoan) -> Int {
+  NewLoan { at, item, patron, grace } = new
+  Copy { title, class } = @copies.get(item) else return 400
+  if @last_loan(item) is some(last) {
+    if at <= last.at or (@return_of(last) is some(back) and at < back.at) { return 409 }
+  }
 
-  for item in Barcode.all {
-    shown = @staff.get("/items/{item.name}/loans")
-    for at, loan in model.loans.filter(it => it.item == item).reversed() {
-      back = model.return_of(loan)
-      expect (shown.text_at("items.{at}.status") == "returned") == (back is not none)
-      first = back else continue
-      expect shown.text_at("items.{at}.returned.kiosk") == first.kiosk.name
-      expect shown.int_at("items.{at}.returned.sequence") == first.sequence
-      cents = shown.json_at("items.{at}.fine.charged").replace(".", "").to_int()
-      expect cents == model.fine(loan, first)
+  line = @line(title)
+  if @free_copies(title).count(other => other != item) < (line.find(patron) else line.size) { return 409 }
+
+  terms = @terms.get(class) else panic("each class has terms")
+  @loans.push(Loan { at, item, patron, due: day_of(at) + grace, terms })
+  _ = @cancel(title, patron)
+  201
+}
+
+pub fn Model.shelve(edit self, item: Barcode, new: Copy) -> Int {
+  if @copies.get(item) is some(was) and was.title != new.title {
+    free = @free_copies(was.title)
+    if free.has(item) and free.size <= @line(was.title).size { return 409 }
+  }
+
+  @copies[item] = new
+  200
+}
+
+pub fn Model.hold(edit self, title: Title, patron: Patron) -> Int {
+  if @line(title).has(patron) { return 409 }
+  @holds.push(Hold { title, patron })
+  201
+}
+
+pub fn Model.cancel(edit self, title: Title, patron: Patron) -> Int {
+  at = @holds.find_where(hold => hold.title == title and hold.patron == patron) else return 404
+  @holds.remove(at)
+  204
+}
+
+// Mails each patron who has a copy waiting and hasn't been told.
+pub fn Model.send_mail(edit self) {
+  for at in 0..@holds.size {
+    Hold { title, patron, was_mailed } = @holds[at]
+    if not was_mailed and @line(title).first_items(@free_copies(title).size).has(patron) {
+      @holds[at].was_mailed = true
+      @mails.push((patron, title))
     }
   }
-}
-
-test "after any steps, fines and holds are the model's" (steps: List<Step>) with scenarios {
-  set_time_limit(120s)
-  with_server(() => {
-    library = open_library()
-    var model = Model {}
-    for step in steps {
-      library.take_step(edit model, step)
-      library.expect_to_match(model)
-    }
-  })
-}
-
-// The model is given the scans in one order, and the server gets them shuffled, each of them twice.
-test "the order in which scans arrive changes nothing" (
-  made: List<(Tick, Kiosk, Barcode)>,
-  outages: List<Outage>,
-  seed: u64,
-) with scenarios {
-  set_time_limit(120s)
-  with_server(() => {
-    library = open_library()
-    var model = Model {}
-    for item in Barcode.all {
-      for at in [0, 20] {
-        library.take_step(edit model, :lend(Loan { at, item, patron: :di }))
-      }
-    }
-
-    for patron in Patron.all { library.take_step(edit model, :hold(patron)) }
-
-    var expected = copy model, arrivals = outages.map(outage => Step.outage(outage))
-    expected.outages = outages
-    for sequence, (at, kiosk, item) in made.first_items(12) {
-      new = Scan { at, kiosk, sequence, item }
-      expected.scans.push(new)
-      arrivals.grow_by(2, :scan(new))
-    }
-
-    var rng = random.new(seed)
-    rng.shuffle(edit arrivals)
-    for step in arrivals { library.take_step(edit model, step) }
-    library.expect_to_match(expected)
-  })
 }

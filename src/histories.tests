@@ -1,0 +1,311 @@
+// Runs generated histories on both the server and the plain model, and compares all that they show.
+import json
+import random
+import server/scenarios { Checkpoint, Reply, TestClient, checkpoint, kill, start, wait }
+import ./model {
+  Barcode, Class, Copy, day_of, Fine, Kiosk, Loan, Model, NewLoan, Outage, Patron, Scan, Sequence,
+  Terms, Tick, Title,
+}
+import ./scene { add_kiosk, stock_library, with_server }
+
+// The model's days are October 20 to 29, 2026. Berlin's clocks go back early on the 25th.
+table Place | zone: Str          | summer: Str | winter: Str {
+  berlin    | "Europe/Berlin"    | "+02:00"    | "+01:00"
+  honolulu  | "Pacific/Honolulu" | "-10:00"    | "-10:00"
+  utc       | "UTC"              | "Z"         | "Z"
+}
+
+fn date_of(day: Int) -> Text { "2026-10-{20 + day}" }
+fn clock_at(tick: Tick) -> Str { ["00:00:00", "12:00:00", "23:30:00"][tick % 3] }
+
+fn Place.time_of(self, tick: Tick) -> Text {
+  "{date_of(day_of(tick))}T{clock_at(tick)}{if tick <= 15 { @summer } else { @winter }}"
+}
+
+fn money(cents: Int) -> Text { "{cents / 100}.{(cents % 100).zero_pad(2)}" }
+
+data Reading { at: Tick, sequence: Sequence, item: Barcode }
+type Batch = List<Reading> where it.size <= 4
+
+type Step =
+  | post(Kiosk, Batch)
+  | lend(NewLoan)
+  | add_outage(Outage)
+  | remove_outage(u8)
+  | hold(Title, Patron)
+  | cancel(Title, Patron)
+  | shelve(Barcode, Copy)
+  | reprice(Class, Terms)
+  | restart
+
+// `windows` has the id of each of the model's outages.
+data Library {
+  place: Place,
+  staff: TestClient,
+  kiosks: List<TestClient>,
+  opened: Checkpoint,
+  windows: List<Text> = [],
+  model: Model = Model {},
+}
+
+fn open_library(place: Place) -> Library {
+  staff = stock_library()
+  expect staff.put("/titles/emma", `{"name":"Emma"}`).status() == 200
+  kiosks = Kiosk.all.map(kiosk => add_kiosk(staff, kiosk.name))
+  var library = Library { place, staff, kiosks, opened: checkpoint() }
+  opening: List<Step> = [
+    :restart,
+    :reprice(:book, Terms { daily_fine: 25, cap: 100 }),
+    :reprice(:dvd, Terms { daily_fine: 60, cap: 250 }),
+    :shelve(:d1, Copy { title: :dune, class: :book }),
+    :shelve(:d2, Copy { title: :dune, class: :dvd }),
+    :shelve(:d3, Copy { title: :dune, class: :book }),
+  ]
+  for step in opening { library.take_step(step) }
+  library
+}
+
+fn Library.post(edit self, kiosk: Kiosk, batch: Batch) {
+  sent = batch.map(it => {
+    scan = json.object().put("sequence", it.sequence).put("item", it.item.name)
+    scan.put("scanned_at", @place.time_of(it.at)).finish()
+  })
+
+  reply = scene.post_scans(@kiosks[Int(kiosk)], sent)
+  expect reply.int_at("results.size") == batch.size
+  for i, it in batch {
+    outcome = @model.receive(Scan { at: it.at, kiosk, sequence: it.sequence, item: it.item })
+    expect reply.text_at("results.{i}.outcome") == outcome
+  }
+}
+
+// Takes a step on the server and in the model.
+fn Library.take_step(edit self, step: Step) {
+  match step {
+    :post(kiosk, batch) => @post(kiosk, batch)
+    :lend(new) => {
+      loan = json.object()
+        .put("item", new.item.name)
+        .put("patron", new.patron.name)
+        .put("lent_at", @place.time_of(new.at))
+        .put("due", date_of(day_of(new.at) + new.grace))
+      expect @staff.post("/loans", loan.finish()).status() == @model.lend(new)
+    }
+    :add_outage(outage) => {
+      window = json.object()
+        .put("from", @place.time_of(outage.from))
+        .put("until", @place.time_of(outage.until))
+      reply = @staff.post("/kiosks/{outage.kiosk.name}/downtime", window.finish())
+      expect reply.status() == if outage.from < outage.until { 201 } else { 400 }
+      if outage.from < outage.until {
+        @model.outages.push(outage)
+        @windows.push(reply.text_at("id"))
+      }
+    }
+    :remove_outage(which) => if not @windows.is_empty() {
+      at = Int(which) % @windows.size
+      (outage, id) = (@model.outages.remove(at), @windows.remove(at))
+      expect @staff.delete("/kiosks/{outage.kiosk.name}/downtime/{id}").status() == 204
+    }
+    :hold(title, patron) => {
+      (ahead, hold) = (@model.line(title).size, json.object().put("patron", patron.name).finish())
+      reply = @staff.post("/titles/{title.name}/holds", hold)
+      expect reply.status() == @model.hold(title, patron)
+      if reply.status() == 201 {
+        expect_place(reply, "", patron, @model.free_copies(title).get(ahead))
+      }
+    }
+    :cancel(title, patron) => {
+      reply = @staff.delete("/titles/{title.name}/holds/{patron.name}")
+      expect reply.status() == @model.cancel(title, patron)
+    }
+    :shelve(item, new) => {
+      body = json.object().put("title", new.title.name).put("class", new.class.name).finish()
+      expect @staff.put("/items/{item.name}", body).status() == @model.shelve(item, new)
+    }
+    :reprice(class, terms) => {
+      body = "\{\"daily_fine\":{money(terms.daily_fine)},\"cap\":{money(terms.cap)}}"
+      expect @staff.put("/classes/{class.name}", body).status() == 200
+      @model.terms[class] = terms
+    }
+    :restart => {
+      kill()
+      start(["TIME_ZONE={@place.zone}"])
+    }
+  }
+
+  wait(1s)
+  @model.send_mail()
+}
+
+fn expect_place(reply: Reply, path: Str, patron: Patron, kept: Barcode?) {
+  expect reply.text_at("{path}patron") == patron.name
+  expect reply.text_at("{path}status") == if kept is none { "waiting" } else { "ready" }
+  if kept is some(item) { expect reply.text_at("{path}copy.item") == item.name }
+}
+
+fn Library.expect_queues(self) {
+  for title in Title.all {
+    (shown, line) = (@staff.get("/titles/{title.name}/holds"), @model.line(title))
+    expect shown.int_at("holds.size") == line.size
+    for at, patron in line {
+      expect_place(shown, "holds.{at}.", patron, @model.free_copies(title).get(at))
+    }
+  }
+
+  for patron in Patron.all {
+    subjects = @opened.outgoing_calls("MAIL {patron.name}@example.com")
+      .map(it => it.header("subject").lower_ascii())
+    expected =
+      @model.mails.filter(it => it.0 == patron).map(it => "your hold is ready: {it.1.name}")
+    expect subjects.sorted() == expected.sorted()
+  }
+}
+
+fn Library.expect_loans(self) {
+  for item in @model.copies.keys() {
+    (shown, loans) =
+      (@staff.get("/items/{item.name}/loans"), @model.loans.filter(it => it.item == item))
+    expect shown.int_at("items.size") == loans.size
+    for at, loan in loans.reversed() {
+      back = @model.return_of(loan) else {
+        expect shown.text_at("items.{at}.status") == if at == 0 { "out" } else { "unscanned" }
+        continue
+      }
+
+      expect shown.text_at("items.{at}.status") == "returned"
+      expect shown.text_at("items.{at}.returned.kiosk") == back.kiosk.name
+      expect shown.int_at("items.{at}.returned.sequence") == back.sequence
+      fine = ["overdue_days", "waived_days", "charged", "waived"].map(
+        name => shown.json_at("items.{at}.fine.{name}")
+      )
+      expect fine == cells(@model.fine(loan, back))
+    }
+  }
+}
+
+fn cells(fine: Fine) -> List<Text> {
+  ["{fine.overdue_days}", "{fine.waived_days}", money(fine.charged), money(fine.waived)]
+}
+
+fn Library.expect_sheets(self) {
+  returns = @model.loans
+    .filter_map(loan => (try @model.return_of(loan), loan))
+    .sorted_by(it => it.0.order())
+  for day in 0..10 {
+    var expected = List<Text>()
+    for (back, loan) in returns {
+      fine = @model.fine(loan, back)
+      if day_of(back.at) != day or fine.overdue_days == 0 { continue }
+      expected.push(
+        "{date_of(day)} {clock_at(back.at)},{back.kiosk.name},{back.sequence},{loan.item.name},"
+          + "{loan.patron.name},{loan.patron.name},{date_of(loan.due)},{cells(fine).join(",")}"
+      )
+    }
+
+    sheet = @staff.get("/fines/{date_of(day)}").body.replace(`"`, "").replace("'", "")
+    expect sheet.lines()[1..].map(line => "{line}") == expected
+  }
+}
+
+fn check_history(place: Place, steps: [Step]) {
+  with_server(() => {
+    var library = open_library(place)
+    for step in steps {
+      library.take_step(step)
+      library.expect_queues()
+      library.expect_loans()
+    }
+
+    library.expect_sheets()
+  })
+}
+
+test "after any steps, the server shows what the model does" (place: Place, steps: List<Step>)
+    with scenarios {
+  set_time_limit(120s)
+  check_history(place, steps)
+}
+
+fn pick<T: Copy + Owned>(edit rng: random.Rng, choices: [T]) -> T {
+  choices[rng.below(choices.size)]
+}
+
+// Returns a step that's likely to be accepted at about the time `now`.
+fn likely_step(edit rng: random.Rng, now: Tick) -> Step {
+  (item, patron) = (pick(edit rng, Barcode.all), pick(edit rng, Patron.all))
+  (kiosk, class) = (pick(edit rng, Kiosk.all), pick(edit rng, Class.all))
+  title: Title = if rng.below(3) == 0 { :emma } else { :dune }
+  match rng.below(20) {
+    0..=4 => :lend(NewLoan { at: now, item, patron, grace: rng.below(3) / 2 })
+    5..=8 => {
+      var batch = List<Reading>()
+      for _ in 0..=rng.below(3) {
+        at = max(now - rng.below(5), 0)
+        batch.push(Reading { at, sequence: rng.below(12), item: pick(edit rng, Barcode.all) })
+      }
+
+      :post(kiosk, batch)
+    }
+    9..=11 => :add_outage(Outage { kiosk, from: max(now - rng.below(9), 0), until: now })
+    12 => :remove_outage(u8(rng.below(256)))
+    13 | 14 => :hold(title, patron)
+    15 => :cancel(title, patron)
+    16 | 17 => :shelve(item, Copy { title, class })
+    18 => :reprice(class, Terms { daily_fine: rng.below(100), cap: rng.below(200) })
+    else => :restart
+  }
+}
+
+// Steps that are generated one by one seldom lead to a waived fine, or to a long queue.
+test "after ten busy days, the server shows what the model does" (place: Place, seed: u64)
+    with scenarios {
+  set_time_limit(120s)
+  var rng = random.new(seed), steps = List<Step>()
+  for step in 0..60 { steps.push(likely_step(edit rng, step / 2)) }
+  check_history(place, steps)
+}
+
+// Every copy is lent twice, and everyone waits for one. The model is then given the scans in one
+// order, and the server gets each of them twice, in shuffled batches.
+test "the order in which scans arrive changes nothing" (
+  place: Place,
+  made: List<(Tick, Kiosk, Barcode)>,
+  outages: List<Outage>,
+  seed: u64,
+) with scenarios {
+  set_time_limit(120s)
+  with_server(() => {
+    var library = open_library(place)
+    for item in library.model.copies.keys() {
+      for at in [0, 20] {
+        library.take_step(:lend(NewLoan { at, item, patron: :di, grace: 0 }))
+      }
+    }
+
+    for patron in Patron.all { library.take_step(:hold(:dune, patron)) }
+
+    var expected = copy library.model, arrivals = outages.map(outage => Step.add_outage(outage))
+    expected.outages = outages
+    for sequence, (at, kiosk, item) in made.first_items(12) {
+      expected.scans.push(Scan { at, kiosk, sequence, item })
+    }
+
+    var rng = random.new(seed)
+    for kiosk in Kiosk.all {
+      own = expected.scans.filter(it => it.kiosk == kiosk)
+      var readings =
+        (own + own).map(it => Reading { at: it.at, sequence: it.sequence, item: it.item })
+      rng.shuffle(edit readings)
+      for batch in readings.chunks(1 + rng.below(4)) { arrivals.push(:post(kiosk, copy batch)) }
+    }
+
+    rng.shuffle(edit arrivals)
+    for step in arrivals { library.take_step(step) }
+    expected.send_mail()
+    library.model = expected
+    library.expect_queues()
+    library.expect_loans()
+    library.expect_sheets()
+  })
+}
