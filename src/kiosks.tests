@@ -1,4 +1,4 @@
-import server/scenarios { wait }
+import server/scenarios { checkpoint, wait }
 import ./scene { add_kiosk, log_in, with_server }
 
 test "a kiosk has one key at a time, which doesn't open the staff's routes" with scenarios {
@@ -26,5 +26,17 @@ test "only the admin issues a key, for a known kiosk, and an old session needs t
 
     wait(11m)
     expect admin.post("/kiosks/north/key", "").status() == 403
+  })
+}
+
+test "a key is shown once, and not in a list, a repeated request's reply or the log"
+    with scenarios {
+  with_server(() => {
+    admin = log_in("admin")
+    _ = add_kiosk(admin, "north")
+    (repeater, since) = (admin.with_header("idempotency-key", "once"), checkpoint())
+    key = repeater.post("/kiosks/north/key", "").text_at("key")
+    expect not repeater.post("/kiosks/north/key", "").contains(key)
+    expect not admin.get("/kiosks").contains(key) and not since.was_logged(key)
   })
 }

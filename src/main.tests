@@ -3,8 +3,9 @@ import json
 import server/access_test { Customer }
 import server/request_search
 import server/scenarios { TestClient, anonymous, as_user }
+import server/two_worlds
 import ./scene {
-  add_downtime, add_kiosk, lend, log_in, post_scans, scan, stock_library, with_server,
+  add_downtime, add_kiosk, lend, log_in, place_hold, post_scans, scan, stock_library, with_server,
 }
 
 // Staff share all of the library's data, so each "customer" here is just a clerk and a kiosk.
@@ -55,4 +56,23 @@ test "no sequence of requests breaks a rule or causes a panic" (seed: request_se
     with scenarios {
   set_time_limit(5m)
   request_search.run(with_server, seed, set_up)
+}
+
+test "a kiosk or a stranger can't tell who has borrowed or wants what, or what another kiosk read"
+    with scenarios {
+  set_time_limit(5m)
+  two_worlds.run(with_server, worlds => {
+    staff = stock_library()
+    (north, south) = (add_kiosk(staff, "north"), add_kiosk(staff, "south"))
+    _ = worlds.secretly(owner: staff, outsiders: [north, anonymous()], () => {
+      _ = staff.put("/items/d4", `{"title":"dune","class":"book"}`)
+      for item in ["d1", "d2"] { _ = lend(staff, item, "ann") }
+      _ = place_hold(staff, "bo")
+      _ = add_downtime(staff, "north", "11T00:00", "12T00:00")
+      post_scans(south, [scan(1, "d2", "12T09:00")])
+    })
+
+    batch = [scan(1, "d1", "13T09:00"), scan(2, "d2", "12T09:00"), scan(3, "d4", "13T09:00")]
+    for _ in 0..2 { expect post_scans(north, batch).status() == 200 }
+  })
 }

@@ -83,7 +83,10 @@ pub fn Model.fine(self, loan: Loan, back: Scan) -> Fine {
 // Returns the scan's outcome.
 pub fn Model.receive(edit self, new: Scan) -> Text {
   if @scans.has(new) { return "duplicate" }
-  if @scans.any(seen => seen.kiosk == new.kiosk and seen.sequence == new.sequence) { return "conflict" }
+  if @scans.any(seen => seen.kiosk == new.kiosk and seen.sequence == new.sequence) {
+    return "conflict"
+  }
+
   @scans.push(new)
   "recorded"
 }
@@ -97,7 +100,9 @@ pub fn Model.lend(edit self, new: NewLoan) -> Int {
   }
 
   line = @line(title)
-  if @free_copies(title).count(other => other != item) < (line.find(patron) else line.size) { return 409 }
+  if @free_copies(title).count(other => other != item) < (line.find(patron) else line.size) {
+    return 409
+  }
 
   terms = @terms.get(class) else panic("each class has terms")
   @loans.push(Loan { at, item, patron, due: day_of(at) + grace, terms })

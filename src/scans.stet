@@ -93,21 +93,29 @@ spec fn is_kept(state: State, kiosk: Text, sent: SentScan) -> Bool {
     and scan.scanned_at == sent.scanned_at
 }
 
-// Whether a scan's outcome tells its kiosk the truth, given the State before and after its batch.
-spec fn is_truthful(
-  outcome: Outcome,
-  sent: SentScan,
+// The item and the time of the scan that has this number, once the scans `sent` have been taken.
+spec fn first_under(key: ScanKey, before: State, sent: [SentScan], now: Moment) -> (Text, Moment)? {
+  last = sent.last() else return before.scans.row(key).map(scan => (scan.item, scan.scanned_at))
+  if first_under(key, before, sent[..sent.size - 1], now) is some(first) { return first }
+  if last.sequence == key.1 and last.scanned_at <= now + 5m {
+    (last.item, last.scanned_at)
+  } else {
+    none
+  }
+}
+
+// This reads only the kiosk's own scans, so a receipt gives away nothing else about the library.
+spec fn outcome_at(
+  scans: [SentScan],
+  at: Int,
   kiosk: Text,
   before: State,
-  after: State,
   now: Moment,
-) -> Bool {
-  match outcome {
-    :recorded => is_kept(after, kiosk, sent) and before.scans.row((kiosk, sent.sequence)) is none
-    :duplicate => is_kept(after, kiosk, sent)
-    :conflict =>
-      after.scans.row((kiosk, sent.sequence)) is not none and not is_kept(after, kiosk, sent)
-    :in_future => sent.scanned_at > now + 5m
+) -> Outcome? {
+  sent = try scans.get(at)
+  match first_under((kiosk, sent.sequence), before, scans[..at], now) {
+    some(first) => if first == (sent.item, sent.scanned_at) { :duplicate } else { :conflict }
+    none => if sent.scanned_at <= now + 5m { :recorded } else { :in_future }
   }
 }
 
@@ -135,8 +143,15 @@ fn record_batch(
       and adds_only(scans, kiosk, old state, state)
       and every i, sent in scans {
         result[i].sequence == sent.sequence
-          and is_truthful(result[i].outcome, sent, kiosk, old state, state, (old tx).now)
+          and result[i].outcome == outcome_at(scans, i, kiosk, old state, (old tx).now)
       }
+  }
+
+  // A kiosk is never told that it can drop a scan that hasn't been kept.
+  claim if succeeds and api_keys.team_of((old tx).members, caller) is some(kiosk) {
+    every i, sent in scans {
+      if result[i].outcome is :recorded | :duplicate { is_kept(state, kiosk, sent) }
+    }
   }
 
   kiosk = api_keys.team_of(tx.members, caller) else fail error.forbidden()
@@ -150,9 +165,18 @@ fn record_batch(
     invariant if at_first.has_right_returns() { state.has_right_returns() }
     invariant notices.were_added(at_first, state)
     invariant results.size == done and adds_only(scans, kiosk, at_first, state)
+    invariant every sequence: Sequence {
+      state.scans.row((kiosk, sequence)).map(scan => (scan.item, scan.scanned_at))
+        == first_under((kiosk, sequence), at_first, scans[..done], now)
+    }
+
     invariant every i in 0..done {
       results[i].sequence == scans[i].sequence
-        and is_truthful(results[i].outcome, scans[i], kiosk, at_first, state, now)
+        and results[i].outcome == outcome_at(scans, i, kiosk, at_first, now)
+    }
+
+    invariant every i in 0..done {
+      if results[i].outcome is :recorded | :duplicate { is_kept(state, kiosk, scans[i]) }
     }
 
     scan = Scan { item: sent.item, scanned_at: sent.scanned_at, received_at: now }
