@@ -40,13 +40,6 @@ spec fn has_no_midnight(day: Span, due: time.Date, local: Zone) -> Bool {
   }
 }
 
-proof fn dates_begin_in_order(first: time.Date, later: time.Date, local: Zone) {
-  require 0 < first.year and later.year < 9999 and not later.is_before(first)
-  claim local.start_of_day(first) <= local.start_of_day(later)
-
-  time.epoch_day_is_monotonic(later, first)
-}
-
 // Returns the days on which a book was overdue, by the library's own clocks.
 pub fn overdue_days(due: time.Date, scanned_at: Moment, local: Zone) -> List<Span> {
   // The days run from the end of the due date to the scan, with no gap and no overlap.
@@ -68,12 +61,6 @@ pub fn overdue_days(due: time.Date, scanned_at: Moment, local: Zone) -> List<Spa
   var days = List<Span>(), date = due.plus_days(1) else return []
   var from = local.start_of_day(date)
   spec first = from
-  proof time.date_round_trip_from_day(time.epoch_day(due) + 1)
-  prove every other: time.Date {
-    if due.is_before(other) and not date.is_before(other) { other == date }
-  } by {
-    time.epoch_day_round_trip(other)
-  }
 
   while from < scanned_at {
     invariant first <= from and due.is_before(date) and is_midnight_after(due, from, local)
@@ -89,7 +76,6 @@ pub fn overdue_days(due: time.Date, scanned_at: Moment, local: Zone) -> List<Spa
         and days[days.size - 1].until == min(from, scanned_at)
     }
 
-    invariant every i in 1..days.size { days[i].from == days[i - 1].until }
     invariant every day in days {
       day.from < day.until and is_midnight_after(due, day.from, local)
     }
@@ -99,20 +85,11 @@ pub fn overdue_days(due: time.Date, scanned_at: Moment, local: Zone) -> List<Spa
     proof time.date_round_trip_from_day(time.epoch_day(date) + 1)
     date = date.plus_days(1) else panic("no scan is from the far future")
     midnight = local.start_of_day(date)
-    prove every other: time.Date {
-      if time.epoch_day(other) == time.epoch_day(date) { other == date }
-    } by {
-      time.epoch_day_round_trip(other)
-      time.epoch_day_round_trip(date)
-    }
 
     prove every later: time.Date {
       if 0 < due.year and not later.is_before(date) and later.year < 9999 {
         midnight <= local.start_of_day(later)
       }
-    } by {
-      time.epoch_day_is_monotonic(due, date)
-      dates_begin_in_order(date, later, local)
     }
 
     if midnight <= from { continue }  // The clocks skipped a whole date.

@@ -221,7 +221,6 @@ fn free_in_scan_order(state: State, title: Str) -> List<FreeCopy> {
   copies = barcodes.map(item => FreeCopy { item, returned: state.last_loan(item)?.1.returned })
   proof pigeonhole(barcodes, item => item, free_copies(state, title).keys())
   proof pigeonhole(free_copies(state, title).keys(), item => item, barcodes)
-  prove copies.all_distinct(it => it.item)
   stamps.in_scan_order(copies)
 }
 

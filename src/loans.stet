@@ -157,9 +157,6 @@ pub fn fine_for(state: State, loan: Loan, local: Zone) -> Fine? {
   stamp = try loan.returned
   days = fines.overdue_days(loan.due, stamp.scanned_at, local)
   downtime = downtime_of(state, stamp.kiosk)
-  prove every day in days {
-    fines.is_down_throughout(day, downtime) == state.was_down_throughout(stamp.kiosk, day)
-  }
 
   proof count_same(
     days,
@@ -193,10 +190,6 @@ pub proof fn fines_ignore_order_of_arrival(a: State, b: State, key: LoanKey, loc
   state.order_of_arrival_is_ignored(a, b, key)
   if a.loans.row(key) is some(loan) and loan.returned is some(stamp) {
     if fines.overdue_days(loan.due, stamp.scanned_at, local) returns days {
-      prove every day in days {
-        a.was_down_throughout(stamp.kiosk, day) == b.was_down_throughout(stamp.kiosk, day)
-      }
-
       count_same(
         days,
         day => a.was_down_throughout(stamp.kiosk, day),

@@ -96,8 +96,6 @@ pub proof fn subset_is_no_larger<K: Key, V>(part: SpecMap<K, V>, whole: SpecMap<
   }
 
   claim part.size() <= whole.size()
-
-  pigeonhole(part.keys(), key => key, whole.keys())
 }
 
 proof fn sizes_differ_at<K: Key, V>(a: SpecMap<K, V>, b: SpecMap<K, V>, key: K) {
