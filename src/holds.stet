@@ -159,6 +159,16 @@ fn count_ahead(state: State, title: Text, patron: Text) -> Int {
 
 // Adds a copy or changes it. It can't leave its title if a ready hold there needs it.
 pub fn put_copy(edit state: State, edit tx: Tx, barcode: Str, title: Code, class: Code) {
+  claim fails
+    == ((old state).items.row(barcode) is some(was)
+      and was.title != title
+      and not was.is_out
+      and queues.count_free(old state, was.title) == queues.count_ready(old state, was.title))
+  claim if succeeds {
+    state.items.row(barcode) is some(saved) and saved.title == title and saved.class == class
+  }
+
+  claim only_readies(old state, state)
   claim if succeeds and queues.are_fair(old state) { queues.are_fair(state) }
   claim if succeeds { notices.were_added(old state, state) }
 
@@ -177,6 +187,10 @@ fn join_queue(edit state: State, edit tx: Tx, title: Str, patron: Code) -> HoldK
   claim result.0 == title
     and state.holds.row(result)?.patron == patron
     and (old state).is_at_back(result)
+  claim every key: HoldKey {
+    key == result or state.holds.row(key)?.patron == (old state).holds.row(key)?.patron
+  }
+
   claim if queues.are_fair(old state) { queues.are_fair(state) }
   claim notices.were_added(old state, state)
 
@@ -189,6 +203,7 @@ fn join_queue(edit state: State, edit tx: Tx, title: Str, patron: Code) -> HoldK
 }
 
 fn leave_queue(edit state: State, edit tx: Tx, title: Str, patron: Str) {
+  claim succeeds == (find_hold(old state, title, patron) is not none)
   claim if succeeds and queues.are_fair(old state) { queues.are_fair(state) }
   claim if succeeds { notices.were_added(old state, state) }
 

@@ -136,6 +136,7 @@ fn record_batch(
   caller: SignedIn<Text>,
   scans: [SentScan],
 ) -> List<Receipt> {
+  claim queues.only_readies(old state, state)
   claim if succeeds { notices.were_added(old state, state) }
   claim succeeds == (api_keys.team_of((old tx).members, caller) is not none)
   claim if succeeds and api_keys.team_of((old tx).members, caller) is some(kiosk) {
