@@ -16,7 +16,7 @@
 7. A kiosk's key can only post that kiosk's scans, and only staff can see or change anything else.
 
 ## Other rules
-- A book is on time through the midnight that ends its due date. Each calendar day that's begun after that is overdue, whether or not the library is open.
+- A book is on time through the midnight that ends its due date. Each calendar day that's begun after that is overdue, whether or not the library is open. A date that the library's clocks skipped isn't a day.
 - Days are waived before the cap applies. The amount `waived` is what the patron saved, so it's 0 if the other days reach the cap.
 - A fine is never final. An earlier scan, or a change to the downtime, changes it, and changes the sheet for its day. Payments aren't recorded.
 - A loan has no fine until its return is scanned. To return books at the desk, register the desk as a kiosk. There are no renewals.

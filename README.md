@@ -67,15 +67,32 @@ Bodies are JSON, and times are RFC 3339. Send a login's `token` or a kiosk's `ke
 The reply to a batch gives each scan's `outcome`. A kiosk can drop those that are `recorded` or `duplicate`. The others weren't kept, and need someone to look at the kiosk: a `conflict` reuses the number of a different scan, and `in_future` is over five minutes ahead of the server's clock. A malformed batch gets 400, and none of it is kept.
 
 ## How far it's checked
-**Proved,** taking the store's word for what its tables do:
-- After any requests, a loan's return is the first scan of its item between that loan and the next, by scan time, kiosk id and sequence number. So the same loans and scans give the same returns, in whatever order they arrived.
-- A scan whose kiosk and sequence number have been seen changes nothing. Any other is kept, unless it's from the future, and a kept scan is never replaced or removed. Reading the scans out of a batch, and telling the kiosk by its key, are only tested.
-- Given a loan's overdue days and its kiosk's windows, just the days that downtime covers are waived, once each. The fine is the daily fine for the rest, up to the cap, and is never negative. Finding those days and windows is only tested.
-- A loan's patron, due date, daily fine and cap never change, and a ready hold never goes back to waiting.
-- The sort that orders returned copies for a queue goes by scan time, kiosk id and sequence number. Finding the copies and pairing them with holds is only tested.
+The proofs take the libraries' word for what the store's tables, the time zone and the keys do. They're about the functions that the routes call, and stop before a request is parsed or a reply is written as JSON or CSV. "After any requests" covers every route and job, including any that's added later, starting from an empty store.
 
-**Checked on every change,** which is refused if it's false: the holds at the front of a queue are ready, one for each copy that isn't out.
+**Proved of fines:**
+- After any requests, a loan's return is the first scan of its item between that loan and the next, by scan time, kiosk id and sequence number.
+- The overdue days run from the end of the due date to that scan, and are divided at the library's midnights. Just the days that the scan's own kiosk was down throughout are waived, once each. The fine is the daily fine for the rest, up to the cap, and is never negative. Passing in the zone that `TIME_ZONE` names is only tested.
+- So the same loans, scans and downtime give the same fines, whenever and in whatever order the scans arrived. That's for the scans that were kept: if a kiosk reuses a number, the order decides which one is.
+- After any requests, a loan has the daily fine and the cap that its item's class had when the loan was recorded. Those, its patron and its due date never change.
+- That's the fine in a loan's view, and in a day's sheet, which has just the overdue loans that were returned between two times. Which loans are on a page, the two midnights of a sheet's day, and the order and the columns of its rows are only tested, as is that no row comes twice.
 
-**Only tested:** who may borrow a copy that others are waiting for, mail, the sheet, time zones, who may use each route, and surviving crashes and a full disk. Fines and queues are also compared with a plain model, on generated histories.
+**Proved of scans:**
+- Each scan that a batch calls `recorded` or `duplicate` is kept, under the kiosk whose key was sent, and the batch adds no others. Matching a bearer token to its key is only tested.
+- A scan whose kiosk and sequence number have been seen changes nothing, even within one batch. Any other is kept, unless it's from the future. After any requests, no kept scan has been replaced or removed.
+- A scan's outcome depends only on its batch, the clock and that kiosk's own scans, so it reveals nothing else about the library.
+
+**Proved of holds:**
+- After any requests, a copy is out just when its last loan hasn't been returned. No hold is ready while one ahead of it waits, there's a free copy for each ready hold, and nobody waits while a copy is spare. A hold never changes its patron, or goes back to waiting.
+- No route lends a copy unless that leaves one for everybody who's ahead of the borrower. Within that rule, a loan to a known patron that follows the item's last loan is accepted. The route's checks of the dates, which come first, are only tested.
+- Lending ends only the borrower's hold on that title, and canceling only the one that's named. Scans, new holds and changes to a copy end none.
+- In a title's list of holds, the first gets the first free copy in scan order, the second gets the second, and so on, and just the ready ones have a copy. The order among copies that were never lent, and the copy in the reply to a new hold, are only tested.
+- When a scan, a loan, a new or moved copy, a new hold or a canceled one makes a hold ready, a notice for that hold and its patron is added in the same change. Its job only reports success once the relay has taken the mail, or the hold has ended. What the job holds, the mail's address and words, and its retries are only tested.
+
+**Checked on every change,** which is refused if it's false:
+- A new hold goes to the back of its queue. That rests on the store's ids rising, so the proofs about queues rely on this check.
+- A hold only becomes ready while its patron has a notice waiting. This covers routes that are added later, but can't tell which hold the notice is for.
+- Nobody borrows a copy while someone ahead of them is left waiting. The rules above about what's out and which holds are ready are also checked, for the rows that changed.
+
+**Only tested:** who may use each route, that a kiosk or a stranger learns nothing from any other reply, that a key is shown once, and surviving crashes and a full disk. Mail has only been tried on a fake relay. Generated histories compare the replies' statuses, the fines, the queues, the mail and the sheets with a plain model. They have two titles, two classes, three time zones, batches, removed windows, moved copies, changed terms and restarts.
 
 All of the data is held in memory. With 10,000 items, patrons, loans and holds, the server took 45 MB. A full batch took 0.15 s, and a sheet of 10,000 fines took 1.3 s.
