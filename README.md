@@ -77,7 +77,7 @@ The proofs take the libraries' word for what the store's tables, the time zone a
 - That's the fine in a loan's view, and in a day's sheet, which has just the overdue loans that were returned between two times. Which loans are on a page, the two midnights of a sheet's day, and the order and the columns of its rows are only tested, as is that no row comes twice.
 
 **Proved of scans:**
-- Each scan that a batch calls `recorded` or `duplicate` is kept, under the kiosk whose key was sent, and the batch adds no others. Matching a bearer token to its key is only tested.
+- Each scan that a batch calls `recorded` or `duplicate` is kept, under the kiosk whose key was sent. No scan is saved that wasn't in the batch, or under another kiosk. Matching a bearer token to its key is only tested.
 - A scan whose kiosk and sequence number have been seen changes nothing, even within one batch. Any other is kept, unless it's from the future. After any requests, no kept scan has been replaced or removed.
 - A scan's outcome depends only on its batch, the clock and that kiosk's own scans, so it reveals nothing else about the library.
 
