@@ -1,6 +1,6 @@
 import json
 import tasks
-import server/scenarios { Reply, TestClient, anonymous, checkpoint, power_loss, start }
+import server/scenarios { Reply, TestClient, anonymous, checkpoint, power_loss, start, wait }
 import ./scene { add_kiosk, february, lend, post_scans, scan, stock_library, with_server }
 
 fn outcomes(reply: Reply) -> List<Text> {
@@ -77,6 +77,19 @@ test "a scan from the future is refused, and the rest of its batch isn't" with s
     ]
     expect outcomes(post_scans(north, batch)) == ["in_future", "recorded"]
     expect outcomes(post_scans(north, [scan(1, "d1", "12T09:00")])) == ["recorded"]
+  })
+}
+
+test "a scan from a fast clock can't return a loan that's made after it arrived" with scenarios {
+  with_server(() => {
+    staff = stock_library()
+    batch: List<Text> = [`{"sequence":1,"item":"d1","scanned_at":"2027-03-01T09:04:00Z"}`]
+    expect outcomes(post_scans(add_kiosk(staff, "north"), batch)) == ["recorded"]
+
+    loan = `{"item":"d1","patron":"ann","due":"2027-03-10"}`
+    expect staff.post("/loans", loan).status() == 409
+    wait(5m)
+    expect staff.post("/loans", loan).text_at("status") == "out"
   })
 }
 
