@@ -152,6 +152,15 @@ pub State is saved_state.Stored {
       tx.keeps_rule("a new loan has the terms of its item's class", terms_are_right)
     proved require kept_terms_are_right
 
+    // A kiosk's clock may be a little fast, so a scan that has arrived can still be in the future.
+    returns_have_happened = loans.all_changes(before.loans, (_, earlier, later) => {
+      earlier is not none or later?.returned is not some(stamp) or stamp.scanned_at <= tx.now
+    })
+
+    kept_returns_have_happened =
+      tx.keeps_rule("a new loan isn't returned in the future", returns_have_happened)
+    proved require kept_returns_have_happened
+
     scans_are_fixed = scans.all_old_rows(before.scans, _ => false)
     kept_scans_are_fixed = tx.keeps_rule("a scan is never replaced or removed", scans_are_fixed)
     proved require kept_scans_are_fixed

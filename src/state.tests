@@ -64,6 +64,13 @@ test "a new loan can't have another class's terms" {
   }) == ""
 }
 
+test "a new loan can't have a return that hasn't happened yet" {
+  expect broken_by(state => {
+    add_past_loan(edit state, "d1", "book")
+    expect state.loans.update(("d1", hour(6)), loan => { loan.returned = stamp_at(10) })
+  }).contains("in the future")
+}
+
 test "a return can only move to an earlier scan" {
   expect broken_by(state => edit_loan(edit state, loan => loan.returned = stamp_at(4))) == ""
   for later in [some(stamp_at(6)), none] {
