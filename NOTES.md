@@ -21,7 +21,7 @@
 - A fine is never final. An earlier scan, or a change to the downtime, changes it, and changes the sheet for its day. Payments aren't recorded.
 - A loan has no fine until its return is scanned. To return books at the desk, register the desk as a kiosk. There are no renewals.
 - An item can be lent again before its scan arrives. The old loan is `unscanned` until then. A scan at the very instant of a new loan returns the old one.
-- A loan can't begin before its item's last loan began or was returned (409 `overlaps`), in the future, or before the year 2000.
+- A loan can't begin before its item's last loan began or was returned (409 `overlaps`), in the future, or before the year 2000. It also gets `overlaps`, for up to five minutes, if a scan that's ahead of the server's clock would return it.
 - Kiosks' clocks are trusted. A scan that returns no loan, such as one of an unknown barcode, is kept, and counts if its loan is recorded later.
 - Kiosk ids are compared as text, so `k10` comes before `k2`. A kiosk's sequence numbers have to carry on when it gets a new key.
 - A hold is on a title, and a patron has at most one on each. It never expires.

@@ -70,7 +70,7 @@ The reply to a batch gives each scan's `outcome`. A kiosk can drop those that ar
 The proofs take the libraries' word for what the store's tables, the time zone and the keys do. They're about the functions that the routes call, and stop before a request is parsed or a reply is written as JSON or CSV. "After any requests" covers every route and job, including any that's added later, starting from an empty store.
 
 **Proved of fines:**
-- After any requests, a loan's return is the first scan of its item between that loan and the next, by scan time, kiosk id and sequence number.
+- After any requests, a loan's return is the first scan of its item between that loan and the next, by scan time, kiosk id and sequence number. No loan is recorded with a return that's still in the future.
 - The overdue days run from the end of the due date to that scan, and are divided at the library's midnights. Just the days that the scan's own kiosk was down throughout are waived, once each. The fine is the daily fine for the rest, up to the cap, and is never negative. Passing in the zone that `TIME_ZONE` names is only tested.
 - So the same loans, scans and downtime give the same fines, whenever and in whatever order the scans arrived. That's for the scans that were kept: if a kiosk reuses a number, the order decides which one is.
 - After any requests, a loan has the daily fine and the cap that its item's class had when the loan was recorded. Those, its patron and its due date never change.
@@ -83,7 +83,7 @@ The proofs take the libraries' word for what the store's tables, the time zone a
 
 **Proved of holds:**
 - After any requests, a copy is out just when its last loan hasn't been returned. No hold is ready while one ahead of it waits, there's a free copy for each ready hold, and nobody waits while a copy is spare. A hold never changes its patron, or goes back to waiting.
-- No route lends a copy unless that leaves one for everybody who's ahead of the borrower. Within that rule, a loan to a known patron that follows the item's last loan is accepted. The route's checks of the dates, which come first, are only tested.
+- No route lends a copy unless that leaves one for everybody who's ahead of the borrower. Within that rule, a loan to a known patron that follows the item's last loan is accepted, unless its return would be in the future. The route's checks of the dates, which come first, are only tested.
 - Lending ends only the borrower's hold on that title, and canceling only the one that's named. Scans, new holds and changes to a copy end none.
 - In a title's list of holds, the first gets the first free copy in scan order, the second gets the second, and so on, and just the ready ones have a copy. The order among copies that were never lent, and the copy in the reply to a new hold, are only tested.
 - When a scan, a loan, a new or moved copy, a new hold or a canceled one makes a hold ready, a notice for that hold and its patron is added in the same change. Its job only reports success once the relay has taken the mail, or the hold has ended. What the job holds, the mail's address and words, and its retries are only tested.

@@ -82,6 +82,8 @@ pub fn start_loan(
   claim succeeds
     == ((old state).patrons.row(patron) is not none
       and follows_last_loan(old state, barcode, lent_at)
+      and (first_scan_after(old state, barcode, lent_at) is not some(stamp)
+        or stamp.scanned_at <= (old tx).now)
       and queues.leaves_enough(old state, barcode, patron))
   claim if succeeds {
     state.loans.row((barcode, lent_at)) == result and result.patron == patron and result.due == due
@@ -107,10 +109,15 @@ pub fn start_loan(
     }
   }
 
+  // A loan that's recorded after the fact may have been returned already.
+  returned = first_scan_after(state, barcode, lent_at)
+  if returned is some(stamp) and stamp.scanned_at > tx.now {
+    fail error.conflict("a kiosk's clock is fast, so try again in five minutes", code: "overlaps")
+  }
+
   holds.take_turn(edit state, barcode, patron)
 
-  // A loan that's recorded after the fact may have been returned already.
-  loan = Loan { patron, due, terms, returned: first_scan_after(state, barcode, lent_at) }
+  loan = Loan { patron, due, terms, returned }
   state.loans.insert((barcode, lent_at), loan)
   holds.set_out(edit state, edit tx, barcode, loan.returned is none)
   loan
