@@ -1,5 +1,5 @@
 import tasks
-import server/scenarios { move_clock, power_loss, start }
+import server/scenarios { TestClient, move_clock, power_loss, start, wait }
 import ./scene {
   add_kiosk, form_queue, lend, place_hold, post_scans, queue, scan, stock_library, with_server,
 }
@@ -55,6 +55,50 @@ test "a late scan doesn't free a copy that has gone out again" with scenarios {
     _ = lend(staff, "d1", "ann", at: "10T10:00")
     _ = post_scans(add_kiosk(staff, "north"), [scan(1, "d1", "09T10:00")])
     expect queue(staff) == "bo cy"
+  })
+}
+
+// Leaves one copy on the shelf, d1, which was scanned on February 13. Ann's hold is ready, and Bo
+// is waiting. Both were placed on March 1.
+fn hold_returned_copy() -> TestClient {
+  staff = stock_library()
+  for item in ["d2", "d3"] { _ = lend(staff, item, "di") }
+  _ = post_scans(add_kiosk(staff, "north"), [scan(1, "d1", "13T09:00")])
+  for patron in ["ann", "bo"] { _ = place_hold(staff, patron) }
+  expect queue(staff) == "ann:d1 bo"
+  staff
+}
+
+test "recording a patron's old loan doesn't end a hold that they placed since" with scenarios {
+  with_server(() => {
+    staff = hold_returned_copy()
+    expect lend(staff, "d1", "ann").text_at("status") == "returned"
+    expect queue(staff) == "ann:d1 bo"
+  })
+}
+
+test "an old loan is recorded and fined, though its copy is now kept for a hold" with scenarios {
+  with_server(() => {
+    staff = hold_returned_copy()
+    expect lend(staff, "d1", "cy").status() == 201
+    expect staff.get("/patrons/cy/loans").json_at("items.0.fine.charged") == "0.75"
+    expect queue(staff) == "ann:d1 bo"
+  })
+}
+
+test "a loan that's recorded late collects an earlier hold, whether or not its scan has arrived"
+    with scenarios {
+  with_server(() => {
+    (staff, is_scan_first) = (hold_returned_copy(), each(true, false))
+    south = add_kiosk(staff, "south")
+    batch: List<Text> = [`{"sequence":1,"item":"d1","scanned_at":"2027-03-01T09:20:00Z"}`]
+    wait(30m)
+
+    if is_scan_first { _ = post_scans(south, batch) }
+    loan = `{"item":"d1","patron":"ann","lent_at":"2027-03-01T09:10:00Z","due":"2027-03-10"}`
+    expect staff.post("/loans", loan).status() == 201
+    _ = post_scans(south, batch)
+    expect queue(staff) == "bo:d1"
   })
 }
 
