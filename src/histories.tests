@@ -266,6 +266,17 @@ test "after ten busy days, the server shows what the model does" (place: Place, 
   check_history(place, steps)
 }
 
+// Each copy has been scanned at the end of the last day, and everyone is in line for one.
+test "loans that are recorded after their returns cost nobody their place" (
+  place: Place,
+  loans: List<NewLoan>,
+) with scenarios {
+  set_time_limit(120s)
+  scanned = Barcode.all.map(item => Reading { at: 29, sequence: Int(item), item })
+  holds = Patron.all.map(patron => Step.hold(:dune, patron))
+  check_history(place, holds + [Step.post(:k2, scanned)] + loans.map(loan => Step.lend(loan)))
+}
+
 // Every copy is lent twice, and everyone waits for one. The model is then given the scans in one
 // order, and the server gets each of them twice, in shuffled batches.
 test "the order in which scans arrive changes nothing" (

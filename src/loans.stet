@@ -79,22 +79,30 @@ pub fn start_loan(
   claim if succeeds and (old state).knows_what_is_out() { state.knows_what_is_out() }
   claim if succeeds and queues.are_fair(old state) { queues.are_fair(state) }
   claim if succeeds { notices.were_added(old state, state) }
+
+  // A loan that's over takes no copy from anybody, so the queue is no reason to refuse it.
   claim succeeds
-    == ((old state).patrons.row(patron) is not none
+    == ((old state).items.row(barcode) is not none
+      and (old state).patrons.row(patron) is not none
       and follows_last_loan(old state, barcode, lent_at)
-      and (first_scan_after(old state, barcode, lent_at) is not some(stamp)
-        or stamp.scanned_at <= (old tx).now)
-      and queues.leaves_enough(old state, barcode, patron))
+      and match first_scan_after(old state, barcode, lent_at) {
+        some(stamp) => stamp.scanned_at <= (old tx).now
+        none => queues.leaves_enough(old state, barcode, patron)
+      })
   claim if succeeds {
     state.loans.row((barcode, lent_at)) == result and result.patron == patron and result.due == due
   }
 
-  // The borrower's hold on the title ends, and nobody else loses their place.
+  // The borrower's hold on the title ends, unless they placed it since and have given the book
+  // back. Nobody else loses their place.
   claim if succeeds {
     every key: HoldKey {
-      holder = (old state).holds.row(key)?.patron
-      is_collected = holder == patron and key.0 == (old state).items.row(barcode)?.title
-      state.holds.row(key)?.patron == if is_collected { none } else { holder }
+      was = (old state).holds.row(key)
+      is_collected = was is some(hold)
+        and hold.patron == patron
+        and key.0 == (old state).items.row(barcode)?.title
+        and (result.returned is none or hold.placed_at <= lent_at)
+      state.holds.row(key)?.patron == if is_collected { none } else { was?.patron }
     }
   }
 

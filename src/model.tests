@@ -99,14 +99,20 @@ pub fn Model.lend(edit self, new: NewLoan) -> Int {
     if at <= last.at or (@return_of(last) is some(back) and at < back.at) { return 409 }
   }
 
-  line = @line(title)
-  if @free_copies(title).count(other => other != item) < (line.find(patron) else line.size) {
-    return 409
+  terms = @terms.get(class) else panic("each class has terms")
+  loan = Loan { at, item, patron, due: day_of(at) + grace, terms }
+
+  // Holds are placed months after the model's days, so a loan that's over has no bearing on them.
+  if @return_of(loan) is none {
+    line = @line(title)
+    if @free_copies(title).count(other => other != item) < (line.find(patron) else line.size) {
+      return 409
+    }
+
+    _ = @cancel(title, patron)
   }
 
-  terms = @terms.get(class) else panic("each class has terms")
-  @loans.push(Loan { at, item, patron, due: day_of(at) + grace, terms })
-  _ = @cancel(title, patron)
+  @loans.push(loan)
   201
 }
 
