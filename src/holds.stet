@@ -138,6 +138,16 @@ pub fn take_turn(edit state: State, barcode: Str, patron: Str) {
   if own_hold is some(key) { remove(edit state, key) }
 }
 
+// Ends the patron's hold if a loan that's already over collected it. One that they've placed since
+// it began still stands.
+pub fn collect_earlier(edit state: State, title: Str, patron: Str, lent_at: Moment) {
+  claim if queues.are_fair(old state) { queues.are_fair_once_advanced(state, title) }
+
+  key = find_hold(state, title, patron) else return
+  hold = state.holds.get(key) else panic("it has just been found")
+  if hold.placed_at <= lent_at { remove(edit state, key) }
+}
+
 fn remove(edit state: State, key: HoldKey) {
   claim if queues.are_fair(old state) { queues.are_fair_once_advanced(state, key.0) }
   claim queues.ready_holds(state, key.0).size()

@@ -89,6 +89,7 @@ pub fn start_loan(
         some(stamp) => stamp.scanned_at <= (old tx).now
         none => queues.leaves_enough(old state, barcode, patron)
       })
+
   claim if succeeds {
     state.loans.row((barcode, lent_at)) == result and result.patron == patron and result.due == due
   }
@@ -119,11 +120,15 @@ pub fn start_loan(
 
   // A loan that's recorded after the fact may have been returned already.
   returned = first_scan_after(state, barcode, lent_at)
-  if returned is some(stamp) and stamp.scanned_at > tx.now {
-    fail error.conflict("a kiosk's clock is fast, so try again in five minutes", code: "overlaps")
-  }
+  if returned is some(stamp) {
+    if stamp.scanned_at > tx.now {
+      fail error.conflict("a kiosk's clock is fast, so try again in five minutes", code: "overlaps")
+    }
 
-  holds.take_turn(edit state, barcode, patron)
+    holds.collect_earlier(edit state, item.title, patron, lent_at)
+  } else {
+    holds.take_turn(edit state, barcode, patron)
+  }
 
   loan = Loan { patron, due, terms, returned }
   state.loans.insert((barcode, lent_at), loan)

@@ -194,8 +194,9 @@ pub State is saved_state.Stored {
       tx.keeps_rule("a hold begins at the back of its queue, and keeps its patron", places_are_kept)
     proved require kept_places_are_kept
 
+    // A loan that's already over when it's recorded takes no copy from the queue.
     nobody_is_passed = loans.all_changes(before.loans, ((barcode, _), earlier, later) => {
-      if earlier is not none { return true }
+      if earlier is not none or later?.returned is not none { return true }
       (item, loan) = (items.get(barcode) else return false, later else return true)
       own_hold = before.holds.find(it => it.patron, (item.title, loan.patron))?.0
       holds.all_with_key(it => it.waiting, item.title).before(own_hold).limit(1).keys().is_empty()
@@ -230,7 +231,9 @@ pub State is saved_state.Stored {
       proved require if before.knows_what_is_out() { after.knows_what_is_out() }
       proved require if queues.are_fair(before) { queues.are_fair(after) }
       proved require every key: LoanKey {
-        if before.loans.row(key) is none and loans.row(key) is some(loan) {
+        if before.loans.row(key) is none
+            and loans.row(key) is some(loan)
+            and loan.returned is none {
           queues.leaves_enough(before, key.0, loan.patron)
         }
       }

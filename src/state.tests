@@ -57,11 +57,7 @@ fn add_past_loan(edit state: State, barcode: Str, class: Str) {
 test "a new loan can't have another class's terms" {
   expect broken_by(state => add_past_loan(edit state, "d1", "dvd")).contains("item's class")
   expect broken_by(state => add_past_loan(edit state, "d9", "book")).contains("item's class")
-  expect broken_by(state => {
-    state.holds.remove(("dune", "1"))
-    state.holds.remove(("dune", "2"))
-    add_past_loan(edit state, "d1", "book")
-  }) == ""
+  expect broken_by(state => add_past_loan(edit state, "d1", "book")) == ""
 }
 
 test "a new loan can't have a return that hasn't happened yet" {
