@@ -1,5 +1,5 @@
 import server/scenarios { kill, start }
-import ./scene { february, lend, stock_library, with_server }
+import ./scene { add_kiosk, february, lend, post_scans, scan, stock_library, with_server }
 
 test "a loan is listed for its item and its patron, newest first" with scenarios {
   with_server(() => {
@@ -23,6 +23,26 @@ test "a loan keeps the terms that it began with" with scenarios {
     _ = staff.put("/classes/book", `{"daily_fine":9,"cap":99}`)
     expect staff.get("/items/d1/loans").json_at("items.0.terms.cap") == "2.00"
     expect lend(staff, "d2", "ann").json_at("terms.cap") == "99.00"
+  })
+}
+
+test "a fine stops at its class's cap, even if that was lowered during the loan" with scenarios {
+  with_server(() => {
+    staff = stock_library()
+    _ = lend(staff, "d1", "ann")
+    lower = `{"daily_fine":0.25,"cap":1}`
+    if each(true, false) {
+      expect staff.put("/classes/book", lower).status() == 200
+    } else {
+      expect staff.put("/classes/junior", lower).status() == 200
+      expect staff.put("/items/d1", `{"title":"dune","class":"junior"}`).status() == 200
+    }
+
+    _ = post_scans(add_kiosk(staff, "north"), [scan(1, "d1", "27T09:00")])
+    loans = staff.get("/items/d1/loans")
+    expect loans.json_at("items.0.fine.charged") == "1.00"
+    expect loans.json_at("items.0.terms.cap") == "1.00"
+    expect staff.get("/fines/2027-02-27").contains(`"17","0","1.00","0.00"`)
   })
 }
 
