@@ -73,6 +73,8 @@ fn entries_between(state: State, from: Moment, until: Moment?, local: Zone) -> L
     if fine_for(state, entry.loan, local) returns fine { fine == entry.fine }
   }
 
+  claim every entry in result { state.is_within_cap(entry.key.0, entry.fine.charged) }
+
   // No fine or waiver is left out.
   claim every key: LoanKey {
     if state.loans.row(key) is some(loan)

@@ -236,6 +236,7 @@ data LoanView is Json {
 fn view(state: State, key: LoanKey, loan: Loan, local: Zone) -> LoanView {
   claim (result.item, result.lent_at) == key and result.patron == loan.patron
   claim result.returned == loan.returned and result.fine == fine_for(state, loan, local)
+  claim if result.fine is some(fine) { state.is_within_cap(key.0, fine.charged) }
 
   (item, lent_at) = key
   status: Status = if loan.returned is not none {

@@ -70,7 +70,9 @@ pub fn Model.fine(self, loan: Loan, back: Scan) -> Fine {
     if not is_down { charged.add(day_of(tick)) }
   }
 
-  Terms { daily_fine, cap } = loan.terms
+  class = @copies.get(loan.item)?.class else panic("a copy is never removed")
+  class_cap = @terms.get(class)?.cap else panic("each class has terms")
+  (daily_fine, cap) = (loan.terms.daily_fine, min(loan.terms.cap, class_cap))
   cents = min(daily_fine * charged.size, cap)
   Fine {
     overdue_days: overdue.size,

@@ -3,7 +3,7 @@ import smtp
 import time
 import server/saved_state { Tx }
 import server/store
-import ./fines { Span, Terms }
+import ./fines { Money, Span, Terms }
 import ./notices
 import ./queues
 import ./stamps { comes_before, Stamp }
@@ -329,6 +329,13 @@ pub proof fn order_of_arrival_is_ignored(a: State, b: State, key: LoanKey) {
   require every loan: LoanKey { (a.loans.row(loan) is none) == (b.loans.row(loan) is none) }
 
   claim a.loans.row(key)?.returned == b.loans.row(key)?.returned
+}
+
+// Whether a charge is no more than the cap that the item's class has now.
+pub spec fn State.is_within_cap(self, barcode: Text, charged: Money) -> Bool {
+  @items.row(barcode) is some(item)
+    and @classes.row(item.class) is some(terms)
+    and charged <= terms.cap
 }
 
 // Whether one of this kiosk's own windows of downtime has the moment.
