@@ -3,7 +3,7 @@
 ## Open questions about the spec
 - **How much of a day has to be downtime for it to be waived?** All of it, from midnight to midnight. On the day of the return, it's from midnight to the scan. A shorter outage waives nothing.
 - **What if a kiosk reuses a sequence number for a different scan?** "Applied once" and "any order gives the same fines" then disagree. The first to arrive stands, and the other is reported as a `conflict`, and logged.
-- **What if a class's fine or cap changes?** A loan keeps those that its item's class had when the loan was recorded, even if the new cap is lower.
+- **What if a class's fine or cap changes?** A loan keeps those that its item's class had when the loan was recorded, but its fine never exceeds the cap that the item's class has now. So lowering a cap, or moving an item to a class with a lower one, also lowers the fines on past days' sheets, until that's undone. The alternative is to keep a history of caps, and use the one in force at the scan.
 - **What if an earlier scan arrives after a patron has been mailed?** They stay ready. The copies are dealt out again in scan order, so the mail names the title and not the copy.
 
 ## Rules that must always hold

@@ -70,7 +70,7 @@ fn entries_between(state: State, from: Moment, until: Moment?, local: Zone) -> L
   }
 
   claim every entry in result {
-    if fine_for(state, entry.loan, local) returns fine { fine == entry.fine }
+    if fine_for(state, entry.key.0, entry.loan, local) returns fine { fine == entry.fine }
   }
 
   claim every entry in result { state.is_within_cap(entry.key.0, entry.fine.charged) }
@@ -79,7 +79,7 @@ fn entries_between(state: State, from: Moment, until: Moment?, local: Zone) -> L
   claim every key: LoanKey {
     if state.loans.row(key) is some(loan)
         and is_returned_between(loan, from, until)
-        and fine_for(state, loan, local) returns some(fine) {
+        and fine_for(state, key.0, loan, local) returns some(fine) {
       fine.overdue_days == 0 or any entry in result { entry.key == key }
     }
   }
@@ -94,16 +94,17 @@ fn entries_between(state: State, from: Moment, until: Moment?, local: Zone) -> L
     }
 
     invariant every entry in entries {
-      if fine_for(state, entry.loan, local) returns fine { fine == entry.fine }
+      if fine_for(state, entry.key.0, entry.loan, local) returns fine { fine == entry.fine }
     }
 
+    invariant every entry in entries { state.is_within_cap(entry.key.0, entry.fine.charged) }
     invariant every (seen_key, seen) in returns[..done] {
-      if fine_for(state, seen, local) returns some(fine) {
+      if fine_for(state, seen_key.0, seen, local) returns some(fine) {
         fine.overdue_days == 0 or any entry in entries { entry.key == seen_key }
       }
     }
 
-    fine = fine_for(state, loan, local) else panic("a returned loan has a fine")
+    fine = fine_for(state, key.0, loan, local) else panic("a returned loan has a fine")
     if fine.overdue_days > 0 { entries.push(Entry { key, loan, fine }) }
   }
 

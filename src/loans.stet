@@ -144,12 +144,22 @@ fn downtime_of(state: State, kiosk: Text) -> List<Span> {
   state.downtime.all().under(kiosk).values()
 }
 
+// Returns the terms that a loan began with, but with its item's present cap if that's lower.
+fn terms_for(state: State, barcode: Text, loan: Loan) -> Terms {
+  item = state.items.get(barcode) else panic("an item that's been lent is never removed")
+  present = state.classes.get(item.class) else panic("a class is never removed")
+  Terms { ..loan.terms, cap: min(loan.terms.cap, present.cap) }
+}
+
 // Returns none until the loan's return has been scanned.
-pub fn fine_for(state: State, loan: Loan, local: Zone) -> Fine? {
+pub fn fine_for(state: State, barcode: Text, loan: Loan, local: Zone) -> Fine? {
   claim (result is none) == (loan.returned is none)
-  claim if result is some(fine) and loan.returned is some(stamp) {
+  claim if result is some(fine)
+      and loan.returned is some(stamp)
+      and state.items.row(barcode) is some(item)
+      and state.classes.row(item.class) is some(present) {
     days = fines.overdue_days(loan.due, stamp.scanned_at, local)
-    Terms { daily_fine, cap } = loan.terms
+    (daily_fine, cap) = (loan.terms.daily_fine, min(loan.terms.cap, present.cap))
     fine.overdue_days == days.size
       and fine.waived_days == days.count(day => state.was_down_throughout(stamp.kiosk, day))
       and fine.charged == min(daily_fine * (fine.overdue_days - fine.waived_days), cap)
@@ -158,6 +168,7 @@ pub fn fine_for(state: State, loan: Loan, local: Zone) -> Fine? {
 
   // Nobody pays more than the cap, or is paid for being late.
   claim if result is some(fine) { 0 <= fine.charged <= loan.terms.cap and fine.waived >= 0 }
+  claim if result is some(fine) { state.is_within_cap(barcode, fine.charged) }
 
   // Nobody pays if the book was on time, or the kiosk was down from then until it was scanned.
   claim if result is some(fine)
@@ -188,21 +199,24 @@ pub fn fine_for(state: State, loan: Loan, local: Zone) -> Fine? {
   }
 
   proof count_range(days, day => state.was_down_throughout(stamp.kiosk, day))
-  fines.assess(loan.terms, days, downtime)
+  fines.assess(terms_for(state, barcode, loan), days, downtime)
 }
 
-// Two histories that have the same loans, scans and downtime agree on every fine. The scans may
-// have arrived in any order, and the downtime may have been entered as different windows.
+// Two histories that have the same classes, loans, scans and downtime agree on every fine. The
+// scans may have arrived in any order, and the downtime may have been entered as different windows.
 pub proof fn fines_ignore_order_of_arrival(a: State, b: State, key: LoanKey, local: Zone) {
   require a.has_right_returns() and b.has_right_returns() and a.has_scans_of(b)
   require every loan: LoanKey { a.loans.row(loan)?.due == b.loans.row(loan)?.due }
   require a.loans.row(key)?.terms == b.loans.row(key)?.terms
+  require a.items.row(key.0)?.class == b.items.row(key.0)?.class
+  require every class: Text { a.classes.row(class) == b.classes.row(class) }
   require every kiosk: Text, moment: Moment {
     a.was_down(kiosk, moment) == b.was_down(kiosk, moment)
   }
 
   claim if a.loans.row(key) is some(in_a) and b.loans.row(key) is some(in_b) {
-    if fine_for(a, in_a, local) returns first and fine_for(b, in_b, local) returns second {
+    if fine_for(a, key.0, in_a, local) returns first
+        and fine_for(b, key.0, in_b, local) returns second {
       first == second
     }
   }
@@ -235,7 +249,7 @@ data LoanView is Json {
 
 fn view(state: State, key: LoanKey, loan: Loan, local: Zone) -> LoanView {
   claim (result.item, result.lent_at) == key and result.patron == loan.patron
-  claim result.returned == loan.returned and result.fine == fine_for(state, loan, local)
+  claim result.returned == loan.returned and result.fine == fine_for(state, key.0, loan, local)
   claim if result.fine is some(fine) { state.is_within_cap(key.0, fine.charged) }
 
   (item, lent_at) = key
@@ -252,10 +266,10 @@ fn view(state: State, key: LoanKey, loan: Loan, local: Zone) -> LoanView {
     patron: loan.patron,
     lent_at,
     due: loan.due,
-    terms: loan.terms,
+    terms: terms_for(state, item, loan),
     status,
     returned: loan.returned,
-    fine: fine_for(state, loan, local),
+    fine: fine_for(state, item, loan, local),
   }
 }
 
