@@ -2,7 +2,7 @@ import server/scenarios {
   Checkpoint, becomes_true, checkpoint, last_as_reply, power_loss, set_peer, start, wait,
 }
 import ./scene {
-  add_kiosk, form_queue, place_hold, post_scans, queue, scan, stock_library, with_server,
+  add_kiosk, form_queue, log_in, place_hold, post_scans, queue, scan, stock_library, with_server,
 }
 
 // How many mails Ann, Bo and Cy have each been sent.
@@ -68,6 +68,29 @@ test "a notice that the relay refused is sent once the address is mended" with s
     since = checkpoint()
     _ = staff.put("/patrons/ann", `{"name":"Ann","email":"ann@example.org"}`)
     expect becomes_true(10s, () => since.outgoing_calls("MAIL ann@example.org").size == 1)
+  })
+}
+
+test "a refused notice isn't dropped while its hold stands" with scenarios {
+  with_server(() => {
+    staff = stock_library()
+    set_peer("smtp", :status(550))
+    for patron in ["ann", "bo"] { _ = place_hold(staff, patron) }
+    wait(1m)
+    _ = staff.delete("/titles/dune/holds/bo")
+
+    // Some relays word a sending limit as they do a bad address.
+    is_address_bad = each(true, false)
+    if is_address_bad { wait(24h * 31) }
+    set_peer("smtp", :ok)
+    since = checkpoint()
+    if is_address_bad {
+      mended = `{"name":"Ann","email":"ann@example.com"}`
+      expect log_in("admin").put("/patrons/ann", mended).status() == 200
+    }
+
+    wait(if is_address_bad { 1m } else { 25h })
+    expect mails(since) == [1, 0, 0]
   })
 }
 
