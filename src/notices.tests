@@ -1,5 +1,6 @@
 import server/scenarios {
-  Checkpoint, becomes_true, checkpoint, last_as_reply, power_loss, set_peer, start, wait,
+  Checkpoint, PeerResponse, becomes_true, checkpoint, last_as_reply, power_loss, set_peer, start,
+  wait,
 }
 import ./scene {
   add_kiosk, form_queue, log_in, place_hold, post_scans, queue, scan, stock_library, with_server,
@@ -90,6 +91,23 @@ test "a refused notice isn't dropped while its hold stands" with scenarios {
     }
 
     wait(if is_address_bad { 1m } else { 25h })
+    expect mails(since) == [1, 0, 0]
+  })
+}
+
+test "however the relay fails, and for however long, a patron is mailed within a day of its return"
+    with scenarios {
+  set_time_limit(120s)
+  with_server(() => {
+    staff = stock_library()
+    codes = [421, 450, 451, 452, 500, 530, 535, 550, 551, 552, 553, 554]
+    set_peer("smtp", each(codes.map(code => PeerResponse.status(code)) + [:down, :drop]))
+    _ = place_hold(staff, "ann")
+    wait(each(1m, 24h * 40))
+
+    set_peer("smtp", :ok)
+    since = checkpoint()
+    wait(25h)
     expect mails(since) == [1, 0, 0]
   })
 }
