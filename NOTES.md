@@ -29,5 +29,5 @@
 - A patron can borrow any copy of a title if that leaves one for everybody ahead of them, and otherwise gets 409 `on_hold`. So the copy that's shown for a ready hold can change, as it does when an earlier hold is canceled.
 - A loan whose return has arrived by the time that it's recorded takes no copy, so it never gets `on_hold`. It ends the borrower's hold only if that was placed before the loan began.
 - A copy can't be moved to another title while a ready hold needs it. Nothing in the catalog can be deleted, so to withdraw a copy, move it to a title that's kept for that.
-- A notice is tried until it's sent or its hold ends. One whose address the relay refuses is tried again if the patron is saved within 30 days. After a crash, a mail can arrive twice.
+- A notice is tried until it's sent or its hold ends. One that the relay refuses is tried again at each midnight UTC, and whenever the patron is saved. After a crash, a mail can arrive twice.
 - An id or an item's barcode is 1 to 64 letters, digits, hyphens or underscores, and case matters. A daily fine or a cap is 0 to 1,000,000, with at most two decimal places.

@@ -34,6 +34,7 @@ fn add_routes(edit router: http.Router<Text>, mailer: notices.Mailer) {
   holds.add_routes(edit router)
   daily_sheet.add_routes(edit router)
   router.background(() => notices.send_all(mailer))
+  router.background(() => notices.retry_daily())
   router.health("/healthz", () => true)
 }
 

@@ -53,10 +53,16 @@ pub fn Mailer.from_settings() -> Mailer {
 }
 
 // Runs until the server stops. A notice is worth sending for as long as its hold is waiting to be
-// collected, so only the relay's refusal of the address ends its tries sooner.
+// collected, so one that the relay refuses is only put aside, for `retry_daily` or `retry_for`.
 pub fn send_all(mailer: Mailer) {
-  options = jobs.Options { give_up: :not_ever }
+  options = jobs.Options { give_up: :not_ever, keep_given_up_for: forever }
   Notices {}.run(database, :one_peer, job => send(mailer, job), mark_mailed, options)
+}
+
+// Runs until the server stops. Some relays word a sending limit as they do a bad address, so a
+// refusal may not last.
+pub fn retry_daily() {
+  jobs.every(database, "retry refused notices", 24h, (_, tx) => Notices {}.retry_all_now(edit tx))
 }
 
 // Returns false if the hold has been collected or canceled, so that there's nothing to send.

@@ -1,6 +1,6 @@
 import server/scenarios {
-  Checkpoint, PeerResponse, becomes_true, checkpoint, last_as_reply, power_loss, set_peer, start,
-  wait,
+  Checkpoint, PeerResponse, becomes_true, checkpoint, last_as_reply, move_clock, power_loss,
+  set_peer, start, wait,
 }
 import ./scene {
   add_kiosk, form_queue, log_in, place_hold, post_scans, queue, scan, stock_library, with_server,
@@ -91,6 +91,22 @@ test "a refused notice isn't dropped while its hold stands" with scenarios {
     }
 
     wait(if is_address_bad { 1m } else { 25h })
+    expect mails(since) == [1, 0, 0]
+  })
+}
+
+test "a refused notice outlasts a long stop of the server" with scenarios {
+  with_server(() => {
+    set_peer("smtp", :status(550))
+    _ = place_hold(stock_library(), "ann")
+    wait(1m)
+
+    power_loss()
+    move_clock(24h * 40)
+    set_peer("smtp", :ok)
+    since = checkpoint()
+    start([])
+    wait(25h)
     expect mails(since) == [1, 0, 0]
   })
 }
