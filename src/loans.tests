@@ -1,4 +1,7 @@
+import tasks
+import server/saved_state
 import server/scenarios { kill, start }
+import ./state { Item, Patron, Scan }
 import ./scene { add_kiosk, february, lend, post_scans, scan, stock_library, with_server }
 
 test "a loan is listed for its item and its patron, newest first" with scenarios {
@@ -70,5 +73,27 @@ test "a due date is in the library's time zone" with scenarios {
     kill()
     start(["TIME_ZONE=America/Chicago"])
     expect lend(staff, "d1", "ann", at: "11T02:00", due: "10").status() == 201
+  })
+}
+
+// A kiosk has read the one copy 50,000 times, once a second from the start of 1970.
+fn much_scanned() -> State {
+  var library = State {}
+  library.classes.put("book", Terms { daily_fine: 0.25, cap: 2 })
+  library.items.put("d1", Item { title: "dune", class: "book" })
+  library.patrons.put("ann", Patron { name: "Ann", email: "ann@example.com" })
+  for sequence in 0..50_000 {
+    at = Moment.epoch() + 1s * sequence
+    library.scans.put(("north", sequence), Scan { item: "d1", scanned_at: at, received_at: at })
+  }
+
+  library
+}
+
+test "lending a copy doesn't read all of its scans" {
+  (library, now) = (much_scanned(), Moment.epoch() + 24h)
+  tasks.isolated(limits: tasks.Limits { memory: 256 << 10 }, () => {
+    var after = copy library, tx = saved_state.fake_tx("kim", now)
+    expect start_loan(edit after, edit tx, "d1", "ann", now, time.date(now)).returned is none
   })
 }
