@@ -97,3 +97,17 @@ test "lending a copy doesn't read all of its scans" {
     expect start_loan(edit after, edit tx, "d1", "ann", now, time.date(now)).returned is none
   })
 }
+
+// A hundred loans take a few milliseconds, unless each of them walks the scans on either side.
+test "a loan's cost doesn't grow with its copy's scans, wherever among them it begins" {
+  (library, now) = (much_scanned(), Moment.epoch() + 24h)
+  lent_at = Moment.epoch() + 1s * each(-1, 25_000, 50_000)
+  tasks.isolated(limits: tasks.Limits { cpu: :total(300ms) }, () => {
+    for _ in 0..100 {
+      var after = copy library, tx = saved_state.fake_tx("kim", now)
+      loan = start_loan(edit after, edit tx, "d1", "ann", lent_at, time.date(now))
+      next = if lent_at < Moment.epoch() + 49_999s { some(lent_at + 1s) } else { none }
+      expect loan.returned?.scanned_at == next
+    }
+  })
+}
