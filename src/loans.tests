@@ -90,11 +90,10 @@ fn much_scanned() -> State {
   library
 }
 
-test "lending a copy doesn't read all of its scans" {
-  (library, now) = (much_scanned(), Moment.epoch() + 24h)
+test "finding a new loan's return doesn't list all of its copy's scans" {
+  library = much_scanned()
   tasks.isolated(limits: tasks.Limits { memory: 256 << 10 }, () => {
-    var after = copy library, tx = saved_state.fake_tx("kim", now)
-    expect start_loan(edit after, edit tx, "d1", "ann", now, time.date(now)).returned is none
+    expect first_scan_after(library, "d1", Moment.epoch() + 24h) is none
   })
 }
 
