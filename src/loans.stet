@@ -14,7 +14,7 @@ import ./holds
 import ./notices
 import ./paging { Page, Wanted }
 import ./queues
-import ./stamps { comes_before, first_of, Stamp }
+import ./stamps { comes_before, Stamp }
 import ./state { Code, database, HoldKey, Loan, LoanKey, ScanKey, State }
 
 pub fn add_routes(edit router: http.Router<Text>) {
@@ -37,26 +37,28 @@ fn first_scan_after(state: State, barcode: Str, moment: Moment) -> Stamp? {
     }
   }
 
-  scans = state.scans.all_with_key(it => it.item, barcode).to_list()
-  var so_far: Stamp? = none
-  for done, (key, scan) in scans {
-    invariant if so_far is some(first) {
-      state.scans.row((first.kiosk, first.sequence)) is some(found)
-        and found.item == barcode
-        and found.scanned_at == first.scanned_at
-        and moment < found.scanned_at
+  later = state.scans.all_by(it => it.item).after((barcode, moment))
+  (_, next) = try later.limit(1).to_list().first()
+  prove every key: ScanKey {
+    if state.scans.row(key) is some(scan) and scan.item == barcode and moment < scan.scanned_at {
+      next.item == barcode and next.scanned_at <= scan.scanned_at
     }
-
-    invariant every (seen_key, seen) in scans[..done] {
-      if moment < seen.scanned_at {
-        so_far is some(first) and not comes_before(seen.stamp(seen_key), first)
-      }
-    }
-
-    if moment < scan.scanned_at { so_far = first_of(so_far, scan.stamp(key)) }
   }
 
-  so_far
+  if next.item != barcode { return none }
+
+  // Scans that were made at the same time come in the order of their keys: kiosk, then number.
+  tied = state.scans.all_with_key(it => it.item, (barcode, next.scanned_at))
+  (key, scan) = tied.limit(1).to_list().first() else panic("one has just been found")
+  prove every other: ScanKey {
+    if state.scans.row(other) is some(it)
+        and it.item == barcode
+        and it.scanned_at == next.scanned_at {
+      key <= other
+    }
+  }
+
+  scan.stamp(key)
 }
 
 // Whether the item's last loan began before that moment, and isn't known to have run past it.

@@ -70,10 +70,10 @@ pub fn Scan.stamp(self, key: ScanKey) -> Stamp {
   Stamp { scanned_at: @scanned_at, kiosk: key.0, sequence: key.1 }
 }
 
-pub data ScanIndexes { item: store.Index<Text> }
+pub data ScanIndexes { item: store.Index<(Text, Moment)> }  // by item and the time of the scan
 
 pub ScanIndexes is store.Indexes<ScanKey, Scan> {
-  fn add_keys(edit self, _key: ScanKey, scan: Scan) { @item.add(scan.item) }
+  fn add_keys(edit self, _key: ScanKey, scan: Scan) { @item.add((scan.item, scan.scanned_at)) }
 }
 
 // A hold's key is its title and an id. Ids rise, so a title's holds are in the order of its queue.
