@@ -52,6 +52,21 @@ test "a loan that's recorded late finds its scan, and can't take another loan's"
   })
 }
 
+test "a loan that overlaps only because a scan is late is accepted once that scan arrives"
+    with scenarios {
+  with_server(() => {
+    staff = stock_library()
+    (north, south) = (add_kiosk(staff, "north"), add_kiosk(staff, "south"))
+    _ = lend(staff, "d1", "ann")
+    _ = post_scans(south, [scan(1, "d1", "20T09:00")])
+    expect lend(staff, "d1", "bo", at: "10T10:00", due: "18").text_at("error") == "overlaps"
+
+    _ = post_scans(north, [scan(1, "d1", "09T09:00")])
+    expect lend(staff, "d1", "bo", at: "10T10:00", due: "18").json_at("fine.charged") == "0.50"
+    expect staff.get("/patrons/ann/loans").json_at("items.0.fine.charged") == "0.00"
+  })
+}
+
 test "each of a kiosk's sequence numbers is applied once" with scenarios {
   with_server(() => {
     staff = stock_library()
