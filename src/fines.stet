@@ -76,16 +76,12 @@ pub fn overdue_days(due: time.Date, scanned_at: Moment, local: Zone) -> List<Spa
         and days[days.size - 1].until == min(from, scanned_at)
     }
 
-    invariant every day in days {
-      day.from < day.until and is_midnight_after(due, day.from, local)
-    }
-
     invariant every day in days { has_no_midnight(day, due, local) }
 
-    proof time.date_round_trip_from_day(time.epoch_day(date) + 1)
     date = date.plus_days(1) else panic("no scan is from the far future")
     midnight = local.start_of_day(date)
 
+    // The proof can do without this, but it's why no later date can begin inside the day.
     prove every later: time.Date {
       if 0 < due.year and not later.is_before(date) and later.year < 9999 {
         midnight <= local.start_of_day(later)

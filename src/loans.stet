@@ -200,7 +200,6 @@ pub fn fine_for(state: State, barcode: Text, loan: Loan, local: Zone) -> Fine? {
     if state.was_down_throughout(stamp.kiosk, day) { state.was_down(stamp.kiosk, day.from) }
   }
 
-  proof count_range(days, day => state.was_down_throughout(stamp.kiosk, day))
   fines.assess(terms_for(state, barcode, loan), days, downtime)
 }
 
