@@ -1,10 +1,14 @@
 # Notes
 
 ## Open questions about the spec
-- **How much of a day has to be downtime for it to be waived?** All of it, from midnight to midnight. On the day of the return, it's from midnight to the scan. A shorter outage waives nothing.
+- **How much of a day has to be downtime for it to be waived?** All of it, from midnight to midnight. On the day of the return, it's from midnight to the scan. A shorter outage waives nothing. So if a kiosk is down from the evening of the due date until 09:00, a book that's scanned at 09:05 pays for a day.
 - **What if a kiosk reuses a sequence number for a different scan?** "Applied once" and "any order gives the same fines" then disagree. The first to arrive stands, and the other is reported as a `conflict`, and logged.
 - **What if a class's fine or cap changes?** A loan keeps those that its item's class had when the loan was recorded, but its fine never exceeds the cap that the item's class has now. So lowering a cap, or moving an item to a class with a lower one, also lowers the fines on past days' sheets, until that's undone. The alternative is to keep a history of caps, and use the one in force at the scan.
 - **What if an earlier scan arrives after a patron has been mailed?** They stay ready. The copies are dealt out again in scan order, so the mail names the title and not the copy.
+- **Should a loan that's recorded late wait for scans that are still queued?** It goes by those that have arrived. If the last borrower's scan is missing and the new borrower's isn't, the loan gets `overlaps`, and the last borrower is charged until theirs comes. Accepting it would also let a mistyped time erase a fine. If the loan's own scan is missing, it counts as out: it can get `on_hold`, and it ends the borrower's hold, even one that they placed since.
+- **What if a kiosk's clock is wrong, or its key is stolen?** Its scans are trusted, and can't be struck out. A backdated one erases a fine for good. One from a clock that was reset to 1970 is `recorded`, and returns nothing. One from a fast clock that arrives after the copy is lent again returns the new loan. Nothing limits how many a kiosk stores. The alternative is a quota, and a route for staff to void a scan.
+- **Should one bad scan refuse its whole batch?** It does, so a kiosk that resends the batch unchanged delivers none of it. The alternative is an outcome for each bad scan.
+- **What if the copy for a ready hold is lost?** It can't be withdrawn until another copy is spare or the queue is canceled. The alternative is to let a ready hold go back to waiting.
 
 ## Rules that must always hold
 1. My fine depends on when I returned the book, and not on when, or in what order, the scans arrived.

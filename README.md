@@ -64,7 +64,7 @@ Bodies are JSON, and times are RFC 3339. Send a login's `token` or a kiosk's `ke
 | | `PUT /kiosks/:id` | `name` |
 | | `POST`, `DELETE /kiosks/:id/key` | `password`. A new key is shown once, and ends the old one |
 
-The reply to a batch gives each scan's `outcome`. A kiosk can drop those that are `recorded` or `duplicate`. The others weren't kept, and need someone to look at the kiosk: a `conflict` reuses the number of a different scan, and `in_future` is over five minutes ahead of the server's clock. A malformed batch gets 400, and none of it is kept.
+The reply to a batch gives each scan's `outcome`. A kiosk can drop those that are `recorded` or `duplicate`. The others weren't kept, and need someone to look at the kiosk: a `conflict` reuses the number of a different scan, and `in_future` is over five minutes ahead of the server's clock. A malformed batch, such as one with an `item` of over 256 bytes, gets 400, and one of over 1 MiB gets 413. None of it is kept.
 
 ## How far it's checked
 The proofs take the libraries' word for what the store's tables, the time zone and the keys do. They're about the functions that the routes call, and stop before a request is parsed or a reply is written as JSON or CSV. "After any requests" covers every route and job, including any that's added later, starting from an empty store.
@@ -72,7 +72,7 @@ The proofs take the libraries' word for what the store's tables, the time zone a
 **Proved of fines:**
 - After any requests, a loan's return is the first scan of its item between that loan and the next, by scan time, kiosk id and sequence number. No loan is recorded with a return that's still in the future.
 - The overdue days run from the end of the due date to that scan, and are divided at the library's midnights. Just the days that the scan's own kiosk was down throughout are waived, once each. The fine is the daily fine for the rest, up to the cap, and is never negative. The cap is the loan's own or the one that its item's class has now, whichever is lower. Passing in the zone that `TIME_ZONE` names is only tested.
-- So the same classes, loans, scans and downtime give the same fines, whenever and in whatever order the scans arrived. That's for the scans that were kept: if a kiosk reuses a number, the order decides which one is.
+- So the same classes, loans, scans and downtime give the same fines, whenever and in whatever order the scans arrived. That's for the scans that were kept: if a kiosk reuses a number, the order decides which one is. And it's for the loans that were accepted: one that's recorded late can be refused until a queued scan arrives.
 - After any requests, a loan has the daily fine and the cap that its item's class had when the loan was recorded. Those, its patron and its due date never change.
 - That's the fine in a loan's view, and in a day's sheet, which has just the overdue loans that were returned between two times. Which loans are on a page, the two midnights of a sheet's day, and the order and the columns of its rows are only tested, as is that no row comes twice.
 
@@ -91,8 +91,8 @@ The proofs take the libraries' word for what the store's tables, the time zone a
 **Checked on every change,** which is refused if it's false:
 - A new hold goes to the back of its queue. That rests on the store's ids rising, so the proofs about queues rely on this check.
 - A hold only becomes ready while its patron has a notice waiting. This covers routes that are added later, but can't tell which hold the notice is for.
-- Nobody borrows a copy while someone ahead of them is left waiting. The rules above about what's out and which holds are ready are also checked, for the rows that changed.
+- Nobody borrows a copy while someone ahead of them is left waiting, unless the loan is recorded with its return. The rules above about what's out and which holds are ready are also checked, for the rows that changed.
 
-**Only tested:** who may use each route, that a kiosk or a stranger learns nothing from any other reply, that a key is shown once, and surviving crashes and a full disk. Mail has only been tried on a fake relay. Generated histories compare the replies' statuses, the fines, the queues, the mail and the sheets with a plain model. They have two titles, two classes, three time zones, batches, removed windows, moved copies, changed terms and restarts.
+**Only tested:** who may use each route, that a kiosk or a stranger learns nothing from any other reply, that a key is shown once, that a loan's cost doesn't grow with its copy's scans, and surviving crashes and a full disk. Mail has only been tried on fake relays, and not a provider's. Generated histories compare the replies' statuses, the fines, the queues, the mail and the sheets with a plain model. They have two titles, two classes, three time zones, batches, removed windows, moved copies, changed terms and restarts.
 
 All of the data is held in memory. With 10,000 items, patrons, loans and holds, the server took 45 MB. A full batch took 0.15 s, and a sheet of 10,000 fines took 1.3 s.
