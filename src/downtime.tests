@@ -1,8 +1,6 @@
-import server/scenarios { TestClient, kill, start }
-import ./scene { add_downtime, add_kiosk, lend, post_scans, scan, stock_library, with_server }
-
-fn charged(staff: TestClient, item: Str) -> Text {
-  staff.get("/items/{item}/loans").json_at("items.0.fine.charged")
+import server/scenarios { kill, start }
+import ./scene {
+  add_downtime, add_kiosk, charged, lend, post_scans, scan, stock_library, with_server,
 }
 
 test "a fine goes by the time of the scan, and stops at the cap" with scenarios {

@@ -1,8 +1,11 @@
 import tasks
 import server/saved_state
-import server/scenarios { kill, start }
+import server/scenarios { TestClient, kill, start }
 import ./state { Item, Patron, Scan }
-import ./scene { add_kiosk, february, lend, post_scans, scan, stock_library, with_server }
+import ./scene {
+  add_kiosk, charged, february, lend, lend_in_november, log_in, post_scans, scan, scan_at, set_cap,
+  set_clock, stock_library, with_server,
+}
 
 test "a loan is listed for its item and its patron, newest first" with scenarios {
   with_server(() => {
@@ -46,6 +49,53 @@ test "a fine stops at its class's cap, even if that was lowered during the loan"
     expect loans.json_at("items.0.fine.charged") == "1.00"
     expect loans.json_at("items.0.terms.cap") == "1.00"
     expect staff.get("/fines/2027-02-27").contains(`"17","0","1.00","0.00"`)
+  })
+}
+
+// Lends each copy in November, with a cap of 10.00, and leaves the clock at January 20. The copies
+// are catalogued either before they're lent, or only in January.
+fn lend_all_in_november() -> TestClient {
+  set_clock(each("2026-10-01T09:00:00Z", "2027-01-19T09:00:00Z"))
+  set_cap(stock_library(), "10")
+  set_clock("2027-01-20T09:00:00Z")
+  staff = log_in("admin")
+  for item in ["d1", "d2", "d3"] { expect lend_in_november(staff, item).status() == 201 }
+  staff
+}
+
+test "a later change to a cap or a class leaves a fine and its sheet as they were" with scenarios {
+  with_server(() => {
+    staff = lend_all_in_november()
+    _ = post_scans(add_kiosk(staff, "north"), [scan_at(1, "d1", "2026-12-18T10:00:00Z")])
+    (loans, sheet) = (staff.get("/items/d1/loans").body, staff.get("/fines/2026-12-18").body)
+    expect charged(staff, "d1") == "2.00"
+
+    set_cap(staff, "0")
+    expect charged(staff, "d1") == "2.00" and staff.get("/fines/2026-12-18").body == sheet
+
+    set_cap(staff, "10")
+    set_cap(staff, "1", class: "junior")
+    expect staff.put("/items/d1", `{"title":"dune","class":"junior"}`).status() == 200
+    expect staff.get("/items/d1/loans").body == loans
+  })
+}
+
+test "a fine stops at the cap that was in force at its scan, whenever that arrives" with scenarios {
+  with_server(() => {
+    staff = lend_all_in_november()
+    north = add_kiosk(staff, "north")
+    set_cap(staff, "1")
+    set_clock("2027-01-20T11:00:00Z")
+    _ = post_scans(north, [scan_at(2, "d2", "2027-01-20T10:00:00Z")])
+
+    set_cap(staff, "10")
+    kill()
+    start([])
+    _ = post_scans(north, [
+      scan_at(1, "d1", "2026-12-18T10:00:00Z"),
+      scan_at(3, "d3", "2027-01-20T10:00:00Z"),
+    ])
+    expect ["d1", "d2", "d3"].map(item => charged(staff, item)) == ["2.00", "1.00", "1.00"]
   })
 }
 

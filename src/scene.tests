@@ -1,6 +1,9 @@
 // Helpers for the tests that run the whole server. A scene begins on 2027-03-01, at 09:00 UTC.
 import json
-import server/scenarios { Reply, TestClient, anonymous, as_user, mail_relay_address }
+import time
+import server/scenarios {
+  Reply, TestClient, anonymous, as_user, checkpoint, mail_relay_address, move_clock,
+}
 import ./main
 
 pub fn with_server(scene: fn()) {
@@ -11,6 +14,11 @@ pub fn with_server(scene: fn()) {
     "MAIL_FROM=library@example.com",
   ]
   scenarios.run(main.main, settings: settings, scene)
+}
+
+pub fn set_clock(to: Str) {
+  moment = time.parse(to) else panic("that's a time")
+  move_clock(moment - Moment.from_ms(checkpoint().at))
 }
 
 pub fn log_in(name: Str) -> TestClient {
@@ -36,6 +44,11 @@ pub fn stock_library() -> TestClient {
   staff
 }
 
+// Gives a class this cap, at 0.25 a day.
+pub fn set_cap(staff: TestClient, cap: Str, class: Str = "book") {
+  expect staff.put("/classes/{class}", "\{\"daily_fine\":0.25,\"cap\":{cap}}").status() == 200
+}
+
 // Adds a kiosk, or gives it a new key, and returns a client that has the key.
 pub fn add_kiosk(admin: TestClient, id: Str) -> TestClient {
   expect admin.put("/kiosks/{id}", `{"name":"Book drop"}`).status() == 200
@@ -58,10 +71,26 @@ pub fn lend(
   staff.post("/loans", loan.put("lent_at", february(at)).put("due", "2027-02-{due}").finish())
 }
 
-// One scan of a batch, made at a time in February.
-pub fn scan(sequence: Int, item: Str, at: Str) -> Text {
-  json.object().put("sequence", sequence).put("item", item).put("scanned_at", february(at)).finish()
+// Records a loan of 2026-11-01, which was due on 2026-12-10.
+pub fn lend_in_november(staff: TestClient, item: Str, patron: Str = "ann") -> Reply {
+  loan = json.object().put("item", item).put("patron", patron)
+  staff.post(
+    "/loans",
+    loan.put("lent_at", "2026-11-01T10:00:00Z").put("due", "2026-12-10").finish(),
+  )
 }
+
+// What was charged for an item's last loan.
+pub fn charged(staff: TestClient, item: Str) -> Text {
+  staff.get("/items/{item}/loans").json_at("items.0.fine.charged")
+}
+
+pub fn scan_at(sequence: Int, item: Str, at: Str) -> Text {
+  json.object().put("sequence", sequence).put("item", item).put("scanned_at", at).finish()
+}
+
+// One scan of a batch, made at a time in February.
+pub fn scan(sequence: Int, item: Str, at: Str) -> Text { scan_at(sequence, item, february(at)) }
 
 pub fn post_scans(kiosk: TestClient, batch: [Text]) -> Reply {
   kiosk.post("/scans", `{"scans":[` + batch.join(",") + "]}")
