@@ -6,7 +6,7 @@ import ./model {
   Barcode, Class, Copy, day_of, Fine, Kiosk, Loan, Model, NewLoan, Outage, Patron, Scan, Sequence,
   Terms, Tick, Title,
 }
-import ./scene { add_kiosk, stock_library, with_server }
+import ./scene { add_kiosk, log_in, set_clock, stock_library, with_server }
 
 // The model's days are October 20 to 29, 2026. Berlin's clocks go back early on the 25th.
 table Place | zone: Str          | summer: Str | winter: Str {
@@ -49,6 +49,7 @@ data Library {
 }
 
 fn open_library(place: Place) -> Library {
+  set_clock("2026-10-19T12:00:00Z")
   staff = stock_library()
   expect staff.put("/titles/emma", `{"name":"Emma"}`).status() == 200
   kiosks = Kiosk.all.map(kiosk => add_kiosk(staff, kiosk.name))
@@ -65,7 +66,16 @@ fn open_library(place: Place) -> Library {
   library
 }
 
+// Moves the clock on to just after this tick, unless it has passed already.
+fn Library.reach(edit self, tick: Tick) {
+  if tick <= @model.now { return }
+  while @model.now < tick { @model.pass_tick() }
+  set_clock(@place.time_of(tick))
+  wait(1s)
+}
+
 fn Library.post(edit self, kiosk: Kiosk, batch: Batch) {
+  for it in batch { @reach(it.at) }
   sent = batch.map(it => {
     scan = json.object().put("sequence", it.sequence).put("item", it.item.name)
     scan.put("scanned_at", @place.time_of(it.at)).finish()
@@ -79,11 +89,12 @@ fn Library.post(edit self, kiosk: Kiosk, batch: Batch) {
   }
 }
 
-// Takes a step on the server and in the model.
+// Takes a step on the server and in the model, once any loan or scan in it has happened.
 fn Library.take_step(edit self, step: Step) {
   match step {
     :post(kiosk, batch) => @post(kiosk, batch)
     :lend(new) => {
+      @reach(new.at)
       loan = json.object()
         .put("item", new.item.name)
         .put("patron", new.patron.name)
@@ -266,7 +277,7 @@ test "after ten busy days, the server shows what the model does" (place: Place, 
   check_history(place, steps)
 }
 
-// Each copy has been scanned at the end of the last day, and everyone is in line for one.
+// Each copy has been scanned at the end of the last day, and everyone has since got in line.
 test "loans that are recorded after their returns cost nobody their place" (
   place: Place,
   loans: List<NewLoan>,
@@ -274,7 +285,7 @@ test "loans that are recorded after their returns cost nobody their place" (
   set_time_limit(120s)
   scanned = Barcode.all.map(item => Reading { at: 29, sequence: Int(item), item })
   holds = Patron.all.map(patron => Step.hold(:dune, patron))
-  check_history(place, holds + [Step.post(:k2, scanned)] + loans.map(loan => Step.lend(loan)))
+  check_history(place, [Step.post(:k2, scanned)] + holds + loans.map(loan => Step.lend(loan)))
 }
 
 // Every copy is lent twice, and everyone waits for one. The model is then given the scans in one
@@ -296,6 +307,7 @@ test "the order in which scans arrive changes nothing" (
 
     for patron in Patron.all { library.take_step(:hold(:dune, patron)) }
 
+    library.reach(29)
     var expected = copy library.model, arrivals = outages.map(outage => Step.add_outage(outage))
     expected.outages = outages
     for sequence, (at, kiosk, item) in made.first_items(12) {

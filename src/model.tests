@@ -19,14 +19,20 @@ pub data Terms { daily_fine: Cents, cap: Cents }
 pub data Copy { title: Title, class: Class }
 pub data Scan { at: Tick, kiosk: Kiosk, sequence: Sequence, item: Barcode }
 pub data Outage { kiosk: Kiosk, from: Tick, until: Tick }
-pub data Hold { title: Title, patron: Patron, was_mailed: Bool = false }
 pub data Fine { overdue_days: Int, waived_days: Int, charged: Int, waived: Int }
+
+// It was placed just after the tick `after`.
+pub data Hold { title: Title, patron: Patron, after: Int, was_mailed: Bool = false }
 
 // It's due `grace` days after the day that it's lent.
 pub data NewLoan { at: Tick, item: Barcode, patron: Patron, grace: Grace }
 pub data Loan { at: Tick, item: Barcode, patron: Patron, due: Int, terms: Terms }
 
+// `now` is the last tick that has passed, so whatever's saved comes just after it. `caps` has each
+// copy's cap at each of the ticks that have passed since it was catalogued.
 pub data Model {
+  now: Int = -1,
+  caps: Map<(Barcode, Int), Cents> = Map(),
   terms: Map<Class, Terms> = Map(),
   copies: Map<Barcode, Copy> = Map(),
   scans: List<Scan> = [],
@@ -34,6 +40,13 @@ pub data Model {
   outages: List<Outage> = [],
   holds: List<Hold> = [],
   mails: List<(Patron, Title)> = [],
+}
+
+pub fn Model.pass_tick(edit self) {
+  @now += 1
+  for item, it in @copies {
+    @caps[(item, @now)] = @terms.get(it.class)?.cap else panic("each class has terms")
+  }
 }
 
 pub fn Scan.order(self) -> (Int, Int, Int) { (@at, Int(@kiosk), @sequence) }
@@ -70,8 +83,7 @@ pub fn Model.fine(self, loan: Loan, back: Scan) -> Fine {
     if not is_down { charged.add(day_of(tick)) }
   }
 
-  class = @copies.get(loan.item)?.class else panic("a copy is never removed")
-  class_cap = @terms.get(class)?.cap else panic("each class has terms")
+  class_cap = @caps.get((loan.item, back.at)) else loan.terms.cap
   (daily_fine, cap) = (loan.terms.daily_fine, min(loan.terms.cap, class_cap))
   cents = min(daily_fine * charged.size, cap)
   Fine {
@@ -104,13 +116,15 @@ pub fn Model.lend(edit self, new: NewLoan) -> Int {
   terms = @terms.get(class) else panic("each class has terms")
   loan = Loan { at, item, patron, due: day_of(at) + grace, terms }
 
-  // Holds are placed months after the model's days, so a loan that's over has no bearing on them.
+  is_hold_earlier = @holds.any(it => it.title == title and it.patron == patron and it.after < at)
   if @return_of(loan) is none {
     line = @line(title)
     if @free_copies(title).count(other => other != item) < (line.find(patron) else line.size) {
       return 409
     }
 
+    _ = @cancel(title, patron)
+  } else if is_hold_earlier {
     _ = @cancel(title, patron)
   }
 
@@ -130,7 +144,7 @@ pub fn Model.shelve(edit self, item: Barcode, new: Copy) -> Int {
 
 pub fn Model.hold(edit self, title: Title, patron: Patron) -> Int {
   if @line(title).has(patron) { return 409 }
-  @holds.push(Hold { title, patron })
+  @holds.push(Hold { title, patron, after: @now })
   201
 }
 
@@ -143,7 +157,7 @@ pub fn Model.cancel(edit self, title: Title, patron: Patron) -> Int {
 // Mails each patron who has a copy waiting and hasn't been told.
 pub fn Model.send_mail(edit self) {
   for at in 0..@holds.size {
-    Hold { title, patron, was_mailed } = @holds[at]
+    Hold { title, patron, was_mailed, .. } = @holds[at]
     if not was_mailed and @line(title).first_items(@free_copies(title).size).has(patron) {
       @holds[at].was_mailed = true
       @mails.push((patron, title))
