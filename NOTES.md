@@ -3,7 +3,6 @@
 ## Open questions about the spec
 - **How much of a day has to be downtime for it to be waived?** All of it, from midnight to midnight. On the day of the return, it's from midnight to the scan. A shorter outage waives nothing. So if a kiosk is down from the evening of the due date until 09:00, a book that's scanned at 09:05 pays for a day.
 - **What if a kiosk reuses a sequence number for a different scan?** "Applied once" and "any order gives the same fines" then disagree. The first to arrive stands, and the other is reported as a `conflict`, and logged.
-- **What if a class's fine or cap changes?** A loan keeps those that its item's class had when the loan was recorded, but its fine never exceeds the cap that the item's class has now. So lowering a cap, or moving an item to a class with a lower one, also lowers the fines on past days' sheets, until that's undone. The alternative is to keep a history of caps, and use the one in force at the scan.
 - **What if an earlier scan arrives after a patron has been mailed?** They stay ready. The copies are dealt out again in scan order, so the mail names the title and not the copy.
 - **Should a loan that's recorded late wait for scans that are still queued?** It goes by those that have arrived. If the last borrower's scan is missing and the new borrower's isn't, the loan gets `overlaps`, and the last borrower is charged until theirs comes. Accepting it would also let a mistyped time erase a fine. If the loan's own scan is missing, it counts as out: it can get `on_hold`, and it ends the borrower's hold, even one that they placed since.
 - **What if a kiosk's clock is wrong, or its key is stolen?** Its scans are trusted, and can't be struck out. A backdated one erases a fine for good. One from a clock that was reset to 1970 is `recorded`, and returns nothing. One from a fast clock that arrives after the copy is lent again returns the new loan. Nothing limits how many a kiosk stores. The alternative is a quota, and a route for staff to void a scan.
@@ -13,7 +12,7 @@
 ## Rules that must always hold
 1. My fine depends on when I returned the book, and not on when, or in what order, the scans arrived.
 2. I don't pay for a day that the kiosk was out of service, and no day is waived twice.
-3. I never pay more than the cap for the item's class.
+3. I never pay more than the cap that the item's class had when I returned it, and no later change to a cap or a class alters my fine.
 4. A scan that's sent twice counts once, and one that was acknowledged is never lost.
 5. Nobody jumps the hold queue, and copies go to it in order of scan time, kiosk id and sequence number.
 6. When my hold is ready I'm mailed, and a copy is kept for me.
@@ -21,8 +20,10 @@
 
 ## Other rules
 - A book is on time through the midnight that ends its due date. Each calendar day that's begun after that is overdue, whether or not the library is open. A date that the library's clocks skipped isn't a day.
+- A loan keeps the daily fine and the cap that its item's class had when the loan was recorded. Its fine stops at that cap, or at the one in force at the scan's time if that's lower, going by the class that the item was in then. A loan's `terms` show the lower cap, and use the present one until there's a scan.
+- A change to a cap or to an item's class counts from the instant that it's saved. A scan from before its item was catalogued goes by the loan's cap alone. In data from a release that kept no history of them, the caps and classes count as having always applied.
 - Days are waived before the cap applies. The amount `waived` is what the patron saved, so it's 0 if the other days reach the cap.
-- A fine is never final. An earlier scan, or a change to the downtime, changes it, and changes the sheet for its day. Payments aren't recorded.
+- A fine is never final. An earlier scan, or a change to the downtime or the time zone, changes it, and changes the sheet for its day. Payments aren't recorded.
 - A loan has no fine until its return is scanned. To return books at the desk, register the desk as a kiosk. There are no renewals.
 - An item can be lent again before its scan arrives. The old loan is `unscanned` until then. A scan at the very instant of a new loan returns the old one.
 - A loan can't begin before its item's last loan began or was returned (409 `overlaps`), in the future, or before the year 2000. It also gets `overlaps`, for up to five minutes, if a scan that's ahead of the server's clock would return it.

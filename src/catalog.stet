@@ -6,6 +6,7 @@ import server/http { Request, Response }
 import server/verbs { Verbs }
 import ./accounts { Clerk }
 import ./fines { Terms }
+import ./history
 import ./holds
 import ./notices
 import ./state { Code, database, Email, Item, Name, Patron, Title }
@@ -26,7 +27,9 @@ pub fn add_routes(edit router: http.Router<Text>) {
 pub fn named_by<T>(field: Str, take row: T?) -> T { error.check_field(field, row, "is unknown") }
 
 fn put_class(clerk: Clerk, request: Request, id: Code, terms: Terms) -> Response {
-  database.write(request, clerk, (state, _) => {
+  database.write(request, clerk, (state, tx) => {
+    was = state.classes.get(id)?.cap
+    if was != terms.cap { history.replace_at(edit state.past_caps, id, tx.now, was) }
     state.classes.put(id, terms)
     http.json_of(200, terms)
   })
@@ -53,6 +56,8 @@ fn put_item(clerk: Clerk, request: Request, id: Code, body: ItemBody) -> Respons
   database.write(request, clerk, (state, tx) => {
     _ = named_by("title", state.titles.get(body.title))
     _ = named_by("class", state.classes.get(body.class))
+    was = state.items.get(id)?.class
+    if was != body.class { history.replace_at(edit state.past_classes, id, tx.now, was) }
     holds.put_copy(edit state, edit tx, id, body.title, body.class)
     http.json_of(200, body)
   })

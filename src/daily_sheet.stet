@@ -73,7 +73,9 @@ fn entries_between(state: State, from: Moment, until: Moment?, local: Zone) -> L
     if fine_for(state, entry.key.0, entry.loan, local) returns fine { fine == entry.fine }
   }
 
-  claim every entry in result { state.is_within_cap(entry.key.0, entry.fine.charged) }
+  claim every entry in result {
+    state.is_within_cap(entry.key.0, entry.loan, entry.fine.charged)
+  }
 
   // No fine or waiver is left out.
   claim every key: LoanKey {
@@ -97,7 +99,10 @@ fn entries_between(state: State, from: Moment, until: Moment?, local: Zone) -> L
       if fine_for(state, entry.key.0, entry.loan, local) returns fine { fine == entry.fine }
     }
 
-    invariant every entry in entries { state.is_within_cap(entry.key.0, entry.fine.charged) }
+    invariant every entry in entries {
+      state.is_within_cap(entry.key.0, entry.loan, entry.fine.charged)
+    }
+
     invariant every (seen_key, seen) in returns[..done] {
       if fine_for(state, seen_key.0, seen, local) returns some(fine) {
         fine.overdue_days == 0 or any entry in entries { entry.key == seen_key }

@@ -9,7 +9,8 @@ import server/saved_state { Tx }
 import server/verbs { Verbs }
 import ./accounts { Clerk }
 import ./catalog { named_by }
-import ./fines { Fine, Span, Terms }
+import ./fines { Fine, Price, Span, Terms }
+import ./history { value_at }
 import ./holds
 import ./notices
 import ./paging { Page, Wanted }
@@ -146,22 +147,33 @@ fn downtime_of(state: State, kiosk: Text) -> List<Span> {
   state.downtime.all().under(kiosk).values()
 }
 
-// Returns the terms that a loan began with, but with its item's present cap if that's lower.
+fn find_cap(state: State, barcode: Text, moment: Moment) -> Price? {
+  claim result == state.cap_at(barcode, moment)
+
+  class = try value_at(state.past_classes, barcode, moment, state.items.get(barcode)?.class)
+  value_at(state.past_caps, class, moment, state.classes.get(class)?.cap)
+}
+
+// Returns the terms that a loan began with, but with its item's cap if that's lower: the one that
+// was in force at the scan, or the present one if there's been none.
 fn terms_for(state: State, barcode: Text, loan: Loan) -> Terms {
-  item = state.items.get(barcode) else panic("an item that's been lent is never removed")
-  present = state.classes.get(item.class) else panic("a class is never removed")
-  Terms { ..loan.terms, cap: min(loan.terms.cap, present.cap) }
+  cap = if loan.returned is some(stamp) {
+    find_cap(state, barcode, stamp.scanned_at) else return loan.terms
+  } else {
+    item = state.items.get(barcode) else panic("an item that's been lent is never removed")
+    state.classes.get(item.class)?.cap else panic("a class is never removed")
+  }
+
+  Terms { ..loan.terms, cap: min(loan.terms.cap, cap) }
 }
 
 // Returns none until the loan's return has been scanned.
 pub fn fine_for(state: State, barcode: Text, loan: Loan, local: Zone) -> Fine? {
   claim (result is none) == (loan.returned is none)
-  claim if result is some(fine)
-      and loan.returned is some(stamp)
-      and state.items.row(barcode) is some(item)
-      and state.classes.row(item.class) is some(present) {
+  claim if result is some(fine) and loan.returned is some(stamp) {
     days = fines.overdue_days(loan.due, stamp.scanned_at, local)
-    (daily_fine, cap) = (loan.terms.daily_fine, min(loan.terms.cap, present.cap))
+    class_cap = state.cap_at(barcode, stamp.scanned_at) else loan.terms.cap
+    (daily_fine, cap) = (loan.terms.daily_fine, min(loan.terms.cap, class_cap))
     fine.overdue_days == days.size
       and fine.waived_days == days.count(day => state.was_down_throughout(stamp.kiosk, day))
       and fine.charged == min(daily_fine * (fine.overdue_days - fine.waived_days), cap)
@@ -170,7 +182,7 @@ pub fn fine_for(state: State, barcode: Text, loan: Loan, local: Zone) -> Fine? {
 
   // Nobody pays more than the cap, or is paid for being late.
   claim if result is some(fine) { 0 <= fine.charged <= loan.terms.cap and fine.waived >= 0 }
-  claim if result is some(fine) { state.is_within_cap(barcode, fine.charged) }
+  claim if result is some(fine) { state.is_within_cap(barcode, loan, fine.charged) }
 
   // Nobody pays if the book was on time, or the kiosk was down from then until it was scanned.
   claim if result is some(fine)
@@ -203,14 +215,13 @@ pub fn fine_for(state: State, barcode: Text, loan: Loan, local: Zone) -> Fine? {
   fines.assess(terms_for(state, barcode, loan), days, downtime)
 }
 
-// Two histories that have the same classes, loans, scans and downtime agree on every fine. The
+// Two histories that have the same caps, loans, scans and downtime agree on every fine. The
 // scans may have arrived in any order, and the downtime may have been entered as different windows.
 pub proof fn fines_ignore_order_of_arrival(a: State, b: State, key: LoanKey, local: Zone) {
   require a.has_right_returns() and b.has_right_returns() and a.has_scans_of(b)
   require every loan: LoanKey { a.loans.row(loan)?.due == b.loans.row(loan)?.due }
   require a.loans.row(key)?.terms == b.loans.row(key)?.terms
-  require a.items.row(key.0)?.class == b.items.row(key.0)?.class
-  require every class: Text { a.classes.row(class) == b.classes.row(class) }
+  require every moment: Moment { a.cap_at(key.0, moment) == b.cap_at(key.0, moment) }
   require every kiosk: Text, moment: Moment {
     a.was_down(kiosk, moment) == b.was_down(kiosk, moment)
   }
@@ -251,7 +262,7 @@ data LoanView is Json {
 fn view(state: State, key: LoanKey, loan: Loan, local: Zone) -> LoanView {
   claim (result.item, result.lent_at) == key and result.patron == loan.patron
   claim result.returned == loan.returned and result.fine == fine_for(state, key.0, loan, local)
-  claim if result.fine is some(fine) { state.is_within_cap(key.0, fine.charged) }
+  claim if result.fine is some(fine) { state.is_within_cap(key.0, loan, fine.charged) }
 
   (item, lent_at) = key
   status: Status = if loan.returned is not none {

@@ -44,11 +44,12 @@ test "a fine stops at its class's cap, even if that was lowered during the loan"
       expect staff.put("/items/d1", `{"title":"dune","class":"junior"}`).status() == 200
     }
 
-    _ = post_scans(add_kiosk(staff, "north"), [scan(1, "d1", "27T09:00")])
+    expect staff.get("/items/d1/loans").json_at("items.0.terms.cap") == "1.00"
+    _ = post_scans(add_kiosk(staff, "north"), [scan_at(1, "d1", "2027-03-01T09:01:00Z")])
     loans = staff.get("/items/d1/loans")
     expect loans.json_at("items.0.fine.charged") == "1.00"
     expect loans.json_at("items.0.terms.cap") == "1.00"
-    expect staff.get("/fines/2027-02-27").contains(`"17","0","1.00","0.00"`)
+    expect staff.get("/fines/2027-03-01").contains(`"19","0","1.00","0.00"`)
   })
 }
 

@@ -3,7 +3,8 @@ import smtp
 import time
 import server/saved_state { Tx }
 import server/store
-import ./fines { Money, Span, Terms }
+import ./fines { Money, Price, Span, Terms }
+import ./history { had, History }
 import ./notices
 import ./queues
 import ./stamps { comes_before, Stamp }
@@ -98,8 +99,10 @@ pub HoldIndexes is store.Indexes<HoldKey, Hold> {
 
 pub type State {
   pub classes: store.Table<Text, Terms> = store.Table(),
+  pub past_caps: History<Price> = store.Table(),  // by class
   pub titles: store.Table<Text, Title> = store.Table(),
   pub items: store.Table<Text, Item, store.InMemory, ItemIndexes> = store.Table(),  // by barcode
+  pub past_classes: History<Code> = store.Table(),  // by barcode
   pub patrons: store.Table<Text, Patron> = store.Table(),  // by card number
   pub kiosks: store.Table<Text, Kiosk> = store.Table(),
   pub loans: store.Table<LoanKey, Loan, store.InMemory, LoanIndexes> = store.Table(),
@@ -118,7 +121,19 @@ pub State is saved_state.Stored {
 
   fn rules(before: State, after: State, edit tx: Tx) {
     // A new table won't compile until it's listed here.
-    State { classes, titles, items, patrons, kiosks, loans, scans, downtime: _, holds } = after
+    State {
+      classes,
+      past_caps: _,
+      titles,
+      items,
+      past_classes: _,
+      patrons,
+      kiosks,
+      loans,
+      scans,
+      downtime: _,
+      holds,
+    } = after
 
     catalog_stays = classes.all_changes(before.classes, (_, _, row) => row is not none)
       and titles.all_changes(before.titles, (_, _, row) => row is not none)
@@ -229,6 +244,7 @@ pub State is saved_state.Stored {
     if not tx.skips_proof {
       proved require if before.has_right_returns() { after.has_right_returns() }
       proved require if before.knows_what_is_out() { after.knows_what_is_out() }
+      proved require after.has_history_of(before, tx.now)
       proved require if queues.are_fair(before) { queues.are_fair(after) }
       proved require every key: LoanKey {
         if before.loans.row(key) is none
@@ -331,11 +347,36 @@ pub proof fn order_of_arrival_is_ignored(a: State, b: State, key: LoanKey) {
   claim a.loans.row(key)?.returned == b.loans.row(key)?.returned
 }
 
-// Whether a charge is no more than the cap that the item's class has now.
-pub spec fn State.is_within_cap(self, barcode: Text, charged: Money) -> Bool {
-  @items.row(barcode) is some(item)
-    and @classes.row(item.class) is some(terms)
-    and charged <= terms.cap
+spec fn State.class_at(self, barcode: Text, moment: Moment) -> Code? {
+  had(@past_classes, barcode, moment, @items.row(barcode)?.class)
+}
+
+spec fn State.class_cap_at(self, class: Text, moment: Moment) -> Price? {
+  had(@past_caps, class, moment, @classes.row(class)?.cap)
+}
+
+// The cap that was in force for an item at a moment, or none if it wasn't catalogued yet.
+pub spec fn State.cap_at(self, barcode: Text, moment: Moment) -> Price? {
+  @class_cap_at(try @class_at(barcode, moment), moment)
+}
+
+// Whether the caps and classes that differ from an earlier State's count from `since`, and all else
+// about them is as it was.
+pub spec fn State.has_history_of(self, earlier: State, since: Moment) -> Bool {
+  every id: Text, moment: Moment {
+    (cap, class) = (@classes.row(id)?.cap, @items.row(id)?.class)
+    has_new_cap = since <= moment and cap != earlier.classes.row(id)?.cap
+    has_new_class = since <= moment and class != earlier.items.row(id)?.class
+    @class_cap_at(id, moment) == (if has_new_cap { cap } else { earlier.class_cap_at(id, moment) })
+      and @class_at(id, moment)
+        == (if has_new_class { class } else { earlier.class_at(id, moment) })
+  }
+}
+
+// Whether a charge is no more than the cap that the item's class had when the loan was returned.
+pub spec fn State.is_within_cap(self, barcode: Text, loan: Loan, charged: Money) -> Bool {
+  loan.returned is some(stamp)
+    and (@cap_at(barcode, stamp.scanned_at) is not some(cap) or charged <= cap)
 }
 
 // Whether one of this kiosk's own windows of downtime has the moment.
