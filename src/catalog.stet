@@ -9,7 +9,7 @@ import ./fines { Terms }
 import ./history
 import ./holds
 import ./notices
-import ./state { Code, database, Email, Item, Name, Patron, Title }
+import ./state { Code, database, Email, Item, Name, Patron, State, Title }
 
 pub fn add_routes(edit router: http.Router<Text>) {
   // allow(mass-assignment): staff set all of the terms.
@@ -26,10 +26,37 @@ pub fn add_routes(edit router: http.Router<Text>) {
 // Returns the row that a field of the request names, or fails with a 400 about that field.
 pub fn named_by<T>(field: Str, take row: T?) -> T { error.check_field(field, row, "is unknown") }
 
+// Returns when a change to a cap or a class counts from, which is now unless the clock is behind.
+fn start_of_change(state: State, now: Moment) -> Moment {
+  claim every moment: Moment { (result <= moment) == state.is_changeable(moment, now) }
+
+  var start = now
+  returns = state.loans.all_by(it => it.returned).from(now).to_list()
+  for done, (_, loan) in returns {
+    invariant now <= start
+    invariant every (_, seen) in returns[..done] {
+      if seen.returned is some(stamp) and state.had_happened(stamp) { stamp.scanned_at < start }
+    }
+
+    invariant every moment: Moment {
+      if state.is_changeable(moment, now) { start <= moment }
+    }
+
+    stamp = loan.returned else panic("the index has only returned loans")
+    scan = state.scans.get((stamp.kiosk, stamp.sequence)) else panic("a scan is never removed")
+    if stamp.scanned_at < scan.received_at { start = max(start, stamp.scanned_at + 1us) }
+  }
+
+  start
+}
+
 fn put_class(clerk: Clerk, request: Request, id: Code, terms: Terms) -> Response {
   database.write(request, clerk, (state, tx) => {
     was = state.classes.get(id)?.cap
-    if was != terms.cap { history.replace_at(edit state.past_caps, id, tx.now, was) }
+    if was != terms.cap {
+      history.replace_at(edit state.past_caps, id, start_of_change(state, tx.now), was)
+    }
+
     state.classes.put(id, terms)
     http.json_of(200, terms)
   })
@@ -57,7 +84,10 @@ fn put_item(clerk: Clerk, request: Request, id: Code, body: ItemBody) -> Respons
     _ = named_by("title", state.titles.get(body.title))
     _ = named_by("class", state.classes.get(body.class))
     was = state.items.get(id)?.class
-    if was != body.class { history.replace_at(edit state.past_classes, id, tx.now, was) }
+    if was != body.class {
+      history.replace_at(edit state.past_classes, id, start_of_change(state, tx.now), was)
+    }
+
     holds.put_copy(edit state, edit tx, id, body.title, body.class)
     http.json_of(200, body)
   })

@@ -100,6 +100,26 @@ test "a fine stops at the cap that was in force at its scan, whenever that arriv
   })
 }
 
+test "a change to a cap or a class alters no fine, even if the clock has been set back"
+    with scenarios {
+  with_server(() => {
+    staff = lend_all_in_november()
+    north = add_kiosk(staff, "north")
+    set_cap(staff, "1", class: "junior")
+    set_clock("2027-01-20T11:00:00Z")
+    _ = post_scans(north, [scan_at(1, "d1", "2027-01-20T10:00:00Z")])
+
+    set_clock("2027-01-20T08:00:00Z")
+    set_cap(staff, "0")
+    expect staff.put("/items/d1", `{"title":"dune","class":"junior"}`).status() == 200
+    expect charged(staff, "d1") == "10.00"
+
+    set_clock("2027-01-20T11:00:00Z")
+    _ = post_scans(north, [scan_at(2, "d2", "2027-01-20T10:01:00Z")])
+    expect charged(staff, "d2") == "0.00"
+  })
+}
+
 test "a loan that can't have happened is refused" with scenarios {
   with_server(() => {
     staff = stock_library()

@@ -360,13 +360,28 @@ pub spec fn State.cap_at(self, barcode: Text, moment: Moment) -> Price? {
   @class_cap_at(try @class_at(barcode, moment), moment)
 }
 
-// Whether the caps and classes that differ from an earlier State's count from `since`, and all else
+// Whether a change that's saved at `now` applies at a moment. It doesn't reach back to a return
+// that has already happened, even if the clock has been set back since.
+pub spec fn State.is_changeable(self, moment: Moment, now: Moment) -> Bool {
+  now <= moment and every key: LoanKey {
+    if @loans.row(key)?.returned is some(stamp) and @had_happened(stamp) {
+      stamp.scanned_at < moment
+    }
+  }
+}
+
+// Whether a scan was in the past when it arrived, as one from a fast clock may not have been.
+pub spec fn State.had_happened(self, stamp: Stamp) -> Bool {
+  @scans.row((stamp.kiosk, stamp.sequence)) is some(scan) and stamp.scanned_at < scan.received_at
+}
+
+// Whether the caps and classes that differ from an earlier State's count from `now`, and all else
 // about them is as it was.
-pub spec fn State.has_history_of(self, earlier: State, since: Moment) -> Bool {
+spec fn State.has_history_of(self, earlier: State, now: Moment) -> Bool {
   every id: Text, moment: Moment {
     (cap, class) = (@classes.row(id)?.cap, @items.row(id)?.class)
-    has_new_cap = since <= moment and cap != earlier.classes.row(id)?.cap
-    has_new_class = since <= moment and class != earlier.items.row(id)?.class
+    has_new_cap = cap != earlier.classes.row(id)?.cap and earlier.is_changeable(moment, now)
+    has_new_class = class != earlier.items.row(id)?.class and earlier.is_changeable(moment, now)
     @class_cap_at(id, moment) == (if has_new_cap { cap } else { earlier.class_cap_at(id, moment) })
       and @class_at(id, moment)
         == (if has_new_class { class } else { earlier.class_at(id, moment) })
