@@ -1,7 +1,10 @@
 import json
 import tasks
 import server/scenarios { Reply, TestClient, anonymous, checkpoint, power_loss, start, wait }
-import ./scene { add_kiosk, february, lend, post_scans, scan, stock_library, with_server }
+import ./scene {
+  add_kiosk, charged, february, lend, lend_in_november, post_scans, scan, scan_at, stock_library,
+  with_server,
+}
 
 fn outcomes(reply: Reply) -> List<Text> {
   List.filled_by(reply.int_at("results.size"), i => reply.text_at("results.{i}.outcome"))
@@ -122,11 +125,42 @@ test "a scan's time is kept exactly, so it's still a duplicate after a power los
   })
 }
 
+test "a scan with a bad item or time is refused, and the rest of its batch isn't" with scenarios {
+  with_server(() => {
+    staff = stock_library()
+    (north, since) = (add_kiosk(staff, "north"), checkpoint())
+    for item in ["d1", "d2"] { _ = lend_in_november(staff, item) }
+    batch = [
+      scan_at(1, "d1", "2026-12-11T10:00:00Z"),
+      scan_at(2, "x".repeat(300), "2026-12-11T10:00:00Z"),
+      scan_at(3, "d3", "0000-00-00T00:00:00Z"),
+      scan_at(4, "d2", "2026-12-11T10:00:00Z"),
+    ]
+    reply = post_scans(north, batch)
+    expect reply.status() == 200
+    expect outcomes(reply) == ["recorded", "invalid", "invalid", "recorded"]
+    expect charged(staff, "d1") == "0.25" and charged(staff, "d2") == "0.25"
+    expect since.was_logged("refused 2 scans")
+
+    expect outcomes(post_scans(north, batch)) == ["duplicate", "invalid", "invalid", "duplicate"]
+    expect outcomes(post_scans(north, [scan(2, "x".repeat(256), "12T09:00")])) == ["recorded"]
+    expect staff.get("/kiosks/north/scans").int_at("items.size") == 3
+  })
+}
+
 test "a batch that's malformed or too long is refused whole" with scenarios {
   with_server(() => {
     staff = stock_library()
     batch: List<Text> = if each(true, false) {
-      [scan(1, "d1", "12T09:00"), scan(-1, "d2", "12T09:00")]
+      malformed = each(
+        scan(-1, "d2", "12T09:00"),
+        `{"item":"d2","scanned_at":"2027-02-12T09:00:00Z"}`,
+        `{"sequence":"2","item":7}`,
+        `{"sequence":2,"shelf":7}`,
+        `{"sequence":2,"item":d2}`,
+        "null",
+      )
+      [scan(1, "d1", "12T09:00"), malformed]
     } else {
       List.filled_by(1_001, sequence => scan(sequence, "d1", "12T09:00"))
     }
