@@ -24,8 +24,36 @@ fn Place.time_of(self, tick: Tick) -> Text {
 
 fn money(cents: Int) -> Text { "{cents / 100}.{(cents % 100).zero_pad(2)}" }
 
-data Reading { at: Tick, sequence: Sequence, item: Barcode }
-type Batch = List<Reading> where it.size <= 4
+// What a faulty kiosk may send in place of a scan's item or its time.
+type Field = item | scanned_at
+type Junk = missing | null | number | nested | too_long | half_a_character
+
+data Reading { at: Tick, sequence: Sequence, item: Barcode, flaw: (Field, Junk)? = none }
+type Batch = List<Reading> where it.size <= 8
+
+fn Junk.json(self) -> Text? {
+  match self {
+    :missing => none
+    :null => "null"
+    :number => "1e999"
+    :nested => "[".repeat(200) + "]".repeat(200)
+    :too_long => json.quote("é".repeat(128) + "x")
+    :half_a_character => `"\ud800"`
+  }
+}
+
+fn Reading.json(self, place: Place) -> Text {
+  members = Field.all.filter_map(field => {
+    value = match @flaw {
+      some((spoiled, junk)) if spoiled == field => try junk.json()
+      else => json.quote(if field is :item { @item.name } else { place.time_of(@at) })
+    }
+
+    `,"` + field.name + `":` + value
+  })
+
+  `{"sequence":` + "{@sequence}" + members.join("") + "}"
+}
 
 type Step =
   | post(Kiosk, Batch)
@@ -76,15 +104,12 @@ fn Library.reach(edit self, tick: Tick) {
 
 fn Library.post(edit self, kiosk: Kiosk, batch: Batch) {
   for it in batch { @reach(it.at) }
-  sent = batch.map(it => {
-    scan = json.object().put("sequence", it.sequence).put("item", it.item.name)
-    scan.put("scanned_at", @place.time_of(it.at)).finish()
-  })
-
-  reply = scene.post_scans(@kiosks[Int(kiosk)], sent)
+  reply = scene.post_scans(@kiosks[Int(kiosk)], batch.map(it => it.json(@place)))
   expect reply.int_at("results.size") == batch.size
   for i, it in batch {
-    outcome = @model.receive(Scan { at: it.at, kiosk, sequence: it.sequence, item: it.item })
+    // The model never hears of an invalid scan.
+    scan = Scan { at: it.at, kiosk, sequence: it.sequence, item: it.item }
+    outcome = if it.flaw is none { @model.receive(scan) } else { "invalid" }
     expect reply.text_at("results.{i}.outcome") == outcome
   }
 }
@@ -254,6 +279,11 @@ fn likely_step(edit rng: random.Rng, now: Tick) -> Step {
       for _ in 0..=rng.below(3) {
         at = max(now - rng.below(5), 0)
         batch.push(Reading { at, sequence: rng.below(12), item: pick(edit rng, Barcode.all) })
+      }
+
+      if rng.below(3) == 0 {
+        flaw = (pick(edit rng, Field.all), pick(edit rng, Junk.all))
+        batch.insert(rng.below(batch.size + 1), Reading { ..pick(edit rng, batch), flaw })
       }
 
       :post(kiosk, batch)
