@@ -6,7 +6,6 @@
 - **What if an earlier scan arrives after a patron has been mailed?** They stay ready. The copies are dealt out again in scan order, so the mail names the title and not the copy.
 - **Should a loan that's recorded late wait for scans that are still queued?** It goes by those that have arrived. If the last borrower's scan is missing and the new borrower's isn't, the loan gets `overlaps`, and the last borrower is charged until theirs comes. Accepting it would also let a mistyped time erase a fine. If the loan's own scan is missing, it counts as out: it can get `on_hold`, and it ends the borrower's hold, even one that they placed since.
 - **What if a kiosk's clock is wrong, or its key is stolen?** Its scans are trusted, and can't be struck out. A backdated one erases a fine for good. One from a clock that was reset to 1970 is `recorded`, and returns nothing. One from a fast clock that arrives after the copy is lent again returns the new loan. Nothing limits how many a kiosk stores. The alternative is a quota, and a route for staff to void a scan.
-- **Should one bad scan refuse its whole batch?** It does, so a kiosk that resends the batch unchanged delivers none of it. The alternative is an outcome for each bad scan.
 - **What if the copy for a ready hold is lost?** It can't be withdrawn until another copy is spare or the queue is canceled. The alternative is to let a ready hold go back to waiting.
 
 ## Rules that must always hold
@@ -17,6 +16,7 @@
 5. Nobody jumps the hold queue, and copies go to it in order of scan time, kiosk id and sequence number.
 6. When my hold is ready I'm mailed, and a copy is kept for me.
 7. A kiosk's key can only post that kiosk's scans, and only staff can see or change anything else.
+8. A scan that's `invalid` never changes what happens to another scan.
 
 ## Other rules
 - A book is on time through the midnight that ends its due date. Each calendar day that's begun after that is overdue, whether or not the library is open. A date that the library's clocks skipped isn't a day.

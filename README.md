@@ -64,7 +64,12 @@ Bodies are JSON, and times are RFC 3339. Send a login's `token` or a kiosk's `ke
 | | `PUT /kiosks/:id` | `name` |
 | | `POST`, `DELETE /kiosks/:id/key` | `password`. A new key is shown once, and ends the old one |
 
-The reply to a batch gives each scan's `outcome`. A kiosk can drop those that are `recorded` or `duplicate`. The others weren't kept, and need someone to look at the kiosk: a `conflict` reuses the number of a different scan, and `in_future` is over five minutes ahead of the server's clock. A malformed batch, such as one with an `item` of over 256 bytes, gets 400, and one of over 1 MiB gets 413. None of it is kept.
+The reply to a batch gives each scan's `outcome`. A kiosk can drop those that are `recorded` or `duplicate`. The others are logged, aren't kept and use up no number, and someone needs to look at the kiosk:
+- `invalid` has an `item` that isn't a text of at most 256 bytes, or a `scanned_at` that isn't a time, or lacks either. That's so whatever its number is.
+- `conflict` reuses the number of a different scan.
+- `in_future` is over five minutes ahead of the server's clock.
+
+A batch gets 400 for bad JSON, a bad or missing `sequence`, an unknown field or too many scans, and 413 if it's over 1 MiB. None of it is kept.
 
 ## How far it's checked
 The proofs take the libraries' word for what the store's tables, the time zone and the keys do. They're about the functions that the routes call, and stop before a request is parsed or a reply is written as JSON or CSV. "After any requests" covers every route and job, including any that's added later, starting from an empty store.
@@ -79,7 +84,8 @@ The proofs take the libraries' word for what the store's tables, the time zone a
 
 **Proved of scans:**
 - Each scan that a batch calls `recorded` or `duplicate` is kept, under the kiosk whose key was sent. No scan is saved that wasn't in the batch, or under another kiosk. Matching a bearer token to its key is only tested.
-- A scan whose kiosk and sequence number have been seen changes nothing, even within one batch. Any other is kept, unless it's from the future. After any requests, no kept scan has been replaced or removed.
+- A scan whose kiosk and sequence number have been seen changes nothing, even within one batch. Any other is kept, unless it's invalid or from the future. After any requests, no kept scan has been replaced or removed.
+- Taking an invalid scan out of a batch changes no other scan's outcome, nor which scans are kept. Deciding that a scan is invalid is only tested.
 - A scan's outcome depends only on its batch, the clock and that kiosk's own scans, so it reveals nothing else about the library.
 
 **Proved of holds:**

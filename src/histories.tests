@@ -35,7 +35,7 @@ fn Junk.json(self) -> Text? {
   match self {
     :missing => none
     :null => "null"
-    :number => "1e999"
+    :number => "1792540800"
     :nested => "[".repeat(200) + "]".repeat(200)
     :too_long => json.quote("é".repeat(128) + "x")
     :half_a_character => `"\ud800"`

@@ -1,6 +1,6 @@
 // Taking in the kiosks' scans, which may come late, out of order or more than once.
 import error
-import json { Json }
+import json { Json, RawJson }
 import server/api_keys
 import server/http { Request, Response, SignedIn }
 import server/saved_state { Tx }
@@ -25,8 +25,9 @@ pub fn add_routes(edit router: http.Router<Text>) {
 // patron for days that haven't happened.
 const clock_allowance = 5m
 
-// A `conflict` is a different scan under a sequence number that's already been seen.
-type Outcome = recorded | duplicate | conflict | in_future
+// A `conflict` is a different scan under a sequence number that's already been seen. An
+// `invalid` one has an item or a time that's missing or can't be read.
+type Outcome = recorded | duplicate | conflict | in_future | invalid
 
 fn record_scan(edit state: State, edit tx: Tx, key: ScanKey, scan: Scan) -> Outcome {
   claim if (old state).has_right_returns() { state.has_right_returns() }
@@ -77,31 +78,52 @@ fn record_scan(edit state: State, edit tx: Tx, key: ScanKey, scan: Scan) -> Outc
   :recorded
 }
 
-type Reading = Text where it.size <= 256
-data SentScan is Json { sequence: Sequence, item: Reading, scanned_at: Moment }
+// The item and the time are read afterward, so that a bad one doesn't refuse the whole batch.
+data RawScan is Json { sequence: Sequence, item: RawJson?, scanned_at: RawJson? }
 
-type SentScans = List<SentScan> where it.size <= 1_000, "must have at most 1,000 scans"
-data Batch is Json { scans: SentScans }
+type RawScans = List<RawScan> where it.size <= 1_000, "must have at most 1,000 scans"
+data Batch is Json { scans: RawScans }
+
+type ItemText = Text where it.size <= 256
+
+// An item, and when it was scanned.
+type Reading = (Text, Moment)
+
+// `reading` is none if the scan is invalid.
+data SentScan { sequence: Sequence, reading: Reading? }
+
+// This is as strict as a request's body. `try_decode` would take a number for a time.
+fn read_field<T: Json + Owned>(field: RawJson?) -> T? {
+  raw = try field
+  json.decode_strict<T>(raw.text()) catch _ { return none }
+}
+
+fn RawScan.reading(self) -> Reading? {
+  (try read_field<ItemText>(@item), try read_field<Moment>(@scanned_at))
+}
+
+fn Batch.sent(self) -> List<SentScan> {
+  @scans.map(raw => SentScan { sequence: raw.sequence, reading: raw.reading() })
+}
 
 data Receipt is Json { sequence: Sequence, outcome: Outcome }
 data Receipts is Json { results: List<Receipt> }
 
-// Whether this very scan is saved, under this kiosk and its number.
-spec fn is_kept(state: State, kiosk: Text, sent: SentScan) -> Bool {
-  state.scans.row((kiosk, sent.sequence)) is some(scan)
-    and scan.item == sent.item
-    and scan.scanned_at == sent.scanned_at
+spec fn saved_under(state: State, key: ScanKey) -> Reading? {
+  state.scans.row(key).map(scan => (scan.item, scan.scanned_at))
 }
 
-// The item and the time of the scan that has this number, once the scans `sent` have been taken.
-spec fn first_under(key: ScanKey, before: State, sent: [SentScan], now: Moment) -> (Text, Moment)? {
-  last = sent.last() else return before.scans.row(key).map(scan => (scan.item, scan.scanned_at))
+// Whether this very scan is saved, under this kiosk and its number.
+spec fn is_kept(state: State, kiosk: Text, sent: SentScan) -> Bool {
+  sent.reading is not none and saved_under(state, (kiosk, sent.sequence)) == sent.reading
+}
+
+// The reading of the scan that has this number, once the scans `sent` have been taken.
+spec fn first_under(key: ScanKey, before: State, sent: [SentScan], now: Moment) -> Reading? {
+  last = sent.last() else return saved_under(before, key)
   if first_under(key, before, sent[..sent.size - 1], now) is some(first) { return first }
-  if last.sequence == key.1 and last.scanned_at <= now + 5m {
-    (last.item, last.scanned_at)
-  } else {
-    none
-  }
+  (item, scanned_at) = try last.reading
+  if last.sequence == key.1 and scanned_at <= now + 5m { (item, scanned_at) } else { none }
 }
 
 // This reads only the kiosk's own scans, so a receipt gives away nothing else about the library.
@@ -113,9 +135,35 @@ spec fn outcome_at(
   now: Moment,
 ) -> Outcome? {
   sent = try scans.get(at)
+  reading = sent.reading else return :invalid
   match first_under((kiosk, sent.sequence), before, scans[..at], now) {
-    some(first) => if first == (sent.item, sent.scanned_at) { :duplicate } else { :conflict }
-    none => if sent.scanned_at <= now + 5m { :recorded } else { :in_future }
+    some(first) => if first == reading { :duplicate } else { :conflict }
+    none => if reading.1 <= now + 5m { :recorded } else { :in_future }
+  }
+}
+
+// Taking an invalid scan out of a batch changes no other scan's outcome, nor which scans are kept.
+pub proof fn invalid_scan_is_ignored(
+  scans: [SentScan],
+  at: Int,
+  kiosk: Text,
+  before: State,
+  now: Moment,
+) {
+  require 0 <= at < scans.size and scans[at].reading is none
+
+  spec rest = scans[..at] + scans[at + 1..]
+  claim every key: ScanKey {
+    first_under(key, before, scans, now) == first_under(key, before, rest, now)
+  }
+
+  claim every i in 0..rest.size {
+    outcome_at(rest, i, kiosk, before, now)
+      == outcome_at(scans, if i < at { i } else { i + 1 }, kiosk, before, now)
+  }
+
+  if at < scans.size - 1 {
+    invalid_scan_is_ignored(scans[..scans.size - 1], at, kiosk, before, now)
   }
 }
 
@@ -142,6 +190,10 @@ fn record_batch(
   claim if succeeds and api_keys.team_of((old tx).members, caller) is some(kiosk) {
     result.size == scans.size
       and adds_only(scans, kiosk, old state, state)
+      and (every sequence: Sequence {
+        saved_under(state, (kiosk, sequence))
+          == first_under((kiosk, sequence), old state, scans, (old tx).now)
+      })
       and every i, sent in scans {
         result[i].sequence == sent.sequence
           and result[i].outcome == outcome_at(scans, i, kiosk, old state, (old tx).now)
@@ -167,7 +219,7 @@ fn record_batch(
     invariant notices.were_added(at_first, state)
     invariant results.size == done and adds_only(scans, kiosk, at_first, state)
     invariant every sequence: Sequence {
-      state.scans.row((kiosk, sequence)).map(scan => (scan.item, scan.scanned_at))
+      saved_under(state, (kiosk, sequence))
         == first_under((kiosk, sequence), at_first, scans[..done], now)
     }
 
@@ -180,12 +232,17 @@ fn record_batch(
       if results[i].outcome is :recorded | :duplicate { is_kept(state, kiosk, scans[i]) }
     }
 
-    scan = Scan { item: sent.item, scanned_at: sent.scanned_at, received_at: now }
-    outcome = record_scan(edit state, edit tx, (kiosk, sent.sequence), scan)
+    outcome: Outcome = if sent.reading is some((item, scanned_at)) {
+      scan = Scan { item, scanned_at, received_at: now }
+      record_scan(edit state, edit tx, (kiosk, sent.sequence), scan)
+    } else {
+      :invalid
+    }
+
     results.push(Receipt { sequence: sent.sequence, outcome })
   }
 
-  refused = results.count(result => result.outcome is :conflict | :in_future)
+  refused = results.count(result => result.outcome is :conflict | :in_future | :invalid)
   if refused > 0 {
     tx.log_after_commit("refused {refused} scans: check the clock and the counter of kiosk {kiosk}")
   }
@@ -194,13 +251,14 @@ fn record_batch(
 }
 
 fn post_batch(caller: SignedIn<Text>, request: Request, batch: Batch) -> Response {
-  claim before record_batch(_, _, by, scans) { identical(by, caller) and scans == batch.scans }
+  claim before record_batch(_, _, by, scans) { identical(by, caller) and scans == batch.sent() }
   claim before http.json_of<Receipts>(_, reply) {
     any record_batch returned results { results == reply.results }
   }
 
+  sent = batch.sent()
   database.write(request, caller, (state, tx) => {
-    http.json_of(200, Receipts { results: record_batch(edit state, edit tx, caller, batch.scans) })
+    http.json_of(200, Receipts { results: record_batch(edit state, edit tx, caller, sent) })
   })
 }
 

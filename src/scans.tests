@@ -148,6 +148,17 @@ test "a scan with a bad item or time is refused, and the rest of its batch isn't
   })
 }
 
+test "a time can't be a number, and an item can't have half a character" with scenarios {
+  with_server(() => {
+    batch: List<Text> = [
+      `{"sequence":1,"item":"d1","scanned_at":1792540800}`,
+      `{"sequence":2,"item":"\ud800","scanned_at":"2027-02-12T09:00:00Z"}`,
+    ]
+    expect outcomes(post_scans(add_kiosk(stock_library(), "north"), batch))
+      == ["invalid", "invalid"]
+  })
+}
+
 test "a batch that's malformed or too long is refused whole" with scenarios {
   with_server(() => {
     staff = stock_library()
