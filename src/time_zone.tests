@@ -1,4 +1,4 @@
-import server/scenarios { start }
+import server/scenarios { checkpoint, power_loss, start }
 import ./scene {
   add_kiosk, charged, lend_in_november, post_scans, scan_at, stock_library, with_server,
 }
@@ -20,5 +20,36 @@ test "a restart without TIME_ZONE keeps the zone, and one that names it changes 
     expect charged(staff, "d1") == "0.25"
     restart_in(none)
     expect charged(staff, "d1") == "0.25"
+  })
+}
+
+// What the clocks there showed at 2026-12-15T02:00:00Z.
+table Place | zone: Str         | showed: Str {
+  utc       | "UTC"             | "2026-12-15 02:00:00"
+  chicago   | "America/Chicago" | "2026-12-14 20:00:00"
+  kolkata   | "Asia/Kolkata"    | "2026-12-15 07:30:00"
+}
+
+test "after any restarts, the zone is the last one that was named, and each change is logged" (
+  settings: List<Place?>,
+) with scenarios {
+  set_time_limit(120s)
+  with_server(() => {
+    staff = stock_library()
+    _ = lend_in_november(staff, "d1")
+    _ = post_scans(add_kiosk(staff, "north"), [scan_at(1, "d1", "2026-12-15T02:00:00Z")])
+
+    var place = Place.utc
+    for named in settings {
+      (was, since) = (place, checkpoint())
+      place = named else place
+      power_loss()
+      restart_in(named?.zone)
+      expect staff.get("/fines/{place.showed[..10]}").contains(place.showed)
+      expect since.was_logged("time zone") == (place != was)
+      if place != was {
+        expect since.was_logged(was.zone) and since.was_logged(place.zone)
+      }
+    }
   })
 }
