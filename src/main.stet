@@ -4,8 +4,6 @@
 import cores
 import settings
 import system
-import tzdata
-import zone { Zone }
 import server/auth
 import server/config
 import server/http
@@ -21,6 +19,7 @@ import ./loans
 import ./notices
 import ./scans
 import ./state { database }
+import ./time_zone
 
 fn add_routes(edit router: http.Router<Text>, mailer: notices.Mailer) {
   from mailer
@@ -46,8 +45,7 @@ fn main() {
   system.private_file_modes()
   host = settings.host("HOST") else "127.0.0.1"
   port = settings.port("PORT") else 8080
-  local = settings.parsed("TIME_ZONE", tzdata.load, "a time zone, such as America/Chicago")
-    else Zone.new_utc()
+  named_zone = time_zone.from_settings()
   http_config = http.Config {
     max_body: 65_536,
     logged_params: ["id"],
@@ -57,19 +55,21 @@ fn main() {
   // Check the settings first, since opening the data may upgrade it, and that can't be undone.
   http_config.validate(host)
   _ = notices.Mailer.from_settings()
-  with saved_state.Store = database.open(), settings.Given = settings.give(local) {
+  with saved_state.Store = database.open() {
     members.add_admin_from_env("ADMIN_NAME", "ADMIN_PASSWORD", database)
-    cores.each(config.core_count(port), _ => {
-      mailer = notices.Mailer.from_settings()
-      http.serve(
-        host,
-        port,
-        http_config,
-        sign_in,
-        http.coded_errors,
-        router => add_routes(edit router, mailer),
-        store: database.upkeep(),
-      )
-    })
+    with settings.Given = settings.give(time_zone.settle(named_zone)) {
+      cores.each(config.core_count(port), _ => {
+        mailer = notices.Mailer.from_settings()
+        http.serve(
+          host,
+          port,
+          http_config,
+          sign_in,
+          http.coded_errors,
+          router => add_routes(edit router, mailer),
+          store: database.upkeep(),
+        )
+      })
+    }
   }
 }

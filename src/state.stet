@@ -109,6 +109,7 @@ pub type State {
   pub scans: store.Table<ScanKey, Scan, store.InMemory, ScanIndexes> = store.Table(),
   pub downtime: store.Table<(Text, Text), Span> = store.Table(),  // by kiosk and id
   pub holds: store.Table<HoldKey, Hold, store.InMemory, HoldIndexes> = store.Table(),
+  pub time_zone: Text? = none,  // the name of the one that the server last ran in
 }
 
 pub State is store.Tables
@@ -133,6 +134,7 @@ pub State is saved_state.Stored {
       scans,
       downtime: _,
       holds,
+      time_zone: _,
     } = after
 
     catalog_stays = classes.all_changes(before.classes, (_, _, row) => row is not none)
