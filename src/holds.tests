@@ -1,7 +1,10 @@
+import json
 import tasks
-import server/scenarios { TestClient, move_clock, power_loss, start, wait }
+import time
+import server/scenarios { TestClient, checkpoint, move_clock, power_loss, start, wait }
 import ./scene {
-  add_kiosk, form_queue, lend, place_hold, post_scans, queue, scan, stock_library, with_server,
+  add_kiosk, form_queue, lend, lend_in_november, place_hold, post_scans, queue, scan, scan_at,
+  stock_library, with_server,
 }
 
 test "copies go to the queue by scan time, however late a scan arrives" with scenarios {
@@ -99,6 +102,59 @@ test "a loan that's recorded late collects an earlier hold, whether or not its s
     expect staff.post("/loans", loan).status() == 201
     _ = post_scans(south, batch)
     expect queue(staff) == "bo:d1"
+  })
+}
+
+// Leaves Dune with only its first few copies.
+fn stock_copies(count: Int) -> TestClient {
+  staff = stock_library()
+  _ = staff.put("/titles/emma", `{"name":"Emma"}`)
+  for n in count + 1..=3 {
+    _ = staff.put("/items/d{n}", `{"title":"emma","class":"book"}`)
+  }
+
+  staff
+}
+
+test "an old loan whose scan is still queued can't take the copy for its borrower's newer hold"
+    with scenarios {
+  with_server(() => {
+    (staff, since) = (stock_copies(1), checkpoint())
+    for patron in ["ann", "bo"] { _ = place_hold(staff, patron) }
+    refused = lend_in_november(staff, "d1")
+    expect refused.status() == 409 and refused.text_at("error") == "on_hold"
+    expect queue(staff) == "ann:d1 bo"
+
+    _ = post_scans(add_kiosk(staff, "north"), [scan_at(1, "d1", "2026-12-18T10:00:00Z")])
+    expect queue(staff) == "ann:d1 bo"
+    expect lend_in_november(staff, "d1").json_at("fine.charged") == "2.00"
+    expect queue(staff) == "ann:d1 bo"
+
+    wait(1m)
+    expect ["ann", "bo"].map(name => since.outgoing_calls("MAIL {name}@example.com").size) == [1, 0]
+  })
+}
+
+test "an old loan of a spare copy leaves its borrower's newer hold, and a new loan collects it"
+    with scenarios {
+  with_server(() => {
+    staff = stock_copies(2)
+    _ = place_hold(staff, "ann")
+    expect lend_in_november(staff, "d1").status() == 201
+    expect queue(staff) == "ann:d2"
+    expect staff.post("/loans", `{"item":"d2","patron":"ann","due":"2027-03-10"}`).status() == 201
+    expect queue(staff) == ""
+  })
+}
+
+test "a loan collects a hold from the very instant that it began, and no later one" with scenarios {
+  with_server(() => {
+    (staff, is_collected) = (stock_library(), each(true, false))
+    placed_at = time.parse(place_hold(staff, "ann").text_at("placed_at")) else panic("it's a time")
+    loan = json.object().put("item", "d1").put("patron", "ann").put("due", "2027-03-10")
+    lent_at = if is_collected { placed_at } else { placed_at - 1ms }
+    expect staff.post("/loans", loan.put("lent_at", "{lent_at}").finish()).status() == 201
+    expect queue(staff) == if is_collected { "" } else { "ann:d2" }
   })
 }
 
