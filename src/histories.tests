@@ -318,6 +318,19 @@ test "loans that are recorded after their returns cost nobody their place" (
   check_history(place, [Step.post(:k2, scanned)] + holds + loans.map(loan => Step.lend(loan)))
 }
 
+// A stray scan sets the clock, some patrons get in line, and then loans from before and after
+// that time are recorded.
+test "a loan with no scan collects only a hold that's older than itself" (
+  place: Place,
+  at: Tick,
+  loans: List<NewLoan>,
+) with scenarios {
+  set_time_limit(120s)
+  opening = Step.post(:k2, [Reading { at, sequence: 0, item: :d4 }])
+  holds = Patron.all.first_items(2 + at % 3).map(patron => Step.hold(:dune, patron))
+  check_history(place, [opening] + holds + loans.map(loan => Step.lend(loan)))
+}
+
 // Every copy is lent twice, and everyone waits for one. The model is then given the scans in one
 // order, and the server gets each of them twice, in shuffled batches.
 test "the order in which scans arrive changes nothing" (

@@ -97,15 +97,15 @@ pub fn start_loan(
     state.loans.row((barcode, lent_at)) == result and result.patron == patron and result.due == due
   }
 
-  // The borrower's hold on the title ends, unless they placed it since and have given the book
-  // back. Nobody else loses their place.
+  // The borrower's hold on the title ends, unless they placed it after the loan began. Nobody
+  // else loses their place.
   claim if succeeds {
     every key: HoldKey {
       was = (old state).holds.row(key)
       is_collected = was is some(hold)
         and hold.patron == patron
         and key.0 == (old state).items.row(barcode)?.title
-        and (result.returned is none or hold.placed_at <= lent_at)
+        and hold.placed_at <= lent_at
       state.holds.row(key)?.patron == if is_collected { none } else { was?.patron }
     }
   }

@@ -117,17 +117,12 @@ pub fn Model.lend(edit self, new: NewLoan) -> Int {
   loan = Loan { at, item, patron, due: day_of(at) + grace, terms }
 
   is_hold_earlier = @holds.any(it => it.title == title and it.patron == patron and it.after < at)
-  if @return_of(loan) is none {
-    line = @line(title)
-    if @free_copies(title).count(other => other != item) < (line.find(patron) else line.size) {
-      return 409
-    }
+  line = @line(title)
+  ahead = if is_hold_earlier { line.find(patron) else panic("they're in line") } else { line.size }
+  others = @free_copies(title).count(other => other != item)
+  if @return_of(loan) is none and others < ahead { return 409 }
 
-    _ = @cancel(title, patron)
-  } else if is_hold_earlier {
-    _ = @cancel(title, patron)
-  }
-
+  if is_hold_earlier { _ = @cancel(title, patron) }
   @loans.push(loan)
   201
 }

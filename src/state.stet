@@ -211,6 +211,17 @@ pub State is saved_state.Stored {
       tx.keeps_rule("a hold begins at the back of its queue, and keeps its patron", places_are_kept)
     proved require kept_places_are_kept
 
+    later_holds_stay = loans.all_changes(before.loans, ((barcode, lent_at), earlier, later) => {
+      if earlier is not none { return true }
+      (item, loan) = (items.get(barcode) else return false, later else return true)
+      (key, hold) = before.holds.find(it => it.patron, (item.title, loan.patron)) else return true
+      hold.placed_at <= lent_at or holds.has(key)
+    })
+
+    kept_later_holds_stay =
+      tx.keeps_rule("a loan doesn't end a hold that was placed after it began", later_holds_stay)
+    proved require kept_later_holds_stay
+
     // A loan that's already over when it's recorded takes no copy from the queue.
     nobody_is_passed = loans.all_changes(before.loans, ((barcode, _), earlier, later) => {
       if earlier is not none or later?.returned is not none { return true }
