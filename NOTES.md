@@ -4,7 +4,7 @@
 - **How much of a day has to be downtime for it to be waived?** All of it, from midnight to midnight. On the day of the return, it's from midnight to the scan. A shorter outage waives nothing. So if a kiosk is down from the evening of the due date until 09:00, a book that's scanned at 09:05 pays for a day.
 - **What if a kiosk reuses a sequence number for a different scan?** "Applied once" and "any order gives the same fines" then disagree. The first to arrive stands, and the other is reported as a `conflict`, and logged.
 - **What if an earlier scan arrives after a patron has been mailed?** They stay ready. The copies are dealt out again in scan order, so the mail names the title and not the copy.
-- **Should a loan that's recorded late wait for scans that are still queued?** It goes by those that have arrived. If the last borrower's scan is missing and the new borrower's isn't, the loan gets `overlaps`, and the last borrower is charged until theirs comes. Accepting it would also let a mistyped time erase a fine. If the loan's own scan is missing, it counts as out: it can get `on_hold`, and it ends the borrower's hold, even one that they placed since.
+- **Should a loan that's recorded late wait for scans that are still queued?** It goes by those that have arrived. If the last borrower's scan is missing and the new borrower's isn't, the loan gets `overlaps`, and the last borrower is charged until theirs comes. Accepting it would also let a mistyped time erase a fine. If the loan's own scan is missing, it counts as out: it can get `on_hold`.
 - **What if a kiosk's clock is wrong, or its key is stolen?** Its scans are trusted, and can't be struck out. A backdated one erases a fine for good. One from a clock that was reset to 1970 is `recorded`, and returns nothing. One from a fast clock that arrives after the copy is lent again returns the new loan. Nothing limits how many a kiosk stores. The alternative is a quota, and a route for staff to void a scan.
 - **What if the copy for a ready hold is lost?** It can't be withdrawn until another copy is spare or the queue is canceled. The alternative is to let a ready hold go back to waiting.
 
@@ -17,6 +17,7 @@
 6. When my hold is ready I'm mailed, and a copy is kept for me.
 7. A kiosk's key can only post that kiosk's scans, and only staff can see or change anything else.
 8. A scan that's `invalid` never changes what happens to another scan.
+9. No loan ends a hold that I placed after that loan began.
 
 ## Other rules
 - A book is on time through the midnight that ends its due date. Each calendar day that's begun after that is overdue, whether or not the library is open. A date that the library's clocks skipped isn't a day.
@@ -32,7 +33,8 @@
 - A hold is on a title, and a patron has at most one on each. It never expires.
 - A hold is ready at once if there's a spare copy. Copies that were never lent go to the queue first, by barcode.
 - A patron can borrow any copy of a title if that leaves one for everybody ahead of them, and otherwise gets 409 `on_hold`. So the copy that's shown for a ready hold can change, as it does when an earlier hold is canceled.
-- A loan whose return has arrived by the time that it's recorded takes no copy, so it never gets `on_hold`. It ends the borrower's hold only if that was placed before the loan began.
+- A loan whose return has arrived by the time that it's recorded takes no copy, so it never gets `on_hold`.
+- A loan only collects a hold that was placed at or before its start. If the borrower's hold is later, it stays, and they count as behind the whole queue, that hold included.
 - A copy can't be moved to another title while a ready hold needs it. Nothing in the catalog can be deleted, so to withdraw a copy, move it to a title that's kept for that.
 - A notice is tried until it's sent or its hold ends. One that the relay refuses is tried again at each midnight UTC, and whenever the patron is saved. After a crash, a mail can arrive twice.
 - An id or an item's barcode is 1 to 64 letters, digits, hyphens or underscores, and case matters. A daily fine or a cap is 0 to 1,000,000, with at most two decimal places.

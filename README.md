@@ -54,7 +54,7 @@ Bodies are JSON, and times are RFC 3339. Send a login's `token` or a kiosk's `ke
 | | `POST /loans` | `item`, `patron`, `due` (a date), and `lent_at` if it isn't now |
 | | `GET /items/:barcode/loans`, `GET /patrons/:id/loans` | Loans with their returns and fines, paged |
 | | `POST`, `GET /titles/:id/holds` | `patron`. The list is the queue, and shows each ready hold's `copy` and whether it was `mailed` |
-| | `DELETE /titles/:id/holds/:patron` | Cancels a hold. Lending the title to the patron collects it |
+| | `DELETE /titles/:id/holds/:patron` | Cancels a hold. A loan of the title to the patron collects it, unless the loan began earlier |
 | | `POST`, `GET /kiosks/:id/downtime` | `from`, `until`. Paged |
 | | `DELETE /kiosks/:id/downtime/:window` | Removes a window that was a mistake |
 | | `GET /kiosks`, `GET /kiosks/:id/scans` | The kiosks, and one's scans by sequence number, paged |
@@ -90,8 +90,8 @@ The proofs take the libraries' word for what the store's tables, the time zone a
 
 **Proved of holds:**
 - After any requests, a copy is out just when its last loan hasn't been returned. No hold is ready while one ahead of it waits, there's a free copy for each ready hold, and nobody waits while a copy is spare. A hold never changes its patron, or goes back to waiting.
-- No route lends a copy unless that leaves one for everybody who's ahead of the borrower, or the loan is recorded with its return. Within that rule, a loan to a known patron that follows the item's last loan is accepted, unless its return would be in the future. The route's checks of the dates, which come first, are only tested.
-- Lending ends only the borrower's hold on that title, and a loan that's recorded with its return doesn't end one that was placed after it began. Canceling ends only the one that's named. Scans, new holds and changes to a copy end none.
+- No route lends a copy unless that leaves one for everybody who's ahead of the borrower, or the loan is recorded with its return. If the borrower's hold is newer than the loan, the whole queue is ahead. Within that rule, a loan to a known patron that follows the item's last loan is accepted, unless its return would be in the future. The route's checks of the dates, which come first, are only tested.
+- Lending ends only the borrower's hold on that title, and only if it was placed by the time that the loan began. No route that records a loan ends its borrower's later hold. Canceling ends only the one that's named. Scans, new holds and changes to a copy end none.
 - In a title's list of holds, the first gets the first free copy in scan order, the second gets the second, and so on, and just the ready ones have a copy. The order among copies that were never lent, and the copy in the reply to a new hold, are only tested.
 - When a scan, a loan, a new or moved copy, a new hold or a canceled one makes a hold ready, a notice for that hold and its patron is added in the same change. Its job only reports success once the relay has taken the mail, or the hold has ended. What the job holds, the mail's address and words, and its retries are only tested.
 

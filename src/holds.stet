@@ -104,13 +104,13 @@ fn on_hold() -> error.Error {
 }
 
 // Lets a patron borrow this copy if that leaves one for everybody who's ahead of them, and ends
-// their own hold. It makes no difference whether the scan that returned this copy has arrived.
-pub fn take_turn(edit state: State, barcode: Str, patron: Str) {
-  claim succeeds == leaves_enough(old state, barcode, patron)
-  claim if succeeds {
+// their own hold. One that they placed after `lent_at` stays, and the whole queue is then ahead.
+// It makes no difference whether the scan that returned this copy has arrived.
+pub fn take_turn(edit state: State, barcode: Str, patron: Str, lent_at: Moment) {
+  claim succeeds == leaves_enough(old state, barcode, patron, lent_at)
+  claim if succeeds and (old state).items.row(barcode) is some(lent) {
     every key: HoldKey {
-      is_own = key.0 == (old state).items.row(barcode)?.title
-        and (old state).holds.row(key)?.patron == patron
+      is_own = queues.is_collected(old state, key, lent.title, patron, lent_at)
       state.holds.row(key) == if is_own { none } else { (old state).holds.row(key) }
     }
   }
@@ -120,18 +120,19 @@ pub fn take_turn(edit state: State, barcode: Str, patron: Str) {
   }
 
   item = state.items.get(barcode) else panic("the caller has found the item")
-  own_hold = find_hold(state, item.title, patron)
+  own_hold = state.collected_hold(item.title, patron, lent_at)
   other_copies = state.free_copies(item.title) - if item.is_out { 0 } else { 1 }
-  if other_copies < count_ahead(state, item.title, patron) { fail on_hold() }
+  if other_copies < count_ahead(state, item.title, patron, lent_at) { fail on_hold() }
 
-  // Unless the patron's own hold is ready, every ready hold is ahead of them.
+  // Unless the loan collects a hold that's ready, every ready hold is ahead of it.
   prove if queues.are_in_order(state)
       and (own_hold is not some(own) or state.holds.row(own)?.is_ready == false) {
-    queues.ready_holds(state, item.title).size() <= holds_ahead(state, item.title, patron).size()
+    queues.ready_holds(state, item.title).size()
+      <= holds_ahead(state, item.title, patron, lent_at).size()
   } by {
     subset_is_no_larger(
       queues.ready_holds(state, item.title),
-      holds_ahead(state, item.title, patron),
+      holds_ahead(state, item.title, patron, lent_at),
     )
   }
 
@@ -143,9 +144,7 @@ pub fn take_turn(edit state: State, barcode: Str, patron: Str) {
 pub fn collect_earlier(edit state: State, title: Str, patron: Str, lent_at: Moment) {
   claim if queues.are_fair(old state) { queues.are_fair_once_advanced(state, title) }
 
-  key = find_hold(state, title, patron) else return
-  hold = state.holds.get(key) else panic("it has just been found")
-  if hold.placed_at <= lent_at { remove(edit state, key) }
+  if state.collected_hold(title, patron, lent_at) is some(key) { remove(edit state, key) }
 }
 
 fn remove(edit state: State, key: HoldKey) {
@@ -158,12 +157,12 @@ fn remove(edit state: State, key: HoldKey) {
   proof queues.one_hold_changed(old state, state, key)
 }
 
-fn count_ahead(state: State, title: Text, patron: Text) -> Int {
-  claim result == counted(holds_ahead(state, title, patron).size())
+fn count_ahead(state: State, title: Text, patron: Text, lent_at: Moment) -> Int {
+  claim result == counted(holds_ahead(state, title, patron, lent_at).size())
 
-  ahead = state.holds.all().under(title).before(find_hold(state, title, patron))
-  proof subset_is_no_larger(ahead.plan.rows, holds_ahead(state, title, patron))
-  proof subset_is_no_larger(holds_ahead(state, title, patron), ahead.plan.rows)
+  ahead = state.holds.all().under(title).before(state.collected_hold(title, patron, lent_at))
+  proof subset_is_no_larger(ahead.plan.rows, holds_ahead(state, title, patron, lent_at))
+  proof subset_is_no_larger(holds_ahead(state, title, patron, lent_at), ahead.plan.rows)
   ahead.count()
 }
 

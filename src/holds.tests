@@ -3,8 +3,8 @@ import tasks
 import time
 import server/scenarios { TestClient, checkpoint, move_clock, power_loss, start, wait }
 import ./scene {
-  add_kiosk, form_queue, lend, lend_in_november, place_hold, post_scans, queue, scan, scan_at,
-  stock_library, with_server,
+  add_kiosk, form_queue, lend, lend_in_november, lend_now, place_hold, post_scans, queue, scan,
+  scan_at, stock_library, with_server,
 }
 
 test "copies go to the queue by scan time, however late a scan arrives" with scenarios {
@@ -43,10 +43,10 @@ test "a copy is only lent to whoever's turn it is, whether or not its scan has a
     }
 
     for patron in ["bo", "di"] {
-      expect lend(staff, "d1", patron, at: "10T10:00").text_at("error") == "on_hold"
+      expect lend_now(staff, "d1", patron).text_at("error") == "on_hold"
     }
 
-    expect lend(staff, "d1", "ann", at: "10T10:00").status() == 201
+    expect lend_now(staff, "d1", "ann").status() == 201
     expect queue(staff) == "bo cy"
   })
 }
@@ -55,7 +55,7 @@ test "a late scan doesn't free a copy that has gone out again" with scenarios {
   with_server(() => {
     staff = stock_library()
     form_queue(staff)
-    _ = lend(staff, "d1", "ann", at: "10T10:00")
+    _ = lend_now(staff, "d1", "ann")
     _ = post_scans(add_kiosk(staff, "north"), [scan(1, "d1", "09T10:00")])
     expect queue(staff) == "bo cy"
   })
@@ -142,7 +142,7 @@ test "an old loan of a spare copy leaves its borrower's newer hold, and a new lo
     _ = place_hold(staff, "ann")
     expect lend_in_november(staff, "d1").status() == 201
     expect queue(staff) == "ann:d2"
-    expect staff.post("/loans", `{"item":"d2","patron":"ann","due":"2027-03-10"}`).status() == 201
+    expect lend_now(staff, "d2", "ann").status() == 201
     expect queue(staff) == ""
   })
 }
@@ -167,7 +167,7 @@ test "a copy that's no longer needed for one hold goes to the next" with scenari
     expect queue(staff) == "bo:d1 cy"
     expect staff.delete("/titles/dune/holds/ann").status() == 404
 
-    expect lend(staff, "d2", "bo", at: "10T10:00").status() == 201
+    expect lend_now(staff, "d2", "bo").status() == 201
     expect place_hold(staff, "ann").status() == 201
     expect place_hold(staff, "cy").text_at("error") == "already_held"
     expect queue(staff) == "cy:d1 ann"

@@ -90,7 +90,7 @@ pub fn start_loan(
       and follows_last_loan(old state, barcode, lent_at)
       and match first_scan_after(old state, barcode, lent_at) {
         some(stamp) => stamp.scanned_at <= (old tx).now
-        none => queues.leaves_enough(old state, barcode, patron)
+        none => queues.leaves_enough(old state, barcode, patron, lent_at)
       })
 
   claim if succeeds {
@@ -130,7 +130,7 @@ pub fn start_loan(
 
     holds.collect_earlier(edit state, item.title, patron, lent_at)
   } else {
-    holds.take_turn(edit state, barcode, patron)
+    holds.take_turn(edit state, barcode, patron, lent_at)
   }
 
   loan = Loan { patron, due, terms, returned }

@@ -11,15 +11,40 @@ pub spec fn ready_holds(state: State, title: Text) -> SpecMap<HoldKey, Hold> {
   state.holds.contents().filter((key, hold) => key.0 == title and hold.is_ready)
 }
 
-// Whether this hold is in the title's queue, ahead of any place that the patron has in it.
-pub spec fn is_ahead(state: State, key: HoldKey, title: Text, patron: Text) -> Bool {
+// Whether this is the patron's hold on the title, and was placed by the time that a loan began.
+pub spec fn is_collected(
+  state: State,
+  key: HoldKey,
+  title: Text,
+  patron: Text,
+  lent_at: Moment,
+) -> Bool {
+  key.0 == title
+    and state.holds.row(key) is some(hold)
+    and hold.patron == patron
+    and hold.placed_at <= lent_at
+}
+
+// Whether this hold is in the title's queue, ahead of any that the patron's loan collects.
+pub spec fn is_ahead(
+  state: State,
+  key: HoldKey,
+  title: Text,
+  patron: Text,
+  lent_at: Moment,
+) -> Bool {
   key.0 == title and state.holds.row(key) is not none and every own: HoldKey {
-    if own.0 == title and state.holds.row(own)?.patron == patron { key < own }
+    if is_collected(state, own, title, patron, lent_at) { key < own }
   }
 }
 
-pub spec fn holds_ahead(state: State, title: Text, patron: Text) -> SpecMap<HoldKey, Hold> {
-  state.holds.contents().filter((key, _) => is_ahead(state, key, title, patron))
+pub spec fn holds_ahead(
+  state: State,
+  title: Text,
+  patron: Text,
+  lent_at: Moment,
+) -> SpecMap<HoldKey, Hold> {
+  state.holds.contents().filter((key, _) => is_ahead(state, key, title, patron, lent_at))
 }
 
 // A table's counts stop at 2^50, which is far more rows than fit in memory.
@@ -34,10 +59,10 @@ pub spec fn count_ready(state: State, title: Text) -> Int {
 }
 
 // Whether lending this copy to the patron leaves a free one for everybody who's ahead of them.
-pub spec fn leaves_enough(state: State, barcode: Text, patron: Text) -> Bool {
+pub spec fn leaves_enough(state: State, barcode: Text, patron: Text, lent_at: Moment) -> Bool {
   item = state.items.row(barcode) else return false
   others = count_free(state, item.title) - Int(not item.is_out)
-  others >= counted(holds_ahead(state, item.title, patron).size())
+  others >= counted(holds_ahead(state, item.title, patron, lent_at).size())
 }
 
 // Whether the same holds are in the same places, and differ only in that some have become ready.

@@ -71,6 +71,11 @@ pub fn lend(
   staff.post("/loans", loan.put("lent_at", february(at)).put("due", "2027-02-{due}").finish())
 }
 
+pub fn lend_now(staff: TestClient, item: Str, patron: Str) -> Reply {
+  loan = json.object().put("item", item).put("patron", patron)
+  staff.post("/loans", loan.put("due", "2027-03-10").finish())
+}
+
 // Records a loan of 2026-11-01, which was due on 2026-12-10.
 pub fn lend_in_november(staff: TestClient, item: Str, patron: Str = "ann") -> Reply {
   loan = json.object().put("item", item).put("patron", patron)

@@ -223,10 +223,10 @@ pub State is saved_state.Stored {
     proved require kept_later_holds_stay
 
     // A loan that's already over when it's recorded takes no copy from the queue.
-    nobody_is_passed = loans.all_changes(before.loans, ((barcode, _), earlier, later) => {
+    nobody_is_passed = loans.all_changes(before.loans, ((barcode, lent_at), earlier, later) => {
       if earlier is not none or later?.returned is not none { return true }
       (item, loan) = (items.get(barcode) else return false, later else return true)
-      own_hold = before.holds.find(it => it.patron, (item.title, loan.patron))?.0
+      own_hold = before.collected_hold(item.title, loan.patron, lent_at)
       holds.all_with_key(it => it.waiting, item.title).before(own_hold).limit(1).keys().is_empty()
     })
 
@@ -263,7 +263,7 @@ pub State is saved_state.Stored {
         if before.loans.row(key) is none
             and loans.row(key) is some(loan)
             and loan.returned is none {
-          queues.leaves_enough(before, key.0, loan.patron)
+          queues.leaves_enough(before, key.0, loan.patron, key.1)
         }
       }
     }
@@ -437,6 +437,16 @@ pub fn State.last_loan(self, barcode: Str, before: Moment? = none) -> (LoanKey, 
   var loans = @loans.all().under(barcode)
   if before is some(moment) { loans = loans.before((barcode, moment)) }
   loans.reversed().limit(1).to_list().first()
+}
+
+// Returns the patron's hold on a title, unless they placed it after their loan began.
+pub fn State.collected_hold(self, title: Str, patron: Str, lent_at: Moment) -> HoldKey? {
+  claim every key: HoldKey {
+    (result == key) == queues.is_collected(self, key, title, patron, lent_at)
+  }
+
+  (key, hold) = try @holds.find(it => it.patron, (title, patron))
+  if hold.placed_at <= lent_at { key } else { none }
 }
 
 // This includes the copies that are kept for ready holds.

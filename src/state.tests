@@ -111,9 +111,9 @@ test "a hold can't be slipped into a queue, or handed to someone else" {
 }
 
 // Lends the copy that's on the shelf, and ends the given holds.
-fn lend_to(edit state: State, patron: Code, ended: [Str]) {
+fn lend_to(edit state: State, patron: Code, ended: [Str], lent_at: Moment = hour(6)) {
   terms = state.classes.get("book") else panic("the sample has that class")
-  state.loans.put(("d1", hour(6)), Loan { patron, due: time.date(hour(6)), terms })
+  state.loans.put(("d1", lent_at), Loan { patron, due: time.date(hour(6)), terms })
   state.items.put("d1", Item { title: "dune", class: "book", is_out: true })
   for id in ended { state.holds.remove(("dune", id)) }
 }
@@ -122,4 +122,10 @@ test "a copy can't be lent past someone who's waiting" {
   expect broken_by(state => lend_to(edit state, "cy", ["1"])).contains("someone ahead")
   expect broken_by(state => lend_to(edit state, "bo", ["2"])).contains("front of a queue")
   expect broken_by(state => lend_to(edit state, "ann", ["1"])) == ""
+}
+
+test "a loan can't end a hold that was placed after it began, or take that hold's turn" {
+  early = hour(1) - 1us
+  expect broken_by(state => lend_to(edit state, "ann", ["1"], early)).contains("placed after")
+  expect broken_by(state => lend_to(edit state, "ann", [], early)).contains("someone ahead")
 }
