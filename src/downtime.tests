@@ -1,6 +1,8 @@
-import server/scenarios { kill, start }
+import json
+import server/scenarios { TestClient, kill, start }
 import ./scene {
-  add_downtime, add_kiosk, charged, lend, post_scans, scan, stock_library, with_server,
+  add_downtime, add_kiosk, charged, lend, lend_in_november, post_scans, scan, scan_at,
+  stock_library, with_server,
 }
 
 test "a fine goes by the time of the scan, and stops at the cap" with scenarios {
@@ -34,6 +36,48 @@ test "downtime waives days at its own kiosk, whether it's recorded before or aft
     expect staff.delete("/kiosks/north/downtime/{id}").status() == 204
     expect charged(staff, "d1") == "0.75"
     expect staff.get("/kiosks/north/downtime").int_at("items.size") == 1
+  })
+}
+
+// A time in December 2026, written as "05T09:30".
+fn december(day_and_time: Str) -> Text { "2026-12-{day_and_time}:00Z" }
+
+fn add_outage(staff: TestClient, from: Str, until: Str) {
+  window = json.object().put("from", december(from)).put("until", december(until))
+  expect staff.post("/kiosks/north/downtime", window.finish()).status() == 201
+}
+
+test "the last overdue day is waived if the kiosk was down when it began" with scenarios {
+  with_server(() => {
+    staff = stock_library()
+    north = add_kiosk(staff, "north")
+    add_outage(staff, "10T17:00", "11T09:00")
+    returns = [
+      ("d1", "11T09:05", `{"overdue_days":1,"waived_days":1,"charged":0.00,"waived":0.25}`),
+      ("d2", "12T00:00", `{"overdue_days":1,"waived_days":1,"charged":0.00,"waived":0.25}`),
+      ("d3", "12T10:00", `{"overdue_days":2,"waived_days":0,"charged":0.50,"waived":0.00}`),
+    ]
+    for sequence, (item, at, fine) in returns {
+      _ = lend_in_november(staff, item)
+      _ = post_scans(north, [scan_at(sequence, item, december(at))])
+      expect staff.get("/items/{item}/loans").json_at("items.0.fine") == fine
+    }
+  })
+}
+
+test "a window that ends at midnight doesn't waive the last day, but one that begins then does"
+    with scenarios {
+  with_server(() => {
+    staff = stock_library()
+    north = add_kiosk(staff, "north")
+    add_outage(staff, "10T17:00", "11T00:00")
+    add_outage(staff, "11T00:01", "11T09:00")
+    _ = lend_in_november(staff, "d1")
+    _ = post_scans(north, [scan_at(1, "d1", december("11T09:05"))])
+    expect charged(staff, "d1") == "0.25"
+
+    add_outage(staff, "11T00:00", "11T00:01")
+    expect charged(staff, "d1") == "0.00"
   })
 }
 
