@@ -77,6 +77,10 @@ test "a fine matches one that's counted hour by hour" (scanned: Hour, outages: L
     if not outages.any(((from, until)) => from <= hour < until) { charged.add(hour / 24) }
   }
 
+  if overdue.keys().last() is some(last) {
+    if outages.any(((from, until)) => from <= last * 24 < until) { _ = charged.swap_remove(last) }
+  }
+
   downtime =
     outages.map(((from, until)) => Span { from: start + 1h * from, until: start + 1h * until })
   found = assess(terms, days_late("2027-03-01", start + 1h * scanned), downtime)

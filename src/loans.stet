@@ -192,6 +192,14 @@ pub fn fine_for(state: State, barcode: Text, loan: Loan, local: Zone) -> Fine? {
     if state.was_down_throughout(stamp.kiosk, late) { fine.charged == 0 }
   }
 
+  // Nor does anyone pay for their last day, if the kiosk was down as it began.
+  claim if result is some(fine) and loan.returned is some(stamp) {
+    days = fines.overdue_days(loan.due, stamp.scanned_at, local)
+    if days.last() is some(last) and state.was_down(stamp.kiosk, last.from) {
+      fine.charged <= loan.terms.daily_fine * (days.size - 1)
+    }
+  }
+
   // The library waives nothing for a kiosk that was never down, whatever the others did.
   claim if result is some(fine) and loan.returned is some(stamp) {
     if every moment: Moment { not state.was_down(stamp.kiosk, moment) } {

@@ -79,7 +79,9 @@ pub fn Model.fine(self, loan: Loan, back: Scan) -> Fine {
   for tick in 0..back.at {
     if day_of(tick) <= loan.due { continue }
     overdue.add(day_of(tick))
-    is_down = @outages.any(it => it.kiosk == back.kiosk and it.from <= tick < it.until)
+    is_last_day = day_of(tick) == day_of(back.at - 1)
+    decider = if is_last_day { day_of(tick) * 3 } else { tick }
+    is_down = @outages.any(it => it.kiosk == back.kiosk and it.from <= decider < it.until)
     if not is_down { charged.add(day_of(tick)) }
   }
 
