@@ -1,7 +1,6 @@
 # Notes
 
 ## Open questions about the spec
-- **How much of a day has to be downtime for it to be waived?** All of it, from midnight to midnight. On the day of the return, it's from midnight to the scan. A shorter outage waives nothing. So if a kiosk is down from the evening of the due date until 09:00, a book that's scanned at 09:05 pays for a day.
 - **What if a kiosk reuses a sequence number for a different scan?** "Applied once" and "any order gives the same fines" then disagree. The first to arrive stands, and the other is reported as a `conflict`, and logged.
 - **What if an earlier scan arrives after a patron has been mailed?** They stay ready. The copies are dealt out again in scan order, so the mail names the title and not the copy.
 - **Should a loan that's recorded late wait for scans that are still queued?** It goes by those that have arrived. If the last borrower's scan is missing and the new borrower's isn't, the loan gets `overlaps`, and the last borrower is charged until theirs comes. Accepting it would also let a mistyped time erase a fine. If the loan's own scan is missing, it counts as out: it can get `on_hold`.
@@ -23,6 +22,7 @@
 - A book is on time through the midnight that ends its due date. Each calendar day that's begun after that is overdue, whether or not the library is open. A date that the library's clocks skipped isn't a day.
 - A loan keeps the daily fine and the cap that its item's class had when the loan was recorded. Its fine stops at that cap, or at the one in force at the scan's time if that's lower, going by the class that the item was in then. A loan's `terms` show the lower cap, and use the present one until there's a scan.
 - A change to a cap or to an item's class counts from the instant that it's saved. If the server's clock has been set back, it counts from just after the latest return instead. A scan from before its item was catalogued goes by the loan's cap alone. In data from a release that kept no history of them, the caps and classes count as having always applied.
+- A loan's last overdue day is waived if the scan's kiosk was out of service at the instant that the day began. Each earlier day needs downtime from midnight to midnight. A window includes its start and not its end.
 - Days are waived before the cap applies. The amount `waived` is what the patron saved, so it's 0 if the other days reach the cap.
 - A fine is never final. An earlier scan, or a change to the downtime or the time zone, changes it, and changes the sheet for its day. Payments aren't recorded.
 - A loan has no fine until its return is scanned. To return books at the desk, register the desk as a kiosk. There are no renewals.

@@ -76,7 +76,7 @@ The proofs take the libraries' word for what the store's tables, the time zone a
 
 **Proved of fines:**
 - After any requests, a loan's return is the first scan of its item between that loan and the next, by scan time, kiosk id and sequence number. No loan is recorded with a return that's still in the future.
-- The overdue days run from the end of the due date to that scan, and are divided at the library's midnights. Just the days that the scan's own kiosk was down throughout are waived, once each. The fine is the daily fine for the rest, up to the cap, and is never negative. The cap is the loan's own or the one that its item's class had at the scan, whichever is lower. Choosing the zone, remembering it and passing it in are only tested.
+- The overdue days run from the end of the due date to that scan, and are divided at the library's midnights. The last is waived just if the scan's own kiosk was down as it began, and each of the others just if that kiosk was down throughout. None is waived twice. The fine is the daily fine for the rest, up to the cap, and is never negative. The cap is the loan's own or the one that its item's class had at the scan, whichever is lower. Choosing the zone, remembering it and passing it in are only tested.
 - After any requests, a change to a cap or to an item's class counts from when it was saved, and what applied before then stays as it was. Even if the server's clock is set back, it doesn't alter the cap for a return that has arrived, unless that scan was ahead of the clock.
 - So the same caps, loans, scans and downtime give the same fines, whenever and in whatever order the scans arrived. That's for the scans that were kept: if a kiosk reuses a number, the order decides which one is. And it's for the loans that were accepted: one that's recorded late can be refused until a queued scan arrives.
 - After any requests, a loan has the daily fine and the cap that its item's class had when the loan was recorded. Those, its patron and its due date never change.

@@ -97,16 +97,16 @@ pub fn overdue_days(due: time.Date, scanned_at: Moment, local: Zone) -> List<Spa
 }
 
 // Counts the days in which downtime leaves no gap, in one pass over the days and the windows.
-fn count_waived(days: [Span], downtime: [Span]) -> Int {
+fn count_covered(days: [Span], downtime: [Span]) -> Int {
   claim result == days.count(day => is_down_throughout(day, downtime))
 
   (sorted_days, windows) = (days.sorted_by(day => day.from), downtime.sorted_by(it => it.from))
 
   // The kiosk is down from the start of the day until `reached`. The windows before `next` have all
   // ended by then.
-  var reached = (sorted_days.first() else return 0).from, next = 0, waived = 0
+  var reached = (sorted_days.first() else return 0).from, next = 0, covered = 0
   for done, day in sorted_days {
-    invariant waived == sorted_days[..done].count(it => is_down_throughout(it, downtime))
+    invariant covered == sorted_days[..done].count(it => is_down_throughout(it, downtime))
     invariant every passed in windows[..next] { passed.until <= reached }
 
     // The proof can do without this, but it's why `reached` may carry over from the day before.
@@ -126,16 +126,30 @@ fn count_waived(days: [Span], downtime: [Span]) -> Int {
     }
 
     prove not is_down(reached, downtime)
-    if reached >= day.until { waived += 1 }
+    if reached >= day.until { covered += 1 }
   }
 
-  waived
+  covered
+}
+
+// The last day is waived if it began in downtime, and the others if they're wholly inside it.
+fn count_waived(days: [Span], downtime: [Span]) -> Int {
+  last = days.last() else return 0
+  began_down = downtime.any(window => window.from <= last.from < window.until)
+  count_covered(days[..days.size - 1], downtime) + Int(began_down)
 }
 
 // Works out the fine for some overdue days. The windows may be in any order, and may overlap.
 pub fn assess(terms: Terms, days: [Span], downtime: [Span]) -> Fine {
   claim result.overdue_days == days.size
-  claim result.waived_days == days.count(day => is_down_throughout(day, downtime))
+  claim result.waived_days
+    == if days.last() is some(last) {
+      days[..days.size - 1].count(day => is_down_throughout(day, downtime))
+        + Int(is_down(last.from, downtime))
+    } else {
+      0
+    }
+
   claim result.charged == min(terms.daily_fine * (days.size - result.waived_days), terms.cap)
   claim result.charged + result.waived == min(terms.daily_fine * days.size, terms.cap)
 
@@ -143,7 +157,9 @@ pub fn assess(terms: Terms, days: [Span], downtime: [Span]) -> Fine {
   claim 0 <= result.charged <= terms.cap and result.waived >= 0
 
   // Nobody pays if the kiosk was out of service for as long as the book was overdue.
-  claim if every day in days { is_down_throughout(day, downtime) } { result.charged == 0 }
+  claim if every day in days { day.from < day.until and is_down_throughout(day, downtime) } {
+    result.charged == 0
+  }
 
   waived_days = count_waived(days, downtime)
   charged = min(terms.daily_fine * (days.size - waived_days), terms.cap)

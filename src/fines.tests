@@ -37,15 +37,16 @@ test "days are the library's, even when its clocks change" {
   expect autumn.map(day => day.until - day.from) == [24h, 24h + 30m]
 }
 
-test "only a day that's wholly inside downtime is waived" {
+test "a day before the last is only waived if it's wholly inside downtime" {
   expect fine("05T12:00", [window("02T00:00", "03T00:00")]).waived_days == 1
   expect fine("05T12:00", [window("02T00:01", "03T23:59")]).waived_days == 0
   expect fine("05T12:00", [window("01T00:00", "02T00:00")]).waived_days == 0
 }
 
-test "the day of the return is waived if downtime lasts until the scan" {
+test "the last day is waived if it began in downtime, however soon that ended" {
   expect fine("03T12:00", [window("01T20:00", "03T12:00")]).charged == 0
-  expect fine("03T12:01", [window("01T20:00", "03T12:00")]).charged == 0.25
+  expect fine("03T12:01", [window("01T20:00", "03T12:00")]).charged == 0
+  expect fine("03T12:00", [window("03T00:01", "03T12:00")]).waived_days == 0
 }
 
 test "windows that overlap or touch count once, in any order" {

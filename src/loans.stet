@@ -175,7 +175,7 @@ pub fn fine_for(state: State, barcode: Text, loan: Loan, local: Zone) -> Fine? {
     class_cap = state.cap_at(barcode, stamp.scanned_at) else loan.terms.cap
     (daily_fine, cap) = (loan.terms.daily_fine, min(loan.terms.cap, class_cap))
     fine.overdue_days == days.size
-      and fine.waived_days == days.count(day => state.was_down_throughout(stamp.kiosk, day))
+      and fine.waived_days == state.waived_days(stamp.kiosk, days)
       and fine.charged == min(daily_fine * (fine.overdue_days - fine.waived_days), cap)
       and fine.charged + fine.waived == min(daily_fine * fine.overdue_days, cap)
   }
@@ -212,7 +212,7 @@ pub fn fine_for(state: State, barcode: Text, loan: Loan, local: Zone) -> Fine? {
   downtime = downtime_of(state, stamp.kiosk)
 
   proof count_same(
-    days,
+    days[..max(days.size - 1, 0)],
     day => fines.is_down_throughout(day, downtime),
     day => state.was_down_throughout(stamp.kiosk, day),
   )
@@ -245,7 +245,7 @@ pub proof fn fines_ignore_order_of_arrival(a: State, b: State, key: LoanKey, loc
   if a.loans.row(key) is some(loan) and loan.returned is some(stamp) {
     if fines.overdue_days(loan.due, stamp.scanned_at, local) returns days {
       count_same(
-        days,
+        days[..max(days.size - 1, 0)],
         day => a.was_down_throughout(stamp.kiosk, day),
         day => b.was_down_throughout(stamp.kiosk, day),
       )

@@ -420,6 +420,13 @@ pub spec fn State.was_down_throughout(self, kiosk: Text, span: Span) -> Bool {
   }
 }
 
+// How many of a loan's overdue days are waived, if this kiosk scanned its return.
+pub spec fn State.waived_days(self, kiosk: Text, days: [Span]) -> Int {
+  last = days.last() else return 0
+  days[..days.size - 1].count(day => @was_down_throughout(kiosk, day))
+    + Int(@was_down(kiosk, last.from))
+}
+
 // Returns the item's last loan, or the last that began before a given time.
 pub fn State.last_loan(self, barcode: Str, before: Moment? = none) -> (LoanKey, Loan)? {
   claim if result is some((key, loan)) {
