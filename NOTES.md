@@ -1,11 +1,7 @@
 # Notes
 
 ## Open questions about the spec
-- **What if a kiosk reuses a sequence number for a different scan?** "Applied once" and "any order gives the same fines" then disagree. The first to arrive stands, and the other is reported as a `conflict`, and logged.
-- **What if an earlier scan arrives after a patron has been mailed?** They stay ready. The copies are dealt out again in scan order, so the mail names the title and not the copy.
-- **Should a loan that's recorded late wait for scans that are still queued?** It goes by those that have arrived. If the last borrower's scan is missing and the new borrower's isn't, the loan gets `overlaps`, and the last borrower is charged until theirs comes. Accepting it would also let a mistyped time erase a fine. If the loan's own scan is missing, it counts as out: it can get `on_hold`.
-- **What if a kiosk's clock is wrong, or its key is stolen?** Its scans are trusted, and can't be struck out. A backdated one erases a fine for good. One from a clock that was reset to 1970 is `recorded`, and returns nothing. One from a fast clock that arrives after the copy is lent again returns the new loan. Nothing limits how many a kiosk stores. The alternative is a quota, and a route for staff to void a scan.
-- **What if the copy for a ready hold is lost?** It can't be withdrawn until another copy is spare or the queue is canceled. The alternative is to let a ready hold go back to waiting.
+- **Should a loan that's recorded during a fine-free week keep that cap of 0?** It does, as its own cap, even if it began before that week or comes back long after it. The alternative is to take a loan's terms from when it began, or to go only by the cap at the scan.
 
 ## Rules that must always hold
 1. My fine depends on when I returned the book, and not on when, or in what order, the scans arrived.
@@ -28,13 +24,16 @@
 - A loan has no fine until its return is scanned. To return books at the desk, register the desk as a kiosk. There are no renewals.
 - An item can be lent again before its scan arrives. The old loan is `unscanned` until then. A scan at the very instant of a new loan returns the old one.
 - A loan can't begin before its item's last loan began or was returned (409 `overlaps`), in the future, or before the year 2000. It also gets `overlaps`, for up to five minutes, if a scan that's ahead of the server's clock would return it.
-- Kiosks' clocks are trusted. A scan that returns no loan, such as one of an unknown barcode, is kept, and counts if its loan is recorded later.
+- A loan that's recorded late goes by the scans that have arrived, so it may be refused until a queued one comes. It gets `overlaps` if the last borrower's scan is missing and its own isn't, and the last borrower is charged meanwhile. If its own scan is missing, it counts as out, and can get `on_hold`.
+- If a kiosk reuses a sequence number for a different scan, the first to arrive stands.
+- Kiosks' clocks are trusted. There's no quota on scans, and no way to void one. A scan that returns no loan, such as one of an unknown barcode, is kept, and counts if its loan is recorded later.
 - Kiosk ids are compared as text, so `k10` comes before `k2`. A kiosk's sequence numbers have to carry on when it gets a new key.
 - A hold is on a title, and a patron has at most one on each. It never expires.
 - A hold is ready at once if there's a spare copy. Copies that were never lent go to the queue first, by barcode.
+- A ready hold stays ready. If an earlier scan arrives, the copies are dealt out again in scan order, so the mail names the title and not the copy.
 - A patron can borrow any copy of a title if that leaves one for everybody ahead of them, and otherwise gets 409 `on_hold`. So the copy that's shown for a ready hold can change, as it does when an earlier hold is canceled.
 - A loan whose return has arrived by the time that it's recorded takes no copy, so it never gets `on_hold`.
 - A loan only collects a hold that was placed at or before its start. If the borrower's hold is later, it stays, and they count as behind the whole queue, that hold included.
-- A copy can't be moved to another title while a ready hold needs it. Nothing in the catalog can be deleted, so to withdraw a copy, move it to a title that's kept for that.
+- A copy can't be moved to another title while a ready hold needs it, even if it's lost. Nothing in the catalog can be deleted, so to withdraw a copy, move it to a title that's kept for that.
 - A notice is tried until it's sent or its hold ends. One that the relay refuses is tried again at each midnight UTC, and whenever the patron is saved. After a crash, a mail can arrive twice.
 - An id or an item's barcode is 1 to 64 letters, digits, hyphens or underscores, and case matters. A daily fine or a cap is 0 to 1,000,000, with at most two decimal places.

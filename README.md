@@ -1,6 +1,6 @@
 # Library Book Drop Reconciler
 
-An HTTP service for a library whose return kiosks keep working offline. Kiosks post their scans late, out of order and sometimes twice. The service sets fines and advances hold queues by when each book was scanned, waives the days that a kiosk was out of service, mails patrons when their holds are ready, and exports each day's fines and waivers. NOTES.md has the open questions and the finer rules.
+An HTTP service for a library whose return kiosks keep working offline. Kiosks post their scans late, out of order and sometimes twice. The service sets fines and advances hold queues by when each book was scanned, waives the days that a kiosk was out of service, mails patrons when their holds are ready, and exports each day's fines and waivers. NOTES.md has the finer rules, and any open questions.
 
 ## Running it
 Build it with `stet build`, and then start it:
@@ -70,6 +70,14 @@ The reply to a batch gives each scan's `outcome`. A kiosk can drop those that ar
 - `in_future` is over five minutes ahead of the server's clock.
 
 A batch gets 400 for bad JSON, a bad or missing `sequence`, an unknown field or too many scans, and 413 if it's over 1 MiB. None of it is kept.
+
+## If a clock is wrong
+Keep the kiosks' clocks right, and their keys safe. A kiosk is believed about when it made a scan, it can store any number of them, and a scan can't be voided.
+- **A slow clock,** or a backdated scan from a stolen key, lowers or erases a fine for good. If the time is from before the loan began, as after a reset to 1970, the scan is `recorded` but doesn't return that loan, which stays out. It may shorten the copy's previous loan instead.
+- **A fast clock** gets `in_future` until the scan's time is within five minutes of the server's. After that it's believed, so it can charge for days on which the book was already back. If the copy has been lent again by then, the scan returns the new loan.
+- **Either** can put a return under the wrong cap, in or out of downtime, on the wrong day's sheet, or in the wrong order for a queue.
+
+The server's clock says when a cap or a class changed, and when a hold was placed, and those times can't be corrected either.
 
 ## How far it's checked
 The proofs take the libraries' word for what the store's tables, the time zone and the keys do. They're about the functions that the routes call, and stop before a request is parsed or a reply is written as JSON or CSV. "After any requests" covers every route and job, including any that's added later, starting from an empty store.
