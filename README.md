@@ -10,7 +10,7 @@ Build it with `stet build`, and then start it:
 | Setting | |
 |-|-|
 | `ADMIN_NAME`, `ADMIN_PASSWORD` | The first account, which adds the rest of the staff and the kiosks |
-| `TIME_ZONE` | The library's, such as `America/Chicago`. Without it, the server keeps the zone that it last ran in, or else uses UTC. Past fines go by it too, so a change is logged. Earlier releases didn't save it, so set it for the first start after upgrading |
+| `TIME_ZONE` | The library's, such as `America/Chicago`. Without it, the server keeps the zone that it last ran in, or else uses UTC. Past fines go by it too, so a change is logged. Earlier releases didn't save it, so set it for the first start after upgrading. Back up the data first, since they won't open it again |
 | `SMTP` | A mail relay with TLS, as `HOST:PORT`, or `log` to print mail while you try it out |
 | `SMTP_LOGIN` | `user:password@HOST`, if the relay needs it |
 | `MAIL_FROM` | The address that mail comes from |
@@ -85,7 +85,7 @@ The proofs take the libraries' word for what the store's tables, the time zone a
 **Proved of fines:**
 - After any requests, a loan's return is the first scan of its item between that loan and the next, by scan time, kiosk id and sequence number. No loan is recorded with a return that's still in the future.
 - The overdue days run from the end of the due date to that scan, and are divided at the library's midnights. The last is waived just if the scan's own kiosk was down as it began, and each of the others just if that kiosk was down throughout. None is waived twice. The fine is the daily fine for the rest, up to the cap, and is never negative. The cap is the loan's own or the one that its item's class had at the scan, whichever is lower. Choosing the zone, remembering it and passing it in are only tested.
-- After any requests, a change to a cap or to an item's class counts from when it was saved, and what applied before then stays as it was. Even if the server's clock is set back, it doesn't alter the cap for a return that has arrived, unless that scan was ahead of the clock.
+- After any requests, a change to a cap or to an item's class counts from when it was saved, and what applied before then stays as it was. Even if the server's clock is set back, it doesn't alter the cap for a return whose scan has arrived, and was in the past when it did.
 - So the same caps, loans, scans and downtime give the same fines, whenever and in whatever order the scans arrived. That's for the scans that were kept: if a kiosk reuses a number, the order decides which one is. And it's for the loans that were accepted: one that's recorded late can be refused until a queued scan arrives.
 - After any requests, a loan has the daily fine and the cap that its item's class had when the loan was recorded. Those, its patron and its due date never change.
 - That's the fine in a loan's view, and in a day's sheet, which has just the overdue loans that were returned between two times. Which loans are on a page, the two midnights of a sheet's day, and the order and the columns of its rows are only tested, as is that no row comes twice.
@@ -108,6 +108,6 @@ The proofs take the libraries' word for what the store's tables, the time zone a
 - A hold only becomes ready while its patron has a notice waiting. This covers routes that are added later, but can't tell which hold the notice is for.
 - Nobody borrows a copy while someone ahead of them is left waiting, unless the loan is recorded with its return. The rules above about what's out and which holds are ready are also checked, for the rows that changed.
 
-**Only tested:** who may use each route, that a kiosk or a stranger learns nothing from any other reply, that a key is shown once, that a loan's cost doesn't grow with its copy's scans, and surviving crashes and a full disk. Mail has only been tried on fake relays, and not a provider's. Generated histories compare the replies' statuses, the fines, the queues, the mail and the sheets with a plain model. They have two titles, two classes, three time zones, batches, removed windows, moved copies, changed terms and restarts.
+**Only tested:** who may use each route, that a kiosk or a stranger learns nothing from any other reply, that a key is shown once, that a loan's cost doesn't grow with its copy's scans, and surviving crashes and a full disk. Mail has only been tried on fake relays, and not a provider's. Generated histories compare the replies' statuses, the fines, the queues, the mail and the sheets with a plain model. They have two titles, two classes, three time zones, batches with invalid scans, removed windows and restarts. Their clock runs, so copies are moved, terms are changed and holds are placed among the loans and scans.
 
 All of the data is held in memory. With 10,000 items, patrons, loans and holds, the server took 45 MB. A full batch took 0.15 s, and a sheet of 10,000 fines took 1.3 s.
