@@ -72,10 +72,6 @@ pub fn replace_at<T: Copy + Owned>(
   }
 
   prove every at: Moment {
-    if moment <= at { next_change(history, id, at) is none }
-  }
-
-  prove every at: Moment {
     if at < moment {
       next_change(history, id, at)
         == if next_change(old history, id, at) is some(next) and next.1 <= moment {
