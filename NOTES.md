@@ -1,7 +1,7 @@
 # Notes
 
 ## Open questions about the spec
-- **Should a loan that's recorded during a fine-free week keep that cap of 0?** It does, as its own cap, even if it began before that week or comes back long after it. The alternative is to take a loan's terms from when it began, or to go only by the cap at the scan.
+None.
 
 ## Rules that must always hold
 1. My fine depends on when I returned the book, and not on when, or in what order, the scans arrived.
@@ -13,14 +13,19 @@
 7. A kiosk's key can only post that kiosk's scans, and only staff can see or change anything else.
 8. A scan that's `invalid` never changes what happens to another scan.
 9. No loan ends a hold that I placed after that loan began.
+10. Straight after a closing, the changes in all the rows of each loan that it covers add up to exactly that loan's `charged` and `waived`. Nothing is billed twice or missed, whenever its scans and windows arrived.
+11. A closing's sheet and totals never change, whatever happens later to scans, downtime, caps, patrons' names or the time zone.
 
 ## Other rules
 - A book is on time through the midnight that ends its due date. Each calendar day that's begun after that is overdue, whether or not the library is open. A date that the library's clocks skipped isn't a day.
-- A loan keeps the daily fine and the cap that its item's class had when the loan was recorded. Its fine stops at that cap, or at the one in force at the scan's time if that's lower, going by the class that the item was in then. A loan's `terms` show the lower cap, and use the present one until there's a scan.
+- A loan keeps the daily fine and the cap that its item's class had when the loan was recorded, even a cap of 0 from a fine-free week that it began before or outlasts. Its fine stops at that cap, or at the one in force at the scan's time if that's lower, going by the class that the item was in then. A loan's `terms` show the lower cap, and use the present one until there's a scan.
 - A change to a cap or to an item's class counts from the instant that it's saved. If the server's clock has been set back, it counts from just after the latest return instead. A scan from before its item was catalogued goes by the loan's cap alone. In data from a release that kept no history of them, the caps and classes count as having always applied.
 - A loan's last overdue day is waived if the scan's kiosk was out of service at the instant that the day began. Each earlier day needs downtime from midnight to midnight. A window includes its start and not its end.
 - Days are waived before the cap applies. The amount `waived` is what the patron saved, so it's 0 if the other days reach the cap.
-- A fine is never final. An earlier scan, or a change to the downtime or the time zone, changes it, and changes the sheet for its day. Payments aren't recorded.
+- A fine is never final. An earlier scan, or a change to the downtime or the time zone, changes it, and changes the sheet for its day. If it's been billed, the next closing carries the difference. Payments aren't recorded.
+- A closing covers each loan whose return was scanned on or before its `through`, and each that has a row in an earlier closing. It has a row for those whose `charged` or `waived` differs from what they've been billed, so a change to only a name, a scan or a count of days gets none.
+- A closing goes by the time zone that the server is running in, both for when its date ends and for whether a scan is `late`. A scan's date is that of the day's sheet that would have it.
+- A date that's both closed and not over, as after a change of time zone, gets `already_closed`. An impossible date in a path gets 404, even for a preview.
 - A loan has no fine until its return is scanned. To return books at the desk, register the desk as a kiosk. There are no renewals.
 - An item can be lent again before its scan arrives. The old loan is `unscanned` until then. A scan at the very instant of a new loan returns the old one.
 - A loan can't begin before its item's last loan began or was returned (409 `overlaps`), in the future, or before the year 2000. It also gets `overlaps`, for up to five minutes, if a scan that's ahead of the server's clock would return it.
