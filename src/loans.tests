@@ -32,6 +32,19 @@ test "a loan keeps the terms that it began with" with scenarios {
   })
 }
 
+test "a loan that's recorded during a fine-free week keeps its cap of 0" with scenarios {
+  with_server(() => {
+    staff = stock_library()
+    set_cap(staff, "0")
+    _ = lend(staff, "d1", "ann")
+    set_cap(staff, "10")
+
+    set_clock("2027-03-01T12:00:00Z")
+    _ = post_scans(add_kiosk(staff, "north"), [scan_at(1, "d1", "2027-03-01T11:00:00Z")])
+    expect charged(staff, "d1") == "0.00"
+  })
+}
+
 test "a fine stops at its class's cap, even if that was lowered during the loan" with scenarios {
   with_server(() => {
     staff = stock_library()
