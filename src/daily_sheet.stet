@@ -9,7 +9,7 @@ import server/verbs { Verbs }
 import ./accounts { Clerk }
 import ./fines { Fine }
 import ./loans { fine_for }
-import ./stamps { is_earlier }
+import ./stamps { is_earlier, Stamp }
 import ./state { database, Loan, LoanKey, Patron, State }
 
 pub fn add_routes(edit router: http.Router<Text>) { router.read("GET /fines/:date", download) }
@@ -22,7 +22,7 @@ fn download(_: Clerk, request: Request, date: time.Date) -> Response {
   )
 }
 
-const columns: List<(Text, csv.ColumnFormat)> = [
+pub const columns: List<(Text, csv.ColumnFormat)> = [
   ("scanned_at", :general),
   ("kiosk", :codes),
   ("sequence", :codes),
@@ -35,6 +35,55 @@ const columns: List<(Text, csv.ColumnFormat)> = [
   ("charged", :general),
   ("waived", :general),
 ]
+
+// What a sheet says about a loan. `scanned_at` is by the library's clocks.
+pub data Line {
+  scanned_at: Text,
+  returned: Stamp,
+  item: Text,
+  patron: Text,
+  patron_name: Text,
+  due: time.Date,
+  fine: Fine,
+}
+
+pub fn local_time(moment: Moment, local: Zone) -> Text { local.format("%Y-%m-%d %H:%M:%S", moment) }
+
+pub fn line_for(state: State, item: Text, loan: Loan, fine: Fine, local: Zone) -> Line {
+  returned = loan.returned else panic("only a returned loan has a fine")
+  patron = state.patrons.get(loan.patron) else panic("a patron is never removed")
+  Line {
+    scanned_at: local_time(returned.scanned_at, local),
+    returned,
+    item,
+    patron: loan.patron,
+    patron_name: patron.name,
+    due: loan.due,
+    fine,
+  }
+}
+
+// Returns a cell for each of the `columns`.
+pub fn Line.cells(self) -> List<Text> {
+  [
+    @scanned_at,
+    @returned.kiosk,
+    "{@returned.sequence}",
+    @item,
+    @patron,
+    @patron_name,
+    "{@due}",
+    "{@fine.overdue_days}",
+    "{@fine.waived_days}",
+    "{@fine.charged}",
+    "{@fine.waived}",
+  ]
+}
+
+// Returns none for the last date that there is.
+pub fn end_of(date: time.Date, local: Zone) -> Moment? {
+  date.plus_days(1).map(next => local.start_of_day(next))
+}
 
 spec fn is_returned_between(loan: Loan, from: Moment, until: Moment?) -> Bool {
   loan.returned is some(stamp)
@@ -122,24 +171,8 @@ fn sheet_for(state: State, date: time.Date, local: Zone) -> csv.Writer {
   var sheet = csv.Writer.for_people(',', columns.map(column => column.1))
   sheet.write_row(columns.map(column => column.0))
 
-  until = date.plus_days(1).map(next => local.start_of_day(next))
-  for entry in entries_between(state, local.start_of_day(date), until, local) {
-    Entry { key, loan, fine } = entry
-    stamp = loan.returned else panic("only a returned loan has a fine")
-    patron = state.patrons.get(loan.patron) else panic("a patron is never removed")
-    sheet.write_row([
-      local.format("%Y-%m-%d %H:%M:%S", stamp.scanned_at),
-      stamp.kiosk,
-      "{stamp.sequence}",
-      key.0,
-      loan.patron,
-      patron.name,
-      "{loan.due}",
-      "{fine.overdue_days}",
-      "{fine.waived_days}",
-      "{fine.charged}",
-      "{fine.waived}",
-    ])
+  for entry in entries_between(state, local.start_of_day(date), end_of(date, local), local) {
+    sheet.write_row(line_for(state, entry.key.0, entry.loan, entry.fine, local).cells())
   }
 
   sheet
