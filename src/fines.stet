@@ -15,6 +15,13 @@ pub data Span { from: Moment, until: Moment }
 // `waived` is how much more the patron would have paid if there had been no downtime.
 pub data Fine is Json { overdue_days: Int, waived_days: Int, charged: Money, waived: Money }
 
+// What a loan has been billed, or a change to that.
+pub data Amounts is Json { charged: Money = 0, waived: Money = 0 }
+
+pub fn Amounts.plus(self, change: Amounts) -> Amounts {
+  Amounts { charged: @charged + change.charged, waived: @waived + change.waived }
+}
+
 pub spec fn is_down(moment: Moment, downtime: [Span]) -> Bool {
   any window in downtime { window.from <= moment < window.until }
 }

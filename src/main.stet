@@ -11,6 +11,7 @@ import server/members
 import server/saved_state
 import ./accounts
 import ./catalog
+import ./closings
 import ./daily_sheet
 import ./downtime
 import ./holds
@@ -32,6 +33,7 @@ fn add_routes(edit router: http.Router<Text>, mailer: notices.Mailer) {
   downtime.add_routes(edit router)
   holds.add_routes(edit router)
   daily_sheet.add_routes(edit router)
+  closings.add_routes(edit router)
   router.background(() => notices.send_all(mailer))
   router.background(() => notices.retry_daily())
   router.health("/healthz", () => true)

@@ -3,7 +3,8 @@ import smtp
 import time
 import server/saved_state { Tx }
 import server/store
-import ./fines { Money, Price, Span, Terms }
+import ./daily_sheet { Line }
+import ./fines { Amounts, Money, Price, Span, Terms }
 import ./history { had, History }
 import ./notices
 import ./queues
@@ -97,6 +98,18 @@ pub HoldIndexes is store.Indexes<HoldKey, Hold> {
   }
 }
 
+// `rows` is how many it has, and `change` is their total.
+pub data Closing { closed_at: Moment, rows: Int, change: Amounts }
+
+// A row's key is its closing's date, and its place on the sheet.
+pub type RowKey = (time.Date, Int)
+
+pub type RowKind = new | late | correction
+
+// A row has all that its sheet shows, with the times already written by the library's clocks, so
+// that nothing later can change it. `change` is the line's amounts, less what had been billed.
+pub data ClosingRow { loan: LoanKey, kind: RowKind, line: Line, lent_at: Text, change: Amounts }
+
 pub type State {
   pub classes: store.Table<Text, Terms> = store.Table(),
   pub past_caps: History<Price> = store.Table(),  // by class
@@ -110,6 +123,9 @@ pub type State {
   pub downtime: store.Table<(Text, Text), Span> = store.Table(),  // by kiosk and id
   pub holds: store.Table<HoldKey, Hold, store.InMemory, HoldIndexes> = store.Table(),
   pub time_zone: Text? = none,  // the name of the one that the server last ran in
+  pub closings: store.Table<time.Date, Closing> = store.Table(),  // by the date that it's through
+  pub closing_rows: store.Table<RowKey, ClosingRow> = store.Table(),
+  pub billed: store.Table<LoanKey, Amounts> = store.Table(),  // the total of each loan's rows
 }
 
 pub State is store.Tables
@@ -135,6 +151,9 @@ pub State is saved_state.Stored {
       downtime: _,
       holds,
       time_zone: _,
+      closings: _,
+      closing_rows: _,
+      billed: _,
     } = after
 
     catalog_stays = classes.all_changes(before.classes, (_, _, row) => row is not none)
@@ -445,6 +464,9 @@ pub fn State.last_loan(self, barcode: Str, before: Moment? = none) -> (LoanKey, 
   if before is some(moment) { loans = loans.before((barcode, moment)) }
   loans.reversed().limit(1).to_list().first()
 }
+
+// Returns the date that the books are closed through.
+pub fn State.last_closing(self) -> time.Date? { @closings.all().reversed().limit(1).keys().first() }
 
 // Returns the patron's hold on a title, unless they placed it after their loan began.
 pub fn State.collected_hold(self, title: Str, patron: Str, lent_at: Moment) -> HoldKey? {
