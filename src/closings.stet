@@ -1,10 +1,12 @@
 // Closing the books: fixed sheets that say what's still to be billed or refunded.
+import csv
 import error
 import json { Json }
 import settings
 import time
 import zone { Zone }
 import server/http { Request, Response }
+import server/sheets
 import server/verbs { Verbs }
 import ./accounts { Clerk }
 import ./daily_sheet { end_of, line_for, local_time }
@@ -16,6 +18,8 @@ import ./state { Closing, ClosingRow, database, Loan, LoanKey, RowKind, State }
 pub fn add_routes(edit router: http.Router<Text>) {
   router.write("POST /closings", add_closing)
   router.read("GET /closings", list_closings)
+  router.read("GET /closings/:date", download)
+  router.read("GET /closings/:date/preview", preview)
 }
 
 // When the last closing's date ended, and when the next one's does.
@@ -119,4 +123,36 @@ fn list_closings(_: Clerk, request: Request, wanted: Wanted) -> Page<ClosingView
     closings = state.closings.all().reversed()
     Page(closings.page(wanted.from, wanted.limit, (through, closing) => view(through, closing)))
   })
+}
+
+fn sheet_of(rows: [ClosingRow]) -> csv.Writer {
+  var columns: List<(Text, csv.ColumnFormat)> = [("kind", :general)]
+  columns.extend(daily_sheet.columns)
+  for name in ["lent_at", "charged_change", "waived_change"] { columns.push((name, :general)) }
+
+  var sheet = csv.Writer.for_people(',', columns.map(column => column.1))
+  sheet.write_row(columns.map(column => column.0))
+  for row in rows {
+    var cells: List<Text> = [row.kind.name]
+    cells += row.line.cells()
+    cells += [row.lent_at, "{row.change.charged}", "{row.change.waived}"]
+    sheet.write_row(cells)
+  }
+
+  sheet
+}
+
+fn download(_: Clerk, request: Request, date: time.Date) -> Response {
+  database.read(request, state => {
+    _ = error.found(state.closings.get(date))
+    sheets.download("closing-{date}.csv", sheet_of(state.closing_rows.all().under(date).values()))
+  })
+}
+
+fn preview(_: Clerk, request: Request, date: time.Date) -> Response {
+  (local, now) = (settings.Given<Zone>.get(), Clock.now())
+  database.read(
+    request,
+    state => sheets.download("preview-{date}.csv", sheet_of(draft(state, date, now, local))),
+  )
 }

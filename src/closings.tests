@@ -28,6 +28,21 @@ fn totals(reply: Reply) -> Text {
   ["rows", "charged_change", "waived_change"].map(name => reply.json_at(name)).join(" ")
 }
 
+// Gives each row as its item, kind, charged, waived, charged_change and waived_change.
+fn rows(sheet: Reply) -> List<Text> {
+  expect sheet.status() == 200
+  sheet.body.replace(`"`, "").lines()[1..].map(line => {
+    cells = line.split(',').list()
+    [cells[4].trim_prefix("'"), cells[0], cells[10], cells[11], cells[13], cells[14]].join(" ")
+  })
+}
+
+// Closes the books, and returns the closing's rows.
+fn bill_through(staff: TestClient, date: Str) -> List<Text> {
+  expect close_through(staff, date).status() == 201
+  rows(staff.get("/closings/{date}"))
+}
+
 fn refusal(reply: Reply) -> Text { "{reply.status()} {reply.text_at("error")}" }
 
 fn restart_in(zone: Str) {
@@ -48,6 +63,10 @@ test "each closing bills the fines since the last, and they're listed newest fir
     expect totals(close_through(staff, "2026-12-14")) == "1 1.00 0.00"
     expect totals(close_through(staff, "2026-12-20")) == "0 0.00 0.00"
 
+    expect rows(staff.get("/closings/2026-12-13")) == ["d1 new 0.50 0.00 0.50 0.00"]
+    expect rows(staff.get("/closings/2026-12-14")) == ["d3 new 1.00 0.00 1.00 0.00"]
+    expect rows(staff.get("/closings/2026-12-20")).is_empty()
+
     page = staff.get("/closings?limit=2")
     expect page.int_at("items.size") == 2
     expect [0, 1].map(i => page.text_at("items.{i}.through")) == ["2026-12-20", "2026-12-14"]
@@ -62,16 +81,25 @@ test "a date has to be later than the last closing's, and to have ended" with sc
     expect close_through(staff, "2026-12-14").status() == 201
     for date in ["2026-12-14", "2026-12-13", "0000-01-01"] {
       expect refusal(close_through(staff, date)) == "409 already_closed"
+      expect refusal(staff.get("/closings/{date}/preview")) == "409 already_closed"
     }
 
     for date in ["2027-03-01", "2027-03-02", "9999-12-31"] {
       expect refusal(close_through(staff, date)) == "409 not_over"
+      expect refusal(staff.get("/closings/{date}/preview")) == "409 not_over"
     }
 
     expect close_through(staff, "2026-02-30").status() == 400
     expect staff.post("/closings", "\{}").status() == 400
     expect close_through(north, "2026-12-15").status() == 401
-    expect north.get("/closings").status() == 401
+    for path in ["", "/2026-12-14", "/2026-12-15/preview"] {
+      expect north.get("/closings{path}").status() == 401
+    }
+
+    for path in ["2026-12-13", "2026-02-30", "2026-02-30/preview"] {
+      expect staff.get("/closings/{path}").status() == 404
+    }
+
     expect staff.get("/closings").int_at("items.size") == 1
   })
 }
@@ -88,5 +116,135 @@ test "a date ends at the library's own midnight" with scenarios {
     // It's still March 1 there.
     restart_in("Pacific/Honolulu")
     expect refusal(close_through(staff, "2027-03-01")) == "409 already_closed"
+  })
+}
+
+test "a fine whose scan comes after its day was closed is late" with scenarios {
+  with_server(() => {
+    (staff, north) = open_library()
+    expect bill_through(staff, "2026-12-14").is_empty()
+    return_on(north, "d2", 15)
+    return_on(north, "d1", 12)
+
+    expect totals(close_through(staff, "2026-12-15")) == "2 1.75 0.00"
+    expect rows(staff.get("/closings/2026-12-15"))
+      == ["d1 late 0.50 0.00 0.50 0.00", "d2 new 1.25 0.00 1.25 0.00"]
+    expect rows(staff.get("/closings/2026-12-14")).is_empty()
+    expect staff.get("/fines/2026-12-12").contains("d1")
+  })
+}
+
+// Adds a window over December 11 and 12, and returns its path.
+fn add_window(staff: TestClient) -> Text {
+  window = `{"from":"2026-12-11T00:00:00Z","until":"2026-12-13T00:00:00Z"}`
+  "/kiosks/north/downtime/" + staff.post("/kiosks/north/downtime", window).text_at("id")
+}
+
+test "a window that's added or removed after a fine was billed corrects it" with scenarios {
+  with_server(() => {
+    (staff, north) = open_library()
+    return_on(north, "d1", 14)
+    expect bill_through(staff, "2026-12-14") == ["d1 new 1.00 0.00 1.00 0.00"]
+
+    window = add_window(staff)
+    expect bill_through(staff, "2026-12-15") == ["d1 correction 0.50 0.50 -0.50 0.50"]
+    expect staff.delete(window).status() == 204
+    expect bill_through(staff, "2026-12-16") == ["d1 correction 1.00 0.00 0.50 -0.50"]
+    expect staff.delete(add_window(staff)).status() == 204
+    expect bill_through(staff, "2026-12-17").is_empty()
+  })
+}
+
+test "a loan that turns out to have been on time is refunded" with scenarios {
+  with_server(() => {
+    (staff, north) = open_library()
+    return_on(north, "d1", 14)
+    expect bill_through(staff, "2026-12-14") == ["d1 new 1.00 0.00 1.00 0.00"]
+    first = staff.get("/closings/2026-12-14").body
+
+    return_on(north, "d1", 9)
+    expect totals(close_through(staff, "2026-12-15")) == "1 -1.00 0.00"
+    expect staff.get("/closings/2026-12-14").body == first
+
+    // A ' before the refund would keep a spreadsheet from adding it.
+    sheet = staff.get("/closings/2026-12-15")
+    expect sheet.header("content-disposition").contains("closing-2026-12-15.csv")
+    expect sheet.body.replace(`"`, "").lines() == [
+      "kind,scanned_at,kiosk,sequence,item,patron,patron_name,due,overdue_days,waived_days,"
+        + "charged,waived,lent_at,charged_change,waived_change",
+      "correction,2026-12-09 10:00:00,north,9,'d1,ann,ann,2026-12-10,0,0,"
+        + "0.00,0.00,2026-11-01 10:00:00,-1.00,0.00",
+    ]
+  })
+}
+
+test "a sheet outlasts a new name and a new time zone, which the next one goes by" with scenarios {
+  with_server(() => {
+    restart_in("America/Chicago")
+    (staff, north) = open_library()
+    _ = post_scans(north, [scan_at(1, "d1", "2026-12-12T02:00:00Z")])
+    expect bill_through(staff, "2026-12-11") == ["d1 new 0.25 0.00 0.25 0.00"]
+    (sheet, list) = (staff.get("/closings/2026-12-11").body, staff.get("/closings").body)
+    expect sheet.contains("2026-12-11 20:00:00") and sheet.contains("2026-11-01 04:00:00")
+
+    _ = staff.put("/patrons/ann", `{"name":"Anne","email":"ann@example.com"}`)
+    restart_in("UTC")
+    expect staff.get("/closings/2026-12-11").body == sheet and staff.get("/closings").body == list
+    expect bill_through(staff, "2026-12-12") == ["d1 correction 0.50 0.00 0.25 0.00"]
+    expect staff.get("/closings/2026-12-12").contains("Anne")
+  })
+}
+
+test "a billed loan is covered even if a new time zone puts its scan after the closing"
+    with scenarios {
+  with_server(() => {
+    restart_in("Pacific/Pago_Pago")
+    (staff, north) = open_library()
+    _ = post_scans(north, [scan_at(1, "d1", "2026-12-12T10:30:00Z")])
+    expect bill_through(staff, "2026-12-11") == ["d1 new 0.25 0.00 0.25 0.00"]
+
+    restart_in("Pacific/Kiritimati")
+    expect staff.get("/fines/2026-12-13").contains("d1")
+    expect bill_through(staff, "2026-12-12") == ["d1 correction 0.75 0.00 0.50 0.00"]
+  })
+}
+
+test "each loan of a copy is billed apart, and a scan at midnight is on the day that begins"
+    with scenarios {
+  with_server(() => {
+    (staff, north) = open_library()
+    return_on(north, "d1", 12)
+    loan = `{"item":"d1","patron":"bo","lent_at":"2026-12-12T11:00:00Z","due":"2026-12-13"}`
+    expect staff.post("/loans", loan).status() == 201
+    _ = post_scans(north, [scan_at(15, "d1", "2026-12-15T00:00:00Z")])
+
+    expect bill_through(staff, "2026-12-14") == ["d1 new 0.50 0.00 0.50 0.00"]
+    expect bill_through(staff, "2026-12-15") == ["d1 new 0.25 0.00 0.25 0.00"]
+    expect staff.get("/closings/2026-12-14").contains("ann")
+    bos = staff.get("/closings/2026-12-15")
+    expect bos.contains("bo") and bos.contains("2026-12-12 11:00:00")
+  })
+}
+
+test "a preview saves nothing, and is the sheet that closing gives" with scenarios {
+  with_server(() => {
+    (staff, north) = open_library()
+    return_on(north, "d1", 12)
+    previews = [0, 1].map(_ => staff.get("/closings/2026-12-13/preview"))
+    expect previews.all(it => rows(it) == ["d1 new 0.50 0.00 0.50 0.00"])
+    expect staff.get("/closings").int_at("items.size") == 0
+
+    _ = close_through(staff, "2026-12-13")
+    expect staff.get("/closings/2026-12-13").bytes() == previews[0].bytes()
+  })
+}
+
+test "a patron's name can't run as a formula in a closing's sheet" with scenarios {
+  with_server(() => {
+    (staff, north) = open_library()
+    _ = staff.put("/patrons/ann", `{"name":"=1+1","email":"ann@example.com"}`)
+    return_on(north, "d1", 12)
+    _ = close_through(staff, "2026-12-13")
+    expect staff.get("/closings/2026-12-13").contains("'=1+1")
   })
 }

@@ -45,6 +45,12 @@ fn use_every_table(clerk: TestClient, kiosk: TestClient, name: Str) {
   _ = add_downtime(clerk, name, "11T00:00", "12T00:00")
   _ = post_scans(kiosk, [scan(1, name, "13T09:00")])
   _ = clerk.get("/fines/2027-02-13")
+
+  // A date can only be closed once, so each customer takes the next.
+  date = "2027-02-{13 + clerk.get("/closings").int_at("items.size")}"
+  _ = clerk.get("/closings/{date}/preview")
+  _ = clerk.post("/closings", json.object().put("through", date).finish())
+  _ = clerk.get("/closings/{date}")
 }
 
 test "strangers, kiosks and clerks are each kept to their own routes" with scenarios {
@@ -69,7 +75,8 @@ test "a kiosk or a stranger can't tell who has borrowed or wants what, or what a
       for item in ["d1", "d2"] { _ = lend(staff, item, "ann") }
       _ = place_hold(staff, "bo")
       _ = add_downtime(staff, "north", "11T00:00", "12T00:00")
-      post_scans(south, [scan(1, "d2", "12T09:00")])
+      _ = post_scans(south, [scan(1, "d2", "12T09:00")])
+      staff.post("/closings", `{"through":"2027-02-13"}`)
     })
 
     batch = [scan(1, "d1", "13T09:00"), scan(2, "d2", "12T09:00"), scan(3, "d4", "13T09:00")]
