@@ -1,8 +1,8 @@
 import json
 import server/scenarios { Reply, TestClient, checkpoint, kill, start }
 import ./scene {
-  add_kiosk, lend_in_november, log_in, post_scans, scan_at, set_cap, set_clock, stock_library,
-  with_server,
+  add_kiosk, charged, lend_in_november, log_in, post_scans, scan_at, set_cap, set_clock,
+  stock_library, with_server,
 }
 
 // Returns the staff and a kiosk. Ann has each copy, which was due on 2026-12-10.
@@ -43,6 +43,13 @@ fn bill_through(staff: TestClient, date: Str) -> List<Text> {
   rows(staff.get("/closings/{date}"))
 }
 
+// What an item's last loan has been billed, as charged and waived.
+fn billed(staff: TestClient, item: Str) -> Text? {
+  loans = staff.get("/items/{item}/loans")
+  if not loans.contains("billed") { return none }
+  ["charged", "waived"].map(name => loans.json_at("items.0.billed.{name}")).join(" ")
+}
+
 fn refusal(reply: Reply) -> Text { "{reply.status()} {reply.text_at("error")}" }
 
 fn restart_in(zone: Str) {
@@ -66,6 +73,8 @@ test "each closing bills the fines since the last, and they're listed newest fir
     expect rows(staff.get("/closings/2026-12-13")) == ["d1 new 0.50 0.00 0.50 0.00"]
     expect rows(staff.get("/closings/2026-12-14")) == ["d3 new 1.00 0.00 1.00 0.00"]
     expect rows(staff.get("/closings/2026-12-20")).is_empty()
+    expect billed(staff, "d1") == "0.50 0.00" and billed(staff, "d2") is none
+    expect staff.get("/patrons/ann/loans").body.count("billed") == 2
 
     page = staff.get("/closings?limit=2")
     expect page.int_at("items.size") == 2
@@ -147,6 +156,7 @@ test "a window that's added or removed after a fine was billed corrects it" with
     expect bill_through(staff, "2026-12-14") == ["d1 new 1.00 0.00 1.00 0.00"]
 
     window = add_window(staff)
+    expect charged(staff, "d1") == "0.50" and billed(staff, "d1") == "1.00 0.00"
     expect bill_through(staff, "2026-12-15") == ["d1 correction 0.50 0.50 -0.50 0.50"]
     expect staff.delete(window).status() == 204
     expect bill_through(staff, "2026-12-16") == ["d1 correction 1.00 0.00 0.50 -0.50"]
@@ -164,6 +174,7 @@ test "a loan that turns out to have been on time is refunded" with scenarios {
 
     return_on(north, "d1", 9)
     expect totals(close_through(staff, "2026-12-15")) == "1 -1.00 0.00"
+    expect billed(staff, "d1") == "0.00 0.00"
     expect staff.get("/closings/2026-12-14").body == first
 
     // A ' before the refund would keep a spreadsheet from adding it.
@@ -232,7 +243,7 @@ test "a preview saves nothing, and is the sheet that closing gives" with scenari
     return_on(north, "d1", 12)
     previews = [0, 1].map(_ => staff.get("/closings/2026-12-13/preview"))
     expect previews.all(it => rows(it) == ["d1 new 0.50 0.00 0.50 0.00"])
-    expect staff.get("/closings").int_at("items.size") == 0
+    expect staff.get("/closings").int_at("items.size") == 0 and billed(staff, "d1") is none
 
     _ = close_through(staff, "2026-12-13")
     expect staff.get("/closings/2026-12-13").bytes() == previews[0].bytes()

@@ -9,7 +9,7 @@ import server/saved_state { Tx }
 import server/verbs { Verbs }
 import ./accounts { Clerk }
 import ./catalog { named_by }
-import ./fines { Fine, Price, Span, Terms }
+import ./fines { Amounts, Fine, Price, Span, Terms }
 import ./history { value_at }
 import ./holds
 import ./notices
@@ -265,12 +265,14 @@ data LoanView is Json {
   status: Status,
   returned: Stamp?,
   fine: Fine?,
+  billed: Amounts?,
 }
 
 fn view(state: State, key: LoanKey, loan: Loan, local: Zone) -> LoanView {
   claim (result.item, result.lent_at) == key and result.patron == loan.patron
   claim result.returned == loan.returned and result.fine == fine_for(state, key.0, loan, local)
   claim if result.fine is some(fine) { state.is_within_cap(key.0, loan, fine.charged) }
+  claim result.billed == state.billed.row(key)
 
   (item, lent_at) = key
   status: Status = if loan.returned is not none {
@@ -290,6 +292,7 @@ fn view(state: State, key: LoanKey, loan: Loan, local: Zone) -> LoanView {
     status,
     returned: loan.returned,
     fine: fine_for(state, item, loan, local),
+    billed: state.billed.get(key),
   }
 }
 
