@@ -151,9 +151,9 @@ pub State is saved_state.Stored {
       downtime: _,
       holds,
       time_zone: _,
-      closings: _,
-      closing_rows: _,
-      billed: _,
+      closings,
+      closing_rows,
+      billed,
     } = after
 
     catalog_stays = classes.all_changes(before.classes, (_, _, row) => row is not none)
@@ -271,6 +271,42 @@ pub State is saved_state.Stored {
     })
 
     tx.guard_rule("a hold only becomes ready with a notice for its patron", ready_is_told)
+
+    closings_are_fixed = closings.all_old_rows(before.closings, _ => false)
+      and closing_rows.all_changes(before.closing_rows, ((through, _), earlier, _) => {
+        earlier is none and closings.has(through) and not before.closings.has(through)
+      })
+
+    kept_closings_are_fixed = tx.keeps_rule("a closing never changes", closings_are_fixed)
+    proved require kept_closings_are_fixed
+
+    closings_go_forward = closings.all_changes(before.closings, (through, _, _) => {
+      before.last_closing() is not some(last) or last < through
+    })
+
+    kept_closings_go_forward =
+      tx.keeps_rule("a closing is later than the last", closings_go_forward)
+    proved require kept_closings_go_forward
+
+    bills_add_up = closing_rows.totals_match(
+      before.closing_rows,
+      key: row => row.loan,
+      amount: row => row.change.charged.units,
+      totals: billed,
+      totals_before: before.billed,
+      total: bill => bill.charged.units,
+    )
+      and closing_rows.totals_match(
+        before.closing_rows,
+        key: row => row.loan,
+        amount: row => row.change.waived.units,
+        totals: billed,
+        totals_before: before.billed,
+        total: bill => bill.waived.units,
+      )
+
+    kept_bills_add_up = tx.keeps_rule("a loan has been billed the sum of its rows", bills_add_up)
+    proved require kept_bills_add_up
 
     // These are about every row, so they're proved and never run.
     if not tx.skips_proof {

@@ -4,7 +4,8 @@
 fn hour(n: Int) -> Moment { Moment.epoch() + 1h * n }
 fn stamp_at(n: Int) -> Stamp { Stamp { scanned_at: hour(n), kiosk: "north", sequence: 1 } }
 
-// The one copy of Dune was returned at hour 5. Ann's hold is ready, and Bo is waiting.
+// The one copy of Dune was returned at hour 5. Ann's hold is ready, and Bo is waiting. The books
+// are closed through day 1.
 fn sample() -> State {
   var state = State {}
   terms = Terms { daily_fine: 0.25, cap: 2 }
@@ -17,7 +18,33 @@ fn sample() -> State {
   state.scans.put(("north", 1), Scan { item: "d1", scanned_at: hour(5), received_at: hour(9) })
   set_hold(edit state, "1", "ann", true)
   set_hold(edit state, "2", "bo", false)
+  add_closing(edit state, 1)
+  add_row(edit state, 1)
   state
+}
+
+fn day(n: Int) -> time.Date { time.date(hour(24 * n)) }
+
+fn add_closing(edit state: State, through: Int) {
+  state.closings.put(day(through), Closing { closed_at: hour(9), rows: 1, change: Amounts {} })
+}
+
+// Bills the sample's loan again, in the closing through that day.
+fn add_row(edit state: State, through: Int, place: Int = 0) {
+  (loan, change): (LoanKey, Amounts) = (("d1", hour(0)), Amounts { charged: 1, waived: 2 })
+  line = Line {
+    scanned_at: "",
+    returned: stamp_at(5),
+    item: "d1",
+    patron: "di",
+    patron_name: "Di",
+    due: day(0),
+    fine: fines.Fine { overdue_days: 3, waived_days: 2, charged: 1, waived: 2 },
+  }
+
+  row = ClosingRow { loan, kind: :new, line, lent_at: "", change }
+  state.closing_rows.put((day(through), place), row)
+  state.billed.put(loan, (state.billed.get(loan) else Amounts {}).plus(change))
 }
 
 fn set_hold(edit state: State, id: Str, patron: Code, is_ready: Bool) {
@@ -128,4 +155,37 @@ test "a loan can't end a hold that was placed after it began, or take that hold'
   early = hour(1) - 1us
   expect broken_by(state => lend_to(edit state, "ann", ["1"], early)).contains("placed after")
   expect broken_by(state => lend_to(edit state, "ann", [], early)).contains("someone ahead")
+}
+
+test "a closing can't be edited, removed, added to or slipped in before the last" {
+  expect broken_by(state => state.closings.remove(day(1))).contains("never changes")
+  expect broken_by(state => {
+    _ = state.closings.update(day(1), it => { it.rows = 2 })
+  }).contains("never changes")
+
+  expect broken_by(state => state.closing_rows.remove((day(1), 0))).contains("never changes")
+  expect broken_by(state => {
+    _ = state.closing_rows.update((day(1), 0), row => { row.line.patron_name = "Diana" })
+  }).contains("never changes")
+
+  expect broken_by(state => add_row(edit state, 1, place: 1)).contains("never changes")
+  expect broken_by(state => add_row(edit state, 2)).contains("never changes")
+  expect broken_by(state => add_closing(edit state, 0)).contains("later than the last")
+  expect broken_by(state => {
+    add_closing(edit state, 2)
+    add_row(edit state, 2)
+  }) == ""
+}
+
+test "what a loan has been billed only changes with its rows" {
+  for amounts in [Amounts { charged: 1 }, Amounts { waived: 2 }] {
+    expect broken_by(state => state.billed.put(("d1", hour(0)), amounts))
+      .contains("sum of its rows")
+  }
+
+  expect broken_by(state => {
+    add_closing(edit state, 2)
+    add_row(edit state, 2)
+    state.billed.put(("d1", hour(0)), Amounts { charged: 1, waived: 2 })
+  }).contains("sum of its rows")
 }
