@@ -3,8 +3,8 @@ import json
 import random
 import server/scenarios { Checkpoint, Reply, TestClient, checkpoint, kill, start, wait }
 import ./model {
-  Barcode, Class, Copy, day_of, Fine, Kiosk, Loan, Model, NewLoan, Outage, Patron, Scan, Sequence,
-  Terms, Tick, Title,
+  Barcode, Class, Copy, Day, day_of, Fine, Kiosk, Loan, Model, NewLoan, Outage, Patron, Scan,
+  Sequence, Terms, Tick, Title,
 }
 import ./scene { add_kiosk, log_in, set_clock, stock_library, with_server }
 
@@ -22,7 +22,9 @@ fn Place.time_of(self, tick: Tick) -> Text {
   "{date_of(day_of(tick))}T{clock_at(tick)}{if tick <= 15 { @summer } else { @winter }}"
 }
 
-fn money(cents: Int) -> Text { "{cents / 100}.{(cents % 100).zero_pad(2)}" }
+fn money(cents: Int) -> Text {
+  "{if cents < 0 { "-" } else { "" }}{cents.abs() / 100}.{(cents.abs() % 100).zero_pad(2)}"
+}
 
 // What a faulty kiosk may send in place of a scan's item or its time.
 type Field = item | scanned_at
@@ -64,6 +66,7 @@ type Step =
   | cancel(Title, Patron)
   | shelve(Barcode, Copy)
   | reprice(Class, Terms)
+  | close(Day)
   | restart
 
 // `windows` has the id of each of the model's outages.
@@ -111,6 +114,17 @@ fn Library.post(edit self, kiosk: Kiosk, batch: Batch) {
     scan = Scan { at: it.at, kiosk, sequence: it.sequence, item: it.item }
     outcome = if it.flaw is none { @model.receive(scan) } else { "invalid" }
     expect reply.text_at("results.{i}.outcome") == outcome
+  }
+}
+
+fn Library.close(edit self, through: Day) {
+  date = date_of(through)
+  preview = @staff.get("/closings/{date}/preview")
+  reply = @staff.post("/closings", json.object().put("through", date).finish())
+  if @model.close(through) is some(code) {
+    expect [preview, reply].all(it => it.status() == 409 and it.text_at("error") == code)
+  } else {
+    expect reply.status() == 201 and @staff.get("/closings/{date}").body == preview.body
   }
 }
 
@@ -164,6 +178,7 @@ fn Library.take_step(edit self, step: Step) {
       expect @staff.put("/classes/{class.name}", body).status() == 200
       @model.terms[class] = terms
     }
+    :close(through) => @close(through)
     :restart => {
       kill()
       start(["TIME_ZONE={@place.zone}"])
@@ -216,12 +231,51 @@ fn Library.expect_loans(self) {
         name => shown.json_at("items.{at}.fine.{name}")
       )
       expect fine == cells(@model.fine(loan, back))
+
+      rows = @model.rows_of(loan)
+      expect shown.json_at("items.{at}").contains("billed") == not rows.is_empty()
+      if not rows.is_empty() {
+        billed = ["charged", "waived"].map(name => shown.json_at("items.{at}.billed.{name}"))
+        expect billed == totals(rows)
+      }
     }
   }
 }
 
 fn cells(fine: Fine) -> List<Text> {
   ["{fine.overdue_days}", "{fine.waived_days}", money(fine.charged), money(fine.waived)]
+}
+
+fn totals(rows: [model.Row]) -> List<Text> {
+  [money(rows.sum(row => row.charged)), money(rows.sum(row => row.waived))]
+}
+
+fn wall_time(tick: Tick) -> Text { "{date_of(day_of(tick))} {clock_at(tick)}" }
+
+fn sheet_line(loan: Loan, back: Scan, fine: Fine) -> Text {
+  "{wall_time(back.at)},{back.kiosk.name},{back.sequence},{loan.item.name},"
+    + "{loan.patron.name},{loan.patron.name},{date_of(loan.due)},{cells(fine).join(",")}"
+}
+
+fn Library.lines_at(self, path: Str) -> List<Text> {
+  @staff.get(path).body.replace(`"`, "").replace("'", "").lines()[1..].map(line => "{line}")
+}
+
+fn Library.expect_closings(self) {
+  shown = @staff.get("/closings")
+  expect shown.int_at("items.size") == @model.closings.size
+  for at, closing in @model.closings.reversed() {
+    date = date_of(closing.through)
+    expect shown.text_at("items.{at}.through") == date
+    expect shown.int_at("items.{at}.rows") == closing.rows.size
+    changes = ["charged", "waived"].map(name => shown.json_at("items.{at}.{name}_change"))
+    expect changes == totals(closing.rows)
+
+    expect @lines_at("/closings/{date}") == closing.rows.map(row => {
+      "{row.kind},{sheet_line(row.loan, row.back, row.fine)},{wall_time(row.loan.at)},"
+        + "{money(row.charged)},{money(row.waived)}"
+    })
+  }
 }
 
 fn Library.expect_sheets(self) {
@@ -233,14 +287,10 @@ fn Library.expect_sheets(self) {
     for (back, loan) in returns {
       fine = @model.fine(loan, back)
       if day_of(back.at) != day or fine.overdue_days == 0 { continue }
-      expected.push(
-        "{date_of(day)} {clock_at(back.at)},{back.kiosk.name},{back.sequence},{loan.item.name},"
-          + "{loan.patron.name},{loan.patron.name},{date_of(loan.due)},{cells(fine).join(",")}"
-      )
+      expected.push(sheet_line(loan, back, fine))
     }
 
-    sheet = @staff.get("/fines/{date_of(day)}").body.replace(`"`, "").replace("'", "")
-    expect sheet.lines()[1..].map(line => "{line}") == expected
+    expect @lines_at("/fines/{date_of(day)}") == expected
   }
 }
 
@@ -254,6 +304,7 @@ fn check_history(place: Place, steps: [Step]) {
     }
 
     library.expect_sheets()
+    library.expect_closings()
   })
 }
 
@@ -303,7 +354,42 @@ test "after ten busy days, the server shows what the model does" (place: Place, 
     with scenarios {
   set_time_limit(120s)
   var rng = random.new(seed), steps = List<Step>()
-  for step in 0..60 { steps.push(likely_step(edit rng, step / 2)) }
+  for step in 0..60 {
+    steps.push(likely_step(edit rng, step / 2))
+    if rng.below(5) == 0 { steps.push(:close(max(day_of(step / 2) - rng.below(3), 0))) }
+  }
+
+  check_history(place, steps)
+}
+
+// Every copy is overdue, and the books are closed each day, while scans and windows from any day
+// keep arriving. Most rows are then late, or corrections.
+test "closings carry late scans and windows forward as the model does" (place: Place, seed: u64)
+    with scenarios {
+  set_time_limit(120s)
+  var rng = random.new(seed), steps = List<Step>()
+  copies = Barcode.all.first_items(3)
+  for item in copies {
+    steps.push(:lend(NewLoan { at: 0, item, patron: pick(edit rng, Patron.all), grace: 1 }))
+  }
+
+  for day in 2..9 {
+    (kiosk, item) = (pick(edit rng, Kiosk.all), pick(edit rng, copies))
+    (morning, from) = (day * 3 + 3, rng.below(day * 3))
+    steps += [
+      :post(kiosk, [
+        Reading { at: morning - rng.below(day * 3), sequence: day, item },
+        Reading { at: morning, sequence: 0, item: :d4 },  // This one sets the clock.
+      ]),
+      if rng.below(3) == 0 {
+        :remove_outage(u8(rng.below(256)))
+      } else {
+        :add_outage(Outage { kiosk, from, until: from + 1 + rng.below(6) })
+      },
+      :close(day),
+    ]
+  }
+
   check_history(place, steps)
 }
 

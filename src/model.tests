@@ -4,6 +4,7 @@
 // Time goes by the library's own clocks, over ten days of three ticks each: 00:00, 12:00 and 23:30.
 // There are few of each thing, so that ties are common.
 pub type Tick = Int where 0 <= it < 30
+pub type Day = Int where 0 <= it < 10
 pub type Sequence = Int where 0 <= it <= 11
 pub type Barcode = d1 | d2 | d3 | d4
 pub type Title = dune | emma
@@ -28,6 +29,10 @@ pub data Hold { title: Title, patron: Patron, after: Int, was_mailed: Bool = fal
 pub data NewLoan { at: Tick, item: Barcode, patron: Patron, grace: Grace }
 pub data Loan { at: Tick, item: Barcode, patron: Patron, due: Int, terms: Terms }
 
+// A row of a closing. `charged` and `waived` are its changes.
+pub data Row { kind: Text, loan: Loan, back: Scan, fine: Fine, charged: Int, waived: Int }
+pub data Closing { through: Day, rows: List<Row> }
+
 // `now` is the last tick that has passed, so whatever's saved comes just after it. `caps` has each
 // copy's cap at each of the ticks that have passed since it was catalogued.
 pub data Model {
@@ -40,6 +45,7 @@ pub data Model {
   outages: List<Outage> = [],
   holds: List<Hold> = [],
   mails: List<(Patron, Title)> = [],
+  closings: List<Closing> = [],
 }
 
 pub fn Model.pass_tick(edit self) {
@@ -160,4 +166,39 @@ pub fn Model.send_mail(edit self) {
       @mails.push((patron, title))
     }
   }
+}
+
+pub fn Model.rows_of(self, loan: Loan) -> List<Row> {
+  @closings.flat_map(closing => closing.rows.filter(row => row.loan == loan))
+}
+
+// Returns the code that it's refused with, if it is.
+pub fn Model.close(edit self, through: Day) -> Text? {
+  previous = @closings.last()?.through else -1
+  if through <= previous { return "already_closed" }
+  if @now < (through + 1) * 3 { return "not_over" }
+
+  var rows = List<Row>()
+  for loan in @loans {
+    (back, earlier) = (@return_of(loan) else continue, @rows_of(loan))
+    if day_of(back.at) > through and earlier.is_empty() { continue }
+
+    fine = @fine(loan, back)
+    charged = fine.charged - earlier.sum(row => row.charged)
+    waived = fine.waived - earlier.sum(row => row.waived)
+    if charged == 0 and waived == 0 { continue }
+
+    kind = if not earlier.is_empty() {
+      "correction"
+    } else if day_of(back.at) <= previous {
+      "late"
+    } else {
+      "new"
+    }
+
+    rows.push(Row { kind, loan, back, fine, charged, waived })
+  }
+
+  @closings.push(Closing { through, rows: rows.sorted_by(row => row.back.order()) })
+  none
 }
