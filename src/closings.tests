@@ -1,4 +1,5 @@
 import json
+import tasks
 import server/scenarios { Reply, TestClient, checkpoint, kill, start }
 import ./scene {
   add_kiosk, charged, lend_in_november, log_in, post_scans, scan_at, set_cap, set_clock,
@@ -258,4 +259,48 @@ test "a patron's name can't run as a formula in a closing's sheet" with scenario
     _ = close_through(staff, "2026-12-13")
     expect staff.get("/closings/2026-12-13").contains("'=1+1")
   })
+}
+
+// Two clerks close the same date and one the next, while an earlier scan and a window arrive.
+test "whatever races with a closing or fails during it, nothing is billed twice or missed"
+    with scenarios {
+  with_server(() => {
+    (staff, north) = open_library()
+    for (item, day) in [("d1", 14), ("d2", 13)] { return_on(north, item, day) }
+    earlier = [scan_at(12, "d1", "2026-12-12T10:00:00Z")]
+    window = `{"from":"2026-12-11T00:00:00Z","until":"2026-12-12T00:00:00Z"}`
+    dates = ["2026-12-14", "2026-12-14", "2026-12-15"]
+    replies = simulate(() => tasks.map_index(5, i => match i {
+      3 => post_scans(north, earlier)
+      4 => staff.post("/kiosks/north/downtime", window)
+      else => close_through(staff, dates[i])
+    }))
+
+    expect replies[..2].count(reply => reply.end is :status(201)) <= 1
+    for i, date in dates {
+      if replies[i].end is :status(201) {
+        expect rows(staff.get("/closings/{date}")).size == replies[i].int_at("rows")
+      }
+    }
+
+    _ = post_scans(north, earlier)
+    _ = staff.post("/kiosks/north/downtime", window)
+    expect close_through(staff, "2026-12-16").status() == 201
+
+    closings = staff.get("/closings")
+    all_rows = List
+      .filled_by(closings.int_at("items.size"), i => {
+        rows(staff.get("/closings/{closings.text_at("items.{i}.through")}"))
+      })
+      .flat_map(sheet => sheet)
+    for (item, owed) in [("d1", "0.25 0.25"), ("d2", "0.50 0.25")] {
+      own = all_rows.filter(row => row.starts_with(item))
+      expect "{column_total(own, 4)} {column_total(own, 5)}" == owed and billed(staff, item) == owed
+      expect own.count(row => not row.contains("correction")) == 1
+    }
+  })
+}
+
+fn column_total(listed: [Text], column: Int) -> Money {
+  listed.sum(row => Money.read(row.split(' ').list()[column]) else panic("that's an amount"))
 }
