@@ -16,7 +16,8 @@ import ./paging { Page, Wanted }
 import ./state { Closing, ClosingRow, database, Loan, LoanKey, RowKind, State }
 
 pub fn add_routes(edit router: http.Router<Text>) {
-  router.write("POST /closings", add_closing)
+  // A closing goes through every loan, which can take more than the second that a change gets.
+  router.with(http.Options { cpu: 30s }, group => group.write("POST /closings", add_closing))
   router.read("GET /closings", list_closings)
   router.read("GET /closings/:date", download)
   router.read("GET /closings/:date/preview", preview)

@@ -139,12 +139,17 @@ pub fn start_loan(
   loan
 }
 
-fn downtime_of(state: State, kiosk: Text) -> List<Span> {
+// Leaves out the windows that can't touch these days, since a closing works out every loan's fine.
+fn downtime_during(state: State, kiosk: Text, days: [Span]) -> List<Span> {
   claim every moment: Moment {
-    fines.is_down(moment, result) == state.was_down(kiosk, moment)
+    if not days.is_empty() and days[0].from <= moment < days[days.size - 1].until {
+      fines.is_down(moment, result) == state.was_down(kiosk, moment)
+    }
   }
 
-  state.downtime.all().under(kiosk).values()
+  (first, last) = (days.first() else return [], days[days.size - 1])
+  windows = state.downtime.all().under(kiosk).values()
+  windows.filter(window => window.from < last.until and first.from < window.until)
 }
 
 fn find_cap(state: State, barcode: Text, moment: Moment) -> Price? {
@@ -209,7 +214,7 @@ pub fn fine_for(state: State, barcode: Text, loan: Loan, local: Zone) -> Fine? {
 
   stamp = try loan.returned
   days = fines.overdue_days(loan.due, stamp.scanned_at, local)
-  downtime = downtime_of(state, stamp.kiosk)
+  downtime = downtime_during(state, stamp.kiosk, days)
 
   proof count_same(
     days[..max(days.size - 1, 0)],
