@@ -1,9 +1,10 @@
 // Runs the largest batch through the built server: 1,000 books that are a year overdue, at a kiosk
-// with 1,000 windows of downtime, each of which makes a hold ready. Behavior, races and failures
-// are tested in src/.
+// with 1,000 windows of downtime, each of which makes a hold ready. It then closes the books on
+// 20,000 such fines, or as many as FINES says. Behavior, races and failures are tested in src/.
 import exec
 import json { Json }
 import settings
+import tasks
 import time
 import web
 
@@ -17,6 +18,8 @@ data Receipt is Json { outcome: Text }
 data Receipts is Json { results: List<Receipt> }
 data Hold is Json { status: Text }
 data Holds is Json { holds: List<Hold> }
+type Money = Decimal(2)
+data Closing is Json { rows: Int, charged_change: Money, waived_change: Money }
 
 // Starts the server, and waits until it says that it's ready.
 fn start() -> exec.Child {
@@ -37,15 +40,29 @@ fn send(client: web.Client, method: Literal, path: Url, body: Str) {
   _ = client.request(path, web.Request { method, body: :json(body) })
 }
 
+fn lend(staff: web.Client, item: Int, title: Str) {
+  send(
+    staff,
+    "PUT",
+    "/items/{item}",
+    json.object().put("title", title).put("class", "book").finish(),
+  )
+  loan = json.object().put("item", "{item}").put("patron", "{item % batch_size}")
+  send(
+    staff,
+    "POST",
+    "/loans",
+    loan.put("due", "2024-12-31").put("lent_at", "2024-12-01T12:00:00Z").finish(),
+  )
+}
+
 fn fill_library(staff: web.Client) {
   send(staff, "PUT", "/classes/book", `{"daily_fine":0.25,"cap":500}`)
   send(staff, "PUT", "/titles/dune", `{"name":"Dune"}`)
   send(staff, "PUT", "/kiosks/north", `{"name":"North door"}`)
   for i in 0..batch_size {
-    send(staff, "PUT", "/items/{i}", `{"title":"dune","class":"book"}`)
     send(staff, "PUT", "/patrons/{i}", `{"name":"Ann","email":"ann@example.com"}`)
-    loan = json.object().put("item", "{i}").put("patron", "{i}").put("due", "2024-12-31")
-    send(staff, "POST", "/loans", loan.put("lent_at", "2024-12-01T12:00:00Z").finish())
+    lend(staff, i, "dune")
   }
 
   // Each window overlaps the next, and together they cover the first 250 days of 2025.
@@ -58,10 +75,10 @@ fn fill_library(staff: web.Client) {
   }
 }
 
-fn post_batch(kiosk: web.Client, expected: Str) {
+fn post_batch(kiosk: web.Client, expected: Str, first: Int = 0) {
   scans = List.filled_by(batch_size, i => Scan {
-    sequence: i,
-    item: "{i}",
+    sequence: first + i,
+    item: "{first + i}",
     scanned_at: "2025-12-31T12:00:00Z",
   })
 
@@ -69,6 +86,37 @@ fn post_batch(kiosk: web.Client, expected: Str) {
   if results.count(it => it.outcome == expected) != batch_size {
     panic("a scan has the wrong outcome")
   }
+}
+
+fn add_more_fines(staff: web.Client, kiosk: web.Client, closing_size: Int) {
+  send(staff, "PUT", "/titles/emma", `{"name":"Emma"}`)
+  for first in batch_size..closing_size by batch_size {
+    _ = tasks.map_index(batch_size, max_tasks: 16, i => lend(staff, first + i, "emma"))
+    post_batch(kiosk, "recorded", first)
+  }
+}
+
+// Returns the closing's sheet, as it was previewed.
+fn close_books(staff: web.Client, closing_size: Int) -> Text {
+  preview = staff.get("/closings/2025-12-31/preview").text()
+  rows = preview.replace(`"`, "").lines()
+  if rows.count(row => row.ends_with(":00,28.75,62.50")) != closing_size {
+    panic("a change is wrong")
+  }
+
+  began = Clock.monotonic()
+  closing = staff.post_json<Closing>("/closings", `{"through":"2025-12-31"}`)
+  if Clock.monotonic() - began > 10s { panic("the closing took over ten seconds") }
+  (charged, waived): (Money, Money) = (28.75, 62.50)
+  expected = Closing {
+    rows: closing_size,
+    charged_change: charged * closing_size,
+    waived_change: waived * closing_size,
+  }
+
+  if closing != expected { panic("the closing's totals are wrong") }
+
+  preview
 }
 
 fn main() {
@@ -92,6 +140,16 @@ fn main() {
   rows = staff.get("/fines/2025-12-31").text().replace(`"`, "").lines()
   if rows.count(row => row.ends_with(",365,250,28.75,62.50")) != batch_size {
     panic("a fine is wrong")
+  }
+
+  closing_size = settings.int("FINES", min: batch_size) else 20_000
+  add_more_fines(staff, kiosk, closing_size)
+  sheet = close_books(staff, closing_size)
+  _ = exec.stop(server, :kill, 0s)
+  server = start()
+  if staff.get("/closings/2025-12-31").text() != sheet { panic("the sheet isn't its preview") }
+  if staff.post_json<Closing>("/closings", `{"through":"2026-01-01"}`).rows != 0 {
+    panic("a fine was billed twice")
   }
 
   if exec.stop(server, :term, 30s) is not :exited(0) { panic("the server didn't stop cleanly") }
