@@ -10,10 +10,11 @@ import server/sheets
 import server/verbs { Verbs }
 import ./accounts { Clerk }
 import ./daily_sheet { end_of, line_for, local_time }
-import ./fines { Amounts, Money }
+import ./fines { Amounts, Fine, Money }
 import ./loans { fine_for }
 import ./paging { Page, Wanted }
-import ./state { Closing, ClosingRow, database, Loan, LoanKey, RowKind, State }
+import ./stamps { comes_before }
+import ./state { Closing, ClosingRow, database, Loan, LoanKey, RowKey, RowKind, State }
 
 pub fn add_routes(edit router: http.Router<Text>) {
   // A closing goes through every loan, which can take more than the second that a change gets.
@@ -23,11 +24,58 @@ pub fn add_routes(edit router: http.Router<Text>) {
   router.read("GET /closings/:date/preview", preview)
 }
 
+// Whether a moment is on or before a date, by the library's clocks.
+spec fn is_by(moment: Moment, date: time.Date, local: Zone) -> Bool {
+  date.plus_days(1) is not some(next) or moment < local.start_of_day(next)
+}
+
+spec fn is_closed(state: State, moment: Moment, local: Zone) -> Bool {
+  state.last_closing() is some(last) and is_by(moment, last, local)
+}
+
+spec fn can_close(state: State, through: time.Date, now: Moment, local: Zone) -> Bool {
+  (state.last_closing() is not some(last) or last < through) and not is_by(now, through, local)
+}
+
+spec fn is_covered(state: State, key: LoanKey, through: time.Date, local: Zone) -> Bool {
+  state.loans.row(key)?.returned is some(stamp)
+    and (is_by(stamp.scanned_at, through, local) or state.billed.row(key) is not none)
+}
+
+// Whether a loan's bill, once a change is added to it, is just its fine.
+spec fn settles(state: State, key: LoanKey, change: Amounts, fine: Fine) -> Bool {
+  (state.billed.row(key)?.charged else 0) + change.charged == fine.charged
+    and (state.billed.row(key)?.waived else 0) + change.waived == fine.waived
+}
+
+// Whether a row is for a covered loan, is of the right kind, and bills the rest of its line's fine.
+spec fn is_due(state: State, row: ClosingRow, through: time.Date, local: Zone) -> Bool {
+  is_covered(state, row.loan, through, local)
+    and state.loans.row(row.loan)?.returned == row.line.returned
+    and state.loans.row(row.loan)?.patron == row.line.patron
+    and row.line.item == row.loan.0
+    and settles(state, row.loan, row.change, row.line.fine)
+    and row.change != Amounts {}
+    and (row.kind is :correction) == (state.billed.row(row.loan) is not none)
+    and (row.kind is :correction
+      or (row.kind is :late) == is_closed(state, row.line.returned.scanned_at, local))
+}
+
 // When the last closing's date ended, and when the next one's does.
 data Period { from: Moment?, until: Moment }
 
+spec fn Period.is_next(self, state: State, through: time.Date, local: Zone) -> Bool {
+  every moment: Moment {
+    (moment < @until) == is_by(moment, through, local)
+      and (@from is some(from) and moment < from) == is_closed(state, moment, local)
+  }
+}
+
 // Fails unless the books can be closed through that date.
 fn next_period(state: State, through: time.Date, now: Moment, local: Zone) -> Period {
+  claim succeeds == can_close(state, through, now, local)
+  claim if succeeds { result.is_next(state, through, local) }
+
   var from: Moment? = none
   if state.last_closing() is some(last) {
     if through <= last {
@@ -67,9 +115,59 @@ fn row_for(state: State, key: LoanKey, loan: Loan, period: Period, local: Zone) 
 // Returns the rows that closing through that date would have, in scan order. It works out every
 // fine again, since a scan, a window or the time zone may have changed any of them.
 fn draft(state: State, through: time.Date, now: Moment, local: Zone) -> List<ClosingRow> {
+  claim succeeds == can_close(state, through, now, local)
+  claim if succeeds {
+    every row in result { is_due(state, row, through, local) }
+  }
+
+  claim if succeeds {
+    every row in result {
+      if state.loans.row(row.loan) is some(loan)
+          and fine_for(state, row.loan.0, loan, local) returns fine {
+        fine == row.line.fine
+      }
+    }
+  }
+
+  // No loan comes twice, and one that's covered is only left out if it's been billed its fine.
+  claim if succeeds { result.all_distinct(row => row.loan) }
+  claim if succeeds {
+    every key: LoanKey {
+      if is_covered(state, key, through, local)
+          and state.loans.row(key) is some(loan)
+          and fine_for(state, key.0, loan, local) returns some(fine) {
+        settles(state, key, Amounts {}, fine) or any row in result { row.loan == key }
+      }
+    }
+  }
+
+  claim if succeeds {
+    every i in 0..result.size, j in i..result.size {
+      not comes_before(result[j].line.returned, result[i].line.returned)
+    }
+  }
+
   period = next_period(state, through, now, local)
   var rows = List<ClosingRow>()
-  for (key, loan) in state.loans.all().to_list() {
+  loans = state.loans.all().to_list()
+  for done, (key, loan) in loans {
+    invariant every row in rows { is_due(state, row, through, local) }
+    invariant every row in rows {
+      if state.loans.row(row.loan) is some(it)
+          and fine_for(state, row.loan.0, it, local) returns fine {
+        fine == row.line.fine
+      }
+    }
+
+    invariant rows.all_distinct(row => row.loan)
+    invariant every row in rows, i in done..loans.size { row.loan < loans[i].0 }
+    invariant every (seen_key, seen) in loans[..done] {
+      if is_covered(state, seen_key, through, local)
+          and fine_for(state, seen_key.0, seen, local) returns some(fine) {
+        settles(state, seen_key, Amounts {}, fine) or any row in rows { row.loan == seen_key }
+      }
+    }
+
     if row_for(state, key, loan, period, local) is some(row) { rows.push(row) }
   }
 
@@ -78,9 +176,73 @@ fn draft(state: State, through: time.Date, now: Moment, local: Zone) -> List<Clo
 }
 
 fn close(edit state: State, through: time.Date, now: Moment, local: Zone) -> Closing {
+  claim succeeds == can_close(old state, through, now, local)
+  claim identical(state, State {
+    ..old state,
+    closings: state.closings,
+    closing_rows: state.closing_rows,
+    billed: state.billed,
+  })
+
+  claim if (old state).has_right_bills() { state.has_right_bills() }
+
+  // It saves just the draft's rows, which are what a preview shows, and their totals.
+  claim if succeeds and draft(old state, through, now, local) returns rows {
+    state.closings.row(through) == result
+      and result.closed_at == now
+      and result.rows == rows.size
+      and result.change.charged == rows.sum(row => row.change.charged)
+      and result.change.waived == rows.sum(row => row.change.waived)
+      and every key: RowKey {
+        state.closing_rows.row(key)
+          == if key.0 == through and 0 <= key.1 < rows.size {
+            rows[key.1]
+          } else {
+            (old state).closing_rows.row(key)
+          }
+      }
+  }
+
+  // Each loan that it covers has now been billed just its fine, and no other is billed at all.
+  claim if succeeds {
+    every key: LoanKey {
+      if is_covered(old state, key, through, local)
+          and state.loans.row(key) is some(loan)
+          and fine_for(old state, key.0, loan, local) returns some(fine) {
+        settles(state, key, Amounts {}, fine)
+      }
+    }
+  }
+
+  claim if succeeds {
+    every key: LoanKey {
+      if not is_covered(old state, key, through, local) {
+        state.billed.row(key) == (old state).billed.row(key)
+      }
+    }
+  }
+
   rows = draft(state, through, now, local)
   var total = Amounts {}
+  spec at_first = state
   for place, row in rows {
+    invariant if at_first.has_right_bills() { state.has_right_bills() }
+    invariant total.charged == rows[..place].sum(it => it.change.charged)
+    invariant total.waived == rows[..place].sum(it => it.change.waived)
+    invariant every key: RowKey {
+      state.closing_rows.row(key)
+        == if key.0 == through and 0 <= key.1 < place {
+          rows[key.1]
+        } else {
+          at_first.closing_rows.row(key)
+        }
+    }
+
+    invariant every i in 0..place { settles(state, rows[i].loan, Amounts {}, rows[i].line.fine) }
+    invariant every key: LoanKey {
+      state.billed.row(key) == at_first.billed.row(key) or any i in 0..place { rows[i].loan == key }
+    }
+
     state.closing_rows.insert((through, place), row)
     state.billed.put(row.loan, (state.billed.get(row.loan) else Amounts {}).plus(row.change))
     total = total.plus(row.change)

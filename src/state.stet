@@ -305,13 +305,13 @@ pub State is saved_state.Stored {
         total: bill => bill.waived.units,
       )
 
-    kept_bills_add_up = tx.keeps_rule("a loan has been billed the sum of its rows", bills_add_up)
-    proved require kept_bills_add_up
+    tx.guard_rule("a loan has been billed the sum of its rows", bills_add_up)
 
     // These are about every row, so they're proved and never run.
     if not tx.skips_proof {
       proved require if before.has_right_returns() { after.has_right_returns() }
       proved require if before.knows_what_is_out() { after.knows_what_is_out() }
+      proved require if before.has_right_bills() { after.has_right_bills() }
       proved require after.has_history_of(before, tx.now)
       proved require if queues.are_fair(before) { queues.are_fair(after) }
       proved require every key: LoanKey {
@@ -395,8 +395,24 @@ pub spec fn State.knows_what_is_out(self) -> Bool {
     }
 }
 
+// Adds up an amount over a loan's rows, in all of the closings.
+spec fn State.sum_for(self, key: LoanKey, amount: pure fn(ClosingRow) -> Int) -> Int {
+  @closing_rows.sum(row => if row.loan == key { amount(row) } else { 0 })
+}
+
+// A loan has a bill just when it has a row, and that's the sum of its rows' changes.
+pub spec fn State.has_right_bills(self) -> Bool {
+  every key: LoanKey {
+    bill = @billed.row(key) else Amounts {}
+    rows = @sum_for(key, _ => 1)
+    (if @billed.row(key) is none { rows == 0 } else { rows > 0 })
+      and bill.charged.units == @sum_for(key, row => row.change.charged.units)
+      and bill.waived.units == @sum_for(key, row => row.change.waived.units)
+  }
+}
+
 pub proof fn new_state_is_valid() {
-  claim State {}.has_right_returns() and State {}.knows_what_is_out()
+  claim State {}.has_right_returns() and State {}.knows_what_is_out() and State {}.has_right_bills()
 }
 
 // Whether two States have the same scans, apart from when each of them arrived.
@@ -502,7 +518,14 @@ pub fn State.last_loan(self, barcode: Str, before: Moment? = none) -> (LoanKey, 
 }
 
 // Returns the date that the books are closed through.
-pub fn State.last_closing(self) -> time.Date? { @closings.all().reversed().limit(1).keys().first() }
+pub fn State.last_closing(self) -> time.Date? {
+  claim if result is some(last) { @closings.row(last) is not none }
+  claim every date: time.Date {
+    if @closings.row(date) is not none { result is some(last) and date <= last }
+  }
+
+  @closings.all().reversed().limit(1).keys().first()
+}
 
 // Returns the patron's hold on a title, unless they placed it after their loan began.
 pub fn State.collected_hold(self, title: Str, patron: Str, lent_at: Moment) -> HoldKey? {
