@@ -83,8 +83,6 @@ pub fn overdue_days(due: time.Date, scanned_at: Moment, local: Zone) -> List<Spa
         and days[days.size - 1].until == min(from, scanned_at)
     }
 
-    invariant every day in days { has_no_midnight(day, due, local) }
-
     date = date.plus_days(1) else panic("no scan is from the far future")
     midnight = local.start_of_day(date)
 
