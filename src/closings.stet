@@ -3,6 +3,7 @@ import csv
 import error
 import json { Json }
 import settings
+import system
 import time
 import zone { Zone }
 import server/http { Request, Response }
@@ -17,11 +18,14 @@ import ./stamps { comes_before }
 import ./state { Closing, ClosingRow, database, Loan, LoanKey, RowKey, RowKind, State }
 
 pub fn add_routes(edit router: http.Router<Text>) {
-  // A closing goes through every loan, which can take more than the second that a change gets.
-  router.with(http.Options { cpu: 30s }, group => group.write("POST /closings", add_closing))
   router.read("GET /closings", list_closings)
-  router.read("GET /closings/:date", download)
-  router.read("GET /closings/:date/preview", preview)
+
+  // A closing goes through every loan at once, which can take more than a request usually gets.
+  router.with(http.Options { cpu: 30s, memory: system.no_limit }, group => {
+    group.write("POST /closings", add_closing)
+    group.read("GET /closings/:date", download)
+    group.read("GET /closings/:date/preview", preview)
+  })
 }
 
 // Whether a moment is on or before a date, by the library's clocks.
