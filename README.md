@@ -1,6 +1,6 @@
 # Library Book Drop Reconciler
 
-An HTTP service for a library whose return kiosks keep working offline. Kiosks post their scans late, out of order and sometimes twice. The service sets fines and advances hold queues by when each book was scanned, waives the days that a kiosk was out of service, mails patrons when their holds are ready, and exports each day's fines and waivers. NOTES.md has the finer rules, and any open questions.
+An HTTP service for a library whose return kiosks keep working offline. Kiosks post their scans late, out of order and sometimes twice. The service sets fines and advances hold queues by when each book was scanned, waives the days that a kiosk was out of service, mails patrons when their holds are ready, and exports each day's fines and waivers. Staff bill from closings, which are fixed sheets of what's still to be billed or refunded. NOTES.md has the finer rules, and any open questions.
 
 ## Running it
 Build it with `stet build`, and then start it:
@@ -40,6 +40,25 @@ call $staff GET /fines/2026-12-14   # 0.50 charged and 0.50 waived
 call $staff GET /titles/dune/holds  # Bo's hold is ready
 ```
 
+## The morning's routine
+Bill patrons from closings, since a day's sheet changes whenever a scan or a window comes in late. Record any downtime that you know of, and then close the books through yesterday. In the same shell:
+
+```sh
+day=2026-12-14                                       # yesterday
+call $staff GET /closings/$day/preview               # look it over, which saves nothing
+call $staff POST /closings "{\"through\":\"$day\"}"  # this can't be undone
+call $staff GET /closings/$day > closing-$day.csv
+```
+
+Bill each row's `charged_change`, or refund it if it's below zero. The columns are `kind`, those of a day's sheet, `lent_at`, `charged_change` and `waived_change`. A row's `kind` is:
+- `correction` if the loan has a row in an earlier closing, and its amounts have changed since.
+- `late` if it has none, though its scan's date was already closed.
+- `new` otherwise.
+
+There's no need to wait for a kiosk that's offline. Closing locks nothing, and whatever arrives afterward is in the next one. Days may be skipped. The first closing takes in all of the past, so it includes the fines that you've already billed from daily sheets. To set those aside, first close through the last day that you billed.
+
+Other changes wait while a closing is worked out. If that takes over ten seconds it may get 503, and if its rows take over 64 MiB it gets 413. Nothing is then saved, and closing through an earlier date first makes it smaller. Earlier releases won't open data that has a closing, so back it up before the first.
+
 ## Routes
 Bodies are JSON, and times are RFC 3339. Send a login's `token` or a kiosk's `key` as a bearer token. A write that repeats an `idempotency-key` header is done once. A list that's marked *paged* is newest first, takes `?limit=` and `?from=`, and returns `items` and `next`.
 
@@ -52,13 +71,16 @@ Bodies are JSON, and times are RFC 3339. Send a login's `token` or a kiosk's `ke
 | | `PUT`, `GET /items/:barcode` | `title`, `class` |
 | | `PUT`, `GET /patrons/:id` | `name`, `email` |
 | | `POST /loans` | `item`, `patron`, `due` (a date), and `lent_at` if it isn't now |
-| | `GET /items/:barcode/loans`, `GET /patrons/:id/loans` | Loans with their returns and fines, paged |
+| | `GET /items/:barcode/loans`, `GET /patrons/:id/loans` | Loans with their returns and present fines, paged. One that has a row in a closing shows `billed` too |
 | | `POST`, `GET /titles/:id/holds` | `patron`. The list is the queue, and shows each ready hold's `copy` and whether it was `mailed` |
 | | `DELETE /titles/:id/holds/:patron` | Cancels a hold. A loan of the title to the patron collects it, unless the loan began earlier |
 | | `POST`, `GET /kiosks/:id/downtime` | `from`, `until`. Paged |
 | | `DELETE /kiosks/:id/downtime/:window` | Removes a window that was a mistake |
 | | `GET /kiosks`, `GET /kiosks/:id/scans` | The kiosks, and one's scans by sequence number, paged |
 | | `GET /fines/:date` | A CSV of the overdue loans that were returned that day |
+| | `POST`, `GET /closings` | `through`, a date that's after the last closing's (or 409 `already_closed`) and has ended (or 409 `not_over`). Each shows `through`, `closed_at`, `rows`, `charged_change` and `waived_change`. Paged |
+| | `GET /closings/:date` | A CSV of the closing through that date, which never changes |
+| | `GET /closings/:date/preview` | The CSV that closing through that date would give now, or the same 409 |
 | | `POST /password`, `POST /logout` | `old_password`, `password` |
 | The admin | `POST`, `GET /staff`, `DELETE /staff/:id` | `name`, `password` |
 | | `PUT /kiosks/:id` | `name` |
@@ -90,6 +112,12 @@ The proofs take the libraries' word for what the store's tables, the time zone a
 - After any requests, a loan has the daily fine and the cap that its item's class had when the loan was recorded. Those, its patron and its due date never change.
 - That's the fine in a loan's view, and in a day's sheet, which has just the overdue loans that were returned between two times. Which loans are on a page, the two midnights of a sheet's day, and the order and the columns of its rows are only tested, as is that no row comes twice.
 
+**Proved of closings:**
+- The books can be closed or previewed through just the dates that are after the last closing's, and have ended. Which 409 the others get is only tested, as is passing in the date, the clock and the zone.
+- After any requests, a loan has `billed` just if it has a row, and that's the sum of its rows' changes. Straight after a closing, it's exactly the `charged` and `waived` of each loan that the closing covers, and no other loan's has changed. Closing alters no loan, scan, window or cap.
+- A closing has one row for each covered loan whose amounts differ from what it's been billed, and no others. Each has the right `kind`, item, patron, scan, fine and changes, and they're in scan order. Its name, its due date and how its times are written are only tested.
+- A closing saves the rows that a preview would list, with their count and totals. After any requests, no closing or row has been changed or removed, and no closing has gained a row. Reading the rows back and writing them as CSV are only tested.
+
 **Proved of scans:**
 - Each scan that a batch calls `recorded` or `duplicate` is kept, under the kiosk whose key was sent. No scan is saved that wasn't in the batch, or under another kiosk. Matching a bearer token to its key is only tested.
 - A scan whose kiosk and sequence number have been seen changes nothing, even within one batch. Any other is kept, unless it's invalid or from the future. After any requests, no kept scan has been replaced or removed.
@@ -106,8 +134,8 @@ The proofs take the libraries' word for what the store's tables, the time zone a
 **Checked on every change,** which is refused if it's false:
 - A new hold goes to the back of its queue. That rests on the store's ids rising, so the proofs about queues rely on this check.
 - A hold only becomes ready while its patron has a notice waiting. This covers routes that are added later, but can't tell which hold the notice is for.
-- Nobody borrows a copy while someone ahead of them is left waiting, unless the loan is recorded with its return. The rules above about what's out and which holds are ready are also checked, for the rows that changed.
+- Nobody borrows a copy while someone ahead of them is left waiting, unless the loan is recorded with its return. The rules above about what's out, which holds are ready and the sums in `billed` are also checked, for the rows that changed.
 
-**Only tested:** who may use each route, that a kiosk or a stranger learns nothing from any other reply, that a key is shown once, that a loan's cost doesn't grow with its copy's scans, and surviving crashes and a full disk. Mail has only been tried on fake relays, and not a provider's. Generated histories compare the replies' statuses, the fines, the queues, the mail and the sheets with a plain model. They have two titles, two classes, three time zones, batches with invalid scans, removed windows and restarts. Their clock runs, so copies are moved, terms are changed and holds are placed among the loans and scans.
+**Only tested:** who may use each route, that a kiosk or a stranger learns nothing from any other reply, that a key is shown once, that a loan's cost doesn't grow with its copy's scans, and surviving crashes and a full disk. Mail has only been tried on fake relays, and not a provider's. Generated histories compare the replies' statuses, the fines, the queues, the mail, the sheets and the closings with a plain model. They have two titles, two classes, three time zones, batches with invalid scans, removed windows and restarts. Their clock runs, so copies are moved, terms are changed, holds are placed and the books are closed among the loans and scans.
 
-All of the data is held in memory. With 10,000 items, patrons, loans and holds, the server took 45 MB. A full batch took 0.15 s, and a sheet of 10,000 fines took 1.3 s.
+All of the data is held in memory. With 10,000 items, patrons, loans and holds, the server took 45 MB. A full batch took 0.15 s, and a sheet of 10,000 fines took 1.3 s. A first closing of 50,000 fines took 2.7 s, with each a year overdue at a kiosk that had 1,000 windows, and slow/closing.sh repeats that. Every closing works out all past fines again, so it takes longer as they and their kiosks' windows add up.
