@@ -57,7 +57,7 @@ Bill each row's `charged_change`, or refund it if it's below zero. The columns a
 
 There's no need to wait for a kiosk that's offline. Closing locks nothing, and whatever arrives afterward is in the next one. Days may be skipped. The first closing takes in all of the past, so it includes the fines that you've already billed from daily sheets. To set those aside, first close through the last day that you billed.
 
-Other changes wait while a closing is worked out. If that takes over ten seconds it may get 503, and if its rows take over 64 MiB it gets 413. Nothing is then saved, and closing through an earlier date first makes it smaller. Earlier releases won't open data that has a closing, so back it up before the first.
+Other changes wait while a closing is worked out. If that takes over ten seconds it may get 503, and if its rows take over 64 MiB it gets 413. Nothing is then saved. To split a large first closing, close through an earlier date first. Earlier releases won't open data that has a closing, so back it up before the first.
 
 ## Routes
 Bodies are JSON, and times are RFC 3339. Send a login's `token` or a kiosk's `key` as a bearer token. A write that repeats an `idempotency-key` header is done once. A list that's marked *paged* is newest first, takes `?limit=` and `?from=`, and returns `items` and `next`.
