@@ -1,7 +1,7 @@
 # Notes
 
 ## Open questions about the spec
-None.
+- Should a renewal count if the book was already back, with its scan still queued in a kiosk? For now it doesn't. It would have got `not_out` if the scan had arrived sooner, so counting it would break rule 1. It gets 200, since nobody knows yet, and the loan goes back to its earlier due date when the scan arrives.
 
 ## Rules that must always hold
 1. My fine depends on when I returned the book, and not on when, or in what order, the scans arrived.
@@ -15,6 +15,8 @@ None.
 9. No loan ends a hold that I placed after that loan began.
 10. Straight after a closing, the changes in all the rows of each loan that it covers add up to exactly that loan's `charged` and `waived`. Nothing is billed twice or missed, whenever its scans and windows arrived.
 11. A closing's sheet and totals never change, whatever happens later to scans, downtime, caps, patrons' names or the time zone.
+12. Renewing never raises my fine.
+13. Renewing never changes a loan's patron, start or terms, any other loan, or anyone's hold.
 
 ## Other rules
 - A book is on time through the midnight that ends its due date. Each calendar day that's begun after that is overdue, whether or not the library is open. A date that the library's clocks skipped isn't a day.
@@ -26,7 +28,9 @@ None.
 - A closing covers each loan whose return was scanned on or before its `through`, and each that has a row in an earlier closing. It has a row for those whose `charged` or `waived` differs from what they've been billed, so a change to only a name, a scan or a count of days gets none.
 - A closing goes by the time zone that the server is running in, both for when its date ends and for whether a scan is `late`. A scan's date is that of the day's sheet that would have it.
 - A date that's both closed and not over, as after a change of time zone, gets `already_closed`. An impossible date in a path gets 404, even for a preview.
-- A loan has no fine until its return is scanned. To return books at the desk, register the desk as a kiosk. There are no renewals.
+- A loan has no fine until its return is scanned. To return books at the desk, register the desk as a kiosk.
+- A renewal counts from the instant that it's saved. A returned loan is fined by the due date that it had at the scan's time, and that's the `due` that it shows, in sheets and closings too. So staff have to renew before the book is scanned, and an earlier scan that undoes a renewal can raise a fine.
+- A renewal goes by the holds on the title that the copy is in now, even if other copies are spare. The borrower's own hold doesn't stop it, and stays.
 - An item can be lent again before its scan arrives. The old loan is `unscanned` until then. A scan at the very instant of a new loan returns the old one.
 - A loan can't begin before its item's last loan began or was returned (409 `overlaps`), in the future, or before the year 2000. It also gets `overlaps`, for up to five minutes, if a scan that's ahead of the server's clock would return it.
 - A loan that's recorded late goes by the scans that have arrived, so it may be refused until a queued one comes. It gets `overlaps` if the last borrower's scan is missing and its own isn't, and the last borrower is charged meanwhile. If its own scan is missing, it counts as out, and can get `on_hold`.
