@@ -58,7 +58,7 @@ pub fn line_for(state: State, item: Text, loan: Loan, fine: Fine, local: Zone) -
     item,
     patron: loan.patron,
     patron_name: patron.name,
-    due: loan.due,
+    due: loan.due(),
     fine,
   }
 }

@@ -94,7 +94,9 @@ pub fn start_loan(
       })
 
   claim if succeeds {
-    state.loans.row((barcode, lent_at)) == result and result.patron == patron and result.due == due
+    state.loans.row((barcode, lent_at)) == result
+      and result.patron == patron
+      and result.due() == due
   }
 
   // The borrower's hold on the title ends, unless they placed it after the loan began. Nobody
@@ -133,7 +135,7 @@ pub fn start_loan(
     holds.take_turn(edit state, barcode, patron, lent_at)
   }
 
-  loan = Loan { patron, due, terms, returned }
+  loan = Loan { patron, first_due: due, terms, returned }
   state.loans.insert((barcode, lent_at), loan)
   holds.set_out(edit state, edit tx, barcode, loan.returned is none)
   loan
@@ -176,7 +178,7 @@ fn terms_for(state: State, barcode: Text, loan: Loan) -> Terms {
 pub fn fine_for(state: State, barcode: Text, loan: Loan, local: Zone) -> Fine? {
   claim (result is none) == (loan.returned is none)
   claim if result is some(fine) and loan.returned is some(stamp) {
-    days = fines.overdue_days(loan.due, stamp.scanned_at, local)
+    days = fines.overdue_days(loan.due(), stamp.scanned_at, local)
     class_cap = state.cap_at(barcode, stamp.scanned_at) else loan.terms.cap
     (daily_fine, cap) = (loan.terms.daily_fine, min(loan.terms.cap, class_cap))
     fine.overdue_days == days.size
@@ -192,14 +194,14 @@ pub fn fine_for(state: State, barcode: Text, loan: Loan, local: Zone) -> Fine? {
   // Nobody pays if the book was on time, or the kiosk was down from then until it was scanned.
   claim if result is some(fine)
       and loan.returned is some(stamp)
-      and loan.due.plus_days(1) is some(next) {
+      and loan.due().plus_days(1) is some(next) {
     late = Span { from: local.start_of_day(next), until: stamp.scanned_at }
     if state.was_down_throughout(stamp.kiosk, late) { fine.charged == 0 }
   }
 
   // Nor does anyone pay for their last day, if the kiosk was down as it began.
   claim if result is some(fine) and loan.returned is some(stamp) {
-    days = fines.overdue_days(loan.due, stamp.scanned_at, local)
+    days = fines.overdue_days(loan.due(), stamp.scanned_at, local)
     if days.last() is some(last) and state.was_down(stamp.kiosk, last.from) {
       fine.charged <= loan.terms.daily_fine * (days.size - 1)
     }
@@ -213,7 +215,7 @@ pub fn fine_for(state: State, barcode: Text, loan: Loan, local: Zone) -> Fine? {
   }
 
   stamp = try loan.returned
-  days = fines.overdue_days(loan.due, stamp.scanned_at, local)
+  days = fines.overdue_days(loan.due(), stamp.scanned_at, local)
   downtime = downtime_during(state, stamp.kiosk, days)
 
   proof count_same(
@@ -232,7 +234,8 @@ pub fn fine_for(state: State, barcode: Text, loan: Loan, local: Zone) -> Fine? {
 // scans may have arrived in any order, and the downtime may have been entered as different windows.
 pub proof fn fines_ignore_order_of_arrival(a: State, b: State, key: LoanKey, local: Zone) {
   require a.has_right_returns() and b.has_right_returns() and a.has_scans_of(b)
-  require every loan: LoanKey { a.loans.row(loan)?.due == b.loans.row(loan)?.due }
+  require every loan: LoanKey { a.loans.row(loan)?.first_due == b.loans.row(loan)?.first_due }
+  require a.loans.row(key)?.renewals == b.loans.row(key)?.renewals
   require a.loans.row(key)?.terms == b.loans.row(key)?.terms
   require every moment: Moment { a.cap_at(key.0, moment) == b.cap_at(key.0, moment) }
   require every kiosk: Text, moment: Moment {
@@ -248,7 +251,7 @@ pub proof fn fines_ignore_order_of_arrival(a: State, b: State, key: LoanKey, loc
 
   state.order_of_arrival_is_ignored(a, b, key)
   if a.loans.row(key) is some(loan) and loan.returned is some(stamp) {
-    if fines.overdue_days(loan.due, stamp.scanned_at, local) returns days {
+    if fines.overdue_days(loan.due(), stamp.scanned_at, local) returns days {
       count_same(
         days[..max(days.size - 1, 0)],
         day => a.was_down_throughout(stamp.kiosk, day),
@@ -292,7 +295,7 @@ fn view(state: State, key: LoanKey, loan: Loan, local: Zone) -> LoanView {
     item,
     patron: loan.patron,
     lent_at,
-    due: loan.due,
+    due: loan.due(),
     terms: terms_for(state, item, loan),
     status,
     returned: loan.returned,

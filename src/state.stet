@@ -45,10 +45,33 @@ pub data Kiosk { name: Name }
 // A loan's key is its item's barcode and the time that it was lent.
 pub type LoanKey = (Text, Moment)
 
+// A later due date, and when staff gave it.
+pub data Renewal { renewed_at: Moment, due: time.Date }
+
 // `terms` are those that the item's class had when the loan was recorded. `returned` is the
 // item's first scan after it was lent, and no later than its next loan. The fine isn't stored, so
 // it can't fall behind a scan or a window of downtime that comes in late.
-pub data Loan { patron: Code, due: time.Date, terms: Terms, returned: Stamp? = none }
+pub data Loan {
+  patron: Code,
+  first_due: time.Date,
+  terms: Terms,
+  returned: Stamp? = none,
+  renewals: List<Renewal> = [],
+}
+
+pub Loan is store.Row { first_due as "due" }
+
+// A renewal doesn't count if the book was already back, with its scan still queued in a kiosk. It
+// would have been refused if that had arrived sooner, and a fine can't depend on when it does.
+pub fn Loan.due(self) -> time.Date {
+  var due = @first_due
+  for renewal in @renewals {
+    if @returned is some(stamp) and stamp.scanned_at < renewal.renewed_at { continue }
+    if due < renewal.due { due = renewal.due }
+  }
+
+  due
+}
 
 pub data LoanIndexes {
   patron: store.Index<(Text, Moment)>,  // by patron and the time that it was lent
@@ -169,13 +192,28 @@ pub State is saved_state.Stored {
       was = earlier else return true
       later is some(loan)
         and loan.patron == was.patron
-        and loan.due == was.due
+        and loan.first_due == was.first_due
         and loan.terms == was.terms
     })
 
     kept_loans_are_fixed =
-      tx.keeps_rule("a loan keeps its patron, its due date and its terms", loans_are_fixed)
+      tx.keeps_rule("a loan keeps its patron, its first due date and its terms", loans_are_fixed)
     proved require kept_loans_are_fixed
+
+    renewals_extend = loans.all_changes(before.loans, (_, earlier, later) => {
+      loan = later else return true
+      was = earlier else return loan.renewals.is_empty()
+      if loan.renewals == was.renewals { return true }
+      new = loan.renewals.last() else return false
+      loan.renewals == was.renewals + [new]
+        and new.renewed_at == tx.now
+        and was.returned is none
+        and was.due() < new.due
+    })
+
+    kept_renewals_extend =
+      tx.keeps_rule("a renewal extends an unreturned loan, from now and for good", renewals_extend)
+    proved require kept_renewals_extend
 
     terms_are_right = loans.all_changes(before.loans, ((barcode, _), earlier, later) => {
       if earlier is not none { return true }

@@ -13,7 +13,7 @@ fn sample() -> State {
   state.classes.put("dvd", Terms { daily_fine: 1, cap: 20 })
   state.titles.put("dune", Title { name: "Dune" })
   state.items.put("d1", Item { title: "dune", class: "book" })
-  loan = Loan { patron: "di", due: time.date(hour(0)), terms, returned: stamp_at(5) }
+  loan = Loan { patron: "di", first_due: time.date(hour(0)), terms, returned: stamp_at(5) }
   state.loans.put(("d1", hour(0)), loan)
   state.scans.put(("north", 1), Scan { item: "d1", scanned_at: hour(5), received_at: hour(9) })
   set_hold(edit state, "1", "ann", true)
@@ -74,10 +74,50 @@ test "the catalog, loans and scans can't be rewritten" {
   expect broken_by(state => state.scans.remove(("north", 1))).contains("a scan is never")
 }
 
+// The sample's loan, which was due on day 0, with renewals that are each an hour and a due day.
+fn renewed(renewals: [(Int, Int)], returned: Stamp? = none) -> Loan {
+  Loan {
+    ..sample().loans.get(("d1", hour(0))) else panic("the sample has that loan"),
+    returned,
+    renewals: renewals.map(((at, due)) => Renewal { renewed_at: hour(at), due: day(due) }),
+  }
+}
+
+test "a loan is due on the latest date that it had been given by the time of its scan" {
+  renewals = [(2, 5), (4, 7)]
+  expect renewed(renewals).due() == day(7)
+  expect [1, 2, 3, 4].map(at => renewed(renewals, stamp_at(at)).due()) == [0, 5, 5, 7].map(day)
+
+  // The server's clock was set back between these.
+  expect [1, 2, 4].map(at => renewed([(4, 5), (2, 7)], stamp_at(at)).due()) == [0, 7, 7].map(day)
+}
+
+// Whether the rules let one version of the sample's loan replace another, at hour 9.
+fn may_replace(was: Loan, loan: Loan) -> Bool {
+  var before = State {}
+  before.items.put("d1", Item { title: "dune", class: "book", is_out: was.returned is none })
+  before.loans.put(("d1", hour(0)), was)
+  var after = copy before, tx = saved_state.fake_tx("kim", hour(9))
+  after.loans.put(("d1", hour(0)), loan)
+  saved_state.run_rules(before, after, edit tx)
+  tx.broken_rule is none
+}
+
+test "a renewal can't be backdated, rewritten or removed, or shorten a loan, or follow its return" {
+  was = renewed([(2, 5)])
+  expect may_replace(was, renewed([(2, 5), (9, 6)]))
+  expect not may_replace(was, renewed([(2, 5), (8, 6)]))
+  expect not may_replace(was, renewed([(2, 4), (9, 6)]))
+  expect not may_replace(was, renewed([]))
+  expect not may_replace(was, renewed([(2, 5), (9, 5)]))
+  expect not may_replace(was, Loan { ..was, first_due: day(6) })
+  expect not may_replace(renewed([], stamp_at(5)), renewed([(9, 6)], stamp_at(5)))
+}
+
 // Records a loan at hour 6, which has already been returned.
 fn add_past_loan(edit state: State, barcode: Str, class: Str) {
   terms = state.classes.get(class) else panic("the sample has that class")
-  loan = Loan { patron: "di", due: time.date(hour(6)), terms, returned: stamp_at(7) }
+  loan = Loan { patron: "di", first_due: time.date(hour(6)), terms, returned: stamp_at(7) }
   state.loans.put((barcode, hour(6)), loan)
 }
 
@@ -85,6 +125,14 @@ test "a new loan can't have another class's terms" {
   expect broken_by(state => add_past_loan(edit state, "d1", "dvd")).contains("item's class")
   expect broken_by(state => add_past_loan(edit state, "d9", "book")).contains("item's class")
   expect broken_by(state => add_past_loan(edit state, "d1", "book")) == ""
+}
+
+test "a new loan can't have been renewed" {
+  expect broken_by(state => {
+    add_past_loan(edit state, "d1", "book")
+    renewal = Renewal { renewed_at: hour(6), due: day(1) }
+    expect state.loans.update(("d1", hour(6)), loan => loan.renewals.push(renewal))
+  }).contains("a renewal")
 }
 
 test "a new loan can't have a return that hasn't happened yet" {
@@ -140,7 +188,7 @@ test "a hold can't be slipped into a queue, or handed to someone else" {
 // Lends the copy that's on the shelf, and ends the given holds.
 fn lend_to(edit state: State, patron: Code, ended: [Str], lent_at: Moment = hour(6)) {
   terms = state.classes.get("book") else panic("the sample has that class")
-  state.loans.put(("d1", lent_at), Loan { patron, due: time.date(hour(6)), terms })
+  state.loans.put(("d1", lent_at), Loan { patron, first_due: time.date(hour(6)), terms })
   state.items.put("d1", Item { title: "dune", class: "book", is_out: true })
   for id in ended { state.holds.remove(("dune", id)) }
 }
