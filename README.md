@@ -71,6 +71,7 @@ Bodies are JSON, and times are RFC 3339. Send a login's `token` or a kiosk's `ke
 | | `PUT`, `GET /items/:barcode` | `title`, `class` |
 | | `PUT`, `GET /patrons/:id` | `name`, `email` |
 | | `POST /loans` | `item`, `patron`, `due` (a date), and `lent_at` if it isn't now |
+| | `POST /items/:barcode/renewals` | `due`, the new due date of the copy's latest loan, which may have passed. It gets 409 for the first that applies of `not_out`, `on_hold` if anyone else has a hold on the title, and `not_later`. It won't count if a queued scan shows that the book was already back |
 | | `GET /items/:barcode/loans`, `GET /patrons/:id/loans` | Loans with their returns and present fines, paged. One that has a row in a closing shows `billed` too |
 | | `POST`, `GET /titles/:id/holds` | `patron`. The list is the queue, and shows each ready hold's `copy` and whether it was `mailed` |
 | | `DELETE /titles/:id/holds/:patron` | Cancels a hold. A loan of the title to the patron collects it, unless the loan began earlier |

@@ -35,6 +35,12 @@ fn find_hold(state: State, title: Str, patron: Str) -> HoldKey? {
   state.holds.find(it => it.patron, (title, patron))?.0
 }
 
+// Whether anyone but this patron has a hold on the title, waiting or ready.
+pub fn is_wanted_by_another(state: State, title: Str, patron: Str) -> Bool {
+  own_hold = find_hold(state, title, patron)
+  state.holds.all().under(title).limit(2).keys().any(key => own_hold != key)
+}
+
 // Makes the next hold in line ready for each spare copy, and has its patron mailed. Any change to a
 // title's copies or holds has to end with this, or `State.rules` refuses it.
 pub fn advance(edit state: State, edit tx: Tx, title: Str) {

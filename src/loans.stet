@@ -262,9 +262,9 @@ pub proof fn fines_ignore_order_of_arrival(a: State, b: State, key: LoanKey, loc
 }
 
 // An `unscanned` loan's item has been lent again, but no scan of its return has arrived.
-type Status = out | returned | unscanned
+pub type Status = out | returned | unscanned
 
-data LoanView is Json {
+pub data LoanView is Json {
   item: Text,
   patron: Text,
   lent_at: Moment,
@@ -276,7 +276,7 @@ data LoanView is Json {
   billed: Amounts?,
 }
 
-fn view(state: State, key: LoanKey, loan: Loan, local: Zone) -> LoanView {
+pub fn view(state: State, key: LoanKey, loan: Loan, local: Zone) -> LoanView {
   claim (result.item, result.lent_at) == key and result.patron == loan.patron
   claim result.returned == loan.returned and result.fine == fine_for(state, key.0, loan, local)
   claim if result.fine is some(fine) { state.is_within_cap(key.0, loan, fine.charged) }

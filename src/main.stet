@@ -18,6 +18,7 @@ import ./holds
 import ./kiosks
 import ./loans
 import ./notices
+import ./renewals
 import ./scans
 import ./state { database }
 import ./time_zone
@@ -29,6 +30,7 @@ fn add_routes(edit router: http.Router<Text>, mailer: notices.Mailer) {
   catalog.add_routes(edit router)
   kiosks.add_routes(edit router)
   loans.add_routes(edit router)
+  renewals.add_routes(edit router)
   scans.add_routes(edit router)
   downtime.add_routes(edit router)
   holds.add_routes(edit router)

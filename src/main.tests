@@ -38,6 +38,7 @@ fn use_every_table(clerk: TestClient, kiosk: TestClient, name: Str) {
   _ = clerk.put("/titles/{name}", json.object().put("name", name).finish())
   _ = clerk.put("/items/{name}", json.object().put("title", name).put("class", "book").finish())
   _ = lend(clerk, name, "ann")
+  _ = clerk.post("/items/{name}/renewals", `{"due":"2027-02-11"}`)
   for patron in ["bo", "cy"] {
     _ = clerk.post("/titles/{name}/holds", json.object().put("patron", patron).finish())
   }
@@ -81,5 +82,8 @@ test "a kiosk or a stranger can't tell who has borrowed or wants what, or what a
 
     batch = [scan(1, "d1", "13T09:00"), scan(2, "d2", "12T09:00"), scan(3, "d4", "13T09:00")]
     for _ in 0..2 { expect post_scans(north, batch).status() == 200 }
+    for outsider in [north, anonymous()] {
+      expect outsider.post("/items/d1/renewals", `{"due":"2027-03-10"}`).status() == 401
+    }
   })
 }

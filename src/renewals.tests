@@ -1,0 +1,186 @@
+import json
+import server/scenarios { Reply, TestClient, checkpoint, kill, start, wait }
+import ./scene {
+  add_downtime, add_kiosk, lend, lend_now, log_in, place_hold, post_scans, queue, scan_at, set_cap,
+  set_clock, stock_library, with_server,
+}
+
+// Returns the staff and a kiosk, at noon on 2027-02-20. Ann has d1, which is the only copy of Dune,
+// and was due ten days ago. Its class charges 0.25 a day, up to 10.00.
+fn open_library() -> (TestClient, TestClient) {
+  set_clock("2027-02-20T12:00:00Z")
+  staff = stock_library()
+  set_cap(staff, "10")
+  expect staff.put("/titles/emma", `{"name":"Emma"}`).status() == 200
+  for item in ["d2", "d3"] { shelve(staff, item, "emma") }
+  loan = `{"item":"d1","patron":"ann","lent_at":"2027-01-21T12:00:00Z","due":"2027-02-10"}`
+  expect staff.post("/loans", loan).status() == 201
+  (staff, add_kiosk(staff, "north"))
+}
+
+fn shelve(staff: TestClient, item: Str, title: Str) {
+  body = json.object().put("title", title).put("class", "book").finish()
+  expect staff.put("/items/{item}", body).status() == 200
+}
+
+// Asks for a due date in 2027, written as "02-15".
+fn renew_until(client: TestClient, due: Str, item: Str = "d1") -> Reply {
+  client.post("/items/{item}/renewals", json.object().put("due", "2027-{due}").finish())
+}
+
+// Scans d1, and returns that for the kiosk to post.
+fn drop_in(sequence: Int = 1) -> Text {
+  wait(1s)
+  at = Moment.from_ms(checkpoint().at)
+  wait(1s)
+  scan_at(sequence, "d1", "{at}")
+}
+
+fn post_scan(kiosk: TestClient, scan: Text) {
+  expect post_scans(kiosk, [scan]).text_at("results.0.outcome") == "recorded"
+}
+
+// The due date of d1's last loan, and then its overdue and waived days, and its two amounts.
+fn outcome(staff: TestClient) -> Text {
+  listed = staff.get("/items/d1/loans")
+  fine = ["overdue_days", "waived_days", "charged", "waived"].map(
+    name => listed.json_at("items.0.fine.{name}")
+  )
+  "{listed.text_at("items.0.due")} {fine.join(" ")}"
+}
+
+fn refusal(reply: Reply) -> Text { "{reply.status()} {reply.text_at("error")}" }
+
+fn rows(sheet: Reply) -> List<Text> { sheet.body.replace(`"`, "").lines()[1..].map(it => "{it}") }
+
+test "a renewed loan is the same loan, and isn't overdue until its new date" with scenarios {
+  with_server(() => {
+    (staff, north) = open_library()
+    was = staff.get("/items/d1/loans").json_at("items.0")
+    renewed = renew_until(staff, "03-06")
+    expect renewed.status() == 200 and renewed.text_at("status") == "out"
+    expect renewed.body == was.replace("2027-02-10", "2027-03-06")
+    for path in ["/items/d1/loans", "/patrons/ann/loans"] {
+      listed = staff.get(path)
+      expect listed.int_at("items.size") == 1 and listed.json_at("items.0") == renewed.body
+    }
+
+    post_scan(north, drop_in())
+    expect outcome(staff) == "2027-03-06 0 0 0.00 0.00"
+    expect rows(staff.get("/fines/2027-02-20")).is_empty()
+  })
+}
+
+test "a new date that has passed lets off some days, and is on sheets and closings" with scenarios {
+  with_server(() => {
+    (staff, north) = open_library()
+    expect renew_until(staff, "02-17").status() == 200
+    post_scan(north, drop_in())
+    expect outcome(staff) == "2027-02-17 3 0 0.75 0.00"
+    expect rows(staff.get("/fines/2027-02-20")) is [line]
+      and line.ends_with(",2027-02-17,3,0,0.75,0.00")
+
+    set_clock("2027-02-21T12:00:00Z")
+    clerk = log_in("admin")
+    expect clerk.post("/closings", `{"through":"2027-02-20"}`).status() == 201
+    expect rows(clerk.get("/closings/2027-02-20")) is [row]
+      and row.starts_with("new,")
+      and row.ends_with(",2027-02-17,3,0,0.75,0.00,2027-01-21 12:00:00,0.75,0.00")
+  })
+}
+
+test "a loan keeps its terms through several renewals and a restart" with scenarios {
+  with_server(() => {
+    (staff, north) = open_library()
+    expect staff.put("/classes/book", `{"daily_fine":1,"cap":10}`).status() == 200
+    for due in ["02-14", "02-16"] { expect renew_until(staff, due).status() == 200 }
+    kill()
+    start([])
+    post_scan(north, drop_in())
+    expect outcome(staff) == "2027-02-16 4 0 1.00 0.00"
+  })
+}
+
+test "downtime only waives days after the new date" with scenarios {
+  with_server(() => {
+    (staff, north) = open_library()
+    expect add_downtime(staff, "north", "12T00:00", "18T00:00").status() == 201
+    expect renew_until(staff, "02-15").status() == 200
+    post_scan(north, drop_in())
+    expect outcome(staff) == "2027-02-15 5 2 0.75 0.50"
+  })
+}
+
+test "anyone else's hold stops a renewal, whether it's waiting or ready" with scenarios {
+  with_server(() => {
+    (staff, _) = open_library()
+    _ = place_hold(staff, "bo")
+    expect refusal(renew_until(staff, "02-21")) == "409 on_hold"
+    shelve(staff, "d4", "dune")
+    expect queue(staff) == "bo:d4" and refusal(renew_until(staff, "02-21")) == "409 on_hold"
+    expect refusal(renew_until(staff, "02-10")) == "409 on_hold"
+
+    expect lend_now(staff, "d4", "bo").status() == 201
+    _ = place_hold(staff, "ann")
+    expect renew_until(staff, "02-21").status() == 200 and queue(staff) == "ann"
+
+    // It makes no difference that the borrower is ahead of them.
+    _ = place_hold(staff, "cy")
+    expect refusal(renew_until(staff, "02-22")) == "409 on_hold"
+    shelve(staff, "d1", "emma")
+    expect renew_until(staff, "02-22").status() == 200
+  })
+}
+
+test "a copy that isn't out can't be renewed" with scenarios {
+  with_server(() => {
+    (staff, north) = open_library()
+    post_scan(north, drop_in())
+    _ = place_hold(staff, "bo")
+    for item in ["d1", "d2"] {
+      expect refusal(renew_until(staff, "02-21", item)) == "409 not_out"
+    }
+
+    expect renew_until(staff, "02-21", "d9").status() == 404
+    expect outcome(staff) == "2027-02-10 10 0 2.50 0.00"
+  })
+}
+
+test "a renewal needs staff, and a date that's later than the present one" with scenarios {
+  with_server(() => {
+    (staff, north) = open_library()
+    for due in ["02-10", "02-09"] { expect refusal(renew_until(staff, due)) == "409 not_later" }
+    expect renew_until(staff, "02-30").status() == 400
+    expect staff.post("/items/d1/renewals", "\{}").status() == 400
+    expect renew_until(north, "02-21").status() == 401
+    expect staff.get("/items/d1/loans").text_at("items.0.due") == "2027-02-10"
+
+    expect renew_until(staff, "02-15").status() == 200
+    for due in ["02-15", "02-12"] { expect refusal(renew_until(staff, due)) == "409 not_later" }
+  })
+}
+
+test "only a copy's latest loan is renewed" with scenarios {
+  with_server(() => {
+    (staff, _) = open_library()
+    expect staff.post("/loans", `{"item":"d1","patron":"bo","due":"2027-02-21"}`).status() == 201
+    renewed = renew_until(staff, "03-06")
+    expect renewed.status() == 200 and renewed.text_at("patron") == "bo"
+    expect renewed.text_at("due") == "2027-03-06"
+    anns = staff.get("/patrons/ann/loans")
+    expect anns.text_at("items.0.status") == "unscanned"
+    expect anns.text_at("items.0.due") == "2027-02-10"
+  })
+}
+
+test "a loan can be renewed until the last dates that there are" with scenarios {
+  with_server(() => {
+    (staff, north) = open_library()
+    due = each("9999-12-30", "9999-12-31")
+    kill()
+    start(["TIME_ZONE={each("Pacific/Kiritimati", "Pacific/Pago_Pago")}"])
+    expect staff.post("/items/d1/renewals", json.object().put("due", due).finish()).status() == 200
+    post_scan(north, drop_in())
+    expect outcome(staff) == "{due} 0 0 0.00 0.00"
+  })
+}
