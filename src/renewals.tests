@@ -1,4 +1,5 @@
 import json
+import tasks
 import server/scenarios { Reply, TestClient, checkpoint, kill, start, wait }
 import ./scene {
   add_downtime, add_kiosk, lend, lend_now, log_in, place_hold, post_scans, queue, scan_at, set_cap,
@@ -182,5 +183,79 @@ test "a loan can be renewed until the last dates that there are" with scenarios 
     expect staff.post("/items/d1/renewals", json.object().put("due", due).finish()).status() == 200
     post_scan(north, drop_in())
     expect outcome(staff) == "{due} 0 0 0.00 0.00"
+  })
+}
+
+test "a renewal that's made after the book came back doesn't count, whenever the scan arrives"
+    with scenarios {
+  with_server(() => {
+    (staff, north) = open_library()
+    expect renew_until(staff, "02-12").status() == 200
+    queued = drop_in()
+    if each(true, false) {
+      post_scan(north, queued)
+      expect refusal(renew_until(staff, "03-06")) == "409 not_out"
+    } else {
+      expect renew_until(staff, "03-06").status() == 200
+      kill()
+      start([])
+      post_scan(north, queued)
+    }
+
+    expect outcome(staff) == "2027-02-12 8 0 2.00 0.00"
+    expect rows(staff.get("/fines/2027-02-20")) is [line]
+      and line.ends_with(",2027-02-12,8,0,2.00,0.00")
+  })
+}
+
+test "an earlier scan undoes the renewals since, and the next closing carries that" with scenarios {
+  with_server(() => {
+    (staff, north) = open_library()
+    queued = drop_in(1)
+    expect renew_until(staff, "02-17").status() == 200
+    post_scan(north, drop_in(2))
+
+    set_clock("2027-02-22T12:00:00Z")
+    clerk = log_in("admin")
+    first = clerk.post("/closings", `{"through":"2027-02-20"}`)
+    expect first.json_at("charged_change") == "0.75"
+    sheet = clerk.get("/closings/2027-02-20").body
+
+    post_scan(north, queued)
+    expect clerk.post("/closings", `{"through":"2027-02-21"}`).status() == 201
+    expect rows(clerk.get("/closings/2027-02-21")) is [row]
+      and row.starts_with("correction,")
+      and row.ends_with(",2027-02-10,10,0,2.50,0.00,2027-01-21 12:00:00,1.75,0.00")
+    expect clerk.get("/closings/2027-02-20").body == sheet
+  })
+}
+
+test "however renewals race with each other or fail, the latest date that was given stands"
+    with scenarios {
+  with_server(() => {
+    (staff, _) = open_library()
+    dates = ["02-14", "02-16", "02-16"]
+    replies = simulate(() => tasks.map(dates, due => renew_until(staff, due)))
+
+    due = staff.get("/items/d1/loans").text_at("items.0.due")
+    expect replies[1..].count(reply => reply.end is :status(200)) <= 1
+    for i, date in dates {
+      if replies[i].end is :status(200) | :status(409) { expect due >= "2027-{date}" }
+    }
+  })
+}
+
+test "a queued scan gives the same fine, however it races with renewals" with scenarios {
+  with_server(() => {
+    (staff, north) = open_library()
+    queued = [drop_in()]
+    _ = simulate(() => tasks.map_index(3, i => match i {
+      0 => renew_until(staff, "02-14")
+      1 => post_scans(north, queued)
+      else => renew_until(staff, "03-06")
+    }))
+
+    expect post_scans(north, queued).status() == 200
+    expect outcome(staff) == "2027-02-10 10 0 2.50 0.00"
   })
 }
