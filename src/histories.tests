@@ -60,6 +60,7 @@ fn Reading.json(self, place: Place) -> Text {
 type Step =
   | post(Kiosk, Batch)
   | lend(NewLoan)
+  | renew(Barcode, Day)
   | add_outage(Outage)
   | remove_outage(u8)
   | hold(Title, Patron)
@@ -141,6 +142,14 @@ fn Library.take_step(edit self, step: Step) {
         .put("due", date_of(day_of(new.at) + new.grace))
       expect @staff.post("/loans", loan.finish()).status() == @model.lend(new)
     }
+    :renew(item, due) => {
+      body = json.object().put("due", date_of(due)).finish()
+      reply = @staff.post("/items/{item.name}/renewals", body)
+      match @model.renew(item, due) {
+        some(code) => expect reply.text_at("error") == code
+        none => expect reply.status() == 200 and reply.text_at("due") == date_of(due)
+      }
+    }
     :add_outage(outage) => {
       window = json.object()
         .put("from", @place.time_of(outage.from))
@@ -219,6 +228,7 @@ fn Library.expect_loans(self) {
       (@staff.get("/items/{item.name}/loans"), @model.loans.filter(it => it.item == item))
     expect shown.int_at("items.size") == loans.size
     for at, loan in loans.reversed() {
+      expect shown.text_at("items.{at}.due") == date_of(@model.due_of(loan))
       back = @model.return_of(loan) else {
         expect shown.text_at("items.{at}.status") == if at == 0 { "out" } else { "unscanned" }
         continue
@@ -252,9 +262,9 @@ fn totals(rows: [model.Row]) -> List<Text> {
 
 fn wall_time(tick: Tick) -> Text { "{date_of(day_of(tick))} {clock_at(tick)}" }
 
-fn sheet_line(loan: Loan, back: Scan, fine: Fine) -> Text {
+fn sheet_line(loan: Loan, due: Int, back: Scan, fine: Fine) -> Text {
   "{wall_time(back.at)},{back.kiosk.name},{back.sequence},{loan.item.name},"
-    + "{loan.patron.name},{loan.patron.name},{date_of(loan.due)},{cells(fine).join(",")}"
+    + "{loan.patron.name},{loan.patron.name},{date_of(due)},{cells(fine).join(",")}"
 }
 
 fn Library.lines_at(self, path: Str) -> List<Text> {
@@ -272,7 +282,7 @@ fn Library.expect_closings(self) {
     expect changes == totals(closing.rows)
 
     expect @lines_at("/closings/{date}") == closing.rows.map(row => {
-      "{row.kind},{sheet_line(row.loan, row.back, row.fine)},{wall_time(row.loan.at)},"
+      "{row.kind},{sheet_line(row.loan, row.due, row.back, row.fine)},{wall_time(row.loan.at)},"
         + "{money(row.charged)},{money(row.waived)}"
     })
   }
@@ -287,7 +297,7 @@ fn Library.expect_sheets(self) {
     for (back, loan) in returns {
       fine = @model.fine(loan, back)
       if day_of(back.at) != day or fine.overdue_days == 0 { continue }
-      expected.push(sheet_line(loan, back, fine))
+      expected.push(sheet_line(loan, @model.due_of(loan), back, fine))
     }
 
     expect @lines_at("/fines/{date_of(day)}") == expected
@@ -323,7 +333,7 @@ fn likely_step(edit rng: random.Rng, now: Tick) -> Step {
   (item, patron) = (pick(edit rng, Barcode.all), pick(edit rng, Patron.all))
   (kiosk, class) = (pick(edit rng, Kiosk.all), pick(edit rng, Class.all))
   title: Title = if rng.below(3) == 0 { :emma } else { :dune }
-  match rng.below(20) {
+  match rng.below(23) {
     0..=4 => :lend(NewLoan { at: now, item, patron, grace: rng.below(3) / 2 })
     5..=8 => {
       var batch = List<Reading>()
@@ -345,6 +355,7 @@ fn likely_step(edit rng: random.Rng, now: Tick) -> Step {
     15 => :cancel(title, patron)
     16 | 17 => :shelve(item, Copy { title, class })
     18 => :reprice(class, Terms { daily_fine: rng.below(100), cap: rng.below(200) })
+    19..=21 => :renew(item, min(day_of(now) + rng.below(2), 9))
     else => :restart
   }
 }
@@ -388,6 +399,38 @@ test "closings carry late scans and windows forward as the model does" (place: P
       },
       :close(day),
     ]
+  }
+
+  check_history(place, steps)
+}
+
+// Every copy is overdue, and one is renewed each day. Scans from any day arrive only now and then,
+// so they fall before, between and after a loan's renewals.
+test "renewals count up to a loan's scan, as in the model" (place: Place, seed: u64)
+    with scenarios {
+  set_time_limit(120s)
+  var rng = random.new(seed), steps = List<Step>()
+  copies = Barcode.all.first_items(3)
+  for item in copies {
+    steps.push(:lend(NewLoan { at: 0, item, patron: :di, grace: 0 }))
+  }
+
+  for day in 2..9 {
+    (kiosk, morning, from) = (pick(edit rng, Kiosk.all), day * 3 + 3, rng.below(day * 3))
+    steps += [
+      :renew(pick(edit rng, copies), day - rng.below(3)),
+      :add_outage(Outage { kiosk, from, until: from + 1 + rng.below(6) }),
+      :post(kiosk, [Reading { at: morning, sequence: 0, item: :d4 }]),  // This sets the clock.
+    ]
+    if rng.below(9) < day {
+      scan = Reading {
+        at: morning - rng.below(day * 2),
+        sequence: day,
+        item: pick(edit rng, copies),
+      }
+
+      steps += [:post(kiosk, [scan]), :close(day)]
+    }
   }
 
   check_history(place, steps)

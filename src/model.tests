@@ -29,8 +29,11 @@ pub data Hold { title: Title, patron: Patron, after: Int, was_mailed: Bool = fal
 pub data NewLoan { at: Tick, item: Barcode, patron: Patron, grace: Grace }
 pub data Loan { at: Tick, item: Barcode, patron: Patron, due: Int, terms: Terms }
 
+// It was made just after the tick `after`.
+pub data Renewal { loan: Loan, after: Int, due: Day }
+
 // A row of a closing. `charged` and `waived` are its changes.
-pub data Row { kind: Text, loan: Loan, back: Scan, fine: Fine, charged: Int, waived: Int }
+pub data Row { kind: Text, loan: Loan, due: Int, back: Scan, fine: Fine, charged: Int, waived: Int }
 pub data Closing { through: Day, rows: List<Row> }
 
 // `now` is the last tick that has passed, so whatever's saved comes just after it. `caps` has each
@@ -42,6 +45,7 @@ pub data Model {
   copies: Map<Barcode, Copy> = Map(),
   scans: List<Scan> = [],
   loans: List<Loan> = [],
+  renewals: List<Renewal> = [],
   outages: List<Outage> = [],
   holds: List<Hold> = [],
   mails: List<(Patron, Title)> = [],
@@ -64,6 +68,12 @@ pub fn Model.return_of(self, loan: Loan) -> Scan? {
     .min_by(seen => seen.order())
 }
 
+// Only a book that was really still out can have been renewed.
+pub fn Model.due_of(self, loan: Loan) -> Int {
+  back_at = @return_of(loan)?.at else @now + 1
+  @renewals.last_where(it => it.loan == loan and it.after < back_at)?.due else loan.due
+}
+
 fn Model.last_loan(self, item: Barcode) -> Loan? { @loans.last_where(loan => loan.item == item) }
 
 pub fn Model.free_copies(self, title: Title) -> List<Barcode> {
@@ -83,7 +93,7 @@ pub fn Model.line(self, title: Title) -> List<Patron> {
 pub fn Model.fine(self, loan: Loan, back: Scan) -> Fine {
   var overdue = Set<Int>(), charged = Set<Int>()
   for tick in 0..back.at {
-    if day_of(tick) <= loan.due { continue }
+    if day_of(tick) <= @due_of(loan) { continue }
     overdue.add(day_of(tick))
     is_last_day = day_of(tick) == day_of(back.at - 1)
     decider = if is_last_day { day_of(tick) * 3 } else { tick }
@@ -133,6 +143,18 @@ pub fn Model.lend(edit self, new: NewLoan) -> Int {
   if is_hold_earlier { _ = @cancel(title, patron) }
   @loans.push(loan)
   201
+}
+
+// Returns the code that it's refused with, if it is.
+pub fn Model.renew(edit self, item: Barcode, due: Day) -> Text? {
+  title = @copies.get(item)?.title else return "not_found"
+  loan = @last_loan(item) else return "not_out"
+  if @return_of(loan) is not none { return "not_out" }
+  if @line(title).any(patron => patron != loan.patron) { return "on_hold" }
+  if due <= @due_of(loan) { return "not_later" }
+
+  @renewals.push(Renewal { loan, after: @now, due })
+  none
 }
 
 pub fn Model.shelve(edit self, item: Barcode, new: Copy) -> Int {
@@ -196,7 +218,7 @@ pub fn Model.close(edit self, through: Day) -> Text? {
       "new"
     }
 
-    rows.push(Row { kind, loan, back, fine, charged, waived })
+    rows.push(Row { kind, loan, due: @due_of(loan), back, fine, charged, waived })
   }
 
   @closings.push(Closing { through, rows: rows.sorted_by(row => row.back.order()) })
