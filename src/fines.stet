@@ -101,6 +101,36 @@ pub fn overdue_days(due: time.Date, scanned_at: Moment, local: Zone) -> List<Spa
   days
 }
 
+// Whether a loan was due after the year 0, and scanned before the year 9999.
+pub spec fn is_in_range(due: time.Date, scanned_at: Moment, local: Zone) -> Bool {
+  0 < due.year and every date: time.Date {
+    if date.year == 9999 { scanned_at <= local.start_of_day(date) }
+  }
+}
+
+// The days that are overdue after a later date are the last of those after an earlier one. This
+// shows it for the last `count` of them.
+pub proof fn later_due_drops_first_days(
+  due: time.Date,
+  later: time.Date,
+  scanned_at: Moment,
+  local: Zone,
+  count: Int,
+) {
+  require due <= later and is_in_range(due, scanned_at, local)
+
+  claim if overdue_days(due, scanned_at, local) returns days
+      and overdue_days(later, scanned_at, local) returns rest
+      and count <= rest.size {
+    count <= days.size
+      and every back in 1..=count { days[days.size - back] == rest[rest.size - back] }
+  }
+
+  if count > 0 {
+    later_due_drops_first_days(due, later, scanned_at, local, count - 1)
+  }
+}
+
 // Counts the days in which downtime leaves no gap, in one pass over the days and the windows.
 fn count_covered(days: [Span], downtime: [Span]) -> Int {
   claim result == days.count(day => is_down_throughout(day, downtime))

@@ -37,6 +37,10 @@ fn find_hold(state: State, title: Str, patron: Str) -> HoldKey? {
 
 // Whether anyone but this patron has a hold on the title, waiting or ready.
 pub fn is_wanted_by_another(state: State, title: Str, patron: Str) -> Bool {
+  claim result == any key: HoldKey {
+    key.0 == title and state.holds.row(key) is some(hold) and hold.patron != patron
+  }
+
   own_hold = find_hold(state, title, patron)
   state.holds.all().under(title).limit(2).keys().any(key => own_hold != key)
 }

@@ -16,7 +16,7 @@ import ./notices
 import ./paging { Page, Wanted }
 import ./queues
 import ./stamps { comes_before, Stamp }
-import ./state { Code, database, HoldKey, Loan, LoanKey, ScanKey, State }
+import ./state { Code, database, HoldKey, Loan, LoanKey, Renewal, ScanKey, State }
 
 pub fn add_routes(edit router: http.Router<Text>) {
   router.write("POST /loans", add_loan)
@@ -232,10 +232,14 @@ pub fn fine_for(state: State, barcode: Text, loan: Loan, local: Zone) -> Fine? {
 
 // Two histories that have the same caps, loans, scans and downtime agree on every fine. The
 // scans may have arrived in any order, and the downtime may have been entered as different windows.
+// Their renewals only have to agree up to the scan, since its arrival refuses any later ones.
 pub proof fn fines_ignore_order_of_arrival(a: State, b: State, key: LoanKey, local: Zone) {
   require a.has_right_returns() and b.has_right_returns() and a.has_scans_of(b)
   require every loan: LoanKey { a.loans.row(loan)?.first_due == b.loans.row(loan)?.first_due }
-  require a.loans.row(key)?.renewals == b.loans.row(key)?.renewals
+  require if a.loans.row(key) is some(in_a) and b.loans.row(key) is some(in_b) {
+    every renewal: Renewal { in_a.counts(renewal) == in_b.counts(renewal) }
+  }
+
   require a.loans.row(key)?.terms == b.loans.row(key)?.terms
   require every moment: Moment { a.cap_at(key.0, moment) == b.cap_at(key.0, moment) }
   require every kiosk: Text, moment: Moment {
@@ -280,6 +284,7 @@ pub fn view(state: State, key: LoanKey, loan: Loan, local: Zone) -> LoanView {
   claim (result.item, result.lent_at) == key and result.patron == loan.patron
   claim result.returned == loan.returned and result.fine == fine_for(state, key.0, loan, local)
   claim if result.fine is some(fine) { state.is_within_cap(key.0, loan, fine.charged) }
+  claim result.due == loan.due()
   claim result.billed == state.billed.row(key)
 
   (item, lent_at) = key

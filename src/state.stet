@@ -61,9 +61,21 @@ pub data Loan {
 
 pub Loan is store.Row { first_due as "due" }
 
+// Whether a renewal is one of this loan's, and was made by the time of any scan of its return.
+pub spec fn Loan.counts(self, renewal: Renewal) -> Bool {
+  @renewals.has(renewal)
+    and (@returned is not some(stamp) or renewal.renewed_at <= stamp.scanned_at)
+}
+
 // A renewal doesn't count if the book was already back, with its scan still queued in a kiosk. It
 // would have been refused if that had arrived sooner, and a fine can't depend on when it does.
 pub fn Loan.due(self) -> time.Date {
+  claim result == @first_due
+    or any renewal in @renewals { @counts(renewal) and renewal.due == result }
+  claim @first_due <= result and every renewal in @renewals {
+    if @counts(renewal) { renewal.due <= result }
+  }
+
   var due = @first_due
   for renewal in @renewals {
     if @returned is some(stamp) and stamp.scanned_at < renewal.renewed_at { continue }
