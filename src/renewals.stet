@@ -93,7 +93,6 @@ pub proof fn renewing_never_raises_a_fine(
 
     fewer = rest.size - state.waived_days(stamp.kiosk, rest)
     more = days.size - state.waived_days(stamp.kiosk, days)
-    prove fewer <= more
     prove plain.terms.daily_fine * fewer <= plain.terms.daily_fine * more
   }
 }
