@@ -1,6 +1,7 @@
 // Runs the largest batch through the built server: 1,000 books that are a year overdue, at a kiosk
 // with 1,000 windows of downtime, each of which makes a hold ready. It then closes the books on
-// 20,000 such fines, or as many as FINES says. Behavior, races and failures are tested in src/.
+// 20,000 such fines, or as many as FINES says, and renews one loan 1,000 times. Behavior, races and
+// failures are tested in src/.
 import exec
 import json { Json }
 import settings
@@ -18,6 +19,7 @@ data Receipt is Json { outcome: Text }
 data Receipts is Json { results: List<Receipt> }
 data Hold is Json { status: Text }
 data Holds is Json { holds: List<Hold> }
+data Loan is Json { due: time.Date }
 type Money = Decimal(2)
 data Closing is Json { rows: Int, charged_change: Money, waived_change: Money }
 
@@ -119,6 +121,17 @@ fn close_books(staff: web.Client, closing_size: Int) -> Text {
   preview
 }
 
+fn renew_daily(staff: web.Client, item: Int) {
+  lend(staff, item, "emma")
+  var due = time.Date { year: 2024, month: 12, day: 31 }
+  for _ in 0..1_000 {
+    due = due.plus_days(1) else panic("that's a date")
+    if staff.post_json<Loan>("/items/{item}/renewals", json.encode(Loan { due })).due != due {
+      panic("a renewal didn't count")
+    }
+  }
+}
+
 fn main() {
   url = settings.url("URL") else panic("URL isn't set")
   var staff = web.Client { site: web.site(url) }
@@ -152,5 +165,6 @@ fn main() {
     panic("a fine was billed twice")
   }
 
+  renew_daily(staff, item: closing_size)
   if exec.stop(server, :term, 30s) is not :exited(0) { panic("the server didn't stop cleanly") }
 }
