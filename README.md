@@ -59,6 +59,9 @@ There's no need to wait for a kiosk that's offline. Closing locks nothing, and w
 
 Other changes wait while a closing is worked out. If that takes over ten seconds it may get 503, and if its rows take over 64 MiB it gets 413. Nothing is then saved. To split a large first closing, close through an earlier date first. Earlier releases won't open data that has a closing, so back it up before the first.
 
+## Renewing a loan
+Renew a loan before its book goes in the drop. To let someone off only some of their days, give a date that has passed. If the book was already in a kiosk that's offline, the renewal gets 200, but stops counting once that scan arrives, so the fine is the same as if the kiosk had been online. Earlier releases won't open data that this one has saved a loan in, so back it up before upgrading.
+
 ## Routes
 Bodies are JSON, and times are RFC 3339. Send a login's `token` or a kiosk's `key` as a bearer token. A write that repeats an `idempotency-key` header is done once. A list that's marked *paged* is newest first, takes `?limit=` and `?from=`, and returns `items` and `next`.
 
@@ -71,7 +74,7 @@ Bodies are JSON, and times are RFC 3339. Send a login's `token` or a kiosk's `ke
 | | `PUT`, `GET /items/:barcode` | `title`, `class` |
 | | `PUT`, `GET /patrons/:id` | `name`, `email` |
 | | `POST /loans` | `item`, `patron`, `due` (a date), and `lent_at` if it isn't now |
-| | `POST /items/:barcode/renewals` | `due`, the new due date of the copy's latest loan, which may have passed. It gets 409 for the first that applies of `not_out`, `on_hold` if anyone else has a hold on the title, and `not_later`. It won't count if a queued scan shows that the book was already back |
+| | `POST /items/:barcode/renewals` | `due`, the new due date of the copy's latest loan, which may have passed. It gets 409 for the first that applies of `not_out`, `on_hold` if anyone else has a hold on the title, and `not_later`. |
 | | `GET /items/:barcode/loans`, `GET /patrons/:id/loans` | Loans with their returns and present fines, paged. One that has a row in a closing shows `billed` too |
 | | `POST`, `GET /titles/:id/holds` | `patron`. The list is the queue, and shows each ready hold's `copy` and whether it was `mailed` |
 | | `DELETE /titles/:id/holds/:patron` | Cancels a hold. A loan of the title to the patron collects it, unless the loan began earlier |
@@ -98,9 +101,9 @@ A batch gets 400 for bad JSON, a bad or missing `sequence`, an unknown field or 
 Keep the kiosks' clocks right, and their keys safe. A kiosk is believed about when it made a scan, it can store any number of them, and a scan can't be voided.
 - **A slow clock,** or a backdated scan from a stolen key, lowers or erases a fine for good. If the time is from before the loan began, as after a reset to 1970, the scan is `recorded` but doesn't return that loan, which stays out. It may shorten the copy's previous loan instead.
 - **A fast clock** gets `in_future` until the scan's time is within five minutes of the server's. After that it's believed, so it can charge for days on which the book was already back. If the copy has been lent again by then, the scan returns the new loan.
-- **Either** can put a return under the wrong cap, in or out of downtime, on the wrong day's sheet, or in the wrong order for a queue.
+- **Either** can put a return under the wrong cap, on the wrong side of a renewal, in or out of downtime, on the wrong day's sheet, or in the wrong order for a queue.
 
-The server's clock says when a cap or a class changed, and when a hold was placed, and those times can't be corrected either.
+The server's clock says when a cap or a class changed, when a loan was renewed, and when a hold was placed, and those times can't be corrected either.
 
 ## How far it's checked
 The proofs take the libraries' word for what the store's tables, the time zone and the keys do. They're about the functions that the routes call, and stop before a request is parsed or a reply is written as JSON or CSV. "After any requests" covers every route and job, including any that's added later, starting from an empty store.
@@ -109,9 +112,15 @@ The proofs take the libraries' word for what the store's tables, the time zone a
 - After any requests, a loan's return is the first scan of its item between that loan and the next, by scan time, kiosk id and sequence number. No loan is recorded with a return that's still in the future.
 - The overdue days run from the end of the due date to that scan, and are divided at the library's midnights. The last is waived just if the scan's own kiosk was down as it began, and each of the others just if that kiosk was down throughout. None is waived twice. The fine is the daily fine for the rest, up to the cap, and is never negative. The cap is the loan's own or the one that its item's class had at the scan, whichever is lower. Choosing the zone, remembering it and passing it in are only tested.
 - After any requests, a change to a cap or to an item's class counts from when it was saved, and what applied before then stays as it was. Even if the server's clock is set back, it doesn't alter the cap for a return whose scan has arrived, and was in the past when it did.
-- So the same caps, loans, scans and downtime give the same fines, whenever and in whatever order the scans arrived. That's for the scans that were kept: if a kiosk reuses a number, the order decides which one is. And it's for the loans that were accepted: one that's recorded late can be refused until a queued scan arrives.
-- After any requests, a loan has the daily fine and the cap that its item's class had when the loan was recorded. Those, its patron and its due date never change.
+- So the same caps, loans, scans and downtime give the same fines, whenever and in whatever order the scans arrived. Renewals only matter up to the time of the scan. That's for the scans that were kept: if a kiosk reuses a number, the order decides which one is. And it's for the loans and renewals that were accepted: a loan that's recorded late can be refused until a queued scan arrives, and a scan from a fast clock refuses renewals as soon as it arrives.
+- After any requests, a loan has the daily fine and the cap that its item's class had when the loan was recorded. Those, its patron and its first due date never change.
 - That's the fine in a loan's view, and in a day's sheet, which has just the overdue loans that were returned between two times. Which loans are on a page, the two midnights of a sheet's day, and the order and the columns of its rows are only tested, as is that no row comes twice.
+
+**Proved of renewals:**
+- A renewal is accepted just if the copy's latest loan hasn't been returned, nobody else has a hold on its title, and the date is after the loan's present one. That's then its due date. Which refusal the others get is only tested, as is passing in the barcode and the date.
+- It adds a renewal to that loan and changes nothing else, in the loan or in any other of the library's rows. A refused one changes nothing.
+- After any requests, each renewal has the time that it was saved, and none has been altered or removed. A loan's due date, in its fine and its view, is the latest that it had been given by the time of its scan. The date on a sheet is only tested.
+- A loan is never charged more for having been renewed, whatever its scan, the caps and the downtime turn out to be. That's for loans that were due after the year 0 and scanned before the year 9999.
 
 **Proved of closings:**
 - The books can be closed or previewed through just the dates that are after the last closing's, and have ended. Which 409 the others get is only tested, as is passing in the date, the clock and the zone.
@@ -137,6 +146,6 @@ The proofs take the libraries' word for what the store's tables, the time zone a
 - A hold only becomes ready while its patron has a notice waiting. This covers routes that are added later, but can't tell which hold the notice is for.
 - Nobody borrows a copy while someone ahead of them is left waiting, unless the loan is recorded with its return. The rules above about what's out, which holds are ready and the sums in `billed` are also checked, for the rows that changed.
 
-**Only tested:** who may use each route, that a kiosk or a stranger learns nothing from any other reply, that a key is shown once, that a loan's cost doesn't grow with its copy's scans, and surviving crashes and a full disk. Mail has only been tried on fake relays, and not a provider's. Generated histories compare the replies' statuses, the fines, the queues, the mail, the sheets and the closings with a plain model. They have two titles, two classes, three time zones, batches with invalid scans, removed windows and restarts. Their clock runs, so copies are moved, terms are changed, holds are placed and the books are closed among the loans and scans.
+**Only tested:** who may use each route, that a kiosk or a stranger learns nothing from any other reply, that a key is shown once, that a loan's cost doesn't grow with its copy's scans, and surviving crashes and a full disk. Mail has only been tried on fake relays, and not a provider's. Generated histories compare the replies' statuses, the fines, the queues, the mail, the sheets and the closings with a plain model. They have two titles, two classes, three time zones, batches with invalid scans, removed windows and restarts. Their clock runs, so copies are moved, terms are changed, loans are renewed, holds are placed and the books are closed among the loans and scans.
 
-All of the data is held in memory. With 10,000 items, patrons, loans and holds, the server took 45 MB. A full batch took 0.15 s, and a sheet of 10,000 fines took 1.3 s. A first closing of 50,000 fines took 2.7 s, with each a year overdue at a kiosk that had 1,000 windows, and slow/closing.sh repeats that. Every closing works out all past fines again, so it takes longer as they and their kiosks' windows add up.
+All of the data is held in memory. With 10,000 items, patrons, loans and holds, the server took 45 MB. A full batch took 0.15 s, and a sheet of 10,000 fines took 1.3 s. A renewal took 1 ms, or 5 ms for a loan that already had 20,000. A first closing of 50,000 fines took 2.7 s, with each a year overdue at a kiosk that had 1,000 windows, and slow/closing.sh repeats that. Every closing works out all past fines again, so it takes longer as they and their kiosks' windows add up.
