@@ -106,40 +106,53 @@ Keep the kiosks' clocks right, and their keys safe. A kiosk is believed about wh
 The server's clock says when a cap or a class changed, when a loan was renewed, and when a hold was placed, and those times can't be corrected either.
 
 ## How far it's checked
-The proofs take the libraries' word for what the store's tables, the time zone and the keys do. They're about the functions that the routes call, and stop before a request is parsed or a reply is written as JSON or CSV. "After any requests" covers every route and job, including any that's added later, starting from an empty store.
+The proofs are about the functions that the routes call. These limits apply to all of them:
+- What goes in and comes out is only tested. That's reading a request, passing in its values, the clock and the time zone, and writing the reply as JSON or CSV. So is saving the terms and the downtime just as staff entered them.
+- What a rule says is accepted can still be refused by a limit on time, size or disk space, or by one of the checks that run on every change.
+- They take the libraries' word for what the store's tables, the time zone and the keys do.
+
+"After any requests" means that a rule is proved for every route and job, including any that's added later, starting from an empty store.
 
 **Proved of fines:**
 - After any requests, a loan's return is the first scan of its item between that loan and the next, by scan time, kiosk id and sequence number. No loan is recorded with a return that's still in the future.
-- The overdue days run from the end of the due date to that scan, and are divided at the library's midnights. The last is waived just if the scan's own kiosk was down as it began, and each of the others just if that kiosk was down throughout. None is waived twice. The fine is the daily fine for the rest, up to the cap, and is never negative. The cap is the loan's own or the one that its item's class had at the scan, whichever is lower. Choosing the zone, remembering it and passing it in are only tested.
-- After any requests, a change to a cap or to an item's class counts from when it was saved, and what applied before then stays as it was. Even if the server's clock is set back, it doesn't alter the cap for a return whose scan has arrived, and was in the past when it did.
-- So the same caps, loans, scans and downtime give the same fines, whenever and in whatever order the scans arrived. Renewals only matter up to the time of the scan. That's for the scans that were kept: if a kiosk reuses a number, the order decides which one is. And it's for the loans and renewals that were accepted: a loan that's recorded late can be refused until a queued scan arrives, and a scan from a fast clock refuses renewals as soon as it arrives.
+- The overdue days run from the end of the due date to that scan, and are divided at the library's midnights.
+- The last overdue day is waived just if the scan's own kiosk was down as it began. Each of the others is waived just if that kiosk was down all day. None is waived twice.
+- The fine is the daily fine for each day that isn't waived, up to the cap, and is never negative. The cap is the loan's own or the one that its item's class had at the scan, whichever is lower.
 - After any requests, a loan has the daily fine and the cap that its item's class had when the loan was recorded. Those, its patron and its first due date never change.
-- That's the fine in a loan's view, and in a day's sheet, which has just the overdue loans that were returned between two times. Which loans are on a page, the two midnights of a sheet's day, and the order and the columns of its rows are only tested, as is that no row comes twice.
+- After any requests, a change to a cap or to an item's class counts from when it was saved, and never from earlier. Even if the server's clock is set back, it leaves alone the returns that have arrived, apart from any whose scan was ahead of the server's clock.
+- The same caps, loans, scans and downtime give the same fines, whenever and in whatever order the scans arrived. Renewals only matter up to the time of the scan. But the order can affect what's accepted in the first place. If a kiosk reuses a number, the first scan to arrive is kept. A loan that's recorded late can be refused until a queued scan arrives. And a scan from a fast clock stops renewals as soon as it arrives.
+- A loan shows this fine, and so does a day's sheet, which has just the overdue loans that were returned in its period. It's only tested that the period is the right day, that the rows are in order with none twice, and that a page lists the right loans.
 
 **Proved of renewals:**
-- A renewal is accepted just if the copy's latest loan hasn't been returned, nobody else has a hold on its title, and the date is after the loan's present one. That's then its due date. Which refusal the others get is only tested, as is passing in the barcode and the date.
-- It adds a renewal to that loan and changes nothing else, in the loan or in any other of the library's rows. A refused one changes nothing.
-- After any requests, each renewal has the time that it was saved, and none has been altered or removed. A loan's due date, in its fine and its view, is the latest that it had been given by the time of its scan. The date on a sheet is only tested.
-- A loan is never charged more for having been renewed, whatever its scan, the caps and the downtime turn out to be. That's for loans that were due after the year 0 and scanned before the year 9999.
+- A renewal is accepted just if no return of the copy's latest loan has arrived, nobody else has a hold on its title, and the date is after the loan's present one. That's then its due date. Which refusal is given is only tested.
+- A renewal changes nothing else, in that loan or anywhere in the library's data. A refused one changes nothing at all.
+- After any requests, each renewal is kept unaltered, with the time that it was saved.
+- A loan shows, and is fined by, the latest due date that it had been given by the time of its scan. So a renewal stops counting if a scan from before it arrives. The due date on a sheet is only tested.
+- A loan is never charged more for having been renewed, whatever its scan, the caps and the downtime turn out to be, in any year from 1 to 9998.
 
-**Proved of closings:**
-- The books can be closed or previewed through just the dates that are after the last closing's, and have ended. Which 409 the others get is only tested, as is passing in the date, the clock and the zone.
-- After any requests, a loan has `billed` just if it has a row, and that's the sum of its rows' changes. Straight after a closing, it's exactly the `charged` and `waived` of each loan that the closing covers, and no other loan's has changed. Closing alters no loan, scan, window or cap.
-- A closing has one row for each covered loan whose amounts differ from what it's been billed, and no others. Each has the right `kind`, item, patron, scan, fine and changes, and they're in scan order. Its name, its due date and how its times are written are only tested.
-- A closing saves the rows that a preview would list, with their count and totals. After any requests, no closing or row has been changed or removed, and no closing has gained a row. Reading the rows back and writing them as CSV are only tested.
+**Proved of closings,** each of which covers the loans that were scanned by the end of its date, and those that have a row in an earlier closing:
+- The books can be closed or previewed through a date just if it has ended, and is after the last closing's. Which 409 is given is only tested.
+- After any requests, a loan has `billed` just if it has a row, and that's the sum of its rows' changes.
+- Straight after a closing, each loan that it covers has been billed exactly its `charged` and `waived`, and no other loan's bill has changed. Closing alters no loan, scan, window or cap.
+- A closing has one row for each covered loan whose amounts differ from what it's been billed, and no others. Each has the right `kind`, item, patron, scan, fine and changes, and they're in scan order. The patron's name, the due date and how the times are written are only tested.
+- A closing saves the rows that a preview would list at that moment, with their count and totals.
+- After any requests, no closing or row has been changed or removed, and no closing has gained a row. Reading the rows back for its sheet is only tested.
 
-**Proved of scans:**
-- Each scan that a batch calls `recorded` or `duplicate` is kept, under the kiosk whose key was sent. No scan is saved that wasn't in the batch, or under another kiosk. Matching a bearer token to its key is only tested.
-- A scan whose kiosk and sequence number have been seen changes nothing, even within one batch. Any other is kept, unless it's invalid or from the future. After any requests, no kept scan has been replaced or removed.
-- Taking an invalid scan out of a batch changes no other scan's outcome, nor which scans are kept. Deciding that a scan is invalid is only tested.
+**Proved of scans,** once they've been read. Reading each one's item and time, deciding that it's invalid, and matching a bearer token to its key are only tested:
+- Each scan that a batch calls `recorded` or `duplicate` is kept, under the kiosk whose key was sent. No scan is saved that wasn't in the batch, or under another kiosk.
+- A scan changes nothing if one with its kiosk and sequence number has been kept, even earlier in the same batch. Any other is kept, unless it's invalid or over five minutes in the future.
+- After any requests, no kept scan has been replaced or removed.
+- An invalid scan changes no other scan's outcome, nor which scans are kept.
 - A scan's outcome depends only on its batch, the clock and that kiosk's own scans, so it reveals nothing else about the library.
 
 **Proved of holds:**
-- After any requests, a copy is out just when its last loan hasn't been returned. No hold is ready while one ahead of it waits, there's a free copy for each ready hold, and nobody waits while a copy is spare. A hold never changes its patron, or goes back to waiting.
-- No route lends a copy unless that leaves one for everybody who's ahead of the borrower, or the loan is recorded with its return. If the borrower's hold is newer than the loan, the whole queue is ahead. Within that rule, a loan to a known patron that follows the item's last loan is accepted, unless its return would be in the future. The route's checks of the dates, which come first, are only tested.
-- Lending ends only the borrower's hold on that title, and only if it was placed by the time that the loan began. No route that records a loan ends its borrower's later hold. Canceling ends only the one that's named. Scans, new holds and changes to a copy end none.
+- After any requests, a copy is out just when its last loan hasn't been returned.
+- After any requests, no hold is ready while one ahead of it waits, there's a free copy for each ready hold, and nobody waits while a copy is spare. A hold never changes its patron, or goes back to waiting.
+- No route lends a copy unless that leaves one for everybody who's ahead of the borrower. If the borrower has no hold, or placed it after the loan began, the whole queue is ahead. The exception is a loan whose return has already arrived, which takes no copy.
+- A loan that meets that rule is accepted if its item and patron are known, it follows the item's last loan, and its return isn't in the future. Its dates are checked first, and that's only tested.
+- Lending ends only the borrower's hold on that title, and only if it was placed by the time that the loan began. Canceling ends only the one that's named. Scans, new holds and changes to a copy end none.
 - In a title's list of holds, the first gets the first free copy in scan order, the second gets the second, and so on, and just the ready ones have a copy. The order among copies that were never lent, and the copy in the reply to a new hold, are only tested.
-- When a scan, a loan, a new or moved copy, a new hold or a canceled one makes a hold ready, a notice for that hold and its patron is added in the same change. Its job only reports success once the relay has taken the mail, or the hold has ended. What the job holds, the mail's address and words, and its retries are only tested.
+- When a scan, a loan, a new or moved copy, a new hold or a canceled one makes a hold ready, a notice is queued for its patron in the same change. A notice only counts as done once the relay has taken its mail, or the hold that it names has ended. That the patron really gets mailed is only tested, since the proof doesn't cover which hold a notice names, the mail's address and words, the retries or `mailed`.
 
 **Checked on every change,** which is refused if it's false:
 - A new hold goes to the back of its queue. That rests on the store's ids rising, so the proofs about queues rely on this check.
