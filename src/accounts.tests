@@ -1,5 +1,5 @@
-import server/scenarios { anonymous }
-import ./scene { log_in, with_server }
+import server/scenarios { Reply, TestClient, anonymous, start }
+import ./scene { add_kiosk, log_in, post_scans, scan, with_server }
 
 const new_clerk = `{"name":"kim","password":"kim password"}`
 
@@ -27,5 +27,35 @@ test "a clerk replaces the password that the admin gave them" with scenarios {
     expect log_in("kim").post("/password", change).status() == 200
     expect anonymous().post("/login", new_clerk).status() == 401
     expect anonymous().post("/login", `{"name":"kim","password":"only kim knows"}`).status() == 200
+  })
+}
+
+fn restart_as(name: Str) {
+  start(["ADMIN_NAME={name}", "ADMIN_PASSWORD={name} password"])
+}
+
+fn try_login(name: Str) -> Reply {
+  anonymous().post("/login", "name={name}&password={name}+password", :form)
+}
+
+fn id_of(name: Str) -> Text { try_login(name).text_at("id") }
+fn remove(by: TestClient, id: Str) -> Int { by.delete("/staff/{id}").status() }
+
+test "the admin whom ADMIN_NAME names shuts out the old one for good, and kiosks carry on"
+    with scenarios {
+  with_server(() => {
+    first = log_in("admin")
+    north = add_kiosk(first, "north")
+    restart_as("second")
+    second = log_in("second")
+    for by in [first, second] { expect remove(by, id_of("second")) == 403 }
+
+    expect remove(second, id_of("admin")) == 204
+    expect first.get("/staff").status() == 401 and try_login("admin").status() == 401
+    expect post_scans(north, [scan(1, "d1", "12T09:00")]).status() == 200
+
+    restart_as("admin")
+    expect first.get("/staff").status() == 401 and try_login("admin").status() == 401
+    expect try_login("second").status() == 200
   })
 }
