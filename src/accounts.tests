@@ -1,3 +1,4 @@
+import random
 import server/scenarios { Reply, TestClient, anonymous, start }
 import ./scene { add_kiosk, log_in, post_scans, scan, with_server }
 
@@ -57,5 +58,76 @@ test "the admin whom ADMIN_NAME names shuts out the old one for good, and kiosks
     restart_as("admin")
     expect first.get("/staff").status() == 401 and try_login("admin").status() == 401
     expect try_login("second").status() == 200
+  })
+}
+
+// Anyone but Kim, who's a clerk, becomes an admin at the first start that names them.
+type Person = admin | second | third | kim
+
+// ADMIN_NAME may be in capitals, or not set at all.
+type Named = exactly(Person) | in_capitals(Person) | nobody
+type Starts = List<Named> where it.size <= 4
+
+// `client` has the first session that they ever had.
+data Account { id: Text, client: TestClient, is_removed: Bool = false }
+
+fn first_login(person: Person) -> Account {
+  Account { id: id_of(person.name), client: log_in(person.name) }
+}
+
+fn restart_with(named: Named) -> Person? {
+  (person, name): (Person?, Text) = match named {
+    :exactly(person) => (person, person.name)
+    :in_capitals(person) => (person, person.name.upper_ascii())
+    :nobody => (none, "")
+  }
+
+  start(["ADMIN_NAME={name}", "ADMIN_PASSWORD={person?.name else "no"} password"])
+  person
+}
+
+test "after any restarts, only the named admin removes other admins, and nobody comes back" (
+  starts: Starts,
+  seed: u64,
+) with scenarios {
+  set_time_limit(120s)
+  with_server(() => {
+    var accounts = Map<Person, Account>(), rng = random.new(seed)
+    accounts[:admin] = first_login(:admin)
+    expect log_in("admin").post("/staff", new_clerk).status() == 201
+    accounts[:kim] = first_login(:kim)
+
+    for setting in starts {
+      named = restart_with(setting)
+      if named is some(new) and new is not :kim and not accounts.has(new) {
+        accounts[new] = first_login(new)
+      }
+
+      // Kim stays, since ADMIN_NAME would otherwise be free to make a new admin of that name.
+      var pairs = accounts.keys().flat_map(by => accounts.keys().map(target => (by, target)))
+      rng.shuffle(edit pairs)
+      for (by, target) in pairs.filter(pair => pair.1 is not :kim and rng.below(2) == 0) {
+        (caller, account) = (copy accounts[by], copy accounts[target])
+        expected = if caller.is_removed {
+          401
+        } else if by is :kim {
+          403
+        } else if account.is_removed {
+          404
+        } else if named == by and by != target {
+          204
+        } else {
+          403
+        }
+
+        expect remove(caller.client, account.id) == expected
+        if expected == 204 { accounts[target].is_removed = true }
+      }
+
+      for person, account in accounts {
+        statuses = [account.client.get("/kiosks").status(), try_login(person.name).status()]
+        expect statuses.all(it => it == if account.is_removed { 401 } else { 200 })
+      }
+    }
   })
 }
