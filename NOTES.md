@@ -17,6 +17,7 @@
 11. A closing's sheet and totals never change, whatever happens later to scans, downtime, caps, patrons' names or the time zone.
 12. Renewing never raises my fine.
 13. Renewing never changes a loan's patron, start or terms, any other loan, or anyone's hold.
+14. A removed admin can't get back in.
 
 ## Other rules
 - A book is on time through the midnight that ends its due date. Each calendar day that's begun after that is overdue, whether or not the library is open. A date that the library's clocks skipped isn't a day.
@@ -45,4 +46,5 @@
 - A loan only collects a hold that was placed at or before its start. If the borrower's hold is later, it stays, and they count as behind the whole queue, that hold included.
 - A copy can't be moved to another title while a ready hold needs it, even if it's lost. Nothing in the catalog can be deleted, so to withdraw a copy, move it to a title that's kept for that.
 - A notice is tried until it's sent or its hold ends. One that the relay refuses is tried again at each midnight UTC, and whenever the patron is saved. After a crash, a mail can arrive twice.
+- `ADMIN_NAME` is matched without regard to case, as a login's name is. If it's unset, or names a clerk or a removed admin, nobody can remove an admin.
 - An id or an item's barcode is 1 to 64 letters, digits, hyphens or underscores, and case matters. A daily fine or a cap is 0 to 1,000,000, with at most two decimal places.

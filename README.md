@@ -9,7 +9,7 @@ Build it with `stet build`, and then start it:
 
 | Setting | |
 |-|-|
-| `ADMIN_NAME`, `ADMIN_PASSWORD` | The first account, which adds the rest of the staff and the kiosks |
+| `ADMIN_NAME`, `ADMIN_PASSWORD` | An admin, who adds the rest of the staff and the kiosks, and is the only one who can remove other admins. The account is made at the first start with that name, and the password is ignored after that |
 | `TIME_ZONE` | The library's, such as `America/Chicago`. Without it, the server keeps the zone that it last ran in, or else uses UTC. Past fines go by it too, so a change is logged. Earlier releases didn't save it, so set it for the first start after upgrading. Back up the data first, since they won't open it again |
 | `SMTP` | A mail relay with TLS, as `HOST:PORT`, or `log` to print mail while you try it out |
 | `SMTP_LOGIN` | `user:password@HOST`, if the relay needs it |
@@ -62,6 +62,18 @@ Other changes wait while a closing is worked out. If that takes over ten seconds
 ## Renewing a loan
 Renew a loan before its book goes in the drop. To let someone off only some of their days, give a date that has passed. If the book was already in a kiosk that's offline, the renewal gets 200, but stops counting once that scan arrives, so the fine is the same as if the kiosk had been online. Earlier releases won't open data that this one has saved a loan in, so back it up before upgrading.
 
+## Shutting out an admin
+When an admin leaves, or their password leaks:
+1. Restart with a new `ADMIN_PASSWORD`, and an `ADMIN_NAME` that no clerk has and no admin has ever had.
+2. Log in with those. `GET /staff` should list you with a `role` of 1. If it doesn't, the name was taken, so start again with another.
+3. Send `DELETE /staff/:id` with the old admin's `id` from that list. Their sessions and password stop working at once, and going back to the old settings doesn't restore them. Until then they can still do everything but remove you.
+
+Removing them doesn't undo what they did, so check afterward:
+- **That the old password gets 401** from `POST /login`.
+- **The staff.** They may have added a clerk, or still know the password that they gave one. Remove each account in `GET /staff` that you can't vouch for, and have the rest change their passwords.
+- **The kiosks' keys.** These keep working, and whoever issued one may have kept it. `GET /kiosks` shows each key's `creator` and `created_at`. Look for a kiosk that you don't know, and a key that's missing or newer than it should be. Revoke or replace each key that they could have.
+- **The data.** They could change whatever a clerk can, such as caps, downtime and patrons' addresses, and could post scans with a key. The log's `audit:` lines show each write's route and caller.
+
 ## Routes
 Bodies are JSON, and times are RFC 3339. Send a login's `token` or a kiosk's `key` as a bearer token. A write that repeats an `idempotency-key` header is done once. A list that's marked *paged* is newest first, takes `?limit=` and `?from=`, and returns `items` and `next`.
 
@@ -86,7 +98,8 @@ Bodies are JSON, and times are RFC 3339. Send a login's `token` or a kiosk's `ke
 | | `GET /closings/:date` | A CSV of the closing through that date, which never changes |
 | | `GET /closings/:date/preview` | The CSV that closing through that date would give now, or the same 409 |
 | | `POST /password`, `POST /logout` | `old_password`, `password` |
-| The admin | `POST`, `GET /staff`, `DELETE /staff/:id` | `name`, `password` |
+| An admin | `POST`, `GET /staff` | `name`, `password` |
+| | `DELETE /staff/:id` | Removes a clerk, or another admin if `ADMIN_NAME` names the caller. Any other attempt on an admin gets 403 |
 | | `PUT /kiosks/:id` | `name` |
 | | `POST`, `DELETE /kiosks/:id/key` | `password`. A new key is shown once, and ends the old one |
 
@@ -159,6 +172,6 @@ The proofs are about the functions that the routes call. These limits apply to a
 - A hold only becomes ready while its patron has a notice waiting. This covers routes that are added later, but can't tell which hold the notice is for.
 - Nobody borrows a copy while someone ahead of them is left waiting, unless the loan is recorded with its return. The rules above about what's out, which holds are ready and the sums in `billed` are also checked, for the rows that changed.
 
-**Only tested:** who may use each route, that a kiosk or a stranger learns nothing from any other reply, that a key is shown once, that a loan's cost doesn't grow with its copy's scans, and surviving crashes and a full disk. Mail has only been tried on fake relays, and not a provider's. Generated histories compare the replies' statuses, the fines, the queues, the mail, the sheets and the closings with a plain model. They have two titles, two classes, three time zones, batches with invalid scans, removed windows and restarts. Their clock runs, so copies are moved, terms are changed, loans are renewed, holds are placed and the books are closed among the loans and scans.
+**Only tested:** who may use each route, who may remove an admin and that they then stay out, that a kiosk or a stranger learns nothing from any other reply, that a key is shown once, that a loan's cost doesn't grow with its copy's scans, and surviving crashes and a full disk. Mail has only been tried on fake relays, and not a provider's. Generated histories compare the replies' statuses, the fines, the queues, the mail, the sheets and the closings with a plain model. They have two titles, two classes, three time zones, batches with invalid scans, removed windows and restarts. Their clock runs, so copies are moved, terms are changed, loans are renewed, holds are placed and the books are closed among the loans and scans.
 
 All of the data is held in memory. With 10,000 items, patrons, loans and holds, the server took 45 MB. A full batch took 0.15 s, and a sheet of 10,000 fines took 1.3 s. A renewal took 1 ms, or 5 ms for a loan that already had 20,000. A first closing of 50,000 fines took 2.7 s, with each a year overdue at a kiosk that had 1,000 windows, and slow/closing.sh repeats that. Every closing works out all past fines again, so it takes longer as they and their kiosks' windows add up.

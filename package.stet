@@ -8,5 +8,6 @@ limits src/main.stet
   may edit ($DATA or data) including $MORE_DATA
   may connect to $SMTP
   nobody may use saved_state.Tx.skip_proof
+  only src/accounts may use members.allowed_by_app
   // A notice only leaves its queue by being tried.
   nobody may use jobs.Queue.remove_for, jobs.Queue.cancel

@@ -1,6 +1,7 @@
 // Staff accounts. Nobody can sign up, so whoever has a session works at the library.
 import error
 import json { Json }
+import settings
 import server/account
 import server/http { Anyone, NoLimit, Request, Response, SignedIn, Staff }
 import server/members
@@ -13,10 +14,20 @@ pub type Clerk = SignedIn<Text>
 // The role of those who also manage accounts and kiosks.
 pub const admin_role = 1
 
+// What ADMIN_NAME is at this start. Whoever sets that controls the server, so only the admin whom
+// it names can remove the others.
+pub type HeadAdmin { name: Text? }
+
+pub fn HeadAdmin.from_settings() -> HeadAdmin {
+  HeadAdmin { name: settings.text("ADMIN_NAME").map(name => "{name}") }
+}
+
+fn HeadAdmin.id(self, accounts: members.Members) -> Text? { accounts.by_name(try @name)?.id }
+
 pub fn add_routes(edit router: http.Router<Text>) {
   router.write("POST /logout", end_session)
   router.read("GET /staff", list_staff)
-  router.write("DELETE /staff/:id", remove_clerk)
+  router.write("DELETE /staff/:id", remove_staff)
 
   // These hash a password, so they get a longer time limit.
   router.with(members.slow, group => {
@@ -56,10 +67,17 @@ data StaffList is Json { staff: List<members.Member> }
 
 fn list_staff(_: Staff<Text>) -> StaffList { StaffList { staff: database.members().list().items } }
 
-fn remove_clerk(admin: Staff<Text>, request: Request, id: Str) -> Response {
+fn remove_staff(admin: Staff<Text>, request: Request, id: Str) -> Response {
+  head = settings.Given<HeadAdmin>.get()
   database.write(request, admin, (_, tx) => {
     _ = error.found(tx.members.get(id))
-    members.remove_account(edit tx, id, members.as_staff(admin), database)
+    permission = if head.id(tx.members) == tx.user_id and id != tx.user_id {
+      members.allowed_by_app()
+    } else {
+      members.as_staff(admin)  // This only covers clerks.
+    }
+
+    members.remove_account(edit tx, id, permission, database)
     http.empty(204)
   })
 }

@@ -1,4 +1,5 @@
 import random
+import tasks
 import server/scenarios { Reply, TestClient, anonymous, start }
 import ./scene { add_kiosk, log_in, post_scans, scan, with_server }
 
@@ -58,6 +59,30 @@ test "the admin whom ADMIN_NAME names shuts out the old one for good, and kiosks
     restart_as("admin")
     expect first.get("/staff").status() == 401 and try_login("admin").status() == 401
     expect try_login("second").status() == 200
+  })
+}
+
+test "an admin who logs in or changes their password while they're being removed stays out"
+    with scenarios {
+  with_server(() => {
+    (first, id) = (log_in("admin"), id_of("admin"))
+    restart_as("second")
+    second = log_in("second")
+    change = `{"old_password":"admin password","password":"only the thief knows"}`
+    replies = simulate(only: [], () => tasks.map_index(3, i => match i {
+      0 => try_login("admin")
+      1 => first.post("/password", change)
+      else => second.delete("/staff/{id}")
+    }))
+
+    expect replies[2].status() == 204 and second.get("/staff").int_at("staff.size") == 1
+    for reply in replies[..2].filter(it => it.status() == 200) {
+      expect anonymous().with_login(reply).get("/staff").status() == 401
+    }
+
+    for password in ["admin+password", "only+the+thief+knows"] {
+      expect anonymous().post("/login", "name=admin&password={password}", :form).status() == 401
+    }
   })
 }
 

@@ -50,6 +50,7 @@ fn main() {
   host = settings.host("HOST") else "127.0.0.1"
   port = settings.port("PORT") else 8080
   named_zone = time_zone.from_settings()
+  head_admin = accounts.HeadAdmin.from_settings()
   http_config = http.Config {
     max_body: 65_536,
     logged_params: ["id"],
@@ -61,7 +62,8 @@ fn main() {
   _ = notices.Mailer.from_settings()
   with saved_state.Store = database.open() {
     members.add_admin_from_env("ADMIN_NAME", "ADMIN_PASSWORD", database)
-    with settings.Given = settings.give(time_zone.settle(named_zone)) {
+    with settings.Given = settings.give(time_zone.settle(named_zone)),
+        settings.Given = settings.give(head_admin) {
       cores.each(config.core_count(port), _ => {
         mailer = notices.Mailer.from_settings()
         http.serve(
