@@ -1,9 +1,11 @@
 import json
 import tasks
-import server/scenarios { Reply, TestClient, anonymous, checkpoint, power_loss, start, wait }
+import server/scenarios {
+  Checkpoint, Reply, TestClient, anonymous, checkpoint, power_loss, start, wait,
+}
 import ./scene {
-  add_kiosk, charged, february, lend, lend_in_november, post_scans, scan, scan_at, stock_library,
-  with_server,
+  add_kiosk, charged, february, lend, lend_in_november, post_scans, scan, scan_at, set_cap,
+  set_clock, stock_library, with_server,
 }
 
 fn outcomes(reply: Reply) -> List<Text> {
@@ -212,5 +214,38 @@ test "whatever fails, an acknowledged scan is kept, and one that's sent again co
     if not answered.is_empty() { expect retried == ["duplicate", "duplicate"] }
     expect staff.get("/kiosks/north/scans").int_at("items.size") == 2
     expect return_of(staff, "d1") == (february("12T09:00"), "north")
+  })
+}
+
+// What the log has said of unknown barcodes, from the kiosk's id on.
+fn warnings(since: Checkpoint) -> List<Text> {
+  since.log_lines()
+    .filter(line => line.contains("unknown barcode"))
+    .map(line => (line.cut_text("kiosk ").1 else line).replace(`"`, ""))
+}
+
+test "a misread scan is refused or logged, and can be sent again" with scenarios {
+  with_server(() => {
+    set_clock("2027-02-20T12:00:00Z")
+    staff = stock_library()
+    set_cap(staff, "10")
+    expect staff.put("/items/0031001", `{"title":"dune","class":"book"}`).status() == 200
+    expect lend(staff, "0031001", "ann").status() == 201
+    (north, since, now) = (add_kiosk(staff, "north"), checkpoint(), "2027-02-20T12:00:00Z")
+    batch = [
+      scan_at(1, "0031001\r", now),
+      scan_at(2, "0031001 ", now),
+      scan_at(3, "", now),
+      scan_at(4, "0031001", "1970-01-01T00:05:00Z"),
+      scan_at(5, "31001", now),
+    ]
+    expect outcomes(post_scans(north, batch))
+      == ["invalid", "invalid", "invalid", "invalid", "recorded"]
+    expect staff.get("/items/0031001/loans").text_at("items.0.status") == "out"
+
+    expect outcomes(post_scans(north, batch[4..])) == ["duplicate"]
+    expect outcomes(post_scans(north, [scan_at(1, "0031001", now)])) == ["recorded"]
+    expect charged(staff, "0031001") == "2.50"
+    expect warnings(since) == ["north had 1 scan of an unknown barcode, starting with number 5"]
   })
 }
