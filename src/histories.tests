@@ -6,7 +6,7 @@ import ./model {
   Barcode, Class, Copy, Day, day_of, Fine, Kiosk, Loan, Model, NewLoan, Outage, Patron, Scan,
   Sequence, Terms, Tick, Title,
 }
-import ./scene { add_kiosk, log_in, set_clock, stock_library, with_server }
+import ./scene { add_kiosk, log_in, set_clock, stock_library, unknown_barcode_lines, with_server }
 
 // The model's days are October 20 to 29, 2026. Berlin's clocks go back early on the 25th.
 table Place | zone: Str          | summer: Str | winter: Str {
@@ -28,7 +28,21 @@ fn money(cents: Int) -> Text {
 
 // What a faulty kiosk may send in place of a scan's item or its time.
 type Field = item | scanned_at
-type Junk = missing | null | number | nested | too_long | half_a_character
+
+type Junk =
+  | missing
+  | null
+  | number
+  | nested
+  | empty
+  | too_long
+  | half_a_character
+  | stray(Stray)
+  | before_2000(Age)
+
+// What a scanner may add to a barcode, and how long before the year 2000 a wrong clock may be.
+type Stray = Char where it is not 'a'..='z' | 'A'..='Z' | '0'..='9' | '-' | '_'
+type Age = Int where 1 <= it <= 1_000_000_000_000_000  // in microseconds
 
 data Reading { at: Tick, sequence: Sequence, item: Barcode, flaw: (Field, Junk)? = none }
 type Batch = List<Reading> where it.size <= 8
@@ -39,8 +53,11 @@ fn Junk.json(self) -> Text? {
     :null => "null"
     :number => "1792540800"
     :nested => "[".repeat(200) + "]".repeat(200)
-    :too_long => json.quote("é".repeat(128) + "x")
+    :empty => `""`
+    :too_long => json.quote("x".repeat(65))
     :half_a_character => `"\ud800"`
+    :stray(extra) => json.quote("d1{extra}")
+    :before_2000(age) => json.quote("{Moment.from_seconds(946_684_800) - 1us * age}")
   }
 }
 
@@ -108,14 +125,23 @@ fn Library.reach(edit self, tick: Tick) {
 
 fn Library.post(edit self, kiosk: Kiosk, batch: Batch) {
   for it in batch { @reach(it.at) }
+  since = checkpoint()
   reply = scene.post_scans(@kiosks[Int(kiosk)], batch.map(it => it.json(@place)))
   expect reply.int_at("results.size") == batch.size
+  var unknown = List<Sequence>()
   for i, it in batch {
     // The model never hears of an invalid scan.
     scan = Scan { at: it.at, kiosk, sequence: it.sequence, item: it.item }
     outcome = if it.flaw is none { @model.receive(scan) } else { "invalid" }
     expect reply.text_at("results.{i}.outcome") == outcome
+    if outcome == "recorded" and not @model.copies.has(it.item) { unknown.push(it.sequence) }
   }
+
+  // Whenever a kiosk is told to drop a new scan that's of no copy, someone hears of it.
+  expect unknown_barcode_lines(since) == unknown.first_items(1).map(first => {
+    "{kiosk.name} had {unknown.size.with_noun("scan", "scans")} of an unknown barcode, "
+      + "starting with number {first}"
+  })
 }
 
 fn Library.close(edit self, through: Day) {
@@ -343,7 +369,18 @@ fn likely_step(edit rng: random.Rng, now: Tick) -> Step {
       }
 
       if rng.below(3) == 0 {
-        flaw = (pick(edit rng, Field.all), pick(edit rng, Junk.all))
+        junk: List<Junk> = [
+          :missing,
+          :null,
+          :number,
+          :nested,
+          :empty,
+          :too_long,
+          :half_a_character,
+          :stray('\r'),
+          :before_2000(1),
+        ]
+        flaw = (pick(edit rng, Field.all), pick(edit rng, junk))
         batch.insert(rng.below(batch.size + 1), Reading { ..pick(edit rng, batch), flaw })
       }
 

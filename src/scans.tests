@@ -1,11 +1,11 @@
 import json
 import tasks
 import server/scenarios {
-  Checkpoint, Reply, TestClient, anonymous, checkpoint, power_loss, start, wait,
+  Reply, TestClient, anonymous, checkpoint, power_loss, start, wait,
 }
 import ./scene {
   add_kiosk, charged, february, lend, lend_in_november, post_scans, scan, scan_at, set_cap,
-  set_clock, stock_library, with_server,
+  set_clock, stock_library, unknown_barcode_lines, with_server,
 }
 
 fn outcomes(reply: Reply) -> List<Text> {
@@ -217,13 +217,6 @@ test "whatever fails, an acknowledged scan is kept, and one that's sent again co
   })
 }
 
-// What the log has said of unknown barcodes, from the kiosk's id on.
-fn warnings(since: Checkpoint) -> List<Text> {
-  since.log_lines()
-    .filter(line => line.contains("unknown barcode"))
-    .map(line => (line.cut_text("kiosk ").1 else line).replace(`"`, ""))
-}
-
 test "a misread scan is refused or logged, and can be sent again" with scenarios {
   with_server(() => {
     set_clock("2027-02-20T12:00:00Z")
@@ -246,6 +239,6 @@ test "a misread scan is refused or logged, and can be sent again" with scenarios
     expect outcomes(post_scans(north, batch[4..])) == ["duplicate"]
     expect outcomes(post_scans(north, [scan_at(1, "0031001", now)])) == ["recorded"]
     expect charged(staff, "0031001") == "2.50"
-    expect warnings(since) == ["north had 1 scan of an unknown barcode, starting with number 5"]
+    expect unknown_barcode_lines(since) == ["north had 1 scan of an unknown barcode, starting with number 5"]
   })
 }

@@ -2,7 +2,7 @@
 import json
 import time
 import server/scenarios {
-  Reply, TestClient, anonymous, as_user, checkpoint, mail_relay_address, move_clock,
+  Checkpoint, Reply, TestClient, anonymous, as_user, checkpoint, mail_relay_address, move_clock,
 }
 import ./main
 
@@ -99,6 +99,13 @@ pub fn scan(sequence: Int, item: Str, at: Str) -> Text { scan_at(sequence, item,
 
 pub fn post_scans(kiosk: TestClient, batch: [Text]) -> Reply {
   kiosk.post("/scans", `{"scans":[` + batch.join(",") + "]}")
+}
+
+// What the log has said of unknown barcodes, from the kiosk's id on.
+pub fn unknown_barcode_lines(since: Checkpoint) -> List<Text> {
+  since.log_lines()
+    .filter(line => line.contains("unknown barcode"))
+    .map(line => (line.cut_text("kiosk ").1 else line).replace(`"`, ""))
 }
 
 // Records that a kiosk was out of service between two times in February.
