@@ -37,6 +37,8 @@
 - A loan that's recorded late goes by the scans that have arrived, so it may be refused until a queued one comes. It gets `overlaps` if the last borrower's scan is missing and its own isn't, and the last borrower is charged meanwhile. If its own scan is missing, it counts as out, and can get `on_hold`.
 - If a kiosk reuses a sequence number for a different scan, the first to arrive stands.
 - Kiosks' clocks are trusted. There's no quota on scans, and no way to void one. A scan that returns no loan, such as one of an unknown barcode, is kept, and counts if its loan is recorded later.
+- The first unknown barcode that the log names is the first in its batch, which needn't have the lowest number.
+- A scan that an earlier release kept stays as it is, even if it would now be `invalid`. If it's sent again, it gets `invalid` and not `duplicate`.
 - Kiosk ids are compared as text, so `k10` comes before `k2`. A kiosk's sequence numbers have to carry on when it gets a new key.
 - A hold is on a title, and a patron has at most one on each. It never expires.
 - A hold is ready at once if there's a spare copy. Copies that were never lent go to the queue first, by barcode.

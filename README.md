@@ -104,15 +104,17 @@ Bodies are JSON, and times are RFC 3339. Send a login's `token` or a kiosk's `ke
 | | `POST`, `DELETE /kiosks/:id/key` | `password`. A new key is shown once, and ends the old one |
 
 The reply to a batch gives each scan's `outcome`. A kiosk can drop those that are `recorded` or `duplicate`. The others are logged, aren't kept and use up no number, and someone needs to look at the kiosk:
-- `invalid` has an `item` that isn't a text of at most 256 bytes, or a `scanned_at` that isn't a time, or lacks either. That's so whatever its number is.
+- `invalid` has an `item` that isn't 1 to 64 letters, digits, hyphens or underscores, or a `scanned_at` that isn't a time from 2000-01-01T00:00:00Z on, or lacks either. That's so whatever its number is.
 - `conflict` reuses the number of a different scan.
 - `in_future` is over five minutes ahead of the server's clock.
+
+A well-formed barcode that isn't in the catalog is `recorded` like any other, so watch the log for `unknown barcode`. A batch that records any logs one line, with the kiosk, how many there were and the first one's number. Look them up in `GET /kiosks/:id/scans`, since a misread leaves its loan out.
 
 A batch gets 400 for bad JSON, a bad or missing `sequence`, an unknown field or too many scans, and 413 if it's over 1 MiB. None of it is kept.
 
 ## If a clock is wrong
 Keep the kiosks' clocks right, and their keys safe. A kiosk is believed about when it made a scan, it can store any number of them, and a scan can't be voided.
-- **A slow clock,** or a backdated scan from a stolen key, lowers or erases a fine for good. If the time is from before the loan began, as after a reset to 1970, the scan is `recorded` but doesn't return that loan, which stays out. It may shorten the copy's previous loan instead.
+- **A slow clock,** or a backdated scan from a stolen key, lowers or erases a fine for good. If the time is from before the loan began, the scan is `recorded` but doesn't return that loan, which stays out. It may shorten the copy's previous loan instead. Only a time before 2000, as after a reset to 1970, is `invalid`.
 - **A fast clock** gets `in_future` until the scan's time is within five minutes of the server's. After that it's believed, so it can charge for days on which the book was already back. If the copy has been lent again by then, the scan returns the new loan.
 - **Either** can put a return under the wrong cap, on the wrong side of a renewal, in or out of downtime, on the wrong day's sheet, or in the wrong order for a queue.
 
@@ -151,7 +153,7 @@ The proofs are about the functions that the routes call. These limits apply to a
 - A closing saves the rows that a preview would list at that moment, with their count and totals.
 - After any requests, no closing or row has been changed or removed, and no closing has gained a row. Reading the rows back for its sheet is only tested.
 
-**Proved of scans,** once they've been read. Reading each one's item and time, deciding that it's invalid, and matching a bearer token to its key are only tested:
+**Proved of scans,** once they've been read. Reading each one's item and time, deciding that it's invalid, logging unknown barcodes, and matching a bearer token to its key are only tested:
 - Each scan that a batch calls `recorded` or `duplicate` is kept, under the kiosk whose key was sent. No scan is saved that wasn't in the batch, or under another kiosk.
 - A scan changes nothing if one with its kiosk and sequence number has been kept, even earlier in the same batch. Any other is kept, unless it's invalid or over five minutes in the future.
 - After any requests, no kept scan has been replaced or removed.

@@ -26,7 +26,7 @@ pub fn add_routes(edit router: http.Router<Text>) {
 const clock_allowance = 5m
 
 // A `conflict` is a different scan under a sequence number that's already been seen. An
-// `invalid` one has an item or a time that's missing or can't be read.
+// `invalid` one has an item or a time that's missing, or that no loan could have.
 type Outcome = recorded | duplicate | conflict | in_future | invalid
 
 fn record_scan(edit state: State, edit tx: Tx, key: ScanKey, scan: Scan) -> Outcome {
@@ -84,13 +84,16 @@ data RawScan is Json { sequence: Sequence, item: RawJson?, scanned_at: RawJson? 
 type RawScans = List<RawScan> where it.size <= 1_000, "must have at most 1,000 scans"
 data Batch is Json { scans: RawScans }
 
-type ItemText = Text where it.size <= 256
+// No loan is older than 2000-01-01T00:00:00Z, so an earlier scan is from a clock that's been reset.
+const earliest_scan = Moment.from_seconds(946_684_800)
 
-// An item, and when it was scanned.
+type ScanTime = Moment where it >= earliest_scan
+
+// An item, and when it was scanned. An earlier release may have kept any text and any time.
 type Reading = (Text, Moment)
 
 // `reading` is none if the scan is invalid.
-data SentScan { sequence: Sequence, reading: Reading? }
+data SentScan { sequence: Sequence, reading: (Code, ScanTime)? }
 
 // This is as strict as a request's body. `try_decode` would take a number for a time.
 fn read_field<T: Json + Owned>(field: RawJson?) -> T? {
@@ -98,8 +101,8 @@ fn read_field<T: Json + Owned>(field: RawJson?) -> T? {
   json.decode_strict<T>(raw.text()) catch _ { return none }
 }
 
-fn RawScan.reading(self) -> Reading? {
-  (try read_field<ItemText>(@item), try read_field<Moment>(@scanned_at))
+fn RawScan.reading(self) -> (Code, ScanTime)? {
+  (try read_field<Code>(@item), try read_field<ScanTime>(@scanned_at))
 }
 
 fn Batch.sent(self) -> List<SentScan> {
@@ -247,7 +250,29 @@ fn record_batch(
     tx.log_after_commit("refused {refused} scans: check the clock and the counter of kiosk {kiosk}")
   }
 
+  log_unknown_barcodes(state, edit tx, kiosk, scans, results)
   results
+}
+
+// These may be misreads, but only the log says so, since a kiosk mustn't learn what's catalogued.
+fn log_unknown_barcodes(
+  state: State,
+  edit tx: Tx,
+  kiosk: Str,
+  scans: [SentScan],
+  results: [Receipt],
+) {
+  var unknown = List<Sequence>()
+  for i, sent in scans {
+    (item, _) = sent.reading else continue
+    if results[i].outcome is :recorded and not state.items.has(item) { unknown.push(sent.sequence) }
+  }
+
+  first = unknown.first() else return
+  noun: Literal = if unknown.size == 1 { "scan" } else { "scans" }
+  tx.log_after_commit(
+    "kiosk {kiosk} had {unknown.size} {noun} of an unknown barcode, starting with number {first}"
+  )
 }
 
 fn post_batch(caller: SignedIn<Text>, request: Request, batch: Batch) -> Response {

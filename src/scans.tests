@@ -1,8 +1,6 @@
 import json
 import tasks
-import server/scenarios {
-  Reply, TestClient, anonymous, checkpoint, power_loss, start, wait,
-}
+import server/scenarios { Reply, TestClient, anonymous, checkpoint, power_loss, start, wait }
 import ./scene {
   add_kiosk, charged, february, lend, lend_in_november, post_scans, scan, scan_at, set_cap,
   set_clock, stock_library, unknown_barcode_lines, with_server,
@@ -49,7 +47,7 @@ test "a late scan returns the loan that it was made during, and not the next pat
 test "a loan that's recorded late finds its scan, and can't take another loan's" with scenarios {
   with_server(() => {
     staff = stock_library()
-    batch = [scan(1, "d1", "01T10:00"), scan(2, "d1", "09T10:00"), scan(3, "not ours", "09T10:00")]
+    batch = [scan(1, "d1", "01T10:00"), scan(2, "d1", "09T10:00"), scan(3, "not-ours", "09T10:00")]
     expect outcomes(post_scans(add_kiosk(staff, "north"), batch)).all(it => it == "recorded")
     expect lend(staff, "d1", "ann").text_at("returned.scanned_at") == february("09T10:00")
     expect lend(staff, "d1", "bo", at: "05T10:00").text_at("error") == "overlaps"
@@ -116,9 +114,13 @@ test "a scan from a fast clock can't return a loan that's made after it arrived"
 test "a scan's time is kept exactly, so it's still a duplicate after a power loss" with scenarios {
   with_server(() => {
     north = add_kiosk(stock_library(), "north")
-    at = each("2027-02-12T09:00:00.123456789Z", "2027-02-12T09:00:00+05:45", "0001-01-01T00:00:00Z")
+    at = each("2027-02-12T09:00:00.123456789Z", "2027-02-12T09:00:00+05:45", "2000-01-01T00:00:00Z")
     batch = [
-      json.object().put("sequence", Int.max_value()).put("item", "").put("scanned_at", at).finish(),
+      json.object()
+        .put("sequence", Int.max_value())
+        .put("item", "x")
+        .put("scanned_at", at)
+        .finish(),
     ]
     expect outcomes(post_scans(north, batch)) == ["recorded"]
     power_loss()
@@ -145,7 +147,7 @@ test "a scan with a bad item or time is refused, and the rest of its batch isn't
     expect since.was_logged("refused 2 scans")
 
     expect outcomes(post_scans(north, batch)) == ["duplicate", "invalid", "invalid", "duplicate"]
-    expect outcomes(post_scans(north, [scan(2, "x".repeat(256), "12T09:00")])) == ["recorded"]
+    expect outcomes(post_scans(north, [scan(2, "x".repeat(64), "12T09:00")])) == ["recorded"]
     expect staff.get("/kiosks/north/scans").int_at("items.size") == 3
   })
 }
@@ -239,6 +241,19 @@ test "a misread scan is refused or logged, and can be sent again" with scenarios
     expect outcomes(post_scans(north, batch[4..])) == ["duplicate"]
     expect outcomes(post_scans(north, [scan_at(1, "0031001", now)])) == ["recorded"]
     expect charged(staff, "0031001") == "2.50"
-    expect unknown_barcode_lines(since) == ["north had 1 scan of an unknown barcode, starting with number 5"]
+    expect unknown_barcode_lines(since)
+      == ["north had 1 scan of an unknown barcode, starting with number 5"]
+  })
+}
+
+test "the year 2000 begins in UTC, whatever a scan's offset is" with scenarios {
+  with_server(() => {
+    batch = [
+      scan_at(1, "d1", "1999-12-31T23:59:59.999999999Z"),
+      scan_at(2, "d1", "2000-01-01T00:30:00+01:00"),
+      scan_at(3, "d1", "1999-12-31T23:00:00-01:00"),
+    ]
+    expect outcomes(post_scans(add_kiosk(stock_library(), "north"), batch))
+      == ["invalid", "invalid", "recorded"]
   })
 }

@@ -100,7 +100,7 @@ pub LoanIndexes is store.Indexes<LoanKey, Loan> {
 // A scan's key is its kiosk and its sequence number.
 pub type ScanKey = (Text, stamps.Sequence)
 
-// `item` is whatever the kiosk read, which needn't be one of the library's barcodes.
+// `item` needn't be one of the library's barcodes, and from an earlier release it can be any text.
 pub data Scan { item: Text, scanned_at: Moment, received_at: Moment }
 
 pub fn Scan.stamp(self, key: ScanKey) -> Stamp {
