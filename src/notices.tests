@@ -1,9 +1,11 @@
+import json
 import server/scenarios {
-  Checkpoint, PeerResponse, becomes_true, checkpoint, last_as_reply, move_clock, power_loss,
-  set_peer, start, wait,
+  Checkpoint, PeerResponse, Reply, TestClient, becomes_true, checkpoint, last_as_reply, move_clock,
+  power_loss, set_peer, start, wait,
 }
 import ./scene {
-  add_kiosk, form_queue, log_in, place_hold, post_scans, queue, scan, stock_library, with_server,
+  add_kiosk, form_queue, lend, log_in, place_hold, post_scans, queue, scan, stock_library,
+  with_server,
 }
 
 // How many mails Ann, Bo and Cy have each been sent.
@@ -150,5 +152,76 @@ test "whatever fails, a returned copy reaches the first in line, who is mailed" 
     ids = since.outgoing_calls("MAIL ann@example.com").map(call => call.header("message-id"))
     expect ids.first() is some(first) and ids.all(id => id == first)
     expect mails(since)[1..] == [0, 0]
+  })
+}
+
+fn save_bo(staff: TestClient, email: Str, name: Str = "Bo") {
+  patron = json.object().put("name", name).put("email", email).finish()
+  expect staff.put("/patrons/bo", patron).status() == 200
+}
+
+// Adds a title with one copy, which has the same id.
+fn add_title(staff: TestClient, id: Str) {
+  expect staff.put("/titles/{id}", json.object().put("name", id).finish()).status() == 200
+  item = json.object().put("title", id).put("class", "book").finish()
+  expect staff.put("/items/{id}", item).status() == 200
+}
+
+fn hold_for_bo(staff: TestClient, title: Str) -> Reply {
+  staff.post("/titles/{title}/holds", `{"patron":"bo"}`)
+}
+
+fn is_mailed(staff: TestClient, title: Str) -> Bool {
+  staff.get("/titles/{title}/holds").json_at("holds.0.mailed") == "true"
+}
+
+// The titles that mails to an address have named.
+fn titles_sent(since: Checkpoint, address: Str) -> List<Text> {
+  subjects = since.outgoing_calls("MAIL {address}").map(call => call.header("subject"))
+  subjects.map(subject => subject.replace("Your hold is ready: ", "")).sorted()
+}
+
+test "a corrected address is sent each ready hold, and a corrected name nothing" with scenarios {
+  with_server(() => {
+    staff = stock_library()
+    save_bo(staff, "ob@example.com")
+    for title in ["emma", "ivanhoe", "kim"] { add_title(staff, title) }
+    expect lend(staff, "kim", "ann").status() == 201
+    for title in ["emma", "ivanhoe", "kim"] { expect hold_for_bo(staff, title).status() == 201 }
+    wait(1m)
+
+    since = checkpoint()
+    save_bo(staff, "ob@example.com", name: "Bo Peep")
+    wait(1m)
+    expect since.outgoing_calls("MAIL").is_empty() and is_mailed(staff, "emma")
+
+    save_bo(staff, "bo@example.com")
+    wait(1m)
+    expect titles_sent(since, "bo@example.com") == ["emma", "ivanhoe"]
+    expect since.outgoing_calls("MAIL").size == 2
+    expect is_mailed(staff, "emma") and is_mailed(staff, "ivanhoe") and not is_mailed(staff, "kim")
+  })
+}
+
+test "an address that's changed twice in an outage gets one mail, after a restart" with scenarios {
+  with_server(() => {
+    staff = stock_library()
+    _ = place_hold(staff, "bo")
+    wait(1m)
+    expect is_mailed(staff, "dune")
+
+    set_peer("smtp", :down)
+    since = checkpoint()
+    for email in ["bo@example.org", "bo@example.net"] {
+      save_bo(staff, email)
+      wait(each(0s, 1m))
+    }
+
+    expect queue(staff) == "bo:d1" and not is_mailed(staff, "dune")
+    start([])
+    set_peer("smtp", :ok)
+    wait(30m)
+    expect since.outgoing_calls("MAIL").size == 1 and is_mailed(staff, "dune")
+    expect titles_sent(since, "bo@example.net") == ["Dune"]
   })
 }
