@@ -3,8 +3,8 @@ import json
 import random
 import server/scenarios { Checkpoint, Reply, TestClient, checkpoint, kill, start, wait }
 import ./model {
-  Barcode, Class, Copy, Day, day_of, Fine, Kiosk, Loan, Model, NewLoan, Outage, Patron, Scan,
-  Sequence, Terms, Tick, Title,
+  Barcode, Class, Copy, Day, day_of, Domain, Fine, Kiosk, Loan, Model, NewLoan, Outage, Patron,
+  Scan, Sequence, Terms, Tick, Title,
 }
 import ./scene { add_kiosk, log_in, set_clock, stock_library, unknown_barcode_lines, with_server }
 
@@ -21,6 +21,8 @@ fn clock_at(tick: Tick) -> Str { ["00:00:00", "12:00:00", "23:30:00"][tick % 3] 
 fn Place.time_of(self, tick: Tick) -> Text {
   "{date_of(day_of(tick))}T{clock_at(tick)}{if tick <= 15 { @summer } else { @winter }}"
 }
+
+fn address(patron: Patron, domain: Domain) -> Text { "{patron.name}@example.{domain.name}" }
 
 fn money(cents: Int) -> Text {
   "{if cents < 0 { "-" } else { "" }}{cents.abs() / 100}.{(cents.abs() % 100).zero_pad(2)}"
@@ -82,6 +84,7 @@ type Step =
   | remove_outage(u8)
   | hold(Title, Patron)
   | cancel(Title, Patron)
+  | readdress(Patron, Domain)
   | shelve(Barcode, Copy)
   | reprice(Class, Terms)
   | close(Day)
@@ -204,6 +207,11 @@ fn Library.take_step(edit self, step: Step) {
       reply = @staff.delete("/titles/{title.name}/holds/{patron.name}")
       expect reply.status() == @model.cancel(title, patron)
     }
+    :readdress(patron, domain) => {
+      body = json.object().put("name", patron.name).put("email", address(patron, domain)).finish()
+      expect @staff.put("/patrons/{patron.name}", body).status() == 200
+      @model.readdress(patron, domain)
+    }
     :shelve(item, new) => {
       body = json.object().put("title", new.title.name).put("class", new.class.name).finish()
       expect @staff.put("/items/{item.name}", body).status() == @model.shelve(item, new)
@@ -240,11 +248,12 @@ fn Library.expect_queues(self) {
   }
 
   for patron in Patron.all {
-    subjects = @opened.outgoing_calls("MAIL {patron.name}@example.com")
-      .map(it => it.header("subject").lower_ascii())
-    expected =
-      @model.mails.filter(it => it.0 == patron).map(it => "your hold is ready: {it.1.name}")
-    expect subjects.sorted() == expected.sorted()
+    for domain in Domain.all {
+      subjects = @opened.outgoing_calls("MAIL {address(patron, domain)}")
+        .map(it => it.header("subject").lower_ascii())
+      mails = @model.mails.filter(it => it.0 == patron and it.1 == domain)
+      expect subjects.sorted() == mails.map(it => "your hold is ready: {it.2.name}").sorted()
+    }
   }
 }
 
@@ -359,7 +368,7 @@ fn likely_step(edit rng: random.Rng, now: Tick) -> Step {
   (item, patron) = (pick(edit rng, Barcode.all), pick(edit rng, Patron.all))
   (kiosk, class) = (pick(edit rng, Kiosk.all), pick(edit rng, Class.all))
   title: Title = if rng.below(3) == 0 { :emma } else { :dune }
-  match rng.below(23) {
+  match rng.below(25) {
     0..=4 => :lend(NewLoan { at: now, item, patron, grace: rng.below(3) / 2 })
     5..=8 => {
       var batch = List<Reading>()
@@ -393,6 +402,7 @@ fn likely_step(edit rng: random.Rng, now: Tick) -> Step {
     16 | 17 => :shelve(item, Copy { title, class })
     18 => :reprice(class, Terms { daily_fine: rng.below(100), cap: rng.below(200) })
     19..=21 => :renew(item, min(day_of(now) + rng.below(2), 9))
+    22 | 23 => :readdress(patron, pick(edit rng, Domain.all))
     else => :restart
   }
 }

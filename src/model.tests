@@ -11,6 +11,7 @@ pub type Title = dune | emma
 pub type Class = book | dvd
 pub type Kiosk = k10 | k2  // in the order of their ids
 pub type Patron = ann | bo | cy | di
+pub type Domain = com | org     // of a patron's address
 pub type Cents = Int where 0 <= it <= 300
 pub type Grace = Int where 0 <= it <= 2
 
@@ -48,7 +49,8 @@ pub data Model {
   renewals: List<Renewal> = [],
   outages: List<Outage> = [],
   holds: List<Hold> = [],
-  mails: List<(Patron, Title)> = [],
+  domains: Map<Patron, Domain> = Map(),
+  mails: List<(Patron, Domain, Title)> = [],
   closings: List<Closing> = [],
 }
 
@@ -179,13 +181,23 @@ pub fn Model.cancel(edit self, title: Title, patron: Patron) -> Int {
   204
 }
 
+fn Model.domain_of(self, patron: Patron) -> Domain { @domains.get(patron) else :com }
+
+pub fn Model.readdress(edit self, patron: Patron, domain: Domain) {
+  if domain == @domain_of(patron) { return }
+  @domains[patron] = domain
+  for edit hold in @holds {
+    if hold.patron == patron { hold.was_mailed = false }
+  }
+}
+
 // Mails each patron who has a copy waiting and hasn't been told.
 pub fn Model.send_mail(edit self) {
   for at in 0..@holds.size {
     Hold { title, patron, was_mailed, .. } = @holds[at]
     if not was_mailed and @line(title).first_items(@free_copies(title).size).has(patron) {
       @holds[at].was_mailed = true
-      @mails.push((patron, title))
+      @mails.push((patron, @domain_of(patron), title))
     }
   }
 }

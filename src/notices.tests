@@ -225,3 +225,62 @@ test "an address that's changed twice in an outage gets one mail, after a restar
     expect titles_sent(since, "bo@example.net") == ["Dune"]
   })
 }
+
+type Mailbox = com | org | net
+type Work = emma | kim
+type Relay = working | down | slow
+type Event = save(Mailbox) | hold(Work) | cancel(Work) | relay(Relay) | pause | crash
+
+fn Mailbox.address(self) -> Text { "bo@example.{@name}" }
+
+// Bo starts with a ready hold, whose mail a slow relay is still taking.
+test "whenever an address changes, `mailed` means the present one, which is mailed in the end" (
+  events: List<Event>,
+) with scenarios {
+  set_time_limit(120s)
+  with_server(() => {
+    staff = stock_library()
+    for work in Work.all { add_title(staff, work.name) }
+    set_peer("smtp", :slow(5s))
+
+    // Each hold is owed a mail from when it was placed, or from when the address last changed.
+    var mailbox = Mailbox.com, owed_since = Map<Work, Checkpoint>()
+    for event in [Event.hold(:emma), :pause] + events {
+      now = checkpoint()
+      match event {
+        :save(new) => {
+          save_bo(staff, new.address())
+          if new != mailbox {
+            for work in owed_since.keys() { owed_since[work] = now }
+          }
+
+          mailbox = new
+        }
+        :hold(work) => if hold_for_bo(staff, work.name).status() == 201 { owed_since[work] = now }
+        :cancel(work) => {
+          _ = staff.delete("/titles/{work.name}/holds/bo")
+          _ = owed_since.swap_remove(work)
+        }
+        :relay(:working) => set_peer("smtp", :ok)
+        :relay(:down) => set_peer("smtp", :down)
+        :relay(:slow) => set_peer("smtp", :slow(5s))
+        :pause => wait(3s)
+        :crash => {
+          power_loss()
+          start([])
+        }
+      }
+
+      for work, since in owed_since {
+        expect not is_mailed(staff, work.name)
+          or titles_sent(since, mailbox.address()).has(work.name)
+      }
+    }
+
+    set_peer("smtp", :ok)
+    for work, since in owed_since {
+      expect becomes_true(30m, () => is_mailed(staff, work.name))
+      expect titles_sent(since, mailbox.address()).has(work.name)
+    }
+  })
+}
