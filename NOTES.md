@@ -9,7 +9,7 @@
 3. I never pay more than the cap that the item's class had when I returned it, and no later change to a cap or a class alters my fine.
 4. A scan that's sent twice counts once, and one that was acknowledged is never lost.
 5. Nobody jumps the hold queue, and copies go to it in order of scan time, kiosk id and sequence number.
-6. When my hold is ready I'm mailed, and a copy is kept for me.
+6. When my hold is ready I'm mailed, at the address that the library has for me now, and a copy is kept for me.
 7. A kiosk's key can only post that kiosk's scans, and only staff can see or change anything else.
 8. A scan that's `invalid` never changes what happens to another scan.
 9. No loan ends a hold that I placed after that loan began.
@@ -47,6 +47,7 @@
 - A loan whose return has arrived by the time that it's recorded takes no copy, so it never gets `on_hold`.
 - A loan only collects a hold that was placed at or before its start. If the borrower's hold is later, it stays, and they count as behind the whole queue, that hold included.
 - A copy can't be moved to another title while a ready hold needs it, even if it's lost. Nothing in the catalog can be deleted, so to withdraw a copy, move it to a title that's kept for that.
+- Any difference in a patron's `email` is a change of address, even one of case, or back to an earlier address. A mail that the relay is already taking still goes to the old address, but doesn't count as `mailed`.
 - A notice is tried until it's sent or its hold ends. One that the relay refuses is tried again at each midnight UTC, and whenever the patron is saved. After a crash, a mail can arrive twice.
 - `ADMIN_NAME` is matched without regard to case, as a login's name is. If it's unset, or names a clerk or a removed admin, nobody can remove an admin.
 - An id or an item's barcode is 1 to 64 letters, digits, hyphens or underscores, and case matters. A daily fine or a cap is 0 to 1,000,000, with at most two decimal places.

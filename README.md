@@ -84,11 +84,11 @@ Bodies are JSON, and times are RFC 3339. Send a login's `token` or a kiosk's `ke
 | Staff | `PUT`, `GET /classes/:id` | `daily_fine`, `cap` |
 | | `PUT`, `GET /titles/:id` | `name` |
 | | `PUT`, `GET /items/:barcode` | `title`, `class` |
-| | `PUT`, `GET /patrons/:id` | `name`, `email` |
+| | `PUT`, `GET /patrons/:id` | `name`, `email`. A new `email` is sent a notice for each of the patron's ready holds |
 | | `POST /loans` | `item`, `patron`, `due` (a date), and `lent_at` if it isn't now |
 | | `POST /items/:barcode/renewals` | `due`, the new due date of the copy's latest loan, which may have passed. It gets 409 for the first that applies of `not_out`, `on_hold` if anyone else has a hold on the title, and `not_later`. |
 | | `GET /items/:barcode/loans`, `GET /patrons/:id/loans` | Loans with their returns and present fines, paged. One that has a row in a closing shows `billed` too |
-| | `POST`, `GET /titles/:id/holds` | `patron`. The list is the queue, and shows each ready hold's `copy` and whether it was `mailed` |
+| | `POST`, `GET /titles/:id/holds` | `patron`. The list is the queue, and shows each ready hold's `copy` and whether it was `mailed` to the patron's present address |
 | | `DELETE /titles/:id/holds/:patron` | Cancels a hold. A loan of the title to the patron collects it, unless the loan began earlier |
 | | `POST`, `GET /kiosks/:id/downtime` | `from`, `until`. Paged |
 | | `DELETE /kiosks/:id/downtime/:window` | Removes a window that was a mistake |
@@ -167,13 +167,15 @@ The proofs are about the functions that the routes call. These limits apply to a
 - A loan that meets that rule is accepted if its item and patron are known, it follows the item's last loan, and its return isn't in the future. Its dates are checked first, and that's only tested.
 - Lending ends only the borrower's hold on that title, and only if it was placed by the time that the loan began. Canceling ends only the one that's named. Scans, new holds and changes to a copy end none.
 - In a title's list of holds, the first gets the first free copy in scan order, the second gets the second, and so on, and just the ready ones have a copy. The order among copies that were never lent, and the copy in the reply to a new hold, are only tested.
-- When a scan, a loan, a new or moved copy, a new hold or a canceled one makes a hold ready, a notice is queued for its patron in the same change. A notice only counts as done once the relay has taken its mail, or the hold that it names has ended. That the patron really gets mailed is only tested, since the proof doesn't cover which hold a notice names, the mail's address and words, the retries or `mailed`.
+- When a scan, a loan, a new or moved copy, a new hold or a canceled one makes a hold ready, a notice is queued for its patron in the same change. A notice only counts as done once the relay has taken its mail, or the hold that it names has ended or has a newer notice. That the patron really gets mailed is only tested, since the proof doesn't cover which hold a notice names, the mail's address and words, the retries or how `mailed` is shown.
+- Reissuing a patron's notices queues one for each of their ready holds, marks those as not mailed, and alters no other hold. A mail for an older notice then can't mark one as mailed. That this happens just when their address changes is checked or tested, and not proved.
 
 **Checked on every change,** which is refused if it's false:
 - A new hold goes to the back of its queue. That rests on the store's ids rising, so the proofs about queues rely on this check.
 - A hold only becomes ready while its patron has a notice waiting. This covers routes that are added later, but can't tell which hold the notice is for.
+- When a patron's address changes, each of their ready holds stops counting as mailed and gives up its older notices, and the patron has a notice waiting.
 - Nobody borrows a copy while someone ahead of them is left waiting, unless the loan is recorded with its return. The rules above about what's out, which holds are ready and the sums in `billed` are also checked, for the rows that changed.
 
-**Only tested:** who may use each route, who may remove an admin and that they then stay out, that a kiosk or a stranger learns nothing from any other reply, that a key is shown once, that a loan's cost doesn't grow with its copy's scans, and surviving crashes and a full disk. Mail has only been tried on fake relays, and not a provider's. Generated histories compare the replies' statuses, the fines, the queues, the mail, the sheets and the closings with a plain model. They have two titles, two classes, three time zones, batches with invalid scans, removed windows and restarts. Their clock runs, so copies are moved, terms are changed, loans are renewed, holds are placed and the books are closed among the loans and scans.
+**Only tested:** who may use each route, who may remove an admin and that they then stay out, that a kiosk or a stranger learns nothing from any other reply, that a key is shown once, that a loan's cost doesn't grow with its copy's scans, and surviving crashes and a full disk. Mail has only been tried on fake relays, and not a provider's. Generated histories compare the replies' statuses, the fines, the queues, the mail, the sheets and the closings with a plain model. They have two titles, two classes, three time zones, batches with invalid scans, removed windows and restarts. Their clock runs, so copies are moved, terms are changed, loans are renewed, holds are placed, addresses are changed and the books are closed among the loans and scans.
 
 All of the data is held in memory. With 10,000 items, patrons, loans and holds, the server took 45 MB. A full batch took 0.15 s, and a sheet of 10,000 fines took 1.3 s. A renewal took 1 ms, or 5 ms for a loan that already had 20,000. A first closing of 50,000 fines took 2.7 s, with each a year overdue at a kiosk that had 1,000 windows, and slow/closing.sh repeats that. Every closing works out all past fines again, so it takes longer as they and their kiosks' windows add up.

@@ -102,6 +102,7 @@ data PatronBody is Json { name: Name, email: Email }
 
 fn put_patron(clerk: Clerk, request: Request, id: Code, body: PatronBody) -> Response {
   database.write(request, clerk, (state, tx) => {
+    if state.patrons.get(id)?.email != body.email { notices.reissue_for(edit state, edit tx, id) }
     state.patrons.put(id, Patron { name: body.name, email: body.email })
     notices.retry_for(edit tx, id)
     http.json_of(200, body)

@@ -88,7 +88,7 @@ pub fn advance(edit state: State, edit tx: Tx, title: Str) {
     spec earlier = state
     state.holds.put(key, Hold { ..hold, is_ready: true })
     proof queues.one_hold_changed(earlier, state, key)
-    notices.add(edit tx, hold.patron, key)
+    notices.add(edit tx, hold.patron, key, hold.edition)
   }
 }
 

@@ -1,5 +1,5 @@
 // Mailing a patron that their hold is ready. Each mail is a job, which is saved in the change that
-// makes the hold ready, so neither a crash nor a relay's outage loses it.
+// makes the hold ready or changes the address, so neither a crash nor a relay's outage loses it.
 import json { Json }
 import settings
 import smtp
@@ -7,9 +7,9 @@ import server/jobs
 import server/mail
 import server/saved_state { Tx }
 import ./queues
-import ./state { database, HoldKey, State }
+import ./state { database, Hold, HoldKey, State }
 
-data Notice { title: Text, hold: Text }
+data Notice { title: Text, hold: Text, edition: Int = 0 }
 Notice is Json { is_saved = true }
 
 // A job's owner is the patron that it's for.
@@ -20,10 +20,10 @@ Notices is jobs.Queue {
   Value = Notice
 }
 
-pub fn add(edit tx: Tx, patron: Str, key: HoldKey) {
+pub fn add(edit tx: Tx, patron: Str, key: HoldKey, edition: Int) {
   claim jobs.Queue.add(owner: patron) called
 
-  Notices {}.add(edit tx, patron, Notice { title: key.0, hold: key.1 })
+  Notices {}.add(edit tx, patron, Notice { title: key.0, hold: key.1, edition })
 }
 
 // Whether a notice has been added for each hold that became ready between two States.
@@ -32,8 +32,57 @@ pub spec fn were_added(before: State, after: State) -> Bool {
     if after.holds.row(key) is some(hold)
         and hold.is_ready
         and before.holds.row(key)?.is_ready != true {
-      add(patron: hold.patron, key: key) called
+      add(patron: hold.patron, key: key, edition: hold.edition) called
     }
+  }
+}
+
+// Replaces the notice of each of a patron's ready holds, whether it has been sent, is waiting or is
+// being sent to the old address just now.
+pub fn reissue_for(edit state: State, edit tx: Tx, patron: Str) {
+  claim if queues.are_fair(old state) { queues.are_fair(state) }
+  claim every key: HoldKey {
+    if (old state).holds.row(key) is some(was) and was.patron == patron and was.is_ready {
+      state.holds.row(key) is some(hold)
+        and hold.edition == was.edition + 1
+        and hold == Hold { ..was, is_mailed: false, edition: hold.edition }
+        and add(patron: was.patron, key: key, edition: hold.edition) called
+    } else {
+      state.holds.row(key) == (old state).holds.row(key)
+    }
+  }
+
+  spec at_first = state
+  ready = state.holds.all_with_key(it => it.ready_for, patron).to_list()
+  prove every (key, hold) in ready {
+    state.holds.row(key) == hold and hold.patron == patron and hold.is_ready
+  }
+
+  prove every i in 0..ready.size, j in 0..i { ready[j].0 < ready[i].0 }
+  prove every key: HoldKey {
+    if state.holds.row(key) is some(hold) and hold.patron == patron and hold.is_ready {
+      ready.any(it => it.0 == key)
+    }
+  }
+
+  for done, (key, was) in ready {
+    invariant if queues.are_fair(at_first) { queues.are_fair(state) }
+    invariant every other: HoldKey {
+      if ready[..done].any(it => it.0 == other) and at_first.holds.row(other) is some(first) {
+        state.holds.row(other) is some(hold)
+          and hold.edition == first.edition + 1
+          and hold == Hold { ..first, is_mailed: false, edition: hold.edition }
+          and add(patron: first.patron, key: other, edition: hold.edition) called
+      } else {
+        state.holds.row(other) == at_first.holds.row(other)
+      }
+    }
+
+    spec earlier = state
+    edition = was.edition + 1
+    state.holds.put(key, Hold { ..was, is_mailed: false, edition })
+    proof queues.one_hold_changed(earlier, state, key)
+    add(edit tx, was.patron, key, edition)
   }
 }
 
@@ -65,7 +114,7 @@ pub fn retry_daily() {
   jobs.every(database, "retry refused notices", 24h, (_, tx) => Notices {}.retry_all_now(edit tx))
 }
 
-// Returns false if the hold has been collected or canceled, so that there's nothing to send.
+// Returns false if the hold has ended or has a newer notice, so that there's nothing to send.
 fn send(mailer: Mailer, job: jobs.Job<Notice>) -> Bool {
   // A job only ends once the relay has taken its mail, or there's none to send.
   claim if succeeds {
@@ -78,9 +127,10 @@ fn send(mailer: Mailer, job: jobs.Job<Notice>) -> Bool {
 }
 
 fn compose(state: State, sender: smtp.Address, notice: Notice) -> smtp.Mail? {
-  claim (result is none) == (state.holds.row((notice.title, notice.hold)) is none)
+  claim (result is none) == (state.holds.row((notice.title, notice.hold))?.edition != notice.edition)
 
   hold = try state.holds.get((notice.title, notice.hold))
+  if hold.edition != notice.edition { return none }
   title = state.titles.get(notice.title) else panic("a title is never removed")
   patron = state.patrons.get(hold.patron) else panic("a patron is never removed")
   address = smtp.Address.parse_international(patron.email) else panic("an Email is an address")
@@ -95,8 +145,16 @@ fn compose(state: State, sender: smtp.Address, notice: Notice) -> smtp.Mail? {
 fn mark_mailed(edit state: State, edit _tx: Tx, notice: Notice, was_sent: Bool) {
   claim if queues.are_fair(old state) { queues.are_fair(state) }
 
+  // A mail that was on its way to an old address doesn't count.
+  claim every key: HoldKey {
+    if (old state).holds.row(key) is some(was) {
+      is_this = key == (notice.title, notice.hold) and was.edition == notice.edition
+      state.holds.row(key) == Hold { ..was, is_mailed: was.is_mailed or (was_sent and is_this) }
+    }
+  }
+
   key = (notice.title, notice.hold)
-  if was_sent {
+  if was_sent and state.holds.get(key)?.edition == notice.edition {
     _ = state.holds.update(key, hold => { hold.is_mailed = true })
   }
 

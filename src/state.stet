@@ -117,11 +117,19 @@ pub ScanIndexes is store.Indexes<ScanKey, Scan> {
 pub type HoldKey = (Text, Text)
 
 // A hold is removed when it's collected or canceled. Which copy a ready hold gets isn't stored,
-// since a late scan can change that.
-pub data Hold { patron: Code, placed_at: Moment, is_ready: Bool = false, is_mailed: Bool = false }
+// since a late scan can change that. A ready hold's notice gets a new `edition` whenever the
+// patron's address changes, and `is_mailed` is about the latest.
+pub data Hold {
+  patron: Code,
+  placed_at: Moment,
+  is_ready: Bool = false,
+  is_mailed: Bool = false,
+  edition: Int = 0,
+}
 
 pub data HoldIndexes {
   ready: store.Index<Text>,           // by title
+  ready_for: store.Index<Text>,       // by patron
   waiting: store.Index<Text>,         // by title
   patron: store.Index<(Text, Text)>,  // by title and patron
 }
@@ -129,6 +137,7 @@ pub data HoldIndexes {
 pub HoldIndexes is store.Indexes<HoldKey, Hold> {
   fn add_keys(edit self, key: HoldKey, hold: Hold) {
     if hold.is_ready { @ready.add(key.0) } else { @waiting.add(key.0) }
+    if hold.is_ready { @ready_for.add(hold.patron) }
     @patron.add_unique((key.0, hold.patron))
   }
 }
@@ -317,10 +326,23 @@ pub State is saved_state.Stored {
 
     ready_is_told = holds.all_changes(before.holds, (_, earlier, later) => {
       hold = later else return true
-      not hold.is_ready or earlier?.is_ready == true or notices.is_any_waiting_for(tx, hold.patron)
+      was_told = earlier is some(was) and was.is_ready and was.edition == hold.edition
+      not hold.is_ready or was_told or notices.is_any_waiting_for(tx, hold.patron)
     })
 
-    tx.guard_rule("a hold only becomes ready with a notice for its patron", ready_is_told)
+    tx.guard_rule(
+      "a hold only becomes ready, or gets a new edition, with a notice for its patron",
+      ready_is_told,
+    )
+
+    new_address_is_told = patrons.all_changes(before.patrons, (id, earlier, later) => {
+      if earlier?.email == later?.email { return true }
+      before.holds.all_with_key(it => it.ready_for, id).to_list().all(((key, was)) => {
+        holds.get(key) is not some(hold) or (hold.edition > was.edition and not hold.is_mailed)
+      })
+    })
+
+    tx.guard_rule("each ready hold is mailed afresh to a new address", new_address_is_told)
 
     closings_are_fixed = closings.all_old_rows(before.closings, _ => false)
       and closing_rows.all_changes(before.closing_rows, ((through, _), earlier, _) => {

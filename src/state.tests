@@ -61,7 +61,7 @@ fn broken_by(make_edit: fn(edit State), notified: Str? = none) -> Text {
   before = sample()
   var after = copy before, tx = saved_state.fake_tx("kim", hour(9))
   make_edit(edit after)
-  if notified is some(patron) { notices.add(edit tx, patron, ("dune", "2")) }
+  if notified is some(patron) { notices.add(edit tx, patron, ("dune", "2"), 0) }
   saved_state.run_rules(before, after, edit tx)
   if tx.broken_rule is some(rule) { "{rule.text()}" } else { "" }
 }
@@ -177,6 +177,25 @@ fn add_copy_for_bo(edit state: State) {
 test "a hold can't become ready without a notice for its patron" {
   expect broken_by(add_copy_for_bo).contains("a notice")
   expect broken_by(add_copy_for_bo, notified: "ann").contains("a notice")
+}
+
+// Changes the address of Ann, whose hold is ready.
+fn move_ann(edit state: State, change: fn(edit Hold)) {
+  state.patrons.put("ann", Patron { name: "Ann", email: "ann@example.org" })
+  expect state.holds.update(("dune", "1"), hold => change(edit hold))
+}
+
+test "an address can't change without a new notice for each ready hold" {
+  expect broken_by(state => move_ann(edit state, _ => {}), notified: "ann").contains("new address")
+  expect broken_by(state => move_ann(edit state, hold => hold.edition = 1)).contains("a notice")
+  expect broken_by(state => move_ann(edit state, hold => hold.edition = 1), notified: "ann") == ""
+  expect broken_by(
+    state => move_ann(edit state, hold => {
+      hold.edition = 1
+      hold.is_mailed = true
+    }),
+    notified: "ann",
+  ).contains("new address")
 }
 
 test "a hold can't be slipped into a queue, or handed to someone else" {
