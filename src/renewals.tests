@@ -1,5 +1,6 @@
 import json
 import tasks
+import time
 import server/scenarios { Reply, TestClient, checkpoint, kill, start, wait }
 import ./scene {
   add_downtime, add_kiosk, lend, lend_now, log_in, place_hold, post_scans, queue, scan_at, set_cap,
@@ -205,6 +206,30 @@ test "a renewal that's made after the book came back doesn't count, whenever the
     expect outcome(staff) == "2027-02-12 8 0 2.00 0.00"
     expect rows(staff.get("/fines/2027-02-20")) is [line]
       and line.ends_with(",2027-02-12,8,0,2.00,0.00")
+  })
+}
+
+fn shows_undone(loans: Reply) -> Bool { loans.contains("undone_renewal") }
+
+test "a loan shows the renewal that its scan undid" with scenarios {
+  with_server(() => {
+    (staff, north) = open_library()
+    expect renew_until(staff, "02-16").status() == 200
+    queued = drop_in()
+    began = checkpoint().at
+    expect not shows_undone(renew_until(staff, "03-06"))
+    ended = checkpoint().at
+    expect not shows_undone(staff.get("/items/d1/loans"))
+
+    wait(1s)
+    post_scan(north, queued)
+    expect outcome(staff) == "2027-02-16 4 0 1.00 0.00"
+    for path in ["/items/d1/loans", "/patrons/ann/loans"] {
+      listed = staff.get(path)
+      expect shows_undone(listed) and listed.text_at("items.0.undone_renewal.due") == "2027-03-06"
+      expect time.parse(listed.text_at("items.0.undone_renewal.renewed_at")) is some(at)
+        and began <= at.ms() <= ended
+    }
   })
 }
 
