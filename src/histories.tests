@@ -264,6 +264,12 @@ fn Library.expect_loans(self) {
     expect shown.int_at("items.size") == loans.size
     for at, loan in loans.reversed() {
       expect shown.text_at("items.{at}.due") == date_of(@model.due_of(loan))
+      undone = @model.undone_due(loan)
+      expect shown.json_at("items.{at}").contains("undone_renewal") == (undone is not none)
+      if undone is some(due) {
+        expect shown.text_at("items.{at}.undone_renewal.due") == date_of(due)
+      }
+
       back = @model.return_of(loan) else {
         expect shown.text_at("items.{at}.status") == if at == 0 { "out" } else { "unscanned" }
         continue

@@ -76,6 +76,12 @@ pub fn Model.due_of(self, loan: Loan) -> Int {
   @renewals.last_where(it => it.loan == loan and it.after < back_at)?.due else loan.due
 }
 
+// The date of a loan's last renewal, if it was ever promised a later date than it has.
+pub fn Model.undone_due(self, loan: Loan) -> Day? {
+  given = @renewals.filter(it => it.loan == loan)
+  if given.any(it => it.due > @due_of(loan)) { given.last()?.due } else { none }
+}
+
 fn Model.last_loan(self, item: Barcode) -> Loan? { @loans.last_where(loan => loan.item == item) }
 
 pub fn Model.free_copies(self, title: Title) -> List<Barcode> {
