@@ -1,7 +1,7 @@
 # Notes
 
 ## Open questions about the spec
-- Should a renewal count if the book was already back, with its scan still queued in a kiosk? For now it doesn't. It would have got `not_out` if the scan had arrived sooner, so counting it would break rule 1. It gets 200, since nobody knows yet, and the loan goes back to its earlier due date when the scan arrives.
+None.
 
 ## Rules that must always hold
 1. My fine depends on when I returned the book, and not on when, or in what order, the scans arrived.
@@ -30,7 +30,7 @@
 - A closing goes by the time zone that the server is running in, both for when its date ends and for whether a scan is `late`. A scan's date is that of the day's sheet that would have it.
 - A date that's both closed and not over, as after a change of time zone, gets `already_closed`. An impossible date in a path gets 404, even for a preview.
 - A loan has no fine until its return is scanned. To return books at the desk, register the desk as a kiosk.
-- A renewal counts from the instant that it's saved. A returned loan is fined by the due date that it had at the scan's time, and that's the `due` that it shows, in sheets and closings too. So staff have to renew before the book is scanned, and an earlier scan that undoes a renewal can raise a fine.
+- A renewal counts from the instant that it's saved. A returned loan is fined by the due date that it had at the scan's time, and that's the `due` that it shows, in sheets and closings too. So staff have to renew before the book is scanned, and an earlier scan that undoes a renewal can raise a fine. One that's saved after the scan's time doesn't count, even if that's only because the kiosk's clock is slow.
 - A renewal goes by the holds on the title that the copy is in now, even if other copies are spare. The borrower's own hold doesn't stop it, and stays.
 - An item can be lent again before its scan arrives. The old loan is `unscanned` until then. A scan at the very instant of a new loan returns the old one.
 - A loan can't begin before its item's last loan began or was returned (409 `overlaps`), in the future, or before the year 2000. It also gets `overlaps`, for up to five minutes, if a scan that's ahead of the server's clock would return it.

@@ -60,7 +60,7 @@ There's no need to wait for a kiosk that's offline. Closing locks nothing, and w
 Other changes wait while a closing is worked out. If that takes over ten seconds it may get 503, and if its rows take over 64 MiB it gets 413. Nothing is then saved. To split a large first closing, close through an earlier date first. Earlier releases won't open data that has a closing, so back it up before the first.
 
 ## Renewing a loan
-Renew a loan before its book goes in the drop. To let someone off only some of their days, give a date that has passed. If the book was already in a kiosk that's offline, the renewal gets 200, but stops counting once that scan arrives, so the fine is the same as if the kiosk had been online. Earlier releases won't open data that this one has saved a loan in, so back it up before upgrading.
+Renew a loan before its book goes in the drop. To let someone off only some of their days, give a date that has passed. If the book was already in a kiosk that's offline, the renewal gets 200, but stops counting once that scan arrives, so the fine is the same as if the kiosk had been online. To explain the bill, a loan that was renewed until a later date than its `due` shows `undone_renewal`, with the `renewed_at` and `due` of its last renewal. Sheets don't show it. Earlier releases won't open data that this one has saved a loan in, so back it up before upgrading.
 
 ## Shutting out an admin
 When an admin leaves, or their password leaks:
@@ -143,6 +143,7 @@ The proofs are about the functions that the routes call. These limits apply to a
 - A renewal changes nothing else, in that loan or anywhere in the library's data. A refused one changes nothing at all.
 - After any requests, each renewal is kept unaltered, with the time that it was saved.
 - A loan shows, and is fined by, the latest due date that it had been given by the time of its scan. So a renewal stops counting if a scan from before it arrives. The due date on a sheet is only tested.
+- A loan shows `undone_renewal` just if it was renewed until a later date than it shows, and that's its last renewal.
 - A loan is never charged more for having been renewed, whatever its scan, the caps and the downtime turn out to be, in any year from 1 to 9998.
 
 **Proved of closings,** each of which covers the loans that were scanned by the end of its date, and those that have a row in an earlier closing:

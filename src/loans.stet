@@ -273,6 +273,7 @@ pub data LoanView is Json {
   patron: Text,
   lent_at: Moment,
   due: time.Date,
+  undone_renewal: Renewal?,
   terms: Terms,
   status: Status,
   returned: Stamp?,
@@ -287,7 +288,15 @@ pub fn view(state: State, key: LoanKey, loan: Loan, local: Zone) -> LoanView {
   claim result.due == loan.due()
   claim result.billed == state.billed.row(key)
 
+  // A loan that was given a later date than it shows says so, and no other does.
+  claim (result.undone_renewal is none)
+    == every renewal in loan.renewals { renewal.due <= result.due }
+  claim if result.undone_renewal is some(undone) {
+    loan.renewals.last() == undone and loan.returned is not none
+  }
+
   (item, lent_at) = key
+  due = loan.due()
   status: Status = if loan.returned is not none {
     :returned
   } else if state.last_loan(item) is some((last_key, _)) and last_key != key {
@@ -300,7 +309,8 @@ pub fn view(state: State, key: LoanKey, loan: Loan, local: Zone) -> LoanView {
     item,
     patron: loan.patron,
     lent_at,
-    due: loan.due(),
+    due,
+    undone_renewal: if loan.renewals.any(it => it.due > due) { loan.renewals.last() } else { none },
     terms: terms_for(state, item, loan),
     status,
     returned: loan.returned,

@@ -11,7 +11,7 @@ pub type Title = dune | emma
 pub type Class = book | dvd
 pub type Kiosk = k10 | k2  // in the order of their ids
 pub type Patron = ann | bo | cy | di
-pub type Domain = com | org     // of a patron's address
+pub type Domain = com | org  // of a patron's address
 pub type Cents = Int where 0 <= it <= 300
 pub type Grace = Int where 0 <= it <= 2
 

@@ -127,7 +127,8 @@ fn send(mailer: Mailer, job: jobs.Job<Notice>) -> Bool {
 }
 
 fn compose(state: State, sender: smtp.Address, notice: Notice) -> smtp.Mail? {
-  claim (result is none) == (state.holds.row((notice.title, notice.hold))?.edition != notice.edition)
+  claim (result is none)
+    == (state.holds.row((notice.title, notice.hold))?.edition != notice.edition)
 
   hold = try state.holds.get((notice.title, notice.hold))
   if hold.edition != notice.edition { return none }

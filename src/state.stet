@@ -1,4 +1,5 @@
 // The stored data, and the rules that every change to it has to follow.
+import json { Json }
 import smtp
 import time
 import server/saved_state { Tx }
@@ -46,7 +47,7 @@ pub data Kiosk { name: Name }
 pub type LoanKey = (Text, Moment)
 
 // A later due date, and when staff gave it.
-pub data Renewal { renewed_at: Moment, due: time.Date }
+pub data Renewal is Json { renewed_at: Moment, due: time.Date }
 
 // `terms` are those that the item's class had when the loan was recorded. `returned` is the
 // item's first scan after it was lent, and no later than its next loan. The fine isn't stored, so
