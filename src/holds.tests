@@ -4,7 +4,7 @@ import time
 import server/scenarios { TestClient, checkpoint, move_clock, power_loss, start, wait }
 import ./scene {
   add_kiosk, form_queue, lend, lend_in_november, lend_now, place_hold, post_scans, queue, scan,
-  scan_at, stock_library, with_server,
+  scan_at, stock_library, with_fast_clock, with_server,
 }
 
 test "copies go to the queue by scan time, however late a scan arrives" with scenarios {
@@ -155,6 +155,26 @@ test "a loan collects a hold from the very instant that it began, and no later o
     lent_at = if is_collected { placed_at } else { placed_at - 1ms }
     expect staff.post("/loans", loan.put("lent_at", "{lent_at}").finish()).status() == 201
     expect queue(staff) == if is_collected { "" } else { "ann:d2" }
+  })
+}
+
+test "a loan with no lent_at collects a hold that was placed by a fast clock" with scenarios {
+  with_server(() => {
+    staff = stock_library()
+    with_fast_clock(() => for patron in ["ann", "bo", "cy"] { _ = place_hold(staff, patron) })
+    expect queue(staff) == "ann:d1 bo:d2 cy:d3"
+    expect lend_now(staff, "d1", "ann").status() == 201
+    expect queue(staff) == "bo:d2 cy:d3"
+
+    loan = `{"item":"d2","patron":"bo","lent_at":"2027-03-01T08:00:00Z","due":"2027-03-10"}`
+    refused = staff.post("/loans", loan)
+    expect refused.status() == 409 and refused.text_at("error") == "on_hold"
+    expect lend_now(staff, "d2", "di").text_at("error") == "on_hold"
+
+    // The loan itself begins now, so a scan can return it before the fast clock's time comes.
+    wait(1h)
+    _ = post_scans(add_kiosk(staff, "north"), [scan_at(1, "d1", "2027-03-01T09:30:00Z")])
+    expect staff.get("/items/d1/loans").text_at("items.0.status") == "returned"
   })
 }
 

@@ -4,7 +4,7 @@ import server/scenarios { TestClient, kill, start }
 import ./state { Item, Patron, Scan }
 import ./scene {
   add_kiosk, charged, february, lend, lend_in_november, log_in, post_scans, scan, scan_at, set_cap,
-  set_clock, stock_library, with_server,
+  set_clock, stock_library, with_fast_clock, with_server,
 }
 
 test "a loan is listed for its item and its patron, newest first" with scenarios {
@@ -130,6 +130,27 @@ test "a change to a cap or a class alters no fine, even if the clock has been se
     set_clock("2027-01-20T11:00:00Z")
     _ = post_scans(north, [scan_at(2, "d2", "2027-01-20T10:01:00Z")])
     expect charged(staff, "d2") == "0.00"
+  })
+}
+
+test "a cap or a class that was saved by a fast clock counts once it's saved again" with scenarios {
+  with_server(() => {
+    set_clock("2027-02-20T12:00:00Z")
+    staff = stock_library()
+    (path, body): (Str, Str) = each(
+      ("/classes/book", `{"daily_fine":0.25,"cap":1}`),
+      ("/items/d1", `{"title":"dune","class":"junior"}`),
+    )
+    set_cap(staff, "10")
+    set_cap(staff, "1", class: "junior")
+    expect lend(staff, "d1", "ann").status() == 201
+    with_fast_clock(() => expect staff.put(path, body).status() == 200)
+    expect staff.put(path, body).status() == 200
+
+    set_clock("2027-02-21T12:00:00Z")
+    _ = post_scans(add_kiosk(staff, "north"), [scan(1, "d1", "21T12:00")])
+    expect staff.get("/items/d1/loans").int_at("items.0.fine.overdue_days") == 11
+    expect charged(staff, "d1") == "1.00"
   })
 }
 

@@ -4,7 +4,7 @@ import time
 import server/scenarios { Reply, TestClient, checkpoint, kill, start, wait }
 import ./scene {
   add_downtime, add_kiosk, lend, lend_now, log_in, place_hold, post_scans, queue, scan_at, set_cap,
-  set_clock, stock_library, with_server,
+  set_clock, stock_library, with_fast_clock, with_server,
 }
 
 // Returns the staff and a kiosk, at noon on 2027-02-20. Ann has d1, which is the only copy of Dune,
@@ -230,6 +230,22 @@ test "a loan shows the renewal that its scan undid" with scenarios {
       expect time.parse(listed.text_at("items.0.undone_renewal.renewed_at")) is some(at)
         and began <= at.ms() <= ended
     }
+  })
+}
+
+test "a renewal that was saved by a fast clock can be repeated once, and then counts"
+    with scenarios {
+  with_server(() => {
+    (staff, north) = open_library()
+    with_fast_clock(() => expect renew_until(staff, "03-06").status() == 200)
+    expect refusal(renew_until(staff, "03-05")) == "409 not_later"
+    expect renew_until(staff, "03-06").status() == 200
+    expect refusal(renew_until(staff, "03-06")) == "409 not_later"
+
+    set_clock("2027-02-21T12:00:00Z")
+    post_scan(north, drop_in())
+    expect outcome(staff) == "2027-03-06 0 0 0.00 0.00"
+    expect not shows_undone(staff.get("/items/d1/loans"))
   })
 }
 

@@ -21,6 +21,13 @@ pub fn set_clock(to: Str) {
   move_clock(moment - Moment.from_ms(checkpoint().at))
 }
 
+// Takes some steps while the server's clock is fast, and then corrects it.
+pub fn with_fast_clock(steps: fn(), by: Duration = 168h) {
+  move_clock(by)
+  steps()
+  move_clock(-by)
+}
+
 pub fn log_in(name: Str) -> TestClient {
   as_user(name)
     .with_login(anonymous().post("/login", "name={name}&password={name}+password", :form))
