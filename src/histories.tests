@@ -3,10 +3,12 @@ import json
 import random
 import server/scenarios { Checkpoint, Reply, TestClient, checkpoint, kill, start, wait }
 import ./model {
-  Barcode, Class, Copy, Day, day_of, Domain, Fine, Kiosk, Loan, Model, NewLoan, Outage, Patron,
-  Scan, Sequence, Terms, Tick, Title,
+  Barcode, Class, Copy, Day, day_of, Domain, fast_days, Fine, Grace, Kiosk, Loan, Model, NewLoan,
+  Outage, Patron, Scan, Sequence, Terms, Tick, Title,
 }
-import ./scene { add_kiosk, log_in, set_clock, stock_library, unknown_barcode_lines, with_server }
+import ./scene {
+  add_kiosk, log_in, set_clock, stock_library, unknown_barcode_lines, with_fast_clock, with_server,
+}
 
 // The model's days are October 20 to 29, 2026. Berlin's clocks go back early on the 25th.
 table Place | zone: Str          | summer: Str | winter: Str {
@@ -79,6 +81,7 @@ fn Reading.json(self, place: Place) -> Text {
 type Step =
   | post(Kiosk, Batch)
   | lend(NewLoan)
+  | lend_now(Barcode, Patron, Grace)
   | renew(Barcode, Day)
   | add_outage(Outage)
   | remove_outage(u8)
@@ -89,6 +92,7 @@ type Step =
   | reprice(Class, Terms)
   | close(Day)
   | restart
+  | by_fast_clock(Step)
 
 // `windows` has the id of each of the model's outages.
 data Library {
@@ -119,11 +123,11 @@ fn open_library(place: Place) -> Library {
 }
 
 // Moves the clock on to just after this tick, unless it has passed already.
-fn Library.reach(edit self, tick: Tick) {
+fn Library.reach(edit self, tick: Tick, pause: Duration = 1s) {
   if tick <= @model.now { return }
   while @model.now < tick { @model.pass_tick() }
   set_clock(@place.time_of(tick))
-  wait(1s)
+  wait(pause)
 }
 
 fn Library.post(edit self, kiosk: Kiosk, batch: Batch) {
@@ -147,6 +151,15 @@ fn Library.post(edit self, kiosk: Kiosk, batch: Batch) {
   })
 }
 
+fn Library.lend(edit self, new: NewLoan, has_lent_at: Bool) {
+  var loan = json.object()
+    .put("item", new.item.name)
+    .put("patron", new.patron.name)
+    .put("due", date_of(day_of(new.at) + new.grace))
+  if has_lent_at { loan = loan.put("lent_at", @place.time_of(new.at)) }
+  expect @staff.post("/loans", loan.finish()).status() == @model.lend(new, has_lent_at)
+}
+
 fn Library.close(edit self, through: Day) {
   date = date_of(through)
   preview = @staff.get("/closings/{date}/preview")
@@ -164,12 +177,11 @@ fn Library.take_step(edit self, step: Step) {
     :post(kiosk, batch) => @post(kiosk, batch)
     :lend(new) => {
       @reach(new.at)
-      loan = json.object()
-        .put("item", new.item.name)
-        .put("patron", new.patron.name)
-        .put("lent_at", @place.time_of(new.at))
-        .put("due", date_of(day_of(new.at) + new.grace))
-      expect @staff.post("/loans", loan.finish()).status() == @model.lend(new)
+      @lend(new, has_lent_at: true)
+    }
+    :lend_now(item, patron, grace) => if Tick.of(@model.now + 1) is some(at) {
+      @reach(at, pause: 0s)
+      @lend(NewLoan { at, item, patron, grace }, has_lent_at: false)
     }
     :renew(item, due) => {
       body = json.object().put("due", date_of(due)).finish()
@@ -219,12 +231,20 @@ fn Library.take_step(edit self, step: Step) {
     :reprice(class, terms) => {
       body = "\{\"daily_fine\":{money(terms.daily_fine)},\"cap\":{money(terms.cap)}}"
       expect @staff.put("/classes/{class.name}", body).status() == 200
-      @model.terms[class] = terms
+      @model.reprice(class, terms)
     }
     :close(through) => @close(through)
     :restart => {
       kill()
       start(["TIME_ZONE={@place.zone}"])
+    }
+    :by_fast_clock(inner) => if inner is :renew(_, _)
+        | :hold(_, _)
+        | :shelve(_, _)
+        | :reprice(_, _) {
+      @model.is_clock_fast = true
+      with_fast_clock(() => @take_step(inner), by: 24h * fast_days)
+      @model.is_clock_fast = false
     }
   }
 
@@ -483,6 +503,39 @@ test "renewals count up to a loan's scan, as in the model" (place: Place, seed: 
       }
 
       steps += [:post(kiosk, [scan]), :close(day)]
+    }
+  }
+
+  check_history(place, steps)
+}
+
+// Every copy is overdue. Each day something is saved by a fast clock, and it's usually saved again
+// once that's been corrected. Then a copy may be returned or lent.
+test "what's saved by a fast clock is put right as in the model" (place: Place, seed: u64)
+    with scenarios {
+  set_time_limit(120s)
+  var rng = random.new(seed), steps = List<Step>()
+  copies = Barcode.all.first_items(3)
+  for item in copies {
+    steps.push(:lend(NewLoan { at: 0, item, patron: :di, grace: 0 }))
+  }
+
+  for day in 2..9 {
+    (item, patron) = (pick(edit rng, copies), pick(edit rng, Patron.all))
+    (class, evening) = (pick(edit rng, Class.all), day * 3 + 2)
+    saved: Step = match rng.below(4) {
+      0 => :reprice(class, Terms { daily_fine: 50, cap: rng.below(100) })
+      1 => :shelve(item, Copy { title: :dune, class })
+      2 => :renew(item, day)
+      else => :hold(:dune, patron)
+    }
+
+    steps.push(:by_fast_clock(saved))
+    for _ in 0..rng.below(3) { steps.push(saved) }
+    if saved is :hold(_, _) {
+      steps.push(:lend_now(item, patron, 0))
+    } else if rng.below(2) == 0 {
+      steps.push(:post(:k2, [Reading { at: evening, sequence: day, item }]))
     }
   }
 

@@ -37,13 +37,18 @@ pub data Renewal { loan: Loan, after: Int, due: Day }
 pub data Row { kind: Text, loan: Loan, due: Int, back: Scan, fine: Fine, charged: Int, waived: Int }
 pub data Closing { through: Day, rows: List<Row> }
 
-// `now` is the last tick that has passed, so whatever's saved comes just after it. `caps` has each
+// `now` is the last tick that has passed, so whatever's saved comes just after it, unless the
+// server's clock is fast. That's always by more than the ten days. `terms` and `copies` are as they
+// were last saved, and those `in_force` as they were last saved by a true clock. `caps` has each
 // copy's cap at each of the ticks that have passed since it was catalogued.
 pub data Model {
   now: Int = -1,
+  is_clock_fast: Bool = false,
   caps: Map<(Barcode, Int), Cents> = Map(),
   terms: Map<Class, Terms> = Map(),
   copies: Map<Barcode, Copy> = Map(),
+  terms_in_force: Map<Class, Terms> = Map(),
+  copies_in_force: Map<Barcode, Copy> = Map(),
   scans: List<Scan> = [],
   loans: List<Loan> = [],
   renewals: List<Renewal> = [],
@@ -56,10 +61,15 @@ pub data Model {
 
 pub fn Model.pass_tick(edit self) {
   @now += 1
-  for item, it in @copies {
-    @caps[(item, @now)] = @terms.get(it.class)?.cap else panic("each class has terms")
+  for item, it in @copies_in_force {
+    @caps[(item, @now)] = @terms_in_force.get(it.class)?.cap else panic("each class has terms")
   }
 }
+
+pub const fast_days = 14
+
+// The last tick that has passed by the server's clock.
+fn Model.clock(self) -> Int { @now + if @is_clock_fast { fast_days * 3 } else { 0 } }
 
 pub fn Scan.order(self) -> (Int, Int, Int) { (@at, Int(@kiosk), @sequence) }
 
@@ -71,9 +81,12 @@ pub fn Model.return_of(self, loan: Loan) -> Scan? {
 }
 
 // Only a book that was really still out can have been renewed.
-pub fn Model.due_of(self, loan: Loan) -> Int {
-  back_at = @return_of(loan)?.at else @now + 1
+fn Model.due_if_back_at(self, loan: Loan, back_at: Int) -> Int {
   @renewals.last_where(it => it.loan == loan and it.after < back_at)?.due else loan.due
+}
+
+pub fn Model.due_of(self, loan: Loan) -> Int {
+  @due_if_back_at(loan, @return_of(loan)?.at else Int.max_value())
 }
 
 // The date of a loan's last renewal, if it was ever promised a later date than it has.
@@ -132,7 +145,7 @@ pub fn Model.receive(edit self, new: Scan) -> Text {
 }
 
 // This and the other changes return the HTTP status that's due.
-pub fn Model.lend(edit self, new: NewLoan) -> Int {
+pub fn Model.lend(edit self, new: NewLoan, has_lent_at: Bool) -> Int {
   NewLoan { at, item, patron, grace } = new
   Copy { title, class } = @copies.get(item) else return 400
   if @last_loan(item) is some(last) {
@@ -142,7 +155,7 @@ pub fn Model.lend(edit self, new: NewLoan) -> Int {
   terms = @terms.get(class) else panic("each class has terms")
   loan = Loan { at, item, patron, due: day_of(at) + grace, terms }
 
-  is_hold_earlier = @holds.any(it => it.title == title and it.patron == patron and it.after < at)
+  is_hold_earlier = @holds.any(it => it.title == title and it.patron == patron and (it.after < at or not has_lent_at))
   line = @line(title)
   ahead = if is_hold_earlier { line.find(patron) else panic("they're in line") } else { line.size }
   others = @free_copies(title).count(other => other != item)
@@ -159,9 +172,9 @@ pub fn Model.renew(edit self, item: Barcode, due: Day) -> Text? {
   loan = @last_loan(item) else return "not_out"
   if @return_of(loan) is not none { return "not_out" }
   if @line(title).any(patron => patron != loan.patron) { return "on_hold" }
-  if due <= @due_of(loan) { return "not_later" }
+  if due < @due_of(loan) or due == @due_if_back_at(loan, @clock() + 1) { return "not_later" }
 
-  @renewals.push(Renewal { loan, after: @now, due })
+  @renewals.push(Renewal { loan, after: @clock(), due })
   none
 }
 
@@ -172,12 +185,18 @@ pub fn Model.shelve(edit self, item: Barcode, new: Copy) -> Int {
   }
 
   @copies[item] = new
+  if not @is_clock_fast { @copies_in_force[item] = new }
   200
+}
+
+pub fn Model.reprice(edit self, class: Class, new: Terms) {
+  @terms[class] = new
+  if not @is_clock_fast { @terms_in_force[class] = new }
 }
 
 pub fn Model.hold(edit self, title: Title, patron: Patron) -> Int {
   if @line(title).has(patron) { return 409 }
-  @holds.push(Hold { title, patron, after: @now })
+  @holds.push(Hold { title, patron, after: @clock() })
   201
 }
 
