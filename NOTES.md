@@ -22,7 +22,7 @@ None.
 ## Other rules
 - A book is on time through the midnight that ends its due date. Each calendar day that's begun after that is overdue, whether or not the library is open. A date that the library's clocks skipped isn't a day.
 - A loan keeps the daily fine and the cap that its item's class had when the loan was recorded, even a cap of 0 from a fine-free week that it began before or outlasts. Its fine stops at that cap, or at the one in force at the scan's time if that's lower, going by the class that the item was in then. A loan's `terms` show the lower cap, and use the present one until there's a scan.
-- A change to a cap or to an item's class counts from the instant that it's saved. If the server's clock has been set back, it counts from just after the latest return instead. A scan from before its item was catalogued goes by the loan's cap alone. In data from a release that kept no history of them, the caps and classes count as having always applied.
+- A change to a cap or to an item's class counts from the instant that it's saved, and so does saving the same one again. If the server's clock has been set back, it counts from just after the latest return instead. A scan from before its item was catalogued goes by the loan's cap alone. In data from a release that kept no history of them, the caps and classes count as having always applied.
 - A loan's last overdue day is waived if the scan's kiosk was out of service at the instant that the day began. Each earlier day needs downtime from midnight to midnight. A window includes its start and not its end.
 - Days are waived before the cap applies. The amount `waived` is what the patron saved, so it's 0 if the other days reach the cap.
 - A fine is never final. An earlier scan, or a change to the downtime or the time zone, changes it, and changes the sheet for its day. If it's been billed, the next closing carries the difference. Payments aren't recorded.

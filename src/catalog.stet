@@ -3,6 +3,7 @@
 import error
 import json { Json }
 import server/http { Request, Response }
+import server/saved_state { Tx }
 import server/verbs { Verbs }
 import ./accounts { Clerk }
 import ./fines { Terms }
@@ -50,14 +51,29 @@ fn start_of_change(state: State, now: Moment) -> Moment {
   start
 }
 
+// The cap counts from now on even if it's the same, since a fast clock may have saved it before.
+fn save_class(edit state: State, id: Code, terms: Terms, now: Moment) {
+  claim state.classes.row(id) == terms
+  claim every class: Text, moment: Moment {
+    state.class_cap_at(class, moment)
+      == if class == id and (old state).is_changeable(moment, now) {
+        terms.cap
+      } else {
+        (old state).class_cap_at(class, moment)
+      }
+  }
+
+  (was, start) = (state.classes.get(id)?.cap, start_of_change(state, now))
+  if was != terms.cap or history.changes_after(state.past_caps, id, start) {
+    history.replace_at(edit state.past_caps, id, start, was)
+  }
+
+  state.classes.put(id, terms)
+}
+
 fn put_class(clerk: Clerk, request: Request, id: Code, terms: Terms) -> Response {
   database.write(request, clerk, (state, tx) => {
-    was = state.classes.get(id)?.cap
-    if was != terms.cap {
-      history.replace_at(edit state.past_caps, id, start_of_change(state, tx.now), was)
-    }
-
-    state.classes.put(id, terms)
+    save_class(edit state, id, terms, tx.now)
     http.json_of(200, terms)
   })
 }
@@ -79,16 +95,32 @@ fn get_title(_: Clerk, id: Code) -> TitleBody {
 
 data ItemBody is Json { title: Code, class: Code }
 
+// The class counts from now on even if it's the same, as a cap does.
+fn save_item(edit state: State, edit tx: Tx, id: Code, body: ItemBody) {
+  claim if succeeds {
+    every barcode: Text, moment: Moment {
+      state.class_at(barcode, moment)
+        == if barcode == id and (old state).is_changeable(moment, (old tx).now) {
+          body.class
+        } else {
+          (old state).class_at(barcode, moment)
+        }
+    }
+  }
+
+  (was, start) = (state.items.get(id)?.class, start_of_change(state, tx.now))
+  if was != body.class or history.changes_after(state.past_classes, id, start) {
+    history.replace_at(edit state.past_classes, id, start, was)
+  }
+
+  holds.put_copy(edit state, edit tx, id, body.title, body.class)
+}
+
 fn put_item(clerk: Clerk, request: Request, id: Code, body: ItemBody) -> Response {
   database.write(request, clerk, (state, tx) => {
     _ = named_by("title", state.titles.get(body.title))
     _ = named_by("class", state.classes.get(body.class))
-    was = state.items.get(id)?.class
-    if was != body.class {
-      history.replace_at(edit state.past_classes, id, start_of_change(state, tx.now), was)
-    }
-
-    holds.put_copy(edit state, edit tx, id, body.title, body.class)
+    save_item(edit state, edit tx, id, body)
     http.json_of(200, body)
   })
 }

@@ -1,4 +1,4 @@
-import server/scenarios { anonymous, kill, start }
+import server/scenarios { anonymous, kill, start, stored_rows, wait }
 import ./scene { log_in, stock_library, with_server }
 
 test "staff set a class's daily fine and its cap" with scenarios {
@@ -31,5 +31,15 @@ test "an item needs a known title and class, and a patron needs an address" with
     expect staff.put("/items/x", `{"title":"dune","class":"dvd"}`).text_at("field") == "class"
     expect staff.put("/patrons/x", `{"name":"X","email":"nowhere"}`).text_at("field") == "email"
     expect staff.get("/items/x").status() == 404
+  })
+}
+
+test "saving the same catalog again stores no more history" with scenarios {
+  with_server(() => {
+    for _ in 0..2 {
+      _ = stock_library()
+      wait(1s)
+      expect stored_rows("past_caps").size == 1 and stored_rows("past_classes").size == 3
+    }
   })
 }

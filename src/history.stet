@@ -42,6 +42,15 @@ pub fn value_at<T: Copy + Owned>(
   former.value
 }
 
+// Whether `id` has a change that's still to come, as one that was saved by a fast clock may be.
+pub fn changes_after<T: Copy + Owned>(history: History<T>, id: Text, moment: Moment) -> Bool {
+  claim every at: Moment, present: T? {
+    if not result and moment <= at { had(history, id, at, present) == present }
+  }
+
+  not history.all().under(id).after((id, moment)).limit(1).keys().is_empty()
+}
+
 // Records that `id` stops having the value `present` at a moment.
 pub fn replace_at<T: Copy + Owned>(
   edit history: History<T>,

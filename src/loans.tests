@@ -154,6 +154,23 @@ test "a cap or a class that was saved by a fast clock counts once it's saved aga
   })
 }
 
+test "saving a cap or a class again alters no fine from while the clock was ahead" with scenarios {
+  with_server(() => {
+    staff = lend_all_in_november()
+    (north, junior) = (add_kiosk(staff, "north"), `{"title":"dune","class":"junior"}`)
+    with_fast_clock(() => {
+      _ = post_scans(north, [scan_at(1, "d1", "2027-01-27T08:00:00Z")])
+      set_cap(staff, "0")
+      set_cap(staff, "1", class: "junior")
+      expect staff.put("/items/d1", junior).status() == 200
+    })
+
+    set_cap(staff, "0")
+    expect staff.put("/items/d1", junior).status() == 200
+    expect charged(staff, "d1") == "10.00"
+  })
+}
+
 test "a loan that can't have happened is refused" with scenarios {
   with_server(() => {
     staff = stock_library()

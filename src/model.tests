@@ -69,7 +69,9 @@ pub fn Model.pass_tick(edit self) {
 pub const fast_days = 14
 
 // The last tick that has passed by the server's clock.
-fn Model.clock(self) -> Int { @now + if @is_clock_fast { fast_days * 3 } else { 0 } }
+fn Model.clock(self) -> Int {
+  @now + if @is_clock_fast { fast_days * 3 } else { 0 }
+}
 
 pub fn Scan.order(self) -> (Int, Int, Int) { (@at, Int(@kiosk), @sequence) }
 
@@ -155,7 +157,9 @@ pub fn Model.lend(edit self, new: NewLoan, has_lent_at: Bool) -> Int {
   terms = @terms.get(class) else panic("each class has terms")
   loan = Loan { at, item, patron, due: day_of(at) + grace, terms }
 
-  is_hold_earlier = @holds.any(it => it.title == title and it.patron == patron and (it.after < at or not has_lent_at))
+  is_hold_earlier = @holds.any(
+    it => it.title == title and it.patron == patron and (it.after < at or not has_lent_at)
+  )
   line = @line(title)
   ahead = if is_hold_earlier { line.find(patron) else panic("they're in line") } else { line.size }
   others = @free_copies(title).count(other => other != item)

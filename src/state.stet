@@ -504,11 +504,11 @@ pub proof fn order_of_arrival_is_ignored(a: State, b: State, key: LoanKey) {
   claim a.loans.row(key)?.returned == b.loans.row(key)?.returned
 }
 
-spec fn State.class_at(self, barcode: Text, moment: Moment) -> Code? {
+pub spec fn State.class_at(self, barcode: Text, moment: Moment) -> Code? {
   had(@past_classes, barcode, moment, @items.row(barcode)?.class)
 }
 
-spec fn State.class_cap_at(self, class: Text, moment: Moment) -> Price? {
+pub spec fn State.class_cap_at(self, class: Text, moment: Moment) -> Price? {
   had(@past_caps, class, moment, @classes.row(class)?.cap)
 }
 
@@ -532,16 +532,20 @@ pub spec fn State.had_happened(self, stamp: Stamp) -> Bool {
   @scans.row((stamp.kiosk, stamp.sequence)) is some(scan) and stamp.scanned_at < scan.received_at
 }
 
-// Whether the caps and classes that differ from an earlier State's count from `now`, and all else
-// about them is as it was.
+// Whether the caps and classes have an earlier State's past, and those that differ from it count
+// from `now`. One that's the same may do so too, if it has been saved again.
 spec fn State.has_history_of(self, earlier: State, now: Moment) -> Bool {
   every id: Text, moment: Moment {
     (cap, class) = (@classes.row(id)?.cap, @items.row(id)?.class)
-    has_new_cap = cap != earlier.classes.row(id)?.cap and earlier.is_changeable(moment, now)
-    has_new_class = class != earlier.items.row(id)?.class and earlier.is_changeable(moment, now)
-    @class_cap_at(id, moment) == (if has_new_cap { cap } else { earlier.class_cap_at(id, moment) })
-      and @class_at(id, moment)
-        == (if has_new_class { class } else { earlier.class_at(id, moment) })
+    keeps_cap = @class_cap_at(id, moment) == earlier.class_cap_at(id, moment)
+    keeps_class = @class_at(id, moment) == earlier.class_at(id, moment)
+    if earlier.is_changeable(moment, now) {
+      (@class_cap_at(id, moment) == cap or (keeps_cap and cap == earlier.classes.row(id)?.cap))
+        and (@class_at(id, moment) == class
+          or (keeps_class and class == earlier.items.row(id)?.class))
+    } else {
+      keeps_cap and keeps_class
+    }
   }
 }
 
