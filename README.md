@@ -139,7 +139,7 @@ The proofs are about the functions that the routes call. These limits apply to a
 - A loan shows this fine, and so does a day's sheet, which has just the overdue loans that were returned in its period. It's only tested that the period is the right day, that the rows are in order with none twice, and that a page lists the right loans.
 
 **Proved of renewals:**
-- A renewal is accepted just if no return of the copy's latest loan has arrived, nobody else has a hold on its title, and the date is after the loan's present one. That's then its due date. Which refusal is given is only tested.
+- A renewal is accepted just if no return of the copy's latest loan has arrived, nobody else has a hold on its title, and the date is after the loan's present one, or is that date and a scan made now would undo it. That's then its due date, for any scan from then on. Which refusal is given is only tested.
 - A renewal changes nothing else, in that loan or anywhere in the library's data. A refused one changes nothing at all.
 - After any requests, each renewal is kept unaltered, with the time that it was saved.
 - A loan shows, and is fined by, the latest due date that it had been given by the time of its scan. So a renewal stops counting if a scan from before it arrives. The due date on a sheet is only tested.

@@ -18,20 +18,29 @@ pub fn add_routes(edit router: http.Router<Text>) {
 
 fn not_out() -> error.Error { error.conflict("this copy isn't out", code: "not_out") }
 
-spec fn can_renew(state: State, barcode: Text, due: time.Date) -> Bool {
+spec fn can_renew(state: State, barcode: Text, due: time.Date, now: Moment) -> Bool {
   item = state.items.row(barcode) else return false
   (_, loan) = state.last_loan(barcode) else return false
-  loan.returned is none and loan.due() < due and every key: HoldKey {
+  is_later = loan.due() < due or (loan.due() == due and loan.due_for_scan(now) != due)
+  loan.returned is none and is_later and every key: HoldKey {
     if key.0 == item.title and state.holds.row(key) is some(hold) { hold.patron == loan.patron }
   }
 }
 
-// Makes a copy's latest loan due on a later date, which may have passed already.
+// Makes a copy's latest loan due on a later date, which may have passed already. Its present date
+// can be given again if a fast clock saved it, so that it doesn't count yet.
 fn renew(edit state: State, barcode: Str, due: time.Date, now: Moment) -> (LoanKey, Loan) {
-  claim succeeds == can_renew(old state, barcode, due)
+  claim succeeds == can_renew(old state, barcode, due, now)
   claim if fails { identical(state, old state) }
   claim if succeeds {
     result.1.due() == due and state.loans.row(result.0) == result.1
+  }
+
+  // Whatever the clock said at earlier renewals, no scan from now on undoes this one.
+  claim if succeeds {
+    every scanned_at: Moment {
+      if now <= scanned_at { result.1.due_for_scan(scanned_at) == due }
+    }
   }
 
   // The latest loan gains a renewal. Nothing else changes, in it or in any other row.
@@ -51,7 +60,7 @@ fn renew(edit state: State, barcode: Str, due: time.Date, now: Moment) -> (LoanK
     fail error.conflict("someone else has a hold on this title", code: "on_hold")
   }
 
-  if due <= was.due() {
+  if due < was.due() or due == was.due_for_scan(now) {
     fail error.conflict("due isn't after the loan's due date", code: "not_later")
   }
 

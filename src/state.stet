@@ -77,14 +77,27 @@ pub fn Loan.due(self) -> time.Date {
     if @counts(renewal) { renewal.due <= result }
   }
 
+  @due_for_scan(@returned?.scanned_at)
+}
+
+// Returns the latest due date that had been given by the time of a scan, or ever if there's none.
+pub fn Loan.due_for_scan(self, scanned_at: Moment?) -> time.Date {
+  claim result == @first_due
+    or any renewal in @renewals { is_by(renewal.renewed_at, scanned_at) and renewal.due == result }
+  claim @first_due <= result and every renewal in @renewals {
+    if is_by(renewal.renewed_at, scanned_at) { renewal.due <= result }
+  }
+
   var due = @first_due
   for renewal in @renewals {
-    if @returned is some(stamp) and stamp.scanned_at < renewal.renewed_at { continue }
+    if scanned_at is some(at) and at < renewal.renewed_at { continue }
     if due < renewal.due { due = renewal.due }
   }
 
   due
 }
+
+pub spec fn is_by(moment: Moment, limit: Moment?) -> Bool { limit is not some(end) or moment <= end }
 
 pub data LoanIndexes {
   patron: store.Index<(Text, Moment)>,  // by patron and the time that it was lent
@@ -230,7 +243,8 @@ pub State is saved_state.Stored {
       loan.renewals == was.renewals + [new]
         and new.renewed_at == tx.now
         and was.returned is none
-        and was.due() < new.due
+        and was.due() <= new.due
+        and was.due_for_scan(tx.now) < new.due
     })
 
     kept_renewals_extend =

@@ -114,6 +114,13 @@ test "a renewal can't be backdated, rewritten or removed, or shorten a loan, or 
   expect not may_replace(renewed([], stamp_at(5)), renewed([(9, 6)], stamp_at(5)))
 }
 
+test "a due date can only be given again if it doesn't count yet" {
+  was = renewed([(2, 5), (10, 7)])
+  expect may_replace(was, renewed([(2, 5), (10, 7), (9, 7)]))
+  expect not may_replace(was, renewed([(2, 5), (10, 7), (9, 6)]))
+  expect not may_replace(renewed([(9, 7)]), renewed([(9, 7), (9, 7)]))
+}
+
 // Records a loan at hour 6, which has already been returned.
 fn add_past_loan(edit state: State, barcode: Str, class: Str) {
   terms = state.classes.get(class) else panic("the sample has that class")
