@@ -45,7 +45,7 @@ None.
 - A ready hold stays ready. If an earlier scan arrives, the copies are dealt out again in scan order, so the mail names the title and not the copy.
 - A patron can borrow any copy of a title if that leaves one for everybody ahead of them, and otherwise gets 409 `on_hold`. So the copy that's shown for a ready hold can change, as it does when an earlier hold is canceled.
 - A loan whose return has arrived by the time that it's recorded takes no copy, so it never gets `on_hold`.
-- A loan only collects a hold that was placed at or before its start. If the borrower's hold is later, it stays, and they count as behind the whole queue, that hold included.
+- A loan only collects a hold that was placed at or before its start, and one with no `lent_at` begins after every hold that's already been placed. If the borrower's hold is later, it stays, and they count as behind the whole queue, that hold included.
 - A copy can't be moved to another title while a ready hold needs it, even if it's lost. Nothing in the catalog can be deleted, so to withdraw a copy, move it to a title that's kept for that.
 - Any difference in a patron's `email` is a change of address, even one of case, or back to an earlier address. A mail that the relay is already taking still goes to the old address, but doesn't count as `mailed`.
 - A notice is tried until it's sent or its hold ends. One that the relay refuses is tried again at each midnight UTC, and whenever the patron is saved. After a crash, a mail can arrive twice.

@@ -118,7 +118,12 @@ Keep the kiosks' clocks right, and their keys safe. A kiosk is believed about wh
 - **A fast clock** gets `in_future` until the scan's time is within five minutes of the server's. After that it's believed, so it can charge for days on which the book was already back. If the copy has been lent again by then, the scan returns the new loan.
 - **Either** can put a return under the wrong cap, on the wrong side of a renewal, in or out of downtime, on the wrong day's sheet, or in the wrong order for a queue.
 
-The server's clock says when a cap or a class changed, when a loan was renewed, and when a hold was placed, and those times can't be corrected either.
+The server's clock says when a cap or a class changed, when a loan was renewed, and when a hold was placed. If it has been fast, correct it, and then:
+- **Save each class and item again** that was saved meanwhile. The same values count as a change.
+- **Repeat each renewal,** with the same date. It counts from then, and `not_later` means that it already did. As always, it's refused if the book is back or someone else has a hold.
+- **Leave out `lent_at`** when you lend a copy for a hold that was placed meanwhile. The loan then counts as beginning after every hold.
+
+That's the limit, since the server can't know which clock was right. It repairs nothing by itself, and a repeat isn't backdated, so a book that was scanned before the repeat is still fined by the old cap or date. A cap or a class doesn't reach back past a return that has arrived, even one that was dated by a fast clock. The saved times stay as they are, so a loan that gives a `lent_at` still goes by a hold's `placed_at`. A loan that the fast clock dated can't be returned by a scan from before that time, and until then its copy gets `overlaps`.
 
 ## How far it's checked
 The proofs are about the functions that the routes call. These limits apply to all of them:
@@ -134,7 +139,7 @@ The proofs are about the functions that the routes call. These limits apply to a
 - The last overdue day is waived just if the scan's own kiosk was down as it began. Each of the others is waived just if that kiosk was down all day. None is waived twice.
 - The fine is the daily fine for each day that isn't waived, up to the cap, and is never negative. The cap is the loan's own or the one that its item's class had at the scan, whichever is lower.
 - After any requests, a loan has the daily fine and the cap that its item's class had when the loan was recorded. Those, its patron and its first due date never change.
-- After any requests, a change to a cap or to an item's class counts from when it was saved, and never from earlier. Even if the server's clock is set back, it leaves alone the returns that have arrived, apart from any whose scan was ahead of the server's clock.
+- After any requests, a change to a cap or to an item's class counts from when it was saved, and never from earlier. Saving the same one again counts in just that way. Even if the server's clock is set back, it leaves alone the returns that have arrived, apart from any whose scan was ahead of the server's clock.
 - The same caps, loans, scans and downtime give the same fines, whenever and in whatever order the scans arrived. Renewals only matter up to the time of the scan. But the order can affect what's accepted in the first place. If a kiosk reuses a number, the first scan to arrive is kept. A loan that's recorded late can be refused until a queued scan arrives. And a scan from a fast clock stops renewals as soon as it arrives.
 - A loan shows this fine, and so does a day's sheet, which has just the overdue loans that were returned in its period. It's only tested that the period is the right day, that the rows are in order with none twice, and that a page lists the right loans.
 
@@ -164,7 +169,7 @@ The proofs are about the functions that the routes call. These limits apply to a
 **Proved of holds:**
 - After any requests, a copy is out just when its last loan hasn't been returned.
 - After any requests, no hold is ready while one ahead of it waits, there's a free copy for each ready hold, and nobody waits while a copy is spare. A hold never changes its patron, or goes back to waiting.
-- No route lends a copy unless that leaves one for everybody who's ahead of the borrower. If the borrower has no hold, or placed it after the loan began, the whole queue is ahead. The exception is a loan whose return has already arrived, which takes no copy.
+- No route lends a copy unless that leaves one for everybody who's ahead of the borrower. If the borrower has no hold, or placed it after the loan began, the whole queue is ahead. A loan with no `lent_at` begins after every hold. The exception is a loan whose return has already arrived, which takes no copy.
 - A loan that meets that rule is accepted if its item and patron are known, it follows the item's last loan, and its return isn't in the future. Its dates are checked first, and that's only tested.
 - Lending ends only the borrower's hold on that title, and only if it was placed by the time that the loan began. Canceling ends only the one that's named. Scans, new holds and changes to a copy end none.
 - In a title's list of holds, the first gets the first free copy in scan order, the second gets the second, and so on, and just the ready ones have a copy. The order among copies that were never lent, and the copy in the reply to a new hold, are only tested.
@@ -177,6 +182,6 @@ The proofs are about the functions that the routes call. These limits apply to a
 - When a patron's address changes, each of their ready holds stops counting as mailed and gives up its older notices, and the patron has a notice waiting.
 - Nobody borrows a copy while someone ahead of them is left waiting, unless the loan is recorded with its return. The rules above about what's out, which holds are ready and the sums in `billed` are also checked, for the rows that changed.
 
-**Only tested:** who may use each route, who may remove an admin and that they then stay out, that a kiosk or a stranger learns nothing from any other reply, that a key is shown once, that a loan's cost doesn't grow with its copy's scans, and surviving crashes and a full disk. Mail has only been tried on fake relays, and not a provider's. Generated histories compare the replies' statuses, the fines, the queues, the mail, the sheets and the closings with a plain model. They have two titles, two classes, three time zones, batches with invalid scans, removed windows and restarts. Their clock runs, so copies are moved, terms are changed, loans are renewed, holds are placed, addresses are changed and the books are closed among the loans and scans.
+**Only tested:** who may use each route, who may remove an admin and that they then stay out, that a kiosk or a stranger learns nothing from any other reply, that a key is shown once, that a loan's cost doesn't grow with its copy's scans, and surviving crashes and a full disk. Mail has only been tried on fake relays, and not a provider's. Generated histories compare the replies' statuses, the fines, the queues, the mail, the sheets and the closings with a plain model. They have two titles, two classes, three time zones, batches with invalid scans, removed windows and restarts. Their clock runs, so copies are moved, terms are changed, loans are renewed, holds are placed, addresses are changed and the books are closed among the loans and scans. Some of those are saved by a fast clock.
 
 All of the data is held in memory. With 10,000 items, patrons, loans and holds, the server took 45 MB. A full batch took 0.15 s, and a sheet of 10,000 fines took 1.3 s. A renewal took 1 ms, or 5 ms for a loan that already had 20,000. A first closing of 50,000 fines took 2.7 s, with each a year overdue at a kiosk that had 1,000 windows, and slow/closing.sh repeats that. Every closing works out all past fines again, so it takes longer as they and their kiosks' windows add up.

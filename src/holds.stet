@@ -116,7 +116,7 @@ fn on_hold() -> error.Error {
 // Lets a patron borrow this copy if that leaves one for everybody who's ahead of them, and ends
 // their own hold. One that they placed after `lent_at` stays, and the whole queue is then ahead.
 // It makes no difference whether the scan that returned this copy has arrived.
-pub fn take_turn(edit state: State, barcode: Str, patron: Str, lent_at: Moment) {
+pub fn take_turn(edit state: State, barcode: Str, patron: Str, lent_at: Moment?) {
   claim succeeds == leaves_enough(old state, barcode, patron, lent_at)
   claim if succeeds and (old state).items.row(barcode) is some(lent) {
     every key: HoldKey {
@@ -151,7 +151,7 @@ pub fn take_turn(edit state: State, barcode: Str, patron: Str, lent_at: Moment) 
 
 // Ends the patron's hold if a loan that's already over collected it. One that they've placed since
 // it began still stands.
-pub fn collect_earlier(edit state: State, title: Str, patron: Str, lent_at: Moment) {
+pub fn collect_earlier(edit state: State, title: Str, patron: Str, lent_at: Moment?) {
   claim if queues.are_fair(old state) { queues.are_fair_once_advanced(state, title) }
 
   if state.collected_hold(title, patron, lent_at) is some(key) { remove(edit state, key) }
@@ -167,7 +167,7 @@ fn remove(edit state: State, key: HoldKey) {
   proof queues.one_hold_changed(old state, state, key)
 }
 
-fn count_ahead(state: State, title: Text, patron: Text, lent_at: Moment) -> Int {
+fn count_ahead(state: State, title: Text, patron: Text, lent_at: Moment?) -> Int {
   claim result == counted(holds_ahead(state, title, patron, lent_at).size())
 
   ahead = state.holds.all().under(title).before(state.collected_hold(title, patron, lent_at))

@@ -1,6 +1,6 @@
 // What it means for a queue of holds to be fair, in terms of the rows alone and not their indexes.
 // Only claims use this, and none of it runs.
-import ./state { Hold, HoldKey, Item, State }
+import ./state { Hold, HoldKey, is_by, Item, State }
 
 // The title's copies that aren't out, by barcode.
 pub spec fn free_copies(state: State, title: Text) -> SpecMap<Text, Item> {
@@ -11,18 +11,19 @@ pub spec fn ready_holds(state: State, title: Text) -> SpecMap<HoldKey, Hold> {
   state.holds.contents().filter((key, hold) => key.0 == title and hold.is_ready)
 }
 
-// Whether this is the patron's hold on the title, and was placed by the time that a loan began.
+// Whether this is the patron's hold on the title, and was placed by the time that a loan began. A
+// loan with no `lent_at` begins after every hold.
 pub spec fn is_collected(
   state: State,
   key: HoldKey,
   title: Text,
   patron: Text,
-  lent_at: Moment,
+  lent_at: Moment?,
 ) -> Bool {
   key.0 == title
     and state.holds.row(key) is some(hold)
     and hold.patron == patron
-    and hold.placed_at <= lent_at
+    and is_by(hold.placed_at, lent_at)
 }
 
 // Whether this hold is in the title's queue, ahead of any that the patron's loan collects.
@@ -31,7 +32,7 @@ pub spec fn is_ahead(
   key: HoldKey,
   title: Text,
   patron: Text,
-  lent_at: Moment,
+  lent_at: Moment?,
 ) -> Bool {
   key.0 == title and state.holds.row(key) is not none and every own: HoldKey {
     if is_collected(state, own, title, patron, lent_at) { key < own }
@@ -42,7 +43,7 @@ pub spec fn holds_ahead(
   state: State,
   title: Text,
   patron: Text,
-  lent_at: Moment,
+  lent_at: Moment?,
 ) -> SpecMap<HoldKey, Hold> {
   state.holds.contents().filter((key, _) => is_ahead(state, key, title, patron, lent_at))
 }
@@ -59,7 +60,7 @@ pub spec fn count_ready(state: State, title: Text) -> Int {
 }
 
 // Whether lending this copy to the patron leaves a free one for everybody who's ahead of them.
-pub spec fn leaves_enough(state: State, barcode: Text, patron: Text, lent_at: Moment) -> Bool {
+pub spec fn leaves_enough(state: State, barcode: Text, patron: Text, lent_at: Moment?) -> Bool {
   item = state.items.row(barcode) else return false
   others = count_free(state, item.title) - Int(not item.is_out)
   others >= counted(holds_ahead(state, item.title, patron, lent_at).size())

@@ -82,8 +82,10 @@ pub fn Loan.due(self) -> time.Date {
 
 // Returns the latest due date that had been given by the time of a scan, or ever if there's none.
 pub fn Loan.due_for_scan(self, scanned_at: Moment?) -> time.Date {
-  claim result == @first_due
-    or any renewal in @renewals { is_by(renewal.renewed_at, scanned_at) and renewal.due == result }
+  claim result == @first_due or any renewal in @renewals {
+    is_by(renewal.renewed_at, scanned_at) and renewal.due == result
+  }
+
   claim @first_due <= result and every renewal in @renewals {
     if is_by(renewal.renewed_at, scanned_at) { renewal.due <= result }
   }
@@ -97,7 +99,9 @@ pub fn Loan.due_for_scan(self, scanned_at: Moment?) -> time.Date {
   due
 }
 
-pub spec fn is_by(moment: Moment, limit: Moment?) -> Bool { limit is not some(end) or moment <= end }
+pub spec fn is_by(moment: Moment, limit: Moment?) -> Bool {
+  limit is not some(end) or moment <= end
+}
 
 pub data LoanIndexes {
   patron: store.Index<(Text, Moment)>,  // by patron and the time that it was lent
@@ -304,8 +308,9 @@ pub State is saved_state.Stored {
       tx.keeps_rule("a hold begins at the back of its queue, and keeps its patron", places_are_kept)
     proved require kept_places_are_kept
 
+    // A loan that begins now is after every hold, whatever the clock said when that was placed.
     later_holds_stay = loans.all_changes(before.loans, ((barcode, lent_at), earlier, later) => {
-      if earlier is not none { return true }
+      if earlier is not none or lent_at == tx.now { return true }
       (item, loan) = (items.get(barcode) else return false, later else return true)
       (key, hold) = before.holds.find(it => it.patron, (item.title, loan.patron)) else return true
       hold.placed_at <= lent_at or holds.has(key)
@@ -319,7 +324,8 @@ pub State is saved_state.Stored {
     nobody_is_passed = loans.all_changes(before.loans, ((barcode, lent_at), earlier, later) => {
       if earlier is not none or later?.returned is not none { return true }
       (item, loan) = (items.get(barcode) else return false, later else return true)
-      own_hold = before.collected_hold(item.title, loan.patron, lent_at)
+      backdated_to = if lent_at == tx.now { none } else { some(lent_at) }
+      own_hold = before.collected_hold(item.title, loan.patron, backdated_to)
       holds.all_with_key(it => it.waiting, item.title).before(own_hold).limit(1).keys().is_empty()
     })
 
@@ -406,6 +412,7 @@ pub State is saved_state.Stored {
             and loans.row(key) is some(loan)
             and loan.returned is none {
           queues.leaves_enough(before, key.0, loan.patron, key.1)
+            or (key.1 == tx.now and queues.leaves_enough(before, key.0, loan.patron, none))
         }
       }
     }
@@ -618,14 +625,15 @@ pub fn State.last_closing(self) -> time.Date? {
   @closings.all().reversed().limit(1).keys().first()
 }
 
-// Returns the patron's hold on a title, unless they placed it after their loan began.
-pub fn State.collected_hold(self, title: Str, patron: Str, lent_at: Moment) -> HoldKey? {
+// Returns the patron's hold on a title, unless they placed it after their loan began. One with no
+// `lent_at` begins after every hold, even a hold that was placed while the clock was fast.
+pub fn State.collected_hold(self, title: Str, patron: Str, lent_at: Moment?) -> HoldKey? {
   claim every key: HoldKey {
     (result == key) == queues.is_collected(self, key, title, patron, lent_at)
   }
 
   (key, hold) = try @holds.find(it => it.patron, (title, patron))
-  if hold.placed_at <= lent_at { key } else { none }
+  if lent_at is some(start) and start < hold.placed_at { none } else { key }
 }
 
 // This includes the copies that are kept for ready holds.
