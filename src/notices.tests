@@ -5,7 +5,7 @@ import server/scenarios {
 }
 import ./scene {
   add_kiosk, form_queue, lend, log_in, place_hold, post_scans, queue, scan, stock_library,
-  with_server,
+  with_fast_clock, with_server,
 }
 
 // How many mails Ann, Bo and Cy have each been sent.
@@ -282,5 +282,21 @@ test "whenever an address changes, `mailed` means the present one, which is mail
       expect becomes_true(30m, () => is_mailed(staff, work.name))
       expect titles_sent(since, mailbox.address()).has(work.name)
     }
+  })
+}
+
+test "a notice that was queued or put off by a fast clock doesn't wait for that time"
+    with scenarios {
+  with_server(() => {
+    staff = stock_library()
+    set_peer("smtp", each(PeerResponse.down, :status(550)))
+    with_fast_clock(() => {
+      _ = place_hold(staff, "ann")
+      wait(each(0s, 1h))
+    })
+
+    set_peer("smtp", :ok)
+    wait(25h)
+    expect is_mailed(staff, "dune")
   })
 }
