@@ -62,6 +62,9 @@ Other changes wait while a closing is worked out. If that takes over ten seconds
 ## Renewing a loan
 Renew a loan before its book goes in the drop. To let someone off only some of their days, give a date that has passed. If the book was already in a kiosk that's offline, the renewal gets 200, but stops counting once that scan arrives, so the fine is the same as if the kiosk had been online. To explain the bill, a loan that was renewed until a later date than its `due` shows `undone_renewal`, with the `renewed_at` and `due` of its last renewal. Sheets don't show it. Earlier releases won't open data that this one has saved a loan in, so back it up before upgrading.
 
+## Correcting an address
+Save the patron with their new `email`. Each of their ready holds is mailed there, and shows `mailed` as false until it has been. An address that was corrected under an earlier release got no new mail, so to send one, change it and then change it back. Earlier releases won't open data that this one has saved a hold in, so back it up before upgrading.
+
 ## Shutting out an admin
 When an admin leaves, or their password leaks:
 1. Restart with a new `ADMIN_PASSWORD`, and an `ADMIN_NAME` that no clerk has and no admin has ever had.
