@@ -1,7 +1,8 @@
 // Runs the largest batch through the built server: 1,000 books that are a year overdue, at a kiosk
 // with 1,000 windows of downtime, each of which makes a hold ready. It then closes the books on
-// 20,000 such fines, or as many as FINES says, and renews one loan 1,000 times. Behavior, races and
-// failures are tested in src/.
+// 20,000 such fines, or as many as FINES says, renews one loan 1,000 times, posts a full batch of
+// unknown barcodes, and changes the address for 1,000 ready holds. Behavior, races and failures are
+// tested in src/.
 import exec
 import json { Json }
 import settings
@@ -17,7 +18,7 @@ data Scan is Json { sequence: Int, item: Text, scanned_at: Text }
 data Batch is Json { scans: List<Scan> }
 data Receipt is Json { outcome: Text }
 data Receipts is Json { results: List<Receipt> }
-data Hold is Json { status: Text }
+data Hold is Json { status: Text, mailed: Bool }
 data Holds is Json { holds: List<Hold> }
 data Loan is Json { due: time.Date }
 type Money = Decimal(2)
@@ -132,6 +133,30 @@ fn renew_daily(staff: web.Client, item: Int) {
   }
 }
 
+fn wait_for_mail(staff: web.Client) {
+  began = Clock.monotonic()
+  for i in 0..batch_size {
+    while not staff.get_json<Holds>("/titles/t{i}/holds").holds[0].mailed {
+      if Clock.monotonic() - began > 60s { panic("a ready hold wasn't mailed") }
+      _ = tasks.sleep(50ms)
+    }
+  }
+}
+
+fn correct_address(staff: web.Client) {
+  send(staff, "PUT", "/patrons/bo", `{"name":"Bo","email":"ob@example.com"}`)
+  _ = tasks.map_index(batch_size, max_tasks: 16, i => {
+    send(staff, "PUT", "/titles/t{i}", `{"name":"Kim"}`)
+    item = json.object().put("title", "t{i}").put("class", "book").finish()
+    send(staff, "PUT", "/items/t{i}", item)
+    send(staff, "POST", "/titles/t{i}/holds", `{"patron":"bo"}`)
+  })
+
+  wait_for_mail(staff)
+  send(staff, "PUT", "/patrons/bo", `{"name":"Bo","email":"bo@example.com"}`)
+  wait_for_mail(staff)
+}
+
 fn main() {
   url = settings.url("URL") else panic("URL isn't set")
   var staff = web.Client { site: web.site(url) }
@@ -166,5 +191,7 @@ fn main() {
   }
 
   renew_daily(staff, item: closing_size)
+  post_batch(kiosk, "recorded", first: closing_size + 1)
+  correct_address(staff)
   if exec.stop(server, :term, 30s) is not :exited(0) { panic("the server didn't stop cleanly") }
 }
