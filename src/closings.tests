@@ -2,15 +2,18 @@ import json
 import tasks
 import server/scenarios { Reply, TestClient, checkpoint, kill, start }
 import ./scene {
-  add_kiosk, charged, lend_in_november, log_in, post_scans, scan_at, set_cap, set_clock,
-  stock_library, with_server,
+  add_downtime, add_kiosk, charged, Dates, december, from_november, lend, log_in, post_scans,
+  scan_at, set_cap, set_clock, stock_library, with_server,
 }
 
 // Returns the staff and a kiosk. Ann has each copy, which was due on 2026-12-10.
 fn open_library() -> (TestClient, TestClient) {
   staff = stock_library()
   set_cap(staff, "10")
-  for item in ["d1", "d2", "d3"] { expect lend_in_november(staff, item).status() == 201 }
+  for item in ["d1", "d2", "d3"] {
+    expect lend(staff, item, "ann", from_november).status() == 201
+  }
+
   (staff, add_kiosk(staff, "north"))
 }
 
@@ -144,24 +147,21 @@ test "a fine whose scan comes after its day was closed is late" with scenarios {
   })
 }
 
-// Adds a window over December 11 and 12, and returns its path.
-fn add_window(staff: TestClient) -> Text {
-  window = `{"from":"2026-12-11T00:00:00Z","until":"2026-12-13T00:00:00Z"}`
-  "/kiosks/north/downtime/" + staff.post("/kiosks/north/downtime", window).text_at("id")
-}
-
 test "a window that's added or removed after a fine was billed corrects it" with scenarios {
   with_server(() => {
     (staff, north) = open_library()
     return_on(north, "d1", 14)
     expect bill_through(staff, "2026-12-14") == ["d1 new 1.00 0.00 1.00 0.00"]
 
-    window = add_window(staff)
+    (from, until) = (december("11T00:00"), december("13T00:00"))
+    window = add_downtime(staff, "north", from, until).text_at("id")
     expect charged(staff, "d1") == "0.50" and billed(staff, "d1") == "1.00 0.00"
     expect bill_through(staff, "2026-12-15") == ["d1 correction 0.50 0.50 -0.50 0.50"]
-    expect staff.delete(window).status() == 204
+    expect staff.delete("/kiosks/north/downtime/{window}").status() == 204
     expect bill_through(staff, "2026-12-16") == ["d1 correction 1.00 0.00 0.50 -0.50"]
-    expect staff.delete(add_window(staff)).status() == 204
+
+    mistake = add_downtime(staff, "north", from, until).text_at("id")
+    expect staff.delete("/kiosks/north/downtime/{mistake}").status() == 204
     expect bill_through(staff, "2026-12-17").is_empty()
   })
 }
@@ -226,8 +226,8 @@ test "each loan of a copy is billed apart, and a scan at midnight is on the day 
   with_server(() => {
     (staff, north) = open_library()
     return_on(north, "d1", 12)
-    loan = `{"item":"d1","patron":"bo","lent_at":"2026-12-12T11:00:00Z","due":"2026-12-13"}`
-    expect staff.post("/loans", loan).status() == 201
+    dates = Dates("2026-12-12T11:00:00Z", due: "2026-12-13")
+    expect lend(staff, "d1", "bo", dates).status() == 201
     _ = post_scans(north, [scan_at(15, "d1", "2026-12-15T00:00:00Z")])
 
     expect bill_through(staff, "2026-12-14") == ["d1 new 0.50 0.00 0.50 0.00"]
@@ -268,11 +268,11 @@ test "whatever races with a closing or fails during it, nothing is billed twice 
     (staff, north) = open_library()
     for (item, day) in [("d1", 14), ("d2", 13)] { return_on(north, item, day) }
     earlier = [scan_at(12, "d1", "2026-12-12T10:00:00Z")]
-    window = `{"from":"2026-12-11T00:00:00Z","until":"2026-12-12T00:00:00Z"}`
+    (from, until) = (december("11T00:00"), december("12T00:00"))
     dates = ["2026-12-14", "2026-12-14", "2026-12-15"]
     replies = simulate(() => tasks.map_index(5, i => match i {
       3 => post_scans(north, earlier)
-      4 => staff.post("/kiosks/north/downtime", window)
+      4 => add_downtime(staff, "north", from, until)
       else => close_through(staff, dates[i])
     }))
 
@@ -284,7 +284,7 @@ test "whatever races with a closing or fails during it, nothing is billed twice 
     }
 
     _ = post_scans(north, earlier)
-    _ = staff.post("/kiosks/north/downtime", window)
+    _ = add_downtime(staff, "north", from, until)
     expect close_through(staff, "2026-12-16").status() == 201
 
     closings = staff.get("/closings")

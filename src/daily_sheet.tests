@@ -1,5 +1,8 @@
 import server/scenarios { TestClient, kill, start }
-import ./scene { add_downtime, add_kiosk, lend, post_scans, scan, stock_library, with_server }
+import ./scene {
+  add_downtime, add_kiosk, Dates, february, from_february, lend, post_scans, scan, stock_library,
+  with_server,
+}
 
 fn rows(staff: TestClient, date: Str) -> List<Text> {
   staff.get("/fines/{date}").body.lines()[1..].map(line => "{line}")
@@ -9,10 +12,10 @@ test "a day's sheet has the overdue returns that were scanned on it, in scan ord
   with_server(() => {
     staff = stock_library()
     (north, south) = (add_kiosk(staff, "north"), add_kiosk(staff, "south"))
-    _ = lend(staff, "d1", "ann", due: "10")
-    _ = lend(staff, "d2", "bo", due: "10")
-    _ = lend(staff, "d3", "cy", due: "13")
-    _ = add_downtime(staff, "north", "11T00:00", "13T00:00")
+    _ = lend(staff, "d1", "ann", from_february)
+    _ = lend(staff, "d2", "bo", from_february)
+    _ = lend(staff, "d3", "cy", Dates(february("01T10:00"), due: "2027-02-13"))
+    _ = add_downtime(staff, "north", february("11T00:00"), february("13T00:00"))
     _ = post_scans(north, [scan(1, "d1", "13T09:00"), scan(2, "d3", "13T10:00")])
     _ = post_scans(south, [scan(1, "d2", "13T08:00")])
 
@@ -39,7 +42,7 @@ test "a fine is on just one of the library's days, which an earlier scan can cha
     kill()
     start(["TIME_ZONE=America/Chicago"])
     north = add_kiosk(staff, "north")
-    _ = lend(staff, "d1", "ann", due: "10")
+    _ = lend(staff, "d1", "ann", from_february)
 
     _ = post_scans(north, [scan(2, "d1", "13T06:00")])
     expect rows(staff, "2027-02-12").size == 0 and rows(staff, "2027-02-13").size == 1

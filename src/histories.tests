@@ -7,7 +7,8 @@ import ./model {
   Outage, Patron, Scan, Sequence, Terms, Tick, Title,
 }
 import ./scene {
-  add_kiosk, log_in, set_clock, stock_library, unknown_barcode_lines, with_fast_clock, with_server,
+  add_downtime, add_kiosk, Dates, lend, set_clock, stock_library, unknown_barcode_lines,
+  with_fast_clock, with_server,
 }
 
 // The model's days are October 20 to 29, 2026. Berlin's clocks go back early on the 25th.
@@ -152,12 +153,10 @@ fn Library.post(edit self, kiosk: Kiosk, batch: Batch) {
 }
 
 fn Library.lend(edit self, new: NewLoan, has_lent_at: Bool) {
-  var loan = json.object()
-    .put("item", new.item.name)
-    .put("patron", new.patron.name)
-    .put("due", date_of(day_of(new.at) + new.grace))
-  if has_lent_at { loan = loan.put("lent_at", @place.time_of(new.at)) }
-  expect @staff.post("/loans", loan.finish()).status() == @model.lend(new, has_lent_at)
+  lent_at = if has_lent_at { some(@place.time_of(new.at)) } else { none }
+  dates = Dates(lent_at, due: date_of(day_of(new.at) + new.grace))
+  reply = lend(@staff, new.item.name, new.patron.name, dates)
+  expect reply.status() == @model.lend(new, has_lent_at)
 }
 
 fn Library.close(edit self, through: Day) {
@@ -192,10 +191,8 @@ fn Library.take_step(edit self, step: Step) {
       }
     }
     :add_outage(outage) => {
-      window = json.object()
-        .put("from", @place.time_of(outage.from))
-        .put("until", @place.time_of(outage.until))
-      reply = @staff.post("/kiosks/{outage.kiosk.name}/downtime", window.finish())
+      (from, until) = (@place.time_of(outage.from), @place.time_of(outage.until))
+      reply = add_downtime(@staff, outage.kiosk.name, from, until)
       expect reply.status() == if outage.from < outage.until { 201 } else { 400 }
       if outage.from < outage.until {
         @model.outages.push(outage)

@@ -1,9 +1,8 @@
-import json
 import tasks
 import time
 import server/scenarios { TestClient, checkpoint, move_clock, power_loss, start, wait }
 import ./scene {
-  add_kiosk, form_queue, lend, lend_in_november, lend_now, place_hold, post_scans, queue, scan,
+  add_kiosk, Dates, form_queue, from_november, from_now, lend, place_hold, post_scans, queue, scan,
   scan_at, stock_library, with_fast_clock, with_server,
 }
 
@@ -43,10 +42,10 @@ test "a copy is only lent to whoever's turn it is, whether or not its scan has a
     }
 
     for patron in ["bo", "di"] {
-      expect lend_now(staff, "d1", patron).text_at("error") == "on_hold"
+      expect lend(staff, "d1", patron, from_now).text_at("error") == "on_hold"
     }
 
-    expect lend_now(staff, "d1", "ann").status() == 201
+    expect lend(staff, "d1", "ann", from_now).status() == 201
     expect queue(staff) == "bo cy"
   })
 }
@@ -55,7 +54,7 @@ test "a late scan doesn't free a copy that has gone out again" with scenarios {
   with_server(() => {
     staff = stock_library()
     form_queue(staff)
-    _ = lend_now(staff, "d1", "ann")
+    _ = lend(staff, "d1", "ann", from_now)
     _ = post_scans(add_kiosk(staff, "north"), [scan(1, "d1", "09T10:00")])
     expect queue(staff) == "bo cy"
   })
@@ -98,8 +97,8 @@ test "a loan that's recorded late collects an earlier hold, whether or not its s
     wait(30m)
 
     if is_scan_first { _ = post_scans(south, batch) }
-    loan = `{"item":"d1","patron":"ann","lent_at":"2027-03-01T09:10:00Z","due":"2027-03-10"}`
-    expect staff.post("/loans", loan).status() == 201
+    dates = Dates("2027-03-01T09:10:00Z", due: "2027-03-10")
+    expect lend(staff, "d1", "ann", dates).status() == 201
     _ = post_scans(south, batch)
     expect queue(staff) == "bo:d1"
   })
@@ -121,13 +120,13 @@ test "an old loan whose scan is still queued can't take the copy for its borrowe
   with_server(() => {
     (staff, since) = (stock_copies(1), checkpoint())
     for patron in ["ann", "bo"] { _ = place_hold(staff, patron) }
-    refused = lend_in_november(staff, "d1")
+    refused = lend(staff, "d1", "ann", from_november)
     expect refused.status() == 409 and refused.text_at("error") == "on_hold"
     expect queue(staff) == "ann:d1 bo"
 
     _ = post_scans(add_kiosk(staff, "north"), [scan_at(1, "d1", "2026-12-18T10:00:00Z")])
     expect queue(staff) == "ann:d1 bo"
-    expect lend_in_november(staff, "d1").json_at("fine.charged") == "2.00"
+    expect lend(staff, "d1", "ann", from_november).json_at("fine.charged") == "2.00"
     expect queue(staff) == "ann:d1 bo"
 
     wait(1m)
@@ -140,9 +139,9 @@ test "an old loan of a spare copy leaves its borrower's newer hold, and a new lo
   with_server(() => {
     staff = stock_copies(2)
     _ = place_hold(staff, "ann")
-    expect lend_in_november(staff, "d1").status() == 201
+    expect lend(staff, "d1", "ann", from_november).status() == 201
     expect queue(staff) == "ann:d2"
-    expect lend_now(staff, "d2", "ann").status() == 201
+    expect lend(staff, "d2", "ann", from_now).status() == 201
     expect queue(staff) == ""
   })
 }
@@ -151,9 +150,8 @@ test "a loan collects a hold from the very instant that it began, and no later o
   with_server(() => {
     (staff, is_collected) = (stock_library(), each(true, false))
     placed_at = time.parse(place_hold(staff, "ann").text_at("placed_at")) else panic("it's a time")
-    loan = json.object().put("item", "d1").put("patron", "ann").put("due", "2027-03-10")
     lent_at = if is_collected { placed_at } else { placed_at - 1ms }
-    expect staff.post("/loans", loan.put("lent_at", "{lent_at}").finish()).status() == 201
+    expect lend(staff, "d1", "ann", Dates("{lent_at}", due: "2027-03-10")).status() == 201
     expect queue(staff) == if is_collected { "" } else { "ann:d2" }
   })
 }
@@ -163,13 +161,13 @@ test "a loan with no lent_at collects a hold that was placed by a fast clock" wi
     staff = stock_library()
     with_fast_clock(() => for patron in ["ann", "bo", "cy"] { _ = place_hold(staff, patron) })
     expect queue(staff) == "ann:d1 bo:d2 cy:d3"
-    expect lend_now(staff, "d1", "ann").status() == 201
+    expect lend(staff, "d1", "ann", from_now).status() == 201
     expect queue(staff) == "bo:d2 cy:d3"
 
-    loan = `{"item":"d2","patron":"bo","lent_at":"2027-03-01T08:00:00Z","due":"2027-03-10"}`
-    refused = staff.post("/loans", loan)
+    dates = Dates("2027-03-01T08:00:00Z", due: "2027-03-10")
+    refused = lend(staff, "d2", "bo", dates)
     expect refused.status() == 409 and refused.text_at("error") == "on_hold"
-    expect lend_now(staff, "d2", "di").text_at("error") == "on_hold"
+    expect lend(staff, "d2", "di", from_now).text_at("error") == "on_hold"
 
     // The loan itself begins now, so a scan can return it before the fast clock's time comes.
     wait(1h)
@@ -187,7 +185,7 @@ test "a copy that's no longer needed for one hold goes to the next" with scenari
     expect queue(staff) == "bo:d1 cy"
     expect staff.delete("/titles/dune/holds/ann").status() == 404
 
-    expect lend_now(staff, "d2", "bo").status() == 201
+    expect lend(staff, "d2", "bo", from_now).status() == 201
     expect place_hold(staff, "ann").status() == 201
     expect place_hold(staff, "cy").text_at("error") == "already_held"
     expect queue(staff) == "cy:d1 ann"

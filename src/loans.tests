@@ -3,16 +3,18 @@ import server/saved_state
 import server/scenarios { TestClient, kill, start }
 import ./state { Item, Patron, Scan }
 import ./scene {
-  add_kiosk, charged, february, lend, lend_in_november, log_in, post_scans, scan, scan_at, set_cap,
-  set_clock, stock_library, with_fast_clock, with_server,
+  add_kiosk, charged, Dates, february, from_february, from_november, lend, log_in, post_scans, scan,
+  scan_at, set_cap, set_clock, stock_library, with_fast_clock, with_server,
 }
+
+const a_day_later = Dates { ..from_february, lent_at: february("02T10:00") }
 
 test "a loan is listed for its item and its patron, newest first" with scenarios {
   with_server(() => {
     staff = stock_library()
-    expect lend(staff, "d2", "ann", at: "01T10:00").status() == 201
-    expect lend(staff, "d1", "ann", at: "02T10:00").status() == 201
-    expect staff.post("/loans", `{"item":"d1","patron":"bo","due":"2027-03-01"}`).status() == 201
+    expect lend(staff, "d2", "ann", from_february).status() == 201
+    expect lend(staff, "d1", "ann", a_day_later).status() == 201
+    expect lend(staff, "d1", "bo", Dates(none, due: "2027-03-01")).status() == 201
 
     expect staff.get("/items/d1/loans").text_at("items.0.patron") == "bo"
     first = staff.get("/patrons/ann/loans?limit=1")
@@ -73,7 +75,10 @@ fn lend_all_in_november() -> TestClient {
   set_cap(stock_library(), "10")
   set_clock("2027-01-20T09:00:00Z")
   staff = log_in("admin")
-  for item in ["d1", "d2", "d3"] { expect lend_in_november(staff, item).status() == 201 }
+  for item in ["d1", "d2", "d3"] {
+    expect lend(staff, item, "ann", from_november).status() == 201
+  }
+
   staff
 }
 
@@ -176,16 +181,15 @@ test "a loan that can't have happened is refused" with scenarios {
     staff = stock_library()
     expect lend(staff, "d9", "ann").text_at("field") == "item"
     expect lend(staff, "d1", "zed").text_at("field") == "patron"
-    expect lend(staff, "d1", "ann", at: "11T10:00", due: "10").status() == 400
+    expect lend(staff, "d1", "ann", Dates(february("11T10:00"), due: "2027-02-10")).status() == 400
     for year in ["0027", "2028"] {
-      loan = json.object().put("item", "d1").put("patron", "ann").put("due", "2028-02-01")
-      expect staff.post("/loans", loan.put("lent_at", "{year}-01-01T00:00:00Z").finish()).status()
-        == 400
+      dates = Dates("{year}-01-01T00:00:00Z", due: "2028-02-01")
+      expect lend(staff, "d1", "ann", dates).status() == 400
     }
 
-    expect lend(staff, "d1", "ann", at: "02T10:00").status() == 201
-    expect lend(staff, "d1", "bo", at: "02T10:00").text_at("error") == "overlaps"
-    expect lend(staff, "d1", "bo", at: "01T10:00").text_at("error") == "overlaps"
+    expect lend(staff, "d1", "ann", a_day_later).status() == 201
+    expect lend(staff, "d1", "bo", a_day_later).text_at("error") == "overlaps"
+    expect lend(staff, "d1", "bo", from_february).text_at("error") == "overlaps"
   })
 }
 
@@ -194,7 +198,8 @@ test "a due date is in the library's time zone" with scenarios {
     staff = stock_library()
     kill()
     start(["TIME_ZONE=America/Chicago"])
-    expect lend(staff, "d1", "ann", at: "11T02:00", due: "10").status() == 201
+    that_evening = Dates(february("11T02:00"), due: "2027-02-10")
+    expect lend(staff, "d1", "ann", that_evening).status() == 201
   })
 }
 

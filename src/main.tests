@@ -5,7 +5,8 @@ import server/request_search
 import server/scenarios { TestClient, anonymous, as_user }
 import server/two_worlds
 import ./scene {
-  add_downtime, add_kiosk, lend, log_in, place_hold, post_scans, scan, stock_library, with_server,
+  add_downtime, add_kiosk, february, lend, log_in, place_hold, post_scans, scan, stock_library,
+  with_server,
 }
 
 // Staff share all of the library's data, so each "customer" here is just a clerk and a kiosk.
@@ -43,7 +44,7 @@ fn use_every_table(clerk: TestClient, kiosk: TestClient, name: Str) {
     _ = clerk.post("/titles/{name}/holds", json.object().put("patron", patron).finish())
   }
 
-  _ = add_downtime(clerk, name, "11T00:00", "12T00:00")
+  _ = add_downtime(clerk, name, february("11T00:00"), february("12T00:00"))
   _ = post_scans(kiosk, [scan(1, name, "13T09:00")])
   _ = clerk.get("/fines/2027-02-13")
 
@@ -75,7 +76,7 @@ test "a kiosk or a stranger can't tell who has borrowed or wants what, or what a
       _ = staff.put("/items/d4", `{"title":"dune","class":"book"}`)
       for item in ["d1", "d2"] { _ = lend(staff, item, "ann") }
       _ = place_hold(staff, "bo")
-      _ = add_downtime(staff, "north", "11T00:00", "12T00:00")
+      _ = add_downtime(staff, "north", february("11T00:00"), february("12T00:00"))
       _ = post_scans(south, [scan(1, "d2", "12T09:00")])
       staff.post("/closings", `{"through":"2027-02-13"}`)
     })

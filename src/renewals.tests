@@ -3,8 +3,8 @@ import tasks
 import time
 import server/scenarios { Reply, TestClient, checkpoint, kill, start, wait }
 import ./scene {
-  add_downtime, add_kiosk, lend, lend_now, log_in, place_hold, post_scans, queue, scan_at, set_cap,
-  set_clock, stock_library, with_fast_clock, with_server,
+  add_downtime, add_kiosk, Dates, february, from_now, lend, log_in, place_hold, post_scans, queue,
+  scan_at, set_cap, set_clock, stock_library, with_fast_clock, with_server,
 }
 
 // Returns the staff and a kiosk, at noon on 2027-02-20. Ann has d1, which is the only copy of Dune,
@@ -15,8 +15,8 @@ fn open_library() -> (TestClient, TestClient) {
   set_cap(staff, "10")
   expect staff.put("/titles/emma", `{"name":"Emma"}`).status() == 200
   for item in ["d2", "d3"] { shelve(staff, item, "emma") }
-  loan = `{"item":"d1","patron":"ann","lent_at":"2027-01-21T12:00:00Z","due":"2027-02-10"}`
-  expect staff.post("/loans", loan).status() == 201
+  dates = Dates("2027-01-21T12:00:00Z", due: "2027-02-10")
+  expect lend(staff, "d1", "ann", dates).status() == 201
   (staff, add_kiosk(staff, "north"))
 }
 
@@ -106,7 +106,7 @@ test "a loan keeps its terms through several renewals and a restart" with scenar
 test "downtime only waives days after the new date" with scenarios {
   with_server(() => {
     (staff, north) = open_library()
-    expect add_downtime(staff, "north", "12T00:00", "18T00:00").status() == 201
+    expect add_downtime(staff, "north", february("12T00:00"), february("18T00:00")).status() == 201
     expect renew_until(staff, "02-15").status() == 200
     post_scan(north, drop_in())
     expect outcome(staff) == "2027-02-15 5 2 0.75 0.50"
@@ -122,7 +122,7 @@ test "anyone else's hold stops a renewal, whether it's waiting or ready" with sc
     expect queue(staff) == "bo:d4" and refusal(renew_until(staff, "02-21")) == "409 on_hold"
     expect refusal(renew_until(staff, "02-10")) == "409 on_hold"
 
-    expect lend_now(staff, "d4", "bo").status() == 201
+    expect lend(staff, "d4", "bo", from_now).status() == 201
     _ = place_hold(staff, "ann")
     expect renew_until(staff, "02-21").status() == 200 and queue(staff) == "ann"
 
@@ -165,7 +165,7 @@ test "a renewal needs staff, and a date that's later than the present one" with 
 test "only a copy's latest loan is renewed" with scenarios {
   with_server(() => {
     (staff, _) = open_library()
-    expect staff.post("/loans", `{"item":"d1","patron":"bo","due":"2027-02-21"}`).status() == 201
+    expect lend(staff, "d1", "bo", Dates(none, due: "2027-02-21")).status() == 201
     renewed = renew_until(staff, "03-06")
     expect renewed.status() == 200 and renewed.text_at("patron") == "bo"
     expect renewed.text_at("due") == "2027-03-06"

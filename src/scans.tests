@@ -2,8 +2,8 @@ import json
 import tasks
 import server/scenarios { Reply, TestClient, anonymous, checkpoint, power_loss, start, wait }
 import ./scene {
-  add_kiosk, charged, february, lend, lend_in_november, post_scans, scan, scan_at, set_cap,
-  set_clock, stock_library, unknown_barcode_lines, with_server,
+  add_kiosk, charged, Dates, february, from_november, from_now, lend, post_scans, scan, scan_at,
+  set_cap, set_clock, stock_library, unknown_barcode_lines, with_server,
 }
 
 fn outcomes(reply: Reply) -> List<Text> {
@@ -35,7 +35,7 @@ test "a late scan returns the loan that it was made during, and not the next pat
     staff = stock_library()
     north = add_kiosk(staff, "north")
     _ = lend(staff, "d1", "ann")
-    _ = lend(staff, "d1", "bo", at: "08T10:00", due: "20")
+    _ = lend(staff, "d1", "bo", Dates(february("08T10:00"), due: "2027-02-20"))
     expect staff.get("/items/d1/loans").text_at("items.1.status") == "unscanned"
 
     _ = post_scans(north, [scan(1, "d1", "08T10:00")])
@@ -50,8 +50,11 @@ test "a loan that's recorded late finds its scan, and can't take another loan's"
     batch = [scan(1, "d1", "01T10:00"), scan(2, "d1", "09T10:00"), scan(3, "not-ours", "09T10:00")]
     expect outcomes(post_scans(add_kiosk(staff, "north"), batch)).all(it => it == "recorded")
     expect lend(staff, "d1", "ann").text_at("returned.scanned_at") == february("09T10:00")
-    expect lend(staff, "d1", "bo", at: "05T10:00").text_at("error") == "overlaps"
-    expect lend(staff, "d1", "bo", at: "09T10:00").text_at("status") == "out"
+
+    before_scan = Dates(february("05T10:00"), due: "2027-02-10")
+    expect lend(staff, "d1", "bo", before_scan).text_at("error") == "overlaps"
+    at_scan = Dates(february("09T10:00"), due: "2027-02-10")
+    expect lend(staff, "d1", "bo", at_scan).text_at("status") == "out"
   })
 }
 
@@ -62,10 +65,11 @@ test "a loan that overlaps only because a scan is late is accepted once that sca
     (north, south) = (add_kiosk(staff, "north"), add_kiosk(staff, "south"))
     _ = lend(staff, "d1", "ann")
     _ = post_scans(south, [scan(1, "d1", "20T09:00")])
-    expect lend(staff, "d1", "bo", at: "10T10:00", due: "18").text_at("error") == "overlaps"
+    dates = Dates(february("10T10:00"), due: "2027-02-18")
+    expect lend(staff, "d1", "bo", dates).text_at("error") == "overlaps"
 
     _ = post_scans(north, [scan(1, "d1", "09T09:00")])
-    expect lend(staff, "d1", "bo", at: "10T10:00", due: "18").json_at("fine.charged") == "0.50"
+    expect lend(staff, "d1", "bo", dates).json_at("fine.charged") == "0.50"
     expect staff.get("/patrons/ann/loans").json_at("items.0.fine.charged") == "0.00"
   })
 }
@@ -104,10 +108,9 @@ test "a scan from a fast clock can't return a loan that's made after it arrived"
     batch: List<Text> = [`{"sequence":1,"item":"d1","scanned_at":"2027-03-01T09:04:00Z"}`]
     expect outcomes(post_scans(add_kiosk(staff, "north"), batch)) == ["recorded"]
 
-    loan = `{"item":"d1","patron":"ann","due":"2027-03-10"}`
-    expect staff.post("/loans", loan).status() == 409
+    expect lend(staff, "d1", "ann", from_now).status() == 409
     wait(5m)
-    expect staff.post("/loans", loan).text_at("status") == "out"
+    expect lend(staff, "d1", "ann", from_now).text_at("status") == "out"
   })
 }
 
@@ -133,7 +136,7 @@ test "a scan with a bad item or time is refused, and the rest of its batch isn't
   with_server(() => {
     staff = stock_library()
     (north, since) = (add_kiosk(staff, "north"), checkpoint())
-    for item in ["d1", "d2"] { _ = lend_in_november(staff, item) }
+    for item in ["d1", "d2"] { _ = lend(staff, item, "ann", from_november) }
     batch = [
       scan_at(1, "d1", "2026-12-11T10:00:00Z"),
       scan_at(2, "x".repeat(300), "2026-12-11T10:00:00Z"),

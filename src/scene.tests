@@ -66,30 +66,22 @@ pub fn add_kiosk(admin: TestClient, id: Str) -> TestClient {
 // A time in February 2027, written as "05T09:30".
 pub fn february(day_and_time: Str) -> Text { "2027-02-{day_and_time}:00.000Z" }
 
-// Records a loan that began at a time in February, and is due on a day of that month.
-pub fn lend(
-  staff: TestClient,
-  item: Str,
-  patron: Str,
-  at: Str = "01T10:00",
-  due: Str = "10",
-) -> Reply {
-  loan = json.object().put("item", item).put("patron", patron)
-  staff.post("/loans", loan.put("lent_at", february(at)).put("due", "2027-02-{due}").finish())
-}
+// A time in December 2026, written in the same way.
+pub fn december(day_and_time: Str) -> Text { "2026-12-{day_and_time}:00Z" }
 
-pub fn lend_now(staff: TestClient, item: Str, patron: Str) -> Reply {
-  loan = json.object().put("item", item).put("patron", patron)
-  staff.post("/loans", loan.put("due", "2027-03-10").finish())
-}
+// A loan's dates. One with no `lent_at` begins when it's recorded.
+pub data Dates { lent_at: Text?, due: Text }
 
-// Records a loan of 2026-11-01, which was due on 2026-12-10.
-pub fn lend_in_november(staff: TestClient, item: Str, patron: Str = "ann") -> Reply {
-  loan = json.object().put("item", item).put("patron", patron)
-  staff.post(
-    "/loans",
-    loan.put("lent_at", "2026-11-01T10:00:00Z").put("due", "2026-12-10").finish(),
-  )
+pub fn Dates.new(take lent_at: Text?, due: Str) -> Dates { Dates { lent_at, due } }
+
+pub const from_november = Dates("2026-11-01T10:00:00Z", due: "2026-12-10")
+pub const from_february = Dates(february("01T10:00"), due: "2027-02-10")
+pub const from_now = Dates(none, due: "2027-03-10")
+
+pub fn lend(staff: TestClient, item: Str, patron: Str, dates: Dates = from_february) -> Reply {
+  var loan = json.object().put("item", item).put("patron", patron).put("due", dates.due)
+  if dates.lent_at is some(lent_at) { loan = loan.put("lent_at", lent_at) }
+  staff.post("/loans", loan.finish())
 }
 
 // What was charged for an item's last loan.
@@ -115,9 +107,8 @@ pub fn unknown_barcode_lines(since: Checkpoint) -> List<Text> {
     .map(line => (line.cut_text("kiosk ").1 else line).replace(`"`, ""))
 }
 
-// Records that a kiosk was out of service between two times in February.
 pub fn add_downtime(staff: TestClient, kiosk: Str, from: Str, until: Str) -> Reply {
-  window = json.object().put("from", february(from)).put("until", february(until))
+  window = json.object().put("from", from).put("until", until)
   staff.post("/kiosks/{kiosk}/downtime", window.finish())
 }
 

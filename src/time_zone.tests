@@ -1,6 +1,6 @@
 import server/scenarios { checkpoint, power_loss, start }
 import ./scene {
-  add_kiosk, charged, lend_in_november, post_scans, scan_at, stock_library, with_server,
+  add_kiosk, charged, from_november, lend, post_scans, scan_at, stock_library, with_server,
 }
 
 // A scene's settings carry over to its later starts, and an empty one counts as not set.
@@ -10,7 +10,7 @@ test "a restart without TIME_ZONE keeps the zone, and one that names it changes 
   with_server(() => {
     restart_in("America/Chicago")
     staff = stock_library()
-    _ = lend_in_november(staff, "d1")
+    _ = lend(staff, "d1", "ann", from_november)
     _ = post_scans(add_kiosk(staff, "north"), [scan_at(1, "d1", "2026-12-11T02:00:00Z")])
     expect charged(staff, "d1") == "0.00"
 
@@ -36,7 +36,7 @@ test "after any restarts, the zone is the last one that was named, and each chan
   set_time_limit(120s)
   with_server(() => {
     staff = stock_library()
-    _ = lend_in_november(staff, "d1")
+    _ = lend(staff, "d1", "ann", from_november)
     _ = post_scans(add_kiosk(staff, "north"), [scan_at(1, "d1", "2026-12-15T02:00:00Z")])
 
     var place = Place.utc
