@@ -1,9 +1,9 @@
 import json
 import tasks
-import server/scenarios { Reply, TestClient, checkpoint, kill, start }
+import server/scenarios { Reply, TestClient, checkpoint }
 import ./scene {
   add_downtime, add_kiosk, charged, Dates, december, from_november, lend, log_in, post_scans,
-  scan_at, set_cap, set_clock, stock_library, with_server,
+  refusal, restart_in, scan_at, set_cap, set_clock, stock_library, with_server,
 }
 
 // Returns the staff and a kiosk. Ann has each copy, which was due on 2026-12-10.
@@ -52,13 +52,6 @@ fn billed(staff: TestClient, item: Str) -> Text? {
   loans = staff.get("/items/{item}/loans")
   if not loans.contains("billed") { return none }
   ["charged", "waived"].map(name => loans.json_at("items.0.billed.{name}")).join(" ")
-}
-
-fn refusal(reply: Reply) -> Text { "{reply.status()} {reply.text_at("error")}" }
-
-fn restart_in(zone: Str) {
-  kill()
-  start(["TIME_ZONE={zone}"])
 }
 
 test "each closing bills the fines since the last, and they're listed newest first" with scenarios {

@@ -1,7 +1,7 @@
-import server/scenarios { TestClient, kill, start }
+import server/scenarios { TestClient }
 import ./scene {
-  add_downtime, add_kiosk, Dates, february, from_february, lend, post_scans, scan, stock_library,
-  with_server,
+  add_downtime, add_kiosk, Dates, february, from_february, lend, post_scans, restart_in, scan,
+  stock_library, with_server,
 }
 
 fn rows(staff: TestClient, date: Str) -> List<Text> {
@@ -39,8 +39,7 @@ test "a fine is on just one of the library's days, which an earlier scan can cha
     with scenarios {
   with_server(() => {
     staff = stock_library()
-    kill()
-    start(["TIME_ZONE=America/Chicago"])
+    restart_in("America/Chicago")
     north = add_kiosk(staff, "north")
     _ = lend(staff, "d1", "ann", from_february)
 

@@ -1,7 +1,7 @@
-import server/scenarios { kill, start }
+import server/scenarios
 import ./scene {
   add_downtime, add_kiosk, charged, december, february, from_february, from_november, lend,
-  post_scans, scan, scan_at, stock_library, with_server,
+  post_scans, restart_in, scan, scan_at, stock_library, with_server,
 }
 
 test "a fine goes by the time of the scan, and stops at the cap" with scenarios {
@@ -75,8 +75,7 @@ test "a window that ends at midnight doesn't waive the last day, but one that be
 test "an evening return is on time by the library's clocks" with scenarios {
   with_server(() => {
     staff = stock_library()
-    kill()
-    start(["TIME_ZONE=America/Chicago"])
+    restart_in("America/Chicago")
     for item in ["d1", "d2"] { _ = lend(staff, item, "ann", from_february) }
     _ = post_scans(add_kiosk(staff, "north"), [
       scan(1, "d1", "11T05:59"),

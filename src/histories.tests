@@ -1,14 +1,14 @@
 // Runs generated histories on both the server and the plain model, and compares all that they show.
 import json
 import random
-import server/scenarios { Checkpoint, Reply, TestClient, checkpoint, kill, start, wait }
+import server/scenarios { Checkpoint, Reply, TestClient, checkpoint, wait }
 import ./model {
   Barcode, Class, Copy, Day, day_of, Domain, fast_days, Fine, Grace, Kiosk, Loan, Model, NewLoan,
   Outage, Patron, Scan, Sequence, Terms, Tick, Title,
 }
 import ./scene {
-  add_downtime, add_kiosk, Dates, lend, set_clock, stock_library, unknown_barcode_lines,
-  with_fast_clock, with_server,
+  add_downtime, add_kiosk, Dates, lend, refusal, restart_in, set_clock, stock_library,
+  unknown_barcode_lines, with_fast_clock, with_server,
 }
 
 // The model's days are October 20 to 29, 2026. Berlin's clocks go back early on the 25th.
@@ -163,8 +163,8 @@ fn Library.close(edit self, through: Day) {
   date = date_of(through)
   preview = @staff.get("/closings/{date}/preview")
   reply = @staff.post("/closings", json.object().put("through", date).finish())
-  if @model.close(through) is some(code) {
-    expect [preview, reply].all(it => it.status() == 409 and it.text_at("error") == code)
+  if @model.close(through) is some(refused) {
+    expect [preview, reply].all(it => refusal(it) == refused)
   } else {
     expect reply.status() == 201 and @staff.get("/closings/{date}").body == preview.body
   }
@@ -186,7 +186,7 @@ fn Library.take_step(edit self, step: Step) {
       body = json.object().put("due", date_of(due)).finish()
       reply = @staff.post("/items/{item.name}/renewals", body)
       match @model.renew(item, due) {
-        some(code) => expect reply.text_at("error") == code
+        some(refused) => expect refusal(reply) == refused
         none => expect reply.status() == 200 and reply.text_at("due") == date_of(due)
       }
     }
@@ -231,10 +231,7 @@ fn Library.take_step(edit self, step: Step) {
       @model.reprice(class, terms)
     }
     :close(through) => @close(through)
-    :restart => {
-      kill()
-      start(["TIME_ZONE={@place.zone}"])
-    }
+    :restart => { restart_in(@place.zone) }
     :by_fast_clock(inner) => if inner is :renew(_, _)
         | :hold(_, _)
         | :shelve(_, _)

@@ -2,8 +2,8 @@ import tasks
 import time
 import server/scenarios { TestClient, checkpoint, move_clock, power_loss, start, wait }
 import ./scene {
-  add_kiosk, Dates, form_queue, from_november, from_now, lend, place_hold, post_scans, queue, scan,
-  scan_at, stock_library, with_fast_clock, with_server,
+  add_kiosk, Dates, form_queue, from_november, from_now, lend, place_hold, post_scans, queue,
+  refusal, scan, scan_at, stock_library, with_fast_clock, with_server,
 }
 
 test "copies go to the queue by scan time, however late a scan arrives" with scenarios {
@@ -42,7 +42,7 @@ test "a copy is only lent to whoever's turn it is, whether or not its scan has a
     }
 
     for patron in ["bo", "di"] {
-      expect lend(staff, "d1", patron, from_now).text_at("error") == "on_hold"
+      expect refusal(lend(staff, "d1", patron, from_now)) == "409 on_hold"
     }
 
     expect lend(staff, "d1", "ann", from_now).status() == 201
@@ -120,8 +120,7 @@ test "an old loan whose scan is still queued can't take the copy for its borrowe
   with_server(() => {
     (staff, since) = (stock_copies(1), checkpoint())
     for patron in ["ann", "bo"] { _ = place_hold(staff, patron) }
-    refused = lend(staff, "d1", "ann", from_november)
-    expect refused.status() == 409 and refused.text_at("error") == "on_hold"
+    expect refusal(lend(staff, "d1", "ann", from_november)) == "409 on_hold"
     expect queue(staff) == "ann:d1 bo"
 
     _ = post_scans(add_kiosk(staff, "north"), [scan_at(1, "d1", "2026-12-18T10:00:00Z")])
@@ -165,9 +164,8 @@ test "a loan with no lent_at collects a hold that was placed by a fast clock" wi
     expect queue(staff) == "bo:d2 cy:d3"
 
     dates = Dates("2027-03-01T08:00:00Z", due: "2027-03-10")
-    refused = lend(staff, "d2", "bo", dates)
-    expect refused.status() == 409 and refused.text_at("error") == "on_hold"
-    expect lend(staff, "d2", "di", from_now).text_at("error") == "on_hold"
+    expect refusal(lend(staff, "d2", "bo", dates)) == "409 on_hold"
+    expect refusal(lend(staff, "d2", "di", from_now)) == "409 on_hold"
 
     // The loan itself begins now, so a scan can return it before the fast clock's time comes.
     wait(1h)
@@ -187,7 +185,7 @@ test "a copy that's no longer needed for one hold goes to the next" with scenari
 
     expect lend(staff, "d2", "bo", from_now).status() == 201
     expect place_hold(staff, "ann").status() == 201
-    expect place_hold(staff, "cy").text_at("error") == "already_held"
+    expect refusal(place_hold(staff, "cy")) == "409 already_held"
     expect queue(staff) == "cy:d1 ann"
   })
 }
@@ -200,7 +198,7 @@ test "a copy on the shelf serves a hold, and only a spare one can go elsewhere" 
     expect place_hold(staff, "ann").text_at("copy.item") == "d1"
     expect lend(staff, "d1", "di").status() == 201
     expect staff.put("/items/d2", as_emma).status() == 200
-    expect staff.put("/items/d3", as_emma).text_at("error") == "on_hold"
+    expect refusal(staff.put("/items/d3", as_emma)) == "409 on_hold"
 
     _ = place_hold(staff, "bo")
     expect staff.put("/items/d1", as_dune).status() == 200

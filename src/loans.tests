@@ -3,8 +3,9 @@ import server/saved_state
 import server/scenarios { TestClient, kill, start }
 import ./state { Item, Patron, Scan }
 import ./scene {
-  add_kiosk, charged, Dates, february, from_february, from_november, lend, log_in, post_scans, scan,
-  scan_at, set_cap, set_clock, stock_library, with_fast_clock, with_server,
+  add_kiosk, charged, Dates, february, from_february, from_november, lend, log_in, post_scans,
+  refusal, restart_in, scan, scan_at, set_cap, set_clock, stock_library, with_fast_clock,
+  with_server,
 }
 
 const a_day_later = Dates { ..from_february, lent_at: february("02T10:00") }
@@ -188,16 +189,15 @@ test "a loan that can't have happened is refused" with scenarios {
     }
 
     expect lend(staff, "d1", "ann", a_day_later).status() == 201
-    expect lend(staff, "d1", "bo", a_day_later).text_at("error") == "overlaps"
-    expect lend(staff, "d1", "bo", from_february).text_at("error") == "overlaps"
+    expect refusal(lend(staff, "d1", "bo", a_day_later)) == "409 overlaps"
+    expect refusal(lend(staff, "d1", "bo", from_february)) == "409 overlaps"
   })
 }
 
 test "a due date is in the library's time zone" with scenarios {
   with_server(() => {
     staff = stock_library()
-    kill()
-    start(["TIME_ZONE=America/Chicago"])
+    restart_in("America/Chicago")
     that_evening = Dates(february("11T02:00"), due: "2027-02-10")
     expect lend(staff, "d1", "ann", that_evening).status() == 201
   })

@@ -170,13 +170,13 @@ pub fn Model.lend(edit self, new: NewLoan, has_lent_at: Bool) -> Int {
   201
 }
 
-// Returns the code that it's refused with, if it is.
+// Returns the status and the code that it's refused with, if it is.
 pub fn Model.renew(edit self, item: Barcode, due: Day) -> Text? {
-  title = @copies.get(item)?.title else return "not_found"
-  loan = @last_loan(item) else return "not_out"
-  if @return_of(loan) is not none { return "not_out" }
-  if @line(title).any(patron => patron != loan.patron) { return "on_hold" }
-  if due < @due_of(loan) or due == @due_if_back_at(loan, @clock() + 1) { return "not_later" }
+  title = @copies.get(item)?.title else return "404 not_found"
+  loan = @last_loan(item) else return "409 not_out"
+  if @return_of(loan) is not none { return "409 not_out" }
+  if @line(title).any(patron => patron != loan.patron) { return "409 on_hold" }
+  if due < @due_of(loan) or due == @due_if_back_at(loan, @clock() + 1) { return "409 not_later" }
 
   @renewals.push(Renewal { loan, after: @clock(), due })
   none
@@ -235,11 +235,11 @@ pub fn Model.rows_of(self, loan: Loan) -> List<Row> {
   @closings.flat_map(closing => closing.rows.filter(row => row.loan == loan))
 }
 
-// Returns the code that it's refused with, if it is.
+// Returns the status and the code that it's refused with, if it is.
 pub fn Model.close(edit self, through: Day) -> Text? {
   previous = @closings.last()?.through else -1
-  if through <= previous { return "already_closed" }
-  if @now < (through + 1) * 3 { return "not_over" }
+  if through <= previous { return "409 already_closed" }
+  if @now < (through + 1) * 3 { return "409 not_over" }
 
   var rows = List<Row>()
   for loan in @loans {

@@ -4,7 +4,7 @@ import time
 import server/scenarios { Reply, TestClient, checkpoint, kill, start, wait }
 import ./scene {
   add_downtime, add_kiosk, Dates, february, from_now, lend, log_in, place_hold, post_scans, queue,
-  scan_at, set_cap, set_clock, stock_library, with_fast_clock, with_server,
+  refusal, restart_in, scan_at, set_cap, set_clock, stock_library, with_fast_clock, with_server,
 }
 
 // Returns the staff and a kiosk, at noon on 2027-02-20. Ann has d1, which is the only copy of Dune,
@@ -50,8 +50,6 @@ fn outcome(staff: TestClient) -> Text {
   )
   "{listed.text_at("items.0.due")} {fine.join(" ")}"
 }
-
-fn refusal(reply: Reply) -> Text { "{reply.status()} {reply.text_at("error")}" }
 
 fn rows(sheet: Reply) -> List<Text> { sheet.body.replace(`"`, "").lines()[1..].map(it => "{it}") }
 
@@ -179,8 +177,7 @@ test "a loan can be renewed until the last dates that there are" with scenarios 
   with_server(() => {
     (staff, north) = open_library()
     due = each("9999-12-30", "9999-12-31")
-    kill()
-    start(["TIME_ZONE={each("Pacific/Kiritimati", "Pacific/Pago_Pago")}"])
+    restart_in(each("Pacific/Kiritimati", "Pacific/Pago_Pago"))
     expect staff.post("/items/d1/renewals", json.object().put("due", due).finish()).status() == 200
     post_scan(north, drop_in())
     expect outcome(staff) == "{due} 0 0 0.00 0.00"

@@ -2,8 +2,8 @@ import json
 import tasks
 import server/scenarios { Reply, TestClient, anonymous, checkpoint, power_loss, start, wait }
 import ./scene {
-  add_kiosk, charged, Dates, february, from_november, from_now, lend, post_scans, scan, scan_at,
-  set_cap, set_clock, stock_library, unknown_barcode_lines, with_server,
+  add_kiosk, charged, Dates, february, from_november, from_now, lend, post_scans, refusal, scan,
+  scan_at, set_cap, set_clock, stock_library, unknown_barcode_lines, with_server,
 }
 
 fn outcomes(reply: Reply) -> List<Text> {
@@ -52,7 +52,7 @@ test "a loan that's recorded late finds its scan, and can't take another loan's"
     expect lend(staff, "d1", "ann").text_at("returned.scanned_at") == february("09T10:00")
 
     before_scan = Dates(february("05T10:00"), due: "2027-02-10")
-    expect lend(staff, "d1", "bo", before_scan).text_at("error") == "overlaps"
+    expect refusal(lend(staff, "d1", "bo", before_scan)) == "409 overlaps"
     at_scan = Dates(february("09T10:00"), due: "2027-02-10")
     expect lend(staff, "d1", "bo", at_scan).text_at("status") == "out"
   })
@@ -66,7 +66,7 @@ test "a loan that overlaps only because a scan is late is accepted once that sca
     _ = lend(staff, "d1", "ann")
     _ = post_scans(south, [scan(1, "d1", "20T09:00")])
     dates = Dates(february("10T10:00"), due: "2027-02-18")
-    expect lend(staff, "d1", "bo", dates).text_at("error") == "overlaps"
+    expect refusal(lend(staff, "d1", "bo", dates)) == "409 overlaps"
 
     _ = post_scans(north, [scan(1, "d1", "09T09:00")])
     expect lend(staff, "d1", "bo", dates).json_at("fine.charged") == "0.50"

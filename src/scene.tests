@@ -2,7 +2,8 @@
 import json
 import time
 import server/scenarios {
-  Checkpoint, Reply, TestClient, anonymous, as_user, checkpoint, mail_relay_address, move_clock,
+  Checkpoint, Reply, TestClient, anonymous, as_user, checkpoint, kill, mail_relay_address,
+  move_clock, power_loss, start,
 }
 import ./main
 
@@ -16,6 +17,19 @@ pub fn with_server(scene: fn()) {
   scenarios.run(main.main, settings: settings, scene)
 }
 
+pub type Ending = clean_stop | kill | power_loss
+
+// With no zone, this unsets TIME_ZONE, since a scene's settings carry over to its later starts.
+pub fn restart_in(zone: Str?, after: Ending = :kill) {
+  match after {
+    :clean_stop => {}  // `start` does that.
+    :kill => kill()
+    :power_loss => power_loss()
+  }
+
+  start(["TIME_ZONE={zone else ""}"])
+}
+
 pub fn set_clock(to: Str) {
   moment = time.parse(to) else panic("that's a time")
   move_clock(moment - Moment.from_ms(checkpoint().at))
@@ -27,6 +41,9 @@ pub fn with_fast_clock(steps: fn(), by: Duration = 168h) {
   steps()
   move_clock(-by)
 }
+
+// A reply's status and its error's code, as in "409 on_hold".
+pub fn refusal(reply: Reply) -> Text { "{reply.status()} {reply.text_at("error")}" }
 
 pub fn log_in(name: Str) -> TestClient {
   as_user(name)

@@ -1,24 +1,22 @@
-import server/scenarios { checkpoint, power_loss, start }
+import server/scenarios { checkpoint }
 import ./scene {
-  add_kiosk, charged, from_november, lend, post_scans, scan_at, stock_library, with_server,
+  add_kiosk, charged, from_november, lend, post_scans, restart_in, scan_at, stock_library,
+  with_server,
 }
-
-// A scene's settings carry over to its later starts, and an empty one counts as not set.
-fn restart_in(zone: Str?) { start(["TIME_ZONE={zone else ""}"]) }
 
 test "a restart without TIME_ZONE keeps the zone, and one that names it changes it" with scenarios {
   with_server(() => {
-    restart_in("America/Chicago")
+    restart_in("America/Chicago", after: :clean_stop)
     staff = stock_library()
     _ = lend(staff, "d1", "ann", from_november)
     _ = post_scans(add_kiosk(staff, "north"), [scan_at(1, "d1", "2026-12-11T02:00:00Z")])
     expect charged(staff, "d1") == "0.00"
 
-    restart_in(none)
+    restart_in(none, after: :clean_stop)
     expect charged(staff, "d1") == "0.00"
-    restart_in("UTC")
+    restart_in("UTC", after: :clean_stop)
     expect charged(staff, "d1") == "0.25"
-    restart_in(none)
+    restart_in(none, after: :clean_stop)
     expect charged(staff, "d1") == "0.25"
   })
 }
@@ -43,8 +41,7 @@ test "after any restarts, the zone is the last one that was named, and each chan
     for named in settings {
       (was, since) = (place, checkpoint())
       place = named else place
-      power_loss()
-      restart_in(named?.zone)
+      restart_in(named?.zone, after: :power_loss)
       expect staff.get("/fines/{place.showed[..10]}").contains(place.showed)
       expect since.was_logged("time zone") == (place != was)
       if place != was {
