@@ -3,7 +3,7 @@ import tasks
 import server/scenarios { Reply, TestClient, checkpoint }
 import ./scene {
   add_downtime, add_kiosk, charged, Dates, december, from_november, lend, log_in, post_scans,
-  refusal, restart_in, scan_at, set_cap, set_clock, stock_library, with_server,
+  refusal, restart_in, scan_at, set_cap, set_clock, sheet_rows, stock_library, with_server,
 }
 
 // Returns the staff and a kiosk. Ann has each copy, which was due on 2026-12-10.
@@ -33,10 +33,8 @@ fn totals(reply: Reply) -> Text {
 }
 
 // Gives each row as its item, kind, charged, waived, charged_change and waived_change.
-fn rows(sheet: Reply) -> List<Text> {
-  expect sheet.status() == 200
-  sheet.body.replace(`"`, "").lines()[1..].map(line => {
-    cells = line.split(',').list()
+fn changes(sheet: Reply) -> List<Text> {
+  sheet_rows(sheet).map(cells => {
     [cells[4].trim_prefix("'"), cells[0], cells[10], cells[11], cells[13], cells[14]].join(" ")
   })
 }
@@ -44,7 +42,7 @@ fn rows(sheet: Reply) -> List<Text> {
 // Closes the books, and returns the closing's rows.
 fn bill_through(staff: TestClient, date: Str) -> List<Text> {
   expect close_through(staff, date).status() == 201
-  rows(staff.get("/closings/{date}"))
+  changes(staff.get("/closings/{date}"))
 }
 
 // What an item's last loan has been billed, as charged and waived.
@@ -67,9 +65,9 @@ test "each closing bills the fines since the last, and they're listed newest fir
     expect totals(close_through(staff, "2026-12-14")) == "1 1.00 0.00"
     expect totals(close_through(staff, "2026-12-20")) == "0 0.00 0.00"
 
-    expect rows(staff.get("/closings/2026-12-13")) == ["d1 new 0.50 0.00 0.50 0.00"]
-    expect rows(staff.get("/closings/2026-12-14")) == ["d3 new 1.00 0.00 1.00 0.00"]
-    expect rows(staff.get("/closings/2026-12-20")).is_empty()
+    expect changes(staff.get("/closings/2026-12-13")) == ["d1 new 0.50 0.00 0.50 0.00"]
+    expect changes(staff.get("/closings/2026-12-14")) == ["d3 new 1.00 0.00 1.00 0.00"]
+    expect changes(staff.get("/closings/2026-12-20")).is_empty()
     expect billed(staff, "d1") == "0.50 0.00" and billed(staff, "d2") is none
     expect staff.get("/patrons/ann/loans").body.count("billed") == 2
 
@@ -133,9 +131,9 @@ test "a fine whose scan comes after its day was closed is late" with scenarios {
     return_on(north, "d1", 12)
 
     expect totals(close_through(staff, "2026-12-15")) == "2 1.75 0.00"
-    expect rows(staff.get("/closings/2026-12-15"))
+    expect changes(staff.get("/closings/2026-12-15"))
       == ["d1 late 0.50 0.00 0.50 0.00", "d2 new 1.25 0.00 1.25 0.00"]
-    expect rows(staff.get("/closings/2026-12-14")).is_empty()
+    expect changes(staff.get("/closings/2026-12-14")).is_empty()
     expect staff.get("/fines/2026-12-12").contains("d1")
   })
 }
@@ -236,7 +234,7 @@ test "a preview saves nothing, and is the sheet that closing gives" with scenari
     (staff, north) = open_library()
     return_on(north, "d1", 12)
     previews = [0, 1].map(_ => staff.get("/closings/2026-12-13/preview"))
-    expect previews.all(it => rows(it) == ["d1 new 0.50 0.00 0.50 0.00"])
+    expect previews.all(it => changes(it) == ["d1 new 0.50 0.00 0.50 0.00"])
     expect staff.get("/closings").int_at("items.size") == 0 and billed(staff, "d1") is none
 
     _ = close_through(staff, "2026-12-13")
@@ -272,7 +270,7 @@ test "whatever races with a closing or fails during it, nothing is billed twice 
     expect replies[..2].count(reply => reply.end is :status(201)) <= 1
     for i, date in dates {
       if replies[i].end is :status(201) {
-        expect rows(staff.get("/closings/{date}")).size == replies[i].int_at("rows")
+        expect changes(staff.get("/closings/{date}")).size == replies[i].int_at("rows")
       }
     }
 
@@ -283,7 +281,7 @@ test "whatever races with a closing or fails during it, nothing is billed twice 
     closings = staff.get("/closings")
     all_rows = List
       .filled_by(closings.int_at("items.size"), i => {
-        rows(staff.get("/closings/{closings.text_at("items.{i}.through")}"))
+        changes(staff.get("/closings/{closings.text_at("items.{i}.through")}"))
       })
       .flat_map(sheet => sheet)
     for (item, owed) in [("d1", "0.25 0.25"), ("d2", "0.50 0.25")] {

@@ -1,11 +1,7 @@
-import server/scenarios { TestClient }
+import server/scenarios
 import ./scene {
   add_downtime, add_kiosk, Dates, february, from_february, lend, post_scans, restart_in, scan,
-  stock_library, with_server,
-}
-
-fn rows(staff: TestClient, date: Str) -> List<Text> {
-  staff.get("/fines/{date}").body.lines()[1..].map(line => "{line}")
+  sheet_rows, stock_library, with_server,
 }
 
 test "a day's sheet has the overdue returns that were scanned on it, in scan order" with scenarios {
@@ -30,7 +26,7 @@ test "a day's sheet has the overdue returns that were scanned on it, in scan ord
     ]
 
     for date in ["0000-01-01", "2027-02-12", "2027-02-14", "2027-03-01", "9999-12-31"] {
-      expect rows(staff, date).is_empty()
+      expect sheet_rows(staff.get("/fines/{date}")).is_empty()
     }
   })
 }
@@ -44,11 +40,12 @@ test "a fine is on just one of the library's days, which an earlier scan can cha
     _ = lend(staff, "d1", "ann", from_february)
 
     _ = post_scans(north, [scan(2, "d1", "13T06:00")])
-    expect rows(staff, "2027-02-12").size == 0 and rows(staff, "2027-02-13").size == 1
+    expect sheet_rows(staff.get("/fines/2027-02-12")).size == 0
+    expect sheet_rows(staff.get("/fines/2027-02-13")).size == 1
     _ = post_scans(north, [scan(1, "d1", "13T05:59")])
-    expect rows(staff, "2027-02-12")
-      == [`"2027-02-12 23:59:00","north","1","'d1","ann","ann","2027-02-10","2","0","0.50","0.00"`]
-    expect rows(staff, "2027-02-13").is_empty()
+    expect sheet_rows(staff.get("/fines/2027-02-12")).map(row => row.join(","))
+      == ["2027-02-12 23:59:00,north,1,'d1,ann,ann,2027-02-10,2,0,0.50,0.00"]
+    expect sheet_rows(staff.get("/fines/2027-02-13")).is_empty()
   })
 }
 
@@ -58,6 +55,6 @@ test "a patron's name can't run as a formula" with scenarios {
     _ = staff.put("/patrons/ann", `{"name":"=1+1","email":"ann@example.com"}`)
     _ = lend(staff, "d1", "ann")
     _ = post_scans(add_kiosk(staff, "north"), [scan(1, "d1", "13T09:00")])
-    expect rows(staff, "2027-02-13")[0].contains("'=1+1")
+    expect sheet_rows(staff.get("/fines/2027-02-13"))[0].has("'=1+1")
   })
 }

@@ -7,7 +7,7 @@ import ./model {
   Outage, Patron, Scan, Sequence, Terms, Tick, Title,
 }
 import ./scene {
-  add_downtime, add_kiosk, Dates, lend, refusal, restart_in, set_clock, stock_library,
+  add_downtime, add_kiosk, Dates, lend, refusal, restart_in, set_clock, sheet_rows, stock_library,
   unknown_barcode_lines, with_fast_clock, with_server,
 }
 
@@ -317,13 +317,10 @@ fn totals(rows: [model.Row]) -> List<Text> {
 
 fn wall_time(tick: Tick) -> Text { "{date_of(day_of(tick))} {clock_at(tick)}" }
 
-fn sheet_line(loan: Loan, due: Int, back: Scan, fine: Fine) -> Text {
-  "{wall_time(back.at)},{back.kiosk.name},{back.sequence},{loan.item.name},"
-    + "{loan.patron.name},{loan.patron.name},{date_of(due)},{cells(fine).join(",")}"
-}
-
-fn Library.lines_at(self, path: Str) -> List<Text> {
-  @staff.get(path).body.replace(`"`, "").replace("'", "").lines()[1..].map(line => "{line}")
+// A sheet puts a ' before the ids of the kiosks and the copies, since they mix letters and digits.
+fn sheet_line(loan: Loan, due: Int, back: Scan, fine: Fine) -> List<Text> {
+  scan: List<Text> = [wall_time(back.at), "'{back.kiosk.name}", "{back.sequence}"]
+  scan + ["'{loan.item.name}", loan.patron.name, loan.patron.name, date_of(due)] + cells(fine)
 }
 
 fn Library.expect_closings(self) {
@@ -336,9 +333,9 @@ fn Library.expect_closings(self) {
     changes = ["charged", "waived"].map(name => shown.json_at("items.{at}.{name}_change"))
     expect changes == totals(closing.rows)
 
-    expect @lines_at("/closings/{date}") == closing.rows.map(row => {
-      "{row.kind},{sheet_line(row.loan, row.due, row.back, row.fine)},{wall_time(row.loan.at)},"
-        + "{money(row.charged)},{money(row.waived)}"
+    expect sheet_rows(@staff.get("/closings/{date}")) == closing.rows.map(row => {
+      changed = [wall_time(row.loan.at), money(row.charged), money(row.waived)]
+      [row.kind] + sheet_line(row.loan, row.due, row.back, row.fine) + changed
     })
   }
 }
@@ -348,14 +345,14 @@ fn Library.expect_sheets(self) {
     .filter_map(loan => (try @model.return_of(loan), loan))
     .sorted_by(it => it.0.order())
   for day in 0..10 {
-    var expected = List<Text>()
+    var expected = List<List<Text>>()
     for (back, loan) in returns {
       fine = @model.fine(loan, back)
       if day_of(back.at) != day or fine.overdue_days == 0 { continue }
       expected.push(sheet_line(loan, @model.due_of(loan), back, fine))
     }
 
-    expect @lines_at("/fines/{date_of(day)}") == expected
+    expect sheet_rows(@staff.get("/fines/{date_of(day)}")) == expected
   }
 }
 

@@ -4,7 +4,8 @@ import time
 import server/scenarios { Reply, TestClient, checkpoint, kill, start, wait }
 import ./scene {
   add_downtime, add_kiosk, Dates, february, from_now, lend, log_in, place_hold, post_scans, queue,
-  refusal, restart_in, scan_at, set_cap, set_clock, stock_library, with_fast_clock, with_server,
+  refusal, restart_in, scan_at, set_cap, set_clock, sheet_rows, stock_library, with_fast_clock,
+  with_server,
 }
 
 // Returns the staff and a kiosk, at noon on 2027-02-20. Ann has d1, which is the only copy of Dune,
@@ -51,8 +52,6 @@ fn outcome(staff: TestClient) -> Text {
   "{listed.text_at("items.0.due")} {fine.join(" ")}"
 }
 
-fn rows(sheet: Reply) -> List<Text> { sheet.body.replace(`"`, "").lines()[1..].map(it => "{it}") }
-
 test "a renewed loan is the same loan, and isn't overdue until its new date" with scenarios {
   with_server(() => {
     (staff, north) = open_library()
@@ -67,7 +66,7 @@ test "a renewed loan is the same loan, and isn't overdue until its new date" wit
 
     post_scan(north, drop_in())
     expect outcome(staff) == "2027-03-06 0 0 0.00 0.00"
-    expect rows(staff.get("/fines/2027-02-20")).is_empty()
+    expect sheet_rows(staff.get("/fines/2027-02-20")).is_empty()
   })
 }
 
@@ -77,15 +76,15 @@ test "a new date that has passed lets off some days, and is on sheets and closin
     expect renew_until(staff, "02-17").status() == 200
     post_scan(north, drop_in())
     expect outcome(staff) == "2027-02-17 3 0 0.75 0.00"
-    expect rows(staff.get("/fines/2027-02-20")) is [line]
-      and line.ends_with(",2027-02-17,3,0,0.75,0.00")
+    expect sheet_rows(staff.get("/fines/2027-02-20")) is [row]
+      and row[6..].join(",") == "2027-02-17,3,0,0.75,0.00"
 
     set_clock("2027-02-21T12:00:00Z")
     clerk = log_in("admin")
     expect clerk.post("/closings", `{"through":"2027-02-20"}`).status() == 201
-    expect rows(clerk.get("/closings/2027-02-20")) is [row]
-      and row.starts_with("new,")
-      and row.ends_with(",2027-02-17,3,0,0.75,0.00,2027-01-21 12:00:00,0.75,0.00")
+    expect sheet_rows(clerk.get("/closings/2027-02-20")) is [row]
+      and row[0] == "new"
+      and row[7..].join(",") == "2027-02-17,3,0,0.75,0.00,2027-01-21 12:00:00,0.75,0.00"
   })
 }
 
@@ -201,8 +200,8 @@ test "a renewal that's made after the book came back doesn't count, whenever the
     }
 
     expect outcome(staff) == "2027-02-12 8 0 2.00 0.00"
-    expect rows(staff.get("/fines/2027-02-20")) is [line]
-      and line.ends_with(",2027-02-12,8,0,2.00,0.00")
+    expect sheet_rows(staff.get("/fines/2027-02-20")) is [row]
+      and row[6..].join(",") == "2027-02-12,8,0,2.00,0.00"
   })
 }
 
@@ -261,9 +260,9 @@ test "an earlier scan undoes the renewals since, and the next closing carries th
 
     post_scan(north, queued)
     expect clerk.post("/closings", `{"through":"2027-02-21"}`).status() == 201
-    expect rows(clerk.get("/closings/2027-02-21")) is [row]
-      and row.starts_with("correction,")
-      and row.ends_with(",2027-02-10,10,0,2.50,0.00,2027-01-21 12:00:00,1.75,0.00")
+    expect sheet_rows(clerk.get("/closings/2027-02-21")) is [row]
+      and row[0] == "correction"
+      and row[7..].join(",") == "2027-02-10,10,0,2.50,0.00,2027-01-21 12:00:00,1.75,0.00"
     expect clerk.get("/closings/2027-02-20").body == sheet
   })
 }

@@ -1,4 +1,5 @@
 // Helpers for the tests that run the whole server. A scene begins on 2027-03-01, at 09:00 UTC.
+import csv
 import json
 import time
 import server/scenarios {
@@ -44,6 +45,13 @@ pub fn with_fast_clock(steps: fn(), by: Duration = 168h) {
 
 // A reply's status and its error's code, as in "409 on_hold".
 pub fn refusal(reply: Reply) -> Text { "{reply.status()} {reply.text_at("error")}" }
+
+// Reads a day's sheet or a closing's, and returns the cells of each row below the heading.
+pub fn sheet_rows(sheet: Reply) -> List<List<Text>> {
+  expect sheet.status() == 200
+  var rows = csv.rows(sheet.body, ',')
+  rows.split_off(1)
+}
 
 pub fn log_in(name: Str) -> TestClient {
   as_user(name)
