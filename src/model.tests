@@ -1,5 +1,5 @@
 // A plain model of the library, which keeps only a list of what happened and works out everything
-// else from that. It calls none of the server's code. histories.tests compares the two.
+// else from that. It calls none of the server's code. against_model.tests compares the two.
 
 // Time goes by the library's own clocks, over ten days of three ticks each: 00:00, 12:00 and 23:30.
 // There are few of each thing, so that ties are common.

@@ -92,6 +92,7 @@ type Step =
   | shelve(Barcode, Copy)
   | reprice(Class, Terms)
   | close(Day)
+  | wait_until(Tick)
   | restart
   | by_fast_clock(Step)
 
@@ -231,6 +232,7 @@ fn Library.take_step(edit self, step: Step) {
       @model.reprice(class, terms)
     }
     :close(through) => @close(through)
+    :wait_until(tick) => @reach(tick)
     :restart => { restart_in(@place.zone) }
     :by_fast_clock(inner) => if inner is :renew(_, _)
         | :hold(_, _)
@@ -437,25 +439,28 @@ test "after ten busy days, the server shows what the model does" (place: Place, 
   check_history(place, steps)
 }
 
+// The copies that a library opens with.
+const stocked: List<Barcode> = [:d1, :d2, :d3]
+
+// Lends them all as the first day begins, so that they're soon overdue.
+fn lend_every_copy(to: fn() -> Patron, grace: Grace) -> List<Step> {
+  stocked.map(item => Step.lend(NewLoan { at: 0, item, patron: to(), grace }))
+}
+
 // Every copy is overdue, and the books are closed each day, while scans and windows from any day
 // keep arriving. Most rows are then late, or corrections.
 test "closings carry late scans and windows forward as the model does" (place: Place, seed: u64)
     with scenarios {
   set_time_limit(120s)
-  var rng = random.new(seed), steps = List<Step>()
-  copies = Barcode.all.first_items(3)
-  for item in copies {
-    steps.push(:lend(NewLoan { at: 0, item, patron: pick(edit rng, Patron.all), grace: 1 }))
-  }
+  var rng = random.new(seed)
+  var steps = lend_every_copy(to: () => pick(edit rng, Patron.all), grace: 1)
 
   for day in 2..9 {
-    (kiosk, item) = (pick(edit rng, Kiosk.all), pick(edit rng, copies))
+    (kiosk, item) = (pick(edit rng, Kiosk.all), pick(edit rng, stocked))
     (morning, from) = (day * 3 + 3, rng.below(day * 3))
     steps += [
-      :post(kiosk, [
-        Reading { at: morning - rng.below(day * 3), sequence: day, item },
-        Reading { at: morning, sequence: 0, item: :d4 },  // This one sets the clock.
-      ]),
+      :wait_until(morning),
+      :post(kiosk, [Reading { at: morning - rng.below(day * 3), sequence: day, item }]),
       if rng.below(3) == 0 {
         :remove_outage(u8(rng.below(256)))
       } else {
@@ -473,24 +478,20 @@ test "closings carry late scans and windows forward as the model does" (place: P
 test "renewals count up to a loan's scan, as in the model" (place: Place, seed: u64)
     with scenarios {
   set_time_limit(120s)
-  var rng = random.new(seed), steps = List<Step>()
-  copies = Barcode.all.first_items(3)
-  for item in copies {
-    steps.push(:lend(NewLoan { at: 0, item, patron: :di, grace: 0 }))
-  }
+  var rng = random.new(seed), steps = lend_every_copy(to: () => :di, grace: 0)
 
   for day in 2..9 {
     (kiosk, morning, from) = (pick(edit rng, Kiosk.all), day * 3 + 3, rng.below(day * 3))
     steps += [
-      :renew(pick(edit rng, copies), day - rng.below(3)),
+      :renew(pick(edit rng, stocked), day - rng.below(3)),
       :add_outage(Outage { kiosk, from, until: from + 1 + rng.below(6) }),
-      :post(kiosk, [Reading { at: morning, sequence: 0, item: :d4 }]),  // This sets the clock.
+      :wait_until(morning),
     ]
     if rng.below(9) < day {
       scan = Reading {
         at: morning - rng.below(day * 2),
         sequence: day,
-        item: pick(edit rng, copies),
+        item: pick(edit rng, stocked),
       }
 
       steps += [:post(kiosk, [scan]), :close(day)]
@@ -505,14 +506,10 @@ test "renewals count up to a loan's scan, as in the model" (place: Place, seed: 
 test "what's saved by a fast clock is put right as in the model" (place: Place, seed: u64)
     with scenarios {
   set_time_limit(120s)
-  var rng = random.new(seed), steps = List<Step>()
-  copies = Barcode.all.first_items(3)
-  for item in copies {
-    steps.push(:lend(NewLoan { at: 0, item, patron: :di, grace: 0 }))
-  }
+  var rng = random.new(seed), steps = lend_every_copy(to: () => :di, grace: 0)
 
   for day in 2..9 {
-    (item, patron) = (pick(edit rng, copies), pick(edit rng, Patron.all))
+    (item, patron) = (pick(edit rng, stocked), pick(edit rng, Patron.all))
     (class, evening) = (pick(edit rng, Class.all), day * 3 + 2)
     saved: Step = match rng.below(4) {
       0 => :reprice(class, Terms { daily_fine: 50, cap: rng.below(100) })
@@ -544,17 +541,15 @@ test "loans that are recorded after their returns cost nobody their place" (
   check_history(place, [Step.post(:k2, scanned)] + holds + loans.map(loan => Step.lend(loan)))
 }
 
-// A stray scan sets the clock, some patrons get in line, and then loans from before and after
-// that time are recorded.
+// Some patrons get in line, and then loans from before and after that time are recorded.
 test "a loan with no scan collects only a hold that's older than itself" (
   place: Place,
   at: Tick,
   loans: List<NewLoan>,
 ) with scenarios {
   set_time_limit(120s)
-  opening = Step.post(:k2, [Reading { at, sequence: 0, item: :d4 }])
   holds = Patron.all.first_items(2 + at % 3).map(patron => Step.hold(:dune, patron))
-  check_history(place, [opening] + holds + loans.map(loan => Step.lend(loan)))
+  check_history(place, [Step.wait_until(at)] + holds + loans.map(loan => Step.lend(loan)))
 }
 
 // Every copy is lent twice, and everyone waits for one. The model is then given the scans in one
