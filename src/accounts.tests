@@ -32,6 +32,14 @@ test "a clerk replaces the password that the admin gave them" with scenarios {
   })
 }
 
+test "logging out ends just that session" with scenarios {
+  with_server(() => {
+    (first, second) = (log_in("admin"), log_in("admin"))
+    expect second.post("/logout", "").status() == 204
+    expect second.get("/kiosks").status() == 401 and first.get("/kiosks").status() == 200
+  })
+}
+
 fn restart_as(name: Str) {
   start(["ADMIN_NAME={name}", "ADMIN_PASSWORD={name} password"])
 }

@@ -34,6 +34,22 @@ test "an item needs a known title and class, and a patron needs an address" with
   })
 }
 
+test "an id, a name and a cap each have a limit" with scenarios {
+  with_server(() => {
+    staff = log_in("admin")
+    for (letters, status) in [(64, 200), (65, 404)] {
+      expect staff.put("/titles/{"x".repeat(letters)}", `{"name":"Emma"}`).status() == status
+    }
+
+    for (name, status) in [("é".repeat(250), 200), ("é".repeat(251), 400), (" ".repeat(2), 400)] {
+      expect staff.put("/titles/emma", json.object().put("name", name).finish()).status() == status
+    }
+
+    expect staff.put("/classes/book", `{"daily_fine":0.25,"cap":1000000}`).status() == 200
+    expect staff.put("/classes/book", `{"daily_fine":0.25,"cap":1000000.01}`).status() == 400
+  })
+}
+
 test "saving the same catalog again stores no more history" with scenarios {
   with_server(() => {
     for _ in 0..2 {

@@ -1,7 +1,7 @@
 import server/scenarios
 import ./scene {
   add_downtime, add_kiosk, Dates, february, from_february, lend, post_scans, restart_in, scan,
-  sheet_rows, stock_library, with_server,
+  set_cap, set_clock, sheet_rows, shelve, stock_library, with_server,
 }
 
 test "a day's sheet has the overdue returns that were scanned on it, in scan order" with scenarios {
@@ -56,5 +56,24 @@ test "a patron's name can't run as a formula" with scenarios {
     _ = lend(staff, "d1", "ann")
     _ = post_scans(add_kiosk(staff, "north"), [scan(1, "d1", "13T09:00")])
     expect sheet_rows(staff.get("/fines/2027-02-13"))[0].has("'=1+1")
+  })
+}
+
+test "a sheet and a closing keep a barcode's zeros, a long card number and a comma in a name"
+    with scenarios {
+  with_server(() => {
+    set_clock("2027-02-20T12:00:00Z")
+    (staff, card) = (stock_library(), "21234000123456")
+    set_cap(staff, "10")
+    shelve(staff, "0031001", "dune")
+    _ = staff.put("/patrons/{card}", `{"name":"Smith, Ann","email":"ann@example.com"}`)
+    _ = lend(staff, "0031001", card, Dates("2027-01-21T12:00:00Z", due: "2027-02-10"))
+    _ = post_scans(add_kiosk(staff, "north"), [scan(1, "0031001", "19T12:00")])
+
+    rows = sheet_rows(staff.get("/fines/2027-02-19"))
+    expect rows.map(row => row[3..].join("|"))
+      == ["'0031001|'21234000123456|Smith, Ann|2027-02-10|9|0|2.25|0.00"]
+    expect sheet_rows(staff.get("/closings/2027-02-19/preview")).map(row => row.join("|"))
+      == ["new|{rows[0].join("|")}|2027-01-21 12:00:00|2.25|0.00"]
   })
 }

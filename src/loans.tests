@@ -3,9 +3,9 @@ import server/saved_state
 import server/scenarios { TestClient, kill, start }
 import ./state { Item, Patron, Scan }
 import ./scene {
-  add_kiosk, charged, Dates, february, from_february, from_november, lend, log_in, post_scans,
-  refusal, restart_in, scan, scan_at, set_cap, set_clock, stock_library, with_fast_clock,
-  with_server,
+  add_kiosk, charged, Dates, february, from_february, from_november, from_now, lend, log_in,
+  post_scans, refusal, restart_in, scan, scan_at, set_cap, set_clock, stock_library,
+  with_fast_clock, with_server,
 }
 
 const a_day_later = Dates { ..from_february, lent_at: february("02T10:00") }
@@ -22,6 +22,25 @@ test "a loan is listed for its item and its patron, newest first" with scenarios
     expect first.text_at("items.0.lent_at") == february("02T10:00")
     rest = staff.get("/patrons/ann/loans?from={first.text_at("next")}")
     expect rest.int_at("items.size") == 1 and rest.text_at("items.0.item") == "d2"
+  })
+}
+
+test "a loan that's sent twice is made once with an idempotency key, and twice without"
+    with scenarios {
+  with_server(() => {
+    staff = stock_library()
+    repeater = staff.with_header("idempotency-key", "once")
+    first = lend(repeater, "d1", "bo", from_now)
+    start([])
+    again = lend(repeater, "d1", "bo", from_now)
+    expect first.status() == 201 and again.status() == 201 and again.body == first.body
+    expect staff.get("/items/d1/loans").int_at("items.size") == 1
+    expect refusal(lend(repeater, "d1", "cy", from_now)) == "409 key_reused"
+
+    expect lend(staff, "d1", "bo", from_now).status() == 201
+    listed = staff.get("/items/d1/loans")
+    expect listed.int_at("items.size") == 2
+    expect [0, 1].map(i => listed.text_at("items.{i}.status")) == ["out", "unscanned"]
   })
 }
 

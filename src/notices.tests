@@ -203,6 +203,22 @@ test "a corrected address is sent each ready hold, and a corrected name nothing"
   })
 }
 
+test "a change of case is a change of address, and so is changing it back" with scenarios {
+  with_server(() => {
+    staff = stock_library()
+    _ = place_hold(staff, "bo")
+    wait(1m)
+    expect is_mailed(staff, "dune")
+
+    for email in ["Bo@example.com", "bo@example.com"] {
+      since = checkpoint()
+      save_bo(staff, email)
+      wait(1m)
+      expect since.outgoing_calls("MAIL").size == 1 and titles_sent(since, email) == ["Dune"]
+    }
+  })
+}
+
 test "an address that's changed twice in an outage gets one mail, after a restart" with scenarios {
   with_server(() => {
     staff = stock_library()

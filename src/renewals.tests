@@ -3,27 +3,8 @@ import tasks
 import time
 import server/scenarios { Reply, TestClient, checkpoint, kill, start, wait }
 import ./scene {
-  add_downtime, add_kiosk, Dates, february, from_now, lend, log_in, place_hold, post_scans, queue,
-  refusal, restart_in, scan_at, set_cap, set_clock, sheet_rows, stock_library, with_fast_clock,
-  with_server,
-}
-
-// Returns the staff and a kiosk, at noon on 2027-02-20. Ann has d1, which is the only copy of Dune,
-// and was due ten days ago. Its class charges 0.25 a day, up to 10.00.
-fn open_library() -> (TestClient, TestClient) {
-  set_clock("2027-02-20T12:00:00Z")
-  staff = stock_library()
-  set_cap(staff, "10")
-  expect staff.put("/titles/emma", `{"name":"Emma"}`).status() == 200
-  for item in ["d2", "d3"] { shelve(staff, item, "emma") }
-  dates = Dates("2027-01-21T12:00:00Z", due: "2027-02-10")
-  expect lend(staff, "d1", "ann", dates).status() == 201
-  (staff, add_kiosk(staff, "north"))
-}
-
-fn shelve(staff: TestClient, item: Str, title: Str) {
-  body = json.object().put("title", title).put("class", "book").finish()
-  expect staff.put("/items/{item}", body).status() == 200
+  add_downtime, Dates, february, from_now, lend, log_in, open_with_overdue, place_hold, post_scans,
+  queue, refusal, restart_in, scan_at, set_clock, sheet_rows, shelve, with_fast_clock, with_server,
 }
 
 // Asks for a due date in 2027, written as "02-15".
@@ -54,7 +35,7 @@ fn outcome(staff: TestClient) -> Text {
 
 test "a renewed loan is the same loan, and isn't overdue until its new date" with scenarios {
   with_server(() => {
-    (staff, north) = open_library()
+    (staff, north) = open_with_overdue("d1")
     was = staff.get("/items/d1/loans").json_at("items.0")
     renewed = renew_until(staff, "03-06")
     expect renewed.status() == 200 and renewed.text_at("status") == "out"
@@ -72,7 +53,7 @@ test "a renewed loan is the same loan, and isn't overdue until its new date" wit
 
 test "a new date that has passed lets off some days, and is on sheets and closings" with scenarios {
   with_server(() => {
-    (staff, north) = open_library()
+    (staff, north) = open_with_overdue("d1")
     expect renew_until(staff, "02-17").status() == 200
     post_scan(north, drop_in())
     expect outcome(staff) == "2027-02-17 3 0 0.75 0.00"
@@ -90,7 +71,7 @@ test "a new date that has passed lets off some days, and is on sheets and closin
 
 test "a loan keeps its terms through several renewals and a restart" with scenarios {
   with_server(() => {
-    (staff, north) = open_library()
+    (staff, north) = open_with_overdue("d1")
     expect staff.put("/classes/book", `{"daily_fine":1,"cap":10}`).status() == 200
     for due in ["02-14", "02-16"] { expect renew_until(staff, due).status() == 200 }
     kill()
@@ -102,7 +83,7 @@ test "a loan keeps its terms through several renewals and a restart" with scenar
 
 test "downtime only waives days after the new date" with scenarios {
   with_server(() => {
-    (staff, north) = open_library()
+    (staff, north) = open_with_overdue("d1")
     expect add_downtime(staff, "north", february("12T00:00"), february("18T00:00")).status() == 201
     expect renew_until(staff, "02-15").status() == 200
     post_scan(north, drop_in())
@@ -112,7 +93,7 @@ test "downtime only waives days after the new date" with scenarios {
 
 test "anyone else's hold stops a renewal, whether it's waiting or ready" with scenarios {
   with_server(() => {
-    (staff, _) = open_library()
+    (staff, _) = open_with_overdue("d1")
     _ = place_hold(staff, "bo")
     expect refusal(renew_until(staff, "02-21")) == "409 on_hold"
     shelve(staff, "d4", "dune")
@@ -133,7 +114,7 @@ test "anyone else's hold stops a renewal, whether it's waiting or ready" with sc
 
 test "a copy that isn't out can't be renewed" with scenarios {
   with_server(() => {
-    (staff, north) = open_library()
+    (staff, north) = open_with_overdue("d1")
     post_scan(north, drop_in())
     _ = place_hold(staff, "bo")
     for item in ["d1", "d2"] {
@@ -147,7 +128,7 @@ test "a copy that isn't out can't be renewed" with scenarios {
 
 test "a renewal needs staff, and a date that's later than the present one" with scenarios {
   with_server(() => {
-    (staff, north) = open_library()
+    (staff, north) = open_with_overdue("d1")
     for due in ["02-10", "02-09"] { expect refusal(renew_until(staff, due)) == "409 not_later" }
     expect renew_until(staff, "02-30").status() == 400
     expect staff.post("/items/d1/renewals", "\{}").status() == 400
@@ -161,7 +142,7 @@ test "a renewal needs staff, and a date that's later than the present one" with 
 
 test "only a copy's latest loan is renewed" with scenarios {
   with_server(() => {
-    (staff, _) = open_library()
+    (staff, _) = open_with_overdue("d1")
     expect lend(staff, "d1", "bo", Dates(none, due: "2027-02-21")).status() == 201
     renewed = renew_until(staff, "03-06")
     expect renewed.status() == 200 and renewed.text_at("patron") == "bo"
@@ -174,7 +155,7 @@ test "only a copy's latest loan is renewed" with scenarios {
 
 test "a loan can be renewed until the last dates that there are" with scenarios {
   with_server(() => {
-    (staff, north) = open_library()
+    (staff, north) = open_with_overdue("d1")
     due = each("9999-12-30", "9999-12-31")
     restart_in(each("Pacific/Kiritimati", "Pacific/Pago_Pago"))
     expect staff.post("/items/d1/renewals", json.object().put("due", due).finish()).status() == 200
@@ -186,7 +167,7 @@ test "a loan can be renewed until the last dates that there are" with scenarios 
 test "a renewal that's made after the book came back doesn't count, whenever the scan arrives"
     with scenarios {
   with_server(() => {
-    (staff, north) = open_library()
+    (staff, north) = open_with_overdue("d1")
     expect renew_until(staff, "02-12").status() == 200
     queued = drop_in()
     if each(true, false) {
@@ -209,7 +190,7 @@ fn shows_undone(loans: Reply) -> Bool { loans.contains("undone_renewal") }
 
 test "a loan shows the renewal that its scan undid" with scenarios {
   with_server(() => {
-    (staff, north) = open_library()
+    (staff, north) = open_with_overdue("d1")
     expect renew_until(staff, "02-16").status() == 200
     queued = drop_in()
     began = checkpoint().at
@@ -232,7 +213,7 @@ test "a loan shows the renewal that its scan undid" with scenarios {
 test "a renewal that was saved by a fast clock can be repeated once, and then counts"
     with scenarios {
   with_server(() => {
-    (staff, north) = open_library()
+    (staff, north) = open_with_overdue("d1")
     with_fast_clock(() => expect renew_until(staff, "03-06").status() == 200)
     expect refusal(renew_until(staff, "03-05")) == "409 not_later"
     expect renew_until(staff, "03-06").status() == 200
@@ -247,7 +228,7 @@ test "a renewal that was saved by a fast clock can be repeated once, and then co
 
 test "an earlier scan undoes the renewals since, and the next closing carries that" with scenarios {
   with_server(() => {
-    (staff, north) = open_library()
+    (staff, north) = open_with_overdue("d1")
     queued = drop_in(1)
     expect renew_until(staff, "02-17").status() == 200
     post_scan(north, drop_in(2))
@@ -270,7 +251,7 @@ test "an earlier scan undoes the renewals since, and the next closing carries th
 test "however renewals race with each other or fail, the latest date that was given stands"
     with scenarios {
   with_server(() => {
-    (staff, _) = open_library()
+    (staff, _) = open_with_overdue("d1")
     dates = ["02-14", "02-16", "02-16"]
     replies = simulate(() => tasks.map(dates, due => renew_until(staff, due)))
 
@@ -284,7 +265,7 @@ test "however renewals race with each other or fail, the latest date that was gi
 
 test "a queued scan gives the same fine, however it races with renewals" with scenarios {
   with_server(() => {
-    (staff, north) = open_library()
+    (staff, north) = open_with_overdue("d1")
     queued = [drop_in()]
     _ = simulate(() => tasks.map_index(3, i => match i {
       0 => renew_until(staff, "02-14")

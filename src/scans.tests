@@ -2,8 +2,8 @@ import json
 import tasks
 import server/scenarios { Reply, TestClient, anonymous, checkpoint, power_loss, start, wait }
 import ./scene {
-  add_kiosk, charged, Dates, february, from_november, from_now, lend, post_scans, refusal, scan,
-  scan_at, set_cap, set_clock, stock_library, unknown_barcode_lines, with_server,
+  add_kiosk, charged, Dates, february, from_november, from_now, lend, open_with_overdue, post_scans,
+  refusal, scan, scan_at, stock_library, unknown_barcode_lines, with_server,
 }
 
 fn outcomes(reply: Reply) -> List<Text> {
@@ -224,12 +224,8 @@ test "whatever fails, an acknowledged scan is kept, and one that's sent again co
 
 test "a misread scan is refused or logged, and can be sent again" with scenarios {
   with_server(() => {
-    set_clock("2027-02-20T12:00:00Z")
-    staff = stock_library()
-    set_cap(staff, "10")
-    expect staff.put("/items/0031001", `{"title":"dune","class":"book"}`).status() == 200
-    expect lend(staff, "0031001", "ann").status() == 201
-    (north, since, now) = (add_kiosk(staff, "north"), checkpoint(), "2027-02-20T12:00:00Z")
+    (staff, north) = open_with_overdue("0031001")
+    (since, now) = (checkpoint(), "2027-02-20T12:00:00Z")
     batch = [
       scan_at(1, "0031001\r", now),
       scan_at(2, "0031001 ", now),
@@ -258,5 +254,37 @@ test "the year 2000 begins in UTC, whatever a scan's offset is" with scenarios {
     ]
     expect outcomes(post_scans(add_kiosk(stock_library(), "north"), batch))
       == ["invalid", "invalid", "recorded"]
+  })
+}
+
+fn numbers(page: Reply) -> List<Int> {
+  List.filled_by(page.int_at("items.size"), i => page.int_at("items.{i}.sequence"))
+}
+
+test "the log names a batch's first unknown barcode, and scans are paged by number" with scenarios {
+  with_server(() => {
+    (staff, north) = open_with_overdue("0031001")
+    since = checkpoint()
+    batch = [scan(2, "x", "19T10:00"), scan(10, "y", "19T09:00"), scan(1, "z", "19T11:00")]
+    expect post_scans(north, batch).status() == 200
+    expect unknown_barcode_lines(since)
+      == ["north had 3 scans of an unknown barcode, starting with number 2"]
+
+    first = staff.get("/kiosks/north/scans?limit=2")
+    rest = staff.get("/kiosks/north/scans?limit=2&from={first.text_at("next")}")
+    expect numbers(first) == [10, 2] and numbers(rest) == [1] and rest.json_at("next") == "null"
+    expect [1_000, 0, 1_001].map(limit => staff.get("/kiosks/north/scans?limit={limit}").status())
+      == [200, 400, 400]
+  })
+}
+
+test "a batch can be 1 MiB, and not a byte more" with scenarios {
+  with_server(() => {
+    (staff, north) = open_with_overdue("0031001")
+    batch = `{"scans":[` + scan(1, "0031001", "20T12:00") + "]}"
+    expect north.post("/scans", batch.pad_end(1_048_577)).status() == 413
+    expect staff.get("/items/0031001/loans").text_at("items.0.status") == "out"
+    expect outcomes(north.post("/scans", batch.pad_end(1_048_576))) == ["recorded"]
+    expect charged(staff, "0031001") == "2.50"
   })
 }

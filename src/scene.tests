@@ -76,6 +76,12 @@ pub fn stock_library() -> TestClient {
   staff
 }
 
+// Puts a copy under a title, as a book.
+pub fn shelve(staff: TestClient, item: Str, title: Str) {
+  body = json.object().put("title", title).put("class", "book").finish()
+  expect staff.put("/items/{item}", body).status() == 200
+}
+
 // Gives a class this cap, at 0.25 a day.
 pub fn set_cap(staff: TestClient, cap: Str, class: Str = "book") {
   expect staff.put("/classes/{class}", "\{\"daily_fine\":0.25,\"cap\":{cap}}").status() == 200
@@ -107,6 +113,19 @@ pub fn lend(staff: TestClient, item: Str, patron: Str, dates: Dates = from_febru
   var loan = json.object().put("item", item).put("patron", patron).put("due", dates.due)
   if dates.lent_at is some(lent_at) { loan = loan.put("lent_at", lent_at) }
   staff.post("/loans", loan.finish())
+}
+
+// Returns the staff and the kiosk north, at noon on 2027-02-20. Ann has this item, which is the
+// only copy of Dune, and was due ten days ago. Its class charges 0.25 a day, up to 10.00.
+pub fn open_with_overdue(item: Str) -> (TestClient, TestClient) {
+  set_clock("2027-02-20T12:00:00Z")
+  staff = stock_library()
+  set_cap(staff, "10")
+  expect staff.put("/titles/emma", `{"name":"Emma"}`).status() == 200
+  for stocked in ["d1", "d2", "d3"] { shelve(staff, stocked, "emma") }
+  shelve(staff, item, "dune")
+  expect lend(staff, item, "ann", Dates("2027-01-21T12:00:00Z", due: "2027-02-10")).status() == 201
+  (staff, add_kiosk(staff, "north"))
 }
 
 // What was charged for an item's last loan.
