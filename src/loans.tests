@@ -1,7 +1,7 @@
 import tasks
 import server/saved_state
 import server/scenarios { TestClient, kill, start }
-import ./state { Item, Patron, Scan }
+import ./state { Hold, Item, Patron, Scan }
 import ./scene {
   add_kiosk, charged, Dates, february, from_february, from_november, from_now, lend, log_in,
   post_scans, refusal, restart_in, scan, scan_at, set_cap, set_clock, stock_library,
@@ -213,6 +213,20 @@ test "a loan that can't have happened is refused" with scenarios {
   })
 }
 
+test "a loan can begin from the year 2000 in UTC, whatever its offset is" with scenarios {
+  with_server(() => {
+    staff = stock_library()
+    starts = [
+      "0000-01-01T00:00:00+01:00",
+      "1999-12-31T23:59:59.999999Z",
+      "2000-01-01T00:30:00+01:00",
+      "1999-12-31T23:00:00-01:00",
+    ]
+    expect starts.map(at => lend(staff, "d1", "ann", Dates(at, due: "2000-02-01")).status())
+      == [400, 400, 400, 201]
+  })
+}
+
 test "a due date is in the library's time zone" with scenarios {
   with_server(() => {
     staff = stock_library()
@@ -222,12 +236,30 @@ test "a due date is in the library's time zone" with scenarios {
   })
 }
 
-// A kiosk has read the one copy 50,000 times, once a second from the start of 1970.
-fn much_scanned() -> State {
+fn one_copy() -> State {
   var library = State {}
   library.classes.put("book", Terms { daily_fine: 0.25, cap: 2 })
   library.items.put("d1", Item { title: "dune", class: "book" })
   library.patrons.put("ann", Patron { name: "Ann", email: "ann@example.com" })
+  library
+}
+
+test "a lent_at of this very instant is before a hold that a fast clock placed" {
+  now = Moment.epoch()
+  var library = one_copy(), tx = saved_state.fake_tx("kim", now)
+  library.holds.put(("dune", "1"), Hold { patron: "ann", placed_at: now + 1h, is_ready: true })
+  expect start_loan(edit library, edit tx, "d1", "ann", now, time.date(now)) fails error.Error {
+    status: 409,
+    ..,
+  }
+
+  _ = start_loan(edit library, edit tx, "d1", "ann", none, time.date(now))
+  expect not library.holds.has(("dune", "1"))
+}
+
+// A kiosk has read the one copy 50,000 times, once a second from the start of 1970.
+fn much_scanned() -> State {
+  var library = one_copy()
   for sequence in 0..50_000 {
     at = Moment.epoch() + 1s * sequence
     library.scans.put(("north", sequence), Scan { item: "d1", scanned_at: at, received_at: at })

@@ -210,6 +210,17 @@ test "a loan shows the renewal that its scan undid" with scenarios {
   })
 }
 
+test "of several renewals that its scan undid, a loan shows the last" with scenarios {
+  with_server(() => {
+    (staff, north) = open_with_overdue("d1")
+    queued = drop_in()
+    for due in ["02-16", "03-06"] { expect renew_until(staff, due).status() == 200 }
+    post_scan(north, queued)
+    expect outcome(staff) == "2027-02-10 10 0 2.50 0.00"
+    expect staff.get("/items/d1/loans").text_at("items.0.undone_renewal.due") == "2027-03-06"
+  })
+}
+
 test "a renewal that was saved by a fast clock can be repeated once, and then counts"
     with scenarios {
   with_server(() => {
