@@ -1,4 +1,6 @@
 // The stored data, and the rules that every change to it has to follow.
+part state/catalog, state/closings, state/downtime, state/holds, state/loans, state/scans
+
 import json { Json }
 import smtp
 import time
@@ -10,167 +12,6 @@ import ./history { had, History }
 import ./notices
 import ./queues
 import ./stamps { comes_before, Stamp }
-
-// An id that staff choose, such as a barcode or a card number. It's safe in a URL's path.
-pub type Code = Text where is_code(it), "must be 1 to 64 letters, digits, hyphens or underscores"
-
-fn is_code(text: Str) -> Bool {
-  1 <= text.size <= 64
-    and text.bytes.all(byte => byte is 'a'..='z' | 'A'..='Z' | '0'..='9' | '-' | '_')
-}
-
-pub type Name = Text where not it.is_blank() and it.size <= 500, "must be 1 to 500 bytes"
-
-pub type Email = Text
-  where smtp.Address.parse_international(it) is not none, "must be an email address"
-
-// A work, of which the library may own several copies.
-pub data Title { name: Name }
-
-// One copy of a title. It's out from when it's lent until a scan of its return has arrived, and is
-// otherwise free.
-pub data Item { title: Code, class: Code, is_out: Bool = false }
-
-pub data ItemIndexes { free: store.Index<Text> }  // by title
-
-pub ItemIndexes is store.Indexes<Text, Item> {
-  fn add_keys(edit self, _barcode: Text, item: Item) {
-    if not item.is_out { @free.add(item.title) }
-  }
-}
-
-pub data Patron { name: Name, email: Email }
-
-pub data Kiosk { name: Name }
-
-// A loan's key is its item's barcode and the time that it was lent.
-pub type LoanKey = (Text, Moment)
-
-// A later due date, and when staff gave it.
-pub data Renewal is Json { renewed_at: Moment, due: time.Date }
-
-// `terms` are those that the item's class had when the loan was recorded. `returned` is the
-// item's first scan after it was lent, and no later than its next loan. The fine isn't stored, so
-// it can't fall behind a scan or a window of downtime that comes in late.
-pub data Loan {
-  patron: Code,
-  first_due: time.Date,
-  terms: Terms,
-  returned: Stamp? = none,
-  renewals: List<Renewal> = [],
-}
-
-pub Loan is store.Row { first_due as "due" }
-
-// Whether a renewal is one of this loan's, and was made by the time of any scan of its return.
-pub spec fn Loan.counts(self, renewal: Renewal) -> Bool {
-  @renewals.has(renewal)
-    and (@returned is not some(stamp) or renewal.renewed_at <= stamp.scanned_at)
-}
-
-// A renewal doesn't count if the book was already back, with its scan still queued in a kiosk. It
-// would have been refused if that had arrived sooner, and a fine can't depend on when it does.
-pub fn Loan.due(self) -> time.Date {
-  claim result == @first_due
-    or any renewal in @renewals { @counts(renewal) and renewal.due == result }
-  claim @first_due <= result and every renewal in @renewals {
-    if @counts(renewal) { renewal.due <= result }
-  }
-
-  @due_for_scan(@returned?.scanned_at)
-}
-
-// Returns the latest due date that had been given by the time of a scan, or ever if there's none.
-pub fn Loan.due_for_scan(self, scanned_at: Moment?) -> time.Date {
-  claim result == @first_due or any renewal in @renewals {
-    is_by(renewal.renewed_at, scanned_at) and renewal.due == result
-  }
-
-  claim @first_due <= result and every renewal in @renewals {
-    if is_by(renewal.renewed_at, scanned_at) { renewal.due <= result }
-  }
-
-  var due = @first_due
-  for renewal in @renewals {
-    if scanned_at is some(at) and at < renewal.renewed_at { continue }
-    if due < renewal.due { due = renewal.due }
-  }
-
-  due
-}
-
-pub spec fn is_by(moment: Moment, limit: Moment?) -> Bool {
-  limit is not some(end) or moment <= end
-}
-
-pub data LoanIndexes {
-  patron: store.Index<(Text, Moment)>,  // by patron and the time that it was lent
-  returned: store.Index<Moment>,        // by the time of the scan
-}
-
-pub LoanIndexes is store.Indexes<LoanKey, Loan> {
-  fn add_keys(edit self, key: LoanKey, loan: Loan) {
-    @patron.add((loan.patron, key.1))
-    if loan.returned is some(stamp) { @returned.add(stamp.scanned_at) }
-  }
-}
-
-// A scan's key is its kiosk and its sequence number.
-pub type ScanKey = (Text, stamps.Sequence)
-
-// `item` needn't be one of the library's barcodes, and from an earlier release it can be any text.
-pub data Scan { item: Text, scanned_at: Moment, received_at: Moment }
-
-pub fn Scan.stamp(self, key: ScanKey) -> Stamp {
-  Stamp { scanned_at: @scanned_at, kiosk: key.0, sequence: key.1 }
-}
-
-pub data ScanIndexes { item: store.Index<(Text, Moment)> }  // by item and the time of the scan
-
-pub ScanIndexes is store.Indexes<ScanKey, Scan> {
-  fn add_keys(edit self, _key: ScanKey, scan: Scan) { @item.add((scan.item, scan.scanned_at)) }
-}
-
-// A hold's key is its title and an id. Ids rise, so a title's holds are in the order of its queue.
-pub type HoldKey = (Text, Text)
-
-// A hold is removed when it's collected or canceled. Which copy a ready hold gets isn't stored,
-// since a late scan can change that. A ready hold's notice gets a new `edition` whenever the
-// patron's address changes, and `is_mailed` is about the latest.
-pub data Hold {
-  patron: Code,
-  placed_at: Moment,
-  is_ready: Bool = false,
-  is_mailed: Bool = false,
-  edition: Int = 0,
-}
-
-pub data HoldIndexes {
-  ready: store.Index<Text>,           // by title
-  ready_for: store.Index<Text>,       // by patron
-  waiting: store.Index<Text>,         // by title
-  patron: store.Index<(Text, Text)>,  // by title and patron
-}
-
-pub HoldIndexes is store.Indexes<HoldKey, Hold> {
-  fn add_keys(edit self, key: HoldKey, hold: Hold) {
-    if hold.is_ready { @ready.add(key.0) } else { @waiting.add(key.0) }
-    if hold.is_ready { @ready_for.add(hold.patron) }
-    @patron.add_unique((key.0, hold.patron))
-  }
-}
-
-// `rows` is how many it has, and `change` is their total.
-pub data Closing { closed_at: Moment, rows: Int, change: Amounts }
-
-// A row's key is its closing's date, and its place on the sheet.
-pub type RowKey = (time.Date, Int)
-
-pub type RowKind = new | late | correction
-
-// A row has all that its sheet shows, with the times already written by the library's clocks, so
-// that nothing later can change it. `change` is the line's amounts, less what had been billed.
-pub data ClosingRow { loan: LoanKey, kind: RowKind, line: Line, lent_at: Text, change: Amounts }
 
 pub type State {
   pub classes: store.Table<Text, Terms> = store.Table(),
@@ -419,239 +260,6 @@ pub State is saved_state.Stored {
   }
 }
 
-// Whether a hold with this key would be behind all of its title's holds.
-pub fn State.is_at_back(self, key: HoldKey) -> Bool {
-  claim result == every other: HoldKey {
-    if other.0 == key.0 and @holds.row(other) is not none { other < key }
-  }
-
-  last = @holds.all().under(key.0).reversed().limit(1).keys().first() else return true
-  last < key
-}
-
-fn State.knows_if_out(self, barcode: Str) -> Bool {
-  has_open_loan = @last_loan(barcode) is some((_, loan)) and loan.returned is none
-  @items.get(barcode)?.is_out == has_open_loan
-}
-
-fn State.is_queue_fair(self, title: Str) -> Bool {
-  ready = @holds.count_by(it => it.ready, title)
-  if ready != min(@free_copies(title), @holds.count_under(title)) { return false }
-
-  first_waiting =
-    @holds.all_with_key(it => it.waiting, title).limit(1).keys().first() else return true
-  @holds.all().under(title).before(first_waiting).count() == ready
-}
-
-// Whether a scan is of a loan's item, after it was lent and no later than the item's next loan.
-pub spec fn State.is_during(self, scan: Scan, loan: LoanKey) -> Bool {
-  scan.item == loan.0 and loan.1 < scan.scanned_at and every other: LoanKey {
-    if other.0 == loan.0 and loan.1 < other.1 < scan.scanned_at { @loans.row(other) is none }
-  }
-}
-
-// Each loan's return is the first, in scan order, of the scans that were made during it. That
-// leaves no part for the order in which they arrived.
-pub spec fn State.has_right_returns(self) -> Bool {
-  (every key: LoanKey {
-    if @loans.row(key)?.returned is some(first) {
-      @scans.row((first.kiosk, first.sequence)) is some(scan)
-        and scan.scanned_at == first.scanned_at
-        and @is_during(scan, key)
-    }
-  })
-    and every key: LoanKey, scan_key: ScanKey {
-      if @loans.row(key) is some(loan)
-          and @scans.row(scan_key) is some(scan)
-          and @is_during(scan, key) {
-        loan.returned is some(first) and not comes_before(scan.stamp(scan_key), first)
-      }
-    }
-}
-
-spec fn State.is_last_loan(self, key: LoanKey) -> Bool {
-  every later: LoanKey {
-    if later.0 == key.0 and key.1 < later.1 { @loans.row(later) is none }
-  }
-}
-
-// An item is out just when it has been lent, and its last loan hasn't been returned.
-pub spec fn State.knows_what_is_out(self) -> Bool {
-  (every key: LoanKey {
-    if @loans.row(key) is some(loan) and @is_last_loan(key) {
-      @items.row(key.0)?.is_out == (loan.returned is none)
-    }
-  })
-    and every barcode: Text {
-      if @items.row(barcode)?.is_out == true {
-        any key: LoanKey { key.0 == barcode and @loans.row(key) is not none }
-      }
-    }
-}
-
-// Adds up an amount over a loan's rows, in all of the closings.
-spec fn State.sum_for(self, key: LoanKey, amount: pure fn(ClosingRow) -> Int) -> Int {
-  @closing_rows.sum(row => if row.loan == key { amount(row) } else { 0 })
-}
-
-// A loan has a bill just when it has a row, and that's the sum of its rows' changes.
-pub spec fn State.has_right_bills(self) -> Bool {
-  every key: LoanKey {
-    bill = @billed.row(key) else Amounts {}
-    rows = @sum_for(key, _ => 1)
-    (if @billed.row(key) is none { rows == 0 } else { rows > 0 })
-      and bill.charged.units == @sum_for(key, row => row.change.charged.units)
-      and bill.waived.units == @sum_for(key, row => row.change.waived.units)
-  }
-}
-
 pub proof fn new_state_is_valid() {
   claim State {}.has_right_returns() and State {}.knows_what_is_out() and State {}.has_right_bills()
-}
-
-// Whether two States have the same scans, apart from when each of them arrived.
-pub spec fn State.has_scans_of(self, other: State) -> Bool {
-  every key: ScanKey {
-    @scans.row(key)?.item == other.scans.row(key)?.item
-      and @scans.row(key)?.scanned_at == other.scans.row(key)?.scanned_at
-  }
-}
-
-// Two histories that recorded the same loans and scans agree on every return.
-pub proof fn order_of_arrival_is_ignored(a: State, b: State, key: LoanKey) {
-  require a.has_right_returns() and b.has_right_returns() and a.has_scans_of(b)
-  require every loan: LoanKey { (a.loans.row(loan) is none) == (b.loans.row(loan) is none) }
-
-  claim a.loans.row(key)?.returned == b.loans.row(key)?.returned
-}
-
-pub spec fn State.class_at(self, barcode: Text, moment: Moment) -> Code? {
-  had(@past_classes, barcode, moment, @items.row(barcode)?.class)
-}
-
-pub spec fn State.class_cap_at(self, class: Text, moment: Moment) -> Price? {
-  had(@past_caps, class, moment, @classes.row(class)?.cap)
-}
-
-// The cap that was in force for an item at a moment, or none if it wasn't catalogued yet.
-pub spec fn State.cap_at(self, barcode: Text, moment: Moment) -> Price? {
-  @class_cap_at(try @class_at(barcode, moment), moment)
-}
-
-// Whether a change that's saved at `now` applies at a moment. It doesn't reach back to a return
-// that has already happened, even if the clock has been set back since.
-pub spec fn State.is_changeable(self, moment: Moment, now: Moment) -> Bool {
-  now <= moment and every key: LoanKey {
-    if @loans.row(key)?.returned is some(stamp) and @had_happened(stamp) {
-      stamp.scanned_at < moment
-    }
-  }
-}
-
-// Whether a scan was in the past when it arrived, as one from a fast clock may not have been.
-pub spec fn State.had_happened(self, stamp: Stamp) -> Bool {
-  @scans.row((stamp.kiosk, stamp.sequence)) is some(scan) and stamp.scanned_at < scan.received_at
-}
-
-// Whether the caps and classes have an earlier State's past, and those that differ from it count
-// from `now`. One that's the same may do so too, if it has been saved again.
-spec fn State.has_history_of(self, earlier: State, now: Moment) -> Bool {
-  every id: Text, moment: Moment {
-    (cap, class) = (@classes.row(id)?.cap, @items.row(id)?.class)
-    keeps_cap = @class_cap_at(id, moment) == earlier.class_cap_at(id, moment)
-    keeps_class = @class_at(id, moment) == earlier.class_at(id, moment)
-    if earlier.is_changeable(moment, now) {
-      (@class_cap_at(id, moment) == cap or (keeps_cap and cap == earlier.classes.row(id)?.cap))
-        and (@class_at(id, moment) == class
-          or (keeps_class and class == earlier.items.row(id)?.class))
-    } else {
-      keeps_cap and keeps_class
-    }
-  }
-}
-
-// Whether a charge is no more than the cap that the item's class had when the loan was returned.
-pub spec fn State.is_within_cap(self, barcode: Text, loan: Loan, charged: Money) -> Bool {
-  loan.returned is some(stamp)
-    and (@cap_at(barcode, stamp.scanned_at) is not some(cap) or charged <= cap)
-}
-
-// Whether one of this kiosk's own windows of downtime has the moment.
-pub spec fn State.was_down(self, kiosk: Text, moment: Moment) -> Bool {
-  any key: (Text, Text) {
-    key.0 == kiosk and @downtime.row(key) is some(window) and window.from <= moment < window.until
-  }
-}
-
-pub spec fn State.was_down_throughout(self, kiosk: Text, span: Span) -> Bool {
-  every moment: Moment {
-    if span.from <= moment < span.until { @was_down(kiosk, moment) }
-  }
-}
-
-// How many of a loan's overdue days are waived, if this kiosk scanned its return.
-pub spec fn State.waived_days(self, kiosk: Text, days: [Span]) -> Int {
-  last = days.last() else return 0
-  days[..days.size - 1].count(day => @was_down_throughout(kiosk, day))
-    + Int(@was_down(kiosk, last.from))
-}
-
-// Returns the item's last loan, or the last that began before a given time.
-pub fn State.last_loan(self, barcode: Str, before: Moment? = none) -> (LoanKey, Loan)? {
-  claim if result is some((key, loan)) {
-    key.0 == barcode and @loans.row(key) == loan and (before is not some(end) or key.1 < end)
-  }
-
-  claim every key: LoanKey {
-    if key.0 == barcode
-        and @loans.row(key) is not none
-        and (before is not some(end) or key.1 < end) {
-      result is some((last, _)) and key.1 <= last.1
-    }
-  }
-
-  var loans = @loans.all().under(barcode)
-  if before is some(moment) { loans = loans.before((barcode, moment)) }
-  loans.reversed().limit(1).to_list().first()
-}
-
-// Returns the date that the books are closed through.
-pub fn State.last_closing(self) -> time.Date? {
-  claim if result is some(last) { @closings.row(last) is not none }
-  claim every date: time.Date {
-    if @closings.row(date) is not none { result is some(last) and date <= last }
-  }
-
-  @closings.all().reversed().limit(1).keys().first()
-}
-
-// Returns the patron's hold on a title, unless they placed it after their loan began. One with no
-// `lent_at` begins after every hold, even a hold that was placed while the clock was fast.
-pub fn State.collected_hold(self, title: Str, patron: Str, lent_at: Moment?) -> HoldKey? {
-  claim every key: HoldKey {
-    (result == key) == queues.is_collected(self, key, title, patron, lent_at)
-  }
-
-  (key, hold) = try @holds.find(it => it.patron, (title, patron))
-  if lent_at is some(start) and start < hold.placed_at { none } else { key }
-}
-
-// This includes the copies that are kept for ready holds.
-pub fn State.free_copies(self, title: Str) -> Int {
-  claim result == queues.count_free(self, title)
-
-  @items.count_by(it => it.free, title)
-}
-
-// Whether this has just the loans of an earlier State, on the same terms, and returned no later.
-pub spec fn State.keeps_loans_of(self, earlier: State) -> Bool {
-  every key: LoanKey {
-    if earlier.loans.row(key) is some(was) {
-      @loans.row(key) is some(loan)
-        and loan == Loan { ..was, returned: loan.returned }
-        and (was.returned is not some(first) or (loan.returned is some(stamp) and stamp <= first))
-    } else {
-      @loans.row(key) is none
-    }
-  }
 }

@@ -1,0 +1,40 @@
+// The stored closings, their rows, and what each loan has been billed.
+part of state
+
+// `rows` is how many it has, and `change` is their total.
+pub data Closing { closed_at: Moment, rows: Int, change: Amounts }
+
+// A row's key is its closing's date, and its place on the sheet.
+pub type RowKey = (time.Date, Int)
+
+pub type RowKind = new | late | correction
+
+// A row has all that its sheet shows, with the times already written by the library's clocks, so
+// that nothing later can change it. `change` is the line's amounts, less what had been billed.
+pub data ClosingRow { loan: LoanKey, kind: RowKind, line: Line, lent_at: Text, change: Amounts }
+
+// Returns the date that the books are closed through.
+pub fn State.last_closing(self) -> time.Date? {
+  claim if result is some(last) { @closings.row(last) is not none }
+  claim every date: time.Date {
+    if @closings.row(date) is not none { result is some(last) and date <= last }
+  }
+
+  @closings.all().reversed().limit(1).keys().first()
+}
+
+// Adds up an amount over a loan's rows, in all of the closings.
+spec fn State.sum_for(self, key: LoanKey, amount: pure fn(ClosingRow) -> Int) -> Int {
+  @closing_rows.sum(row => if row.loan == key { amount(row) } else { 0 })
+}
+
+// A loan has a bill just when it has a row, and that's the sum of its rows' changes.
+pub spec fn State.has_right_bills(self) -> Bool {
+  every key: LoanKey {
+    bill = @billed.row(key) else Amounts {}
+    rows = @sum_for(key, _ => 1)
+    (if @billed.row(key) is none { rows == 0 } else { rows > 0 })
+      and bill.charged.units == @sum_for(key, row => row.change.charged.units)
+      and bill.waived.units == @sum_for(key, row => row.change.waived.units)
+  }
+}

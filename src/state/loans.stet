@@ -1,0 +1,93 @@
+// The stored loans, and their renewals.
+part of state
+
+// A loan's key is its item's barcode and the time that it was lent.
+pub type LoanKey = (Text, Moment)
+
+// A later due date, and when staff gave it.
+pub data Renewal is Json { renewed_at: Moment, due: time.Date }
+
+// `terms` are those that the item's class had when the loan was recorded. `returned` is the
+// item's first scan after it was lent, and no later than its next loan. The fine isn't stored, so
+// it can't fall behind a scan or a window of downtime that comes in late.
+pub data Loan {
+  patron: Code,
+  first_due: time.Date,
+  terms: Terms,
+  returned: Stamp? = none,
+  renewals: List<Renewal> = [],
+}
+
+pub Loan is store.Row { first_due as "due" }
+
+// Whether a renewal is one of this loan's, and was made by the time of any scan of its return.
+pub spec fn Loan.counts(self, renewal: Renewal) -> Bool {
+  @renewals.has(renewal)
+    and (@returned is not some(stamp) or renewal.renewed_at <= stamp.scanned_at)
+}
+
+// A renewal doesn't count if the book was already back, with its scan still queued in a kiosk. It
+// would have been refused if that had arrived sooner, and a fine can't depend on when it does.
+pub fn Loan.due(self) -> time.Date {
+  claim result == @first_due
+    or any renewal in @renewals { @counts(renewal) and renewal.due == result }
+  claim @first_due <= result and every renewal in @renewals {
+    if @counts(renewal) { renewal.due <= result }
+  }
+
+  @due_for_scan(@returned?.scanned_at)
+}
+
+// Returns the latest due date that had been given by the time of a scan, or ever if there's none.
+pub fn Loan.due_for_scan(self, scanned_at: Moment?) -> time.Date {
+  claim result == @first_due or any renewal in @renewals {
+    is_by(renewal.renewed_at, scanned_at) and renewal.due == result
+  }
+
+  claim @first_due <= result and every renewal in @renewals {
+    if is_by(renewal.renewed_at, scanned_at) { renewal.due <= result }
+  }
+
+  var due = @first_due
+  for renewal in @renewals {
+    if scanned_at is some(at) and at < renewal.renewed_at { continue }
+    if due < renewal.due { due = renewal.due }
+  }
+
+  due
+}
+
+pub spec fn is_by(moment: Moment, limit: Moment?) -> Bool {
+  limit is not some(end) or moment <= end
+}
+
+pub data LoanIndexes {
+  patron: store.Index<(Text, Moment)>,  // by patron and the time that it was lent
+  returned: store.Index<Moment>,        // by the time of the scan
+}
+
+pub LoanIndexes is store.Indexes<LoanKey, Loan> {
+  fn add_keys(edit self, key: LoanKey, loan: Loan) {
+    @patron.add((loan.patron, key.1))
+    if loan.returned is some(stamp) { @returned.add(stamp.scanned_at) }
+  }
+}
+
+// Returns the item's last loan, or the last that began before a given time.
+pub fn State.last_loan(self, barcode: Str, before: Moment? = none) -> (LoanKey, Loan)? {
+  claim if result is some((key, loan)) {
+    key.0 == barcode and @loans.row(key) == loan and (before is not some(end) or key.1 < end)
+  }
+
+  claim every key: LoanKey {
+    if key.0 == barcode
+        and @loans.row(key) is not none
+        and (before is not some(end) or key.1 < end) {
+      result is some((last, _)) and key.1 <= last.1
+    }
+  }
+
+  var loans = @loans.all().under(barcode)
+  if before is some(moment) { loans = loans.before((barcode, moment)) }
+  loans.reversed().limit(1).to_list().first()
+}
