@@ -83,3 +83,18 @@ pub spec fn State.is_within_cap(self, barcode: Text, loan: Loan, charged: Money)
   loan.returned is some(stamp)
     and (@cap_at(barcode, stamp.scanned_at) is not some(cap) or charged <= cap)
 }
+
+inline fn catalog_rules(before: State, after: State, edit tx: Tx) {
+  catalog_stays = after.classes.all_changes(before.classes, (_, _, row) => row is not none)
+    and after.titles.all_changes(before.titles, (_, _, row) => row is not none)
+    and after.items.all_changes(before.items, (_, _, row) => row is not none)
+    and after.patrons.all_changes(before.patrons, (_, _, row) => row is not none)
+    and after.kiosks.all_changes(before.kiosks, (_, _, row) => row is not none)
+  kept_catalog_stays =
+    tx.keeps_rule("the catalog's rows stay, since others refer to them", catalog_stays)
+  proved require kept_catalog_stays
+
+  if not tx.skips_proof {
+    proved require after.has_history_of(before, tx.now)
+  }
+}

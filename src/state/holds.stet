@@ -66,3 +66,81 @@ fn State.is_queue_fair(self, title: Str) -> Bool {
     @holds.all_with_key(it => it.waiting, title).limit(1).keys().first() else return true
   @holds.all().under(title).before(first_waiting).count() == ready
 }
+
+inline fn queue_rules(before: State, after: State, edit tx: Tx) {
+  ready_stays = after.holds.all_changes(before.holds, (_, earlier, later) => {
+    not (earlier?.is_ready == true and later?.is_ready == false)
+  })
+
+  kept_ready_stays = tx.keeps_rule("a ready hold never goes back to waiting", ready_stays)
+  proved require kept_ready_stays
+
+  places_are_kept = after.holds.all_changes(before.holds, (key, earlier, later) => {
+    hold = later else return true
+    if earlier is some(was) { hold.patron == was.patron } else { before.is_at_back(key) }
+  })
+
+  kept_places_are_kept =
+    tx.keeps_rule("a hold begins at the back of its queue, and keeps its patron", places_are_kept)
+  proved require kept_places_are_kept
+
+  queues_are_fair = after.holds.all_changes(
+    before.holds,
+    ((title, _), _, _) => after.is_queue_fair(title),
+  )
+    and after.items.all_changes(before.items, (_, earlier, later) => {
+      (earlier is not some(was) or after.is_queue_fair(was.title))
+        and (later is not some(item) or after.is_queue_fair(item.title))
+    })
+
+  tx.guard_rule(
+    "the holds at the front of a queue are ready, one for each free copy",
+    queues_are_fair,
+  )
+
+  if not tx.skips_proof {
+    proved require if queues.are_fair(before) { queues.are_fair(after) }
+  }
+}
+
+// What a new loan may do to its title's queue.
+inline fn turn_rules(before: State, after: State, edit tx: Tx) {
+  // A loan that begins now is after every hold, whatever the clock said when that was placed.
+  later_holds_stay = after.loans.all_changes(before.loans, ((barcode, lent_at), earlier, later) => {
+    if earlier is not none or lent_at == tx.now { return true }
+    (item, loan) = (after.items.get(barcode) else return false, later else return true)
+    (key, hold) = before.holds.find(it => it.patron, (item.title, loan.patron)) else return true
+    hold.placed_at <= lent_at or after.holds.has(key)
+  })
+
+  kept_later_holds_stay =
+    tx.keeps_rule("a loan doesn't end a hold that was placed after it began", later_holds_stay)
+  proved require kept_later_holds_stay
+
+  // A loan that's already over when it's recorded takes no copy from the queue.
+  nobody_is_passed = after.loans.all_changes(before.loans, ((barcode, lent_at), earlier, later) => {
+    if earlier is not none or later?.returned is not none { return true }
+    (item, loan) = (after.items.get(barcode) else return false, later else return true)
+    backdated_to = if lent_at == tx.now { none } else { some(lent_at) }
+    own_hold = before.collected_hold(item.title, loan.patron, backdated_to)
+    after.holds
+      .all_with_key(it => it.waiting, item.title)
+      .before(own_hold)
+      .limit(1)
+      .keys()
+      .is_empty()
+  })
+
+  tx.guard_rule("nobody borrows a copy while someone ahead of them is waiting", nobody_is_passed)
+
+  if not tx.skips_proof {
+    proved require every key: LoanKey {
+      if before.loans.row(key) is none
+          and after.loans.row(key) is some(loan)
+          and loan.returned is none {
+        queues.leaves_enough(before, key.0, loan.patron, key.1)
+          or (key.1 == tx.now and queues.leaves_enough(before, key.0, loan.patron, none))
+      }
+    }
+  }
+}

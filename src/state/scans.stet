@@ -96,3 +96,38 @@ fn State.knows_if_out(self, barcode: Str) -> Bool {
   has_open_loan = @last_loan(barcode) is some((_, loan)) and loan.returned is none
   @items.get(barcode)?.is_out == has_open_loan
 }
+
+inline fn scan_rules(before: State, after: State, edit tx: Tx) {
+  // A kiosk's clock may be a little fast, so a scan that has arrived can still be in the future.
+  returns_have_happened = after.loans.all_changes(before.loans, (_, earlier, later) => {
+    earlier is not none or later?.returned is not some(stamp) or stamp.scanned_at <= tx.now
+  })
+
+  kept_returns_have_happened =
+    tx.keeps_rule("a new loan isn't returned in the future", returns_have_happened)
+  proved require kept_returns_have_happened
+
+  scans_are_fixed = after.scans.all_old_rows(before.scans, _ => false)
+  kept_scans_are_fixed = tx.keeps_rule("a scan is never replaced or removed", scans_are_fixed)
+  proved require kept_scans_are_fixed
+
+  returns_stand = after.loans.all_changes(before.loans, (_, earlier, later) => {
+    was = earlier?.returned else return true
+    later?.returned is some(stamp) and stamp <= was
+  })
+
+  kept_returns_stand =
+    tx.keeps_rule("a loan's return only ever moves to an earlier scan", returns_stand)
+  proved require kept_returns_stand
+
+  out_matches = after.items.all_changes(
+    before.items,
+    (barcode, _, _) => after.knows_if_out(barcode),
+  ) and after.loans.all_changes(before.loans, ((barcode, _), _, _) => after.knows_if_out(barcode))
+  tx.guard_rule("an item is out just when its last loan hasn't been returned", out_matches)
+
+  if not tx.skips_proof {
+    proved require if before.has_right_returns() { after.has_right_returns() }
+    proved require if before.knows_what_is_out() { after.knows_what_is_out() }
+  }
+}
