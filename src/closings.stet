@@ -28,22 +28,23 @@ pub fn add_routes(edit router: http.Router<Text>) {
   })
 }
 
-// Whether a moment is on or before a date, by the library's clocks.
-spec fn is_by(moment: Moment, date: time.Date, local: Zone) -> Bool {
+// This goes by the library's clocks.
+spec fn is_on_or_before(moment: Moment, date: time.Date, local: Zone) -> Bool {
   date.plus_days(1) is not some(next) or moment < local.start_of_day(next)
 }
 
 spec fn is_closed(state: State, moment: Moment, local: Zone) -> Bool {
-  state.last_closing() is some(last) and is_by(moment, last, local)
+  state.last_closing() is some(last) and is_on_or_before(moment, last, local)
 }
 
 spec fn can_close(state: State, through: time.Date, now: Moment, local: Zone) -> Bool {
-  (state.last_closing() is not some(last) or last < through) and not is_by(now, through, local)
+  (state.last_closing() is not some(last) or last < through)
+    and not is_on_or_before(now, through, local)
 }
 
 spec fn is_covered(state: State, key: LoanKey, through: time.Date, local: Zone) -> Bool {
   state.loans.row(key)?.returned is some(stamp)
-    and (is_by(stamp.scanned_at, through, local) or state.billed.row(key) is not none)
+    and (is_on_or_before(stamp.scanned_at, through, local) or state.billed.row(key) is not none)
 }
 
 // Whether a loan's bill, once a change is added to it, is just its fine.
@@ -70,7 +71,7 @@ data Period { from: Moment?, until: Moment }
 
 spec fn Period.is_next(self, state: State, through: time.Date, local: Zone) -> Bool {
   every moment: Moment {
-    (moment < @until) == is_by(moment, through, local)
+    (moment < @until) == is_on_or_before(moment, through, local)
       and (@from is some(from) and moment < from) == is_closed(state, moment, local)
   }
 }

@@ -12,7 +12,7 @@ import ./queues {
   counted, free_copies, holds_ahead, is_ahead, leaves_enough, only_readies, subset_is_no_larger,
 }
 import ./stamps { FreeCopy }
-import ./state { Code, database, Hold, HoldKey, Item, State }
+import ./state { Code, database, Hold, HoldKey, Item, LoanStart, State }
 
 pub fn add_routes(edit router: http.Router<Text>) {
   router.write("POST /titles/:id/holds", add_hold)
@@ -114,13 +114,13 @@ fn on_hold() -> error.Error {
 }
 
 // Lets a patron borrow this copy if that leaves one for everybody who's ahead of them, and ends
-// their own hold. One that they placed after `lent_at` stays, and the whole queue is then ahead.
+// their own hold. One that they placed after `start` stays, and the whole queue is then ahead.
 // It makes no difference whether the scan that returned this copy has arrived.
-pub fn take_turn(edit state: State, barcode: Str, patron: Str, lent_at: Moment?) {
-  claim succeeds == leaves_enough(old state, barcode, patron, lent_at)
+pub fn take_turn(edit state: State, barcode: Str, patron: Str, start: LoanStart) {
+  claim succeeds == leaves_enough(old state, barcode, patron, start)
   claim if succeeds and (old state).items.row(barcode) is some(lent) {
     every key: HoldKey {
-      is_own = queues.is_collected(old state, key, lent.title, patron, lent_at)
+      is_own = queues.is_collected(old state, key, lent.title, patron, start)
       state.holds.row(key) == if is_own { none } else { (old state).holds.row(key) }
     }
   }
@@ -130,19 +130,19 @@ pub fn take_turn(edit state: State, barcode: Str, patron: Str, lent_at: Moment?)
   }
 
   item = state.items.get(barcode) else panic("the caller has found the item")
-  own_hold = state.collected_hold(item.title, patron, lent_at)
+  own_hold = state.collected_hold(item.title, patron, start)
   other_copies = state.free_copies(item.title) - if item.is_out { 0 } else { 1 }
-  if other_copies < count_ahead(state, item.title, patron, lent_at) { fail on_hold() }
+  if other_copies < count_ahead(state, item.title, patron, start) { fail on_hold() }
 
   // Unless the loan collects a hold that's ready, every ready hold is ahead of it.
   prove if queues.are_in_order(state)
       and (own_hold is not some(own) or state.holds.row(own)?.is_ready == false) {
     queues.ready_holds(state, item.title).size()
-      <= holds_ahead(state, item.title, patron, lent_at).size()
+      <= holds_ahead(state, item.title, patron, start).size()
   } by {
     subset_is_no_larger(
       queues.ready_holds(state, item.title),
-      holds_ahead(state, item.title, patron, lent_at),
+      holds_ahead(state, item.title, patron, start),
     )
   }
 
@@ -151,10 +151,10 @@ pub fn take_turn(edit state: State, barcode: Str, patron: Str, lent_at: Moment?)
 
 // Ends the patron's hold if a loan that's already over collected it. One that they've placed since
 // it began still stands.
-pub fn collect_earlier(edit state: State, title: Str, patron: Str, lent_at: Moment?) {
+pub fn collect_earlier(edit state: State, title: Str, patron: Str, start: LoanStart) {
   claim if queues.are_fair(old state) { queues.are_fair_once_advanced(state, title) }
 
-  if state.collected_hold(title, patron, lent_at) is some(key) { remove(edit state, key) }
+  if state.collected_hold(title, patron, start) is some(key) { remove(edit state, key) }
 }
 
 fn remove(edit state: State, key: HoldKey) {
@@ -167,12 +167,12 @@ fn remove(edit state: State, key: HoldKey) {
   proof queues.one_hold_changed(old state, state, key)
 }
 
-fn count_ahead(state: State, title: Text, patron: Text, lent_at: Moment?) -> Int {
-  claim result == counted(holds_ahead(state, title, patron, lent_at).size())
+fn count_ahead(state: State, title: Text, patron: Text, start: LoanStart) -> Int {
+  claim result == counted(holds_ahead(state, title, patron, start).size())
 
-  ahead = state.holds.all().under(title).before(state.collected_hold(title, patron, lent_at))
-  proof subset_is_no_larger(ahead.plan.rows, holds_ahead(state, title, patron, lent_at))
-  proof subset_is_no_larger(holds_ahead(state, title, patron, lent_at), ahead.plan.rows)
+  ahead = state.holds.all().under(title).before(state.collected_hold(title, patron, start))
+  proof subset_is_no_larger(ahead.plan.rows, holds_ahead(state, title, patron, start))
+  proof subset_is_no_larger(holds_ahead(state, title, patron, start), ahead.plan.rows)
   ahead.count()
 }
 

@@ -16,7 +16,7 @@ import ./notices
 import ./paging { Page, Wanted }
 import ./queues
 import ./stamps { comes_before, Stamp }
-import ./state { Code, database, HoldKey, is_by, Loan, LoanKey, Renewal, ScanKey, State }
+import ./state { Code, database, HoldKey, Loan, LoanKey, LoanStart, Renewal, ScanKey, State }
 
 pub fn add_routes(edit router: http.Router<Text>) {
   router.write("POST /loans", add_loan)
@@ -68,14 +68,14 @@ spec fn follows_last_loan(state: State, barcode: Str, moment: Moment) -> Bool {
     or (lent_at < moment and (last.returned is not some(stamp) or stamp.scanned_at <= moment))
 }
 
-// Starts a loan, at `lent_at` or else now. The item's last loan needn't have been returned, since
-// its scan may still be waiting in a kiosk that's offline.
+// The item's last loan needn't have been returned, since its scan may still be waiting in a kiosk
+// that's offline.
 pub fn start_loan(
   edit state: State,
   edit tx: Tx,
   barcode: Str,
   patron: Code,
-  lent_at: Moment?,
+  start: LoanStart,
   due: time.Date,
 ) -> Loan {
   claim if succeeds and (old state).has_right_returns() { state.has_right_returns() }
@@ -87,14 +87,14 @@ pub fn start_loan(
   claim succeeds
     == ((old state).items.row(barcode) is not none
       and (old state).patrons.row(patron) is not none
-      and follows_last_loan(old state, barcode, lent_at else (old tx).now)
-      and match first_scan_after(old state, barcode, lent_at else (old tx).now) {
+      and follows_last_loan(old state, barcode, start.lent_at)
+      and match first_scan_after(old state, barcode, start.lent_at) {
         some(stamp) => stamp.scanned_at <= (old tx).now
-        none => queues.leaves_enough(old state, barcode, patron, lent_at)
+        none => queues.leaves_enough(old state, barcode, patron, start)
       })
 
   claim if succeeds {
-    state.loans.row((barcode, lent_at else (old tx).now)) == result
+    state.loans.row((barcode, start.lent_at)) == result
       and result.patron == patron
       and result.due() == due
   }
@@ -107,7 +107,7 @@ pub fn start_loan(
       is_collected = was is some(hold)
         and hold.patron == patron
         and key.0 == (old state).items.row(barcode)?.title
-        and is_by(hold.placed_at, lent_at)
+        and (hold.placed_at <= start.lent_at or not start.is_stated)
       state.holds.row(key)?.patron == if is_collected { none } else { was?.patron }
     }
   }
@@ -115,29 +115,29 @@ pub fn start_loan(
   item = named_by("item", state.items.get(barcode))
   _ = named_by("patron", state.patrons.get(patron))
   terms = state.classes.get(item.class) else panic("a class is never removed")
-  start = lent_at else tx.now
+  lent_at = start.lent_at
 
   if state.last_loan(barcode) is some(((_, last_lent_at), last)) {
-    is_over = start > last_lent_at and start >= (last.returned?.scanned_at else start)
+    is_over = lent_at > last_lent_at and lent_at >= (last.returned?.scanned_at else lent_at)
     if not is_over {
       fail error.conflict("the item's last loan wasn't over by then", code: "overlaps")
     }
   }
 
   // A loan that's recorded after the fact may have been returned already.
-  returned = first_scan_after(state, barcode, start)
+  returned = first_scan_after(state, barcode, lent_at)
   if returned is some(stamp) {
     if stamp.scanned_at > tx.now {
       fail error.conflict("a kiosk's clock is fast, so try again in five minutes", code: "overlaps")
     }
 
-    holds.collect_earlier(edit state, item.title, patron, lent_at)
+    holds.collect_earlier(edit state, item.title, patron, start)
   } else {
-    holds.take_turn(edit state, barcode, patron, lent_at)
+    holds.take_turn(edit state, barcode, patron, start)
   }
 
   loan = Loan { patron, first_due: due, terms, returned }
-  state.loans.insert((barcode, start), loan)
+  state.loans.insert((barcode, lent_at), loan)
   holds.set_out(edit state, edit tx, barcode, loan.returned is none)
   loan
 }
@@ -329,12 +329,15 @@ data NewLoan is Json { item: Code, patron: Code, due: time.Date, lent_at: Moment
 fn add_loan(clerk: Clerk, request: Request, new: NewLoan) -> Response {
   local = settings.Given<Zone>.get()
   database.write(request, clerk, (state, tx) => {
-    lent_at = new.lent_at else tx.now
+    start = LoanStart(new.lent_at, tx.now)
+    lent_at = start.lent_at
     error.check(lent_at <= tx.now, "lent_at is in the future")
     error.check(time.date(lent_at).year >= earliest_loan_year, "lent_at is too long ago")
     error.check(new.due >= local.to_local(lent_at).date, "due is before the day of the loan")
 
-    loan = start_loan(edit state, edit tx, new.item, new.patron, new.lent_at, new.due)
+    // The rules can't tell a stated start of this very instant from an unstated one.
+    proof queues.unstated_start_leaves_enough(state, new.item, new.patron, start)
+    loan = start_loan(edit state, edit tx, new.item, new.patron, start, new.due)
     http.json_of(201, view(state, (new.item, lent_at), loan, local))
   })
 }

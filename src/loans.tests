@@ -248,12 +248,16 @@ test "a lent_at of this very instant is before a hold that a fast clock placed" 
   now = Moment.epoch()
   var library = one_copy(), tx = saved_state.fake_tx("kim", now)
   library.holds.put(("dune", "1"), Hold { patron: "ann", placed_at: now + 1h, is_ready: true })
-  expect start_loan(edit library, edit tx, "d1", "ann", now, time.date(now)) fails error.Error {
-    status: 409,
-    ..,
-  }
+  expect start_loan(
+    edit library,
+    edit tx,
+    "d1",
+    "ann",
+    LoanStart(now, now),
+    time.date(now),
+  ) fails error.Error { status: 409, .. }
 
-  _ = start_loan(edit library, edit tx, "d1", "ann", none, time.date(now))
+  _ = start_loan(edit library, edit tx, "d1", "ann", LoanStart(none, now), time.date(now))
   expect not library.holds.has(("dune", "1"))
 }
 
@@ -282,7 +286,7 @@ test "a loan's cost doesn't grow with its copy's scans, wherever among them it b
   tasks.isolated(limits: tasks.Limits { cpu: :total(300ms) }, () => {
     for _ in 0..100 {
       var after = copy library, tx = saved_state.fake_tx("kim", now)
-      loan = start_loan(edit after, edit tx, "d1", "ann", lent_at, time.date(now))
+      loan = start_loan(edit after, edit tx, "d1", "ann", LoanStart(lent_at, now), time.date(now))
       next = if lent_at < Moment.epoch() + 49_999s { some(lent_at + 1s) } else { none }
       expect loan.returned?.scanned_at == next
     }

@@ -1,6 +1,6 @@
 // What it means for a queue of holds to be fair, in terms of the rows alone and not their indexes.
 // Only claims use this, and none of it runs.
-import ./state { Hold, HoldKey, is_by, Item, State }
+import ./state { Hold, HoldKey, Item, LoanStart, State }
 
 // The title's copies that aren't out, by barcode.
 pub spec fn free_copies(state: State, title: Text) -> SpecMap<Text, Item> {
@@ -11,19 +11,18 @@ pub spec fn ready_holds(state: State, title: Text) -> SpecMap<HoldKey, Hold> {
   state.holds.contents().filter((key, hold) => key.0 == title and hold.is_ready)
 }
 
-// Whether this is the patron's hold on the title, and was placed by the time that a loan began. A
-// loan with no `lent_at` begins after every hold.
+// Whether this is the patron's hold on the title, and was placed by the time that a loan began.
 pub spec fn is_collected(
   state: State,
   key: HoldKey,
   title: Text,
   patron: Text,
-  lent_at: Moment?,
+  start: LoanStart,
 ) -> Bool {
   key.0 == title
     and state.holds.row(key) is some(hold)
     and hold.patron == patron
-    and is_by(hold.placed_at, lent_at)
+    and (hold.placed_at <= start.lent_at or not start.is_stated)
 }
 
 // Whether this hold is in the title's queue, ahead of any that the patron's loan collects.
@@ -32,10 +31,10 @@ pub spec fn is_ahead(
   key: HoldKey,
   title: Text,
   patron: Text,
-  lent_at: Moment?,
+  start: LoanStart,
 ) -> Bool {
   key.0 == title and state.holds.row(key) is not none and every own: HoldKey {
-    if is_collected(state, own, title, patron, lent_at) { key < own }
+    if is_collected(state, own, title, patron, start) { key < own }
   }
 }
 
@@ -43,9 +42,9 @@ pub spec fn holds_ahead(
   state: State,
   title: Text,
   patron: Text,
-  lent_at: Moment?,
+  start: LoanStart,
 ) -> SpecMap<HoldKey, Hold> {
-  state.holds.contents().filter((key, _) => is_ahead(state, key, title, patron, lent_at))
+  state.holds.contents().filter((key, _) => is_ahead(state, key, title, patron, start))
 }
 
 // A table's counts stop at 2^50, which is far more rows than fit in memory.
@@ -60,10 +59,10 @@ pub spec fn count_ready(state: State, title: Text) -> Int {
 }
 
 // Whether lending this copy to the patron leaves a free one for everybody who's ahead of them.
-pub spec fn leaves_enough(state: State, barcode: Text, patron: Text, lent_at: Moment?) -> Bool {
+pub spec fn leaves_enough(state: State, barcode: Text, patron: Text, start: LoanStart) -> Bool {
   item = state.items.row(barcode) else return false
   others = count_free(state, item.title) - Int(not item.is_out)
-  others >= counted(holds_ahead(state, item.title, patron, lent_at).size())
+  others >= counted(holds_ahead(state, item.title, patron, start).size())
 }
 
 // Whether the same holds are in the same places, and differ only in that some have become ready.
@@ -130,6 +129,26 @@ proof fn sizes_differ_at<K: Key, V>(a: SpecMap<K, V>, b: SpecMap<K, V>, key: K) 
 
   subset_is_no_larger(a.without(key), b.without(key))
   subset_is_no_larger(b.without(key), a.without(key))
+}
+
+// Stating a loan's start can only put more holds ahead of it.
+pub proof fn unstated_start_leaves_enough(
+  state: State,
+  barcode: Text,
+  patron: Text,
+  start: LoanStart,
+) {
+  spec unstated = LoanStart { ..start, is_stated: false }
+  claim if leaves_enough(state, barcode, patron, start) {
+    leaves_enough(state, barcode, patron, unstated)
+  }
+
+  if state.items.row(barcode) is some(item) {
+    subset_is_no_larger(
+      holds_ahead(state, item.title, patron, unstated),
+      holds_ahead(state, item.title, patron, start),
+    )
+  }
 }
 
 // How an edit of one hold changes each title's count of ready ones.

@@ -40,15 +40,14 @@ pub fn State.is_at_back(self, key: HoldKey) -> Bool {
   last < key
 }
 
-// Returns the patron's hold on a title, unless they placed it after their loan began. One with no
-// `lent_at` begins after every hold, even a hold that was placed while the clock was fast.
-pub fn State.collected_hold(self, title: Str, patron: Str, lent_at: Moment?) -> HoldKey? {
+// Returns the patron's hold on a title, unless they placed it after their loan began.
+pub fn State.collected_hold(self, title: Str, patron: Str, start: LoanStart) -> HoldKey? {
   claim every key: HoldKey {
-    (result == key) == queues.is_collected(self, key, title, patron, lent_at)
+    (result == key) == queues.is_collected(self, key, title, patron, start)
   }
 
   (key, hold) = try @holds.find(it => it.patron, (title, patron))
-  if lent_at is some(start) and start < hold.placed_at { none } else { key }
+  if start.is_stated and start.lent_at < hold.placed_at { none } else { key }
 }
 
 // This includes the copies that are kept for ready holds.
@@ -105,12 +104,12 @@ inline fn queue_rules(before: State, after: State, edit tx: Tx) {
 
 // What a new loan may do to its title's queue.
 inline fn turn_rules(before: State, after: State, edit tx: Tx) {
-  // A loan that begins now is after every hold, whatever the clock said when that was placed.
-  later_holds_stay = after.loans.all_changes(before.loans, ((barcode, lent_at), earlier, later) => {
-    if earlier is not none or lent_at == tx.now { return true }
-    (item, loan) = (after.items.get(barcode) else return false, later else return true)
-    (key, hold) = before.holds.find(it => it.patron, (item.title, loan.patron)) else return true
-    hold.placed_at <= lent_at or after.holds.has(key)
+  later_holds_stay = after.loans.all_changes(before.loans, (key, earlier, later) => {
+    start = LoanStart.of_key(key, tx.now)
+    if earlier is not none or not start.is_stated { return true }
+    (item, loan) = (after.items.get(key.0) else return false, later else return true)
+    (own, hold) = before.holds.find(it => it.patron, (item.title, loan.patron)) else return true
+    hold.placed_at <= start.lent_at or after.holds.has(own)
   })
 
   kept_later_holds_stay =
@@ -118,17 +117,12 @@ inline fn turn_rules(before: State, after: State, edit tx: Tx) {
   proved require kept_later_holds_stay
 
   // A loan that's already over when it's recorded takes no copy from the queue.
-  nobody_is_passed = after.loans.all_changes(before.loans, ((barcode, lent_at), earlier, later) => {
+  nobody_is_passed = after.loans.all_changes(before.loans, (key, earlier, later) => {
     if earlier is not none or later?.returned is not none { return true }
-    (item, loan) = (after.items.get(barcode) else return false, later else return true)
-    backdated_to = if lent_at == tx.now { none } else { some(lent_at) }
-    own_hold = before.collected_hold(item.title, loan.patron, backdated_to)
-    after.holds
-      .all_with_key(it => it.waiting, item.title)
-      .before(own_hold)
-      .limit(1)
-      .keys()
-      .is_empty()
+    (item, loan) = (after.items.get(key.0) else return false, later else return true)
+    own = before.collected_hold(item.title, loan.patron, LoanStart.of_key(key, tx.now))
+    waiting = after.holds.all_with_key(it => it.waiting, item.title)
+    waiting.before(own).limit(1).keys().is_empty()
   })
 
   tx.guard_rule("nobody borrows a copy while someone ahead of them is waiting", nobody_is_passed)
@@ -138,8 +132,7 @@ inline fn turn_rules(before: State, after: State, edit tx: Tx) {
       if before.loans.row(key) is none
           and after.loans.row(key) is some(loan)
           and loan.returned is none {
-        queues.leaves_enough(before, key.0, loan.patron, key.1)
-          or (key.1 == tx.now and queues.leaves_enough(before, key.0, loan.patron, none))
+        queues.leaves_enough(before, key.0, loan.patron, LoanStart.of_key(key, tx.now))
       }
     }
   }

@@ -4,8 +4,32 @@ part of state
 // A loan's key is its item's barcode and the time that it was lent.
 pub type LoanKey = (Text, Moment)
 
+// When a loan begins. If staff didn't state the time, it begins as it's recorded. That's after
+// every hold, even one that was placed while the server's clock was fast.
+pub data LoanStart { lent_at: Moment, is_stated: Bool }
+
+pub fn LoanStart.new(stated: Moment?, now: Moment) -> LoanStart {
+  claim match stated {
+    some(lent_at) => result.is_stated and result.lent_at == lent_at
+    none => not result.is_stated and result.lent_at == now
+  }
+
+  LoanStart { lent_at: stated else now, is_stated: stated is not none }
+}
+
+// The start of a loan that's being saved, as the rules see it. Only the time is stored, so they
+// take one of this very instant to be unstated, which allows the loan more.
+pub fn LoanStart.of_key(key: LoanKey, now: Moment) -> LoanStart {
+  LoanStart { lent_at: key.1, is_stated: key.1 != now }
+}
+
 // A later due date, and when staff gave it.
 pub data Renewal is Json { renewed_at: Moment, due: time.Date }
+
+// Whether it was made by the time of a scan. If there's been no scan, every renewal is in time.
+spec fn Renewal.was_made_by(self, scanned_at: Moment?) -> Bool {
+  scanned_at is not some(at) or @renewed_at <= at
+}
 
 // `terms` are those that the item's class had when the loan was recorded. `returned` is the
 // item's first scan after it was lent, and no later than its next loan. The fine isn't stored, so
@@ -40,12 +64,11 @@ pub fn Loan.due(self) -> time.Date {
 
 // Returns the latest due date that had been given by the time of a scan, or ever if there's none.
 pub fn Loan.due_for_scan(self, scanned_at: Moment?) -> time.Date {
-  claim result == @first_due or any renewal in @renewals {
-    is_by(renewal.renewed_at, scanned_at) and renewal.due == result
-  }
+  claim result == @first_due
+    or any renewal in @renewals { renewal.was_made_by(scanned_at) and renewal.due == result }
 
   claim @first_due <= result and every renewal in @renewals {
-    if is_by(renewal.renewed_at, scanned_at) { renewal.due <= result }
+    if renewal.was_made_by(scanned_at) { renewal.due <= result }
   }
 
   var due = @first_due
@@ -55,10 +78,6 @@ pub fn Loan.due_for_scan(self, scanned_at: Moment?) -> time.Date {
   }
 
   due
-}
-
-pub spec fn is_by(moment: Moment, limit: Moment?) -> Bool {
-  limit is not some(end) or moment <= end
 }
 
 pub data LoanIndexes {
