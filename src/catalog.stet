@@ -51,7 +51,6 @@ fn start_of_change(state: State, now: Moment) -> Moment {
   start
 }
 
-// The cap counts from now on even if it's the same, since a fast clock may have saved it before.
 fn save_class(edit state: State, id: Code, terms: Terms, now: Moment) {
   claim state.classes.row(id) == terms
   claim every class: Text, moment: Moment {
@@ -63,11 +62,8 @@ fn save_class(edit state: State, id: Code, terms: Terms, now: Moment) {
       }
   }
 
-  (was, start) = (state.classes.get(id)?.cap, start_of_change(state, now))
-  if was != terms.cap or history.changes_after(state.past_caps, id, start) {
-    history.replace_at(edit state.past_caps, id, start, was)
-  }
-
+  start = start_of_change(state, now)
+  history.record_save(edit state.past_caps, id, start, state.classes.get(id)?.cap, terms.cap)
   state.classes.put(id, terms)
 }
 
@@ -95,7 +91,6 @@ fn get_title(_: Clerk, id: Code) -> TitleBody {
 
 data ItemBody is Json { title: Code, class: Code }
 
-// The class counts from now on even if it's the same, as a cap does.
 fn save_item(edit state: State, edit tx: Tx, id: Code, body: ItemBody) {
   claim if succeeds {
     every barcode: Text, moment: Moment {
@@ -108,11 +103,8 @@ fn save_item(edit state: State, edit tx: Tx, id: Code, body: ItemBody) {
     }
   }
 
-  (was, start) = (state.items.get(id)?.class, start_of_change(state, tx.now))
-  if was != body.class or history.changes_after(state.past_classes, id, start) {
-    history.replace_at(edit state.past_classes, id, start, was)
-  }
-
+  start = start_of_change(state, tx.now)
+  history.record_save(edit state.past_classes, id, start, state.items.get(id)?.class, body.class)
   holds.put_copy(edit state, edit tx, id, body.title, body.class)
 }
 

@@ -42,8 +42,34 @@ pub fn value_at<T: Copy + Owned>(
   former.value
 }
 
+// Records that `id` is saved with the value `new`, in place of `present`. That counts from the
+// moment even if the two are the same, since a fast clock may have put off when `present` begins.
+pub fn record_save<T: Copy + Owned + Equal>(
+  edit history: History<T>,
+  id: Text,
+  moment: Moment,
+  take present: T?,
+  new: T,
+) {
+  claim every at: Moment {
+    had(history, id, at, new)
+      == if at < moment { had(old history, id, at, old present) } else { new }
+  }
+
+  claim every other: Text, at: Moment, value: T? {
+    if other != id {
+      had(history, other, at, value) == had(old history, other, at, value)
+    }
+  }
+
+  // A value that's already in force needs no row, so saving the same catalog nightly stores
+  // nothing.
+  is_in_force = present == new and not changes_after(history, id, moment)
+  if not is_in_force { replace_at(edit history, id, moment, present) }
+}
+
 // Whether `id` has a change that's still to come, as one that was saved by a fast clock may be.
-pub fn changes_after<T: Copy + Owned>(history: History<T>, id: Text, moment: Moment) -> Bool {
+fn changes_after<T: Copy + Owned>(history: History<T>, id: Text, moment: Moment) -> Bool {
   claim every at: Moment, present: T? {
     if not result and moment <= at { had(history, id, at, present) == present }
   }
@@ -52,7 +78,7 @@ pub fn changes_after<T: Copy + Owned>(history: History<T>, id: Text, moment: Mom
 }
 
 // Records that `id` stops having the value `present` at a moment.
-pub fn replace_at<T: Copy + Owned>(
+fn replace_at<T: Copy + Owned>(
   edit history: History<T>,
   id: Text,
   moment: Moment,

@@ -27,8 +27,14 @@ spec fn can_renew(state: State, barcode: Text, due: time.Date, now: Moment) -> B
   }
 }
 
-// Makes a copy's latest loan due on a later date, which may have passed already. Its present date
-// can be given again if a fast clock saved it, so that it doesn't count yet.
+// Whether renewing now would give the borrower more time. The loan's present date does so if a fast
+// clock saved it, since a scan that's made now would still undo it.
+fn gives_more_time(loan: Loan, due: time.Date, now: Moment) -> Bool {
+  present = loan.due()
+  if due == present { loan.due_for_scan(now) < present } else { due > present }
+}
+
+// Gives a copy's latest loan a new due date, which may have passed already.
 fn renew(edit state: State, barcode: Str, due: time.Date, now: Moment) -> (LoanKey, Loan) {
   claim succeeds == can_renew(old state, barcode, due, now)
   claim if fails { identical(state, old state) }
@@ -60,7 +66,7 @@ fn renew(edit state: State, barcode: Str, due: time.Date, now: Moment) -> (LoanK
     fail error.conflict("someone else has a hold on this title", code: "on_hold")
   }
 
-  if due < was.due() or due == was.due_for_scan(now) {
+  if not gives_more_time(was, due, now) {
     fail error.conflict("due isn't after the loan's due date", code: "not_later")
   }
 

@@ -23,7 +23,8 @@ pub fn LoanStart.of_key(key: LoanKey, now: Moment) -> LoanStart {
   LoanStart { lent_at: key.1, is_stated: key.1 != now }
 }
 
-// A later due date, and when staff gave it.
+// A due date, and when staff gave it. It's later than the one before, or else repeats one that was
+// saved by a fast clock.
 pub data Renewal is Json { renewed_at: Moment, due: time.Date }
 
 // Whether it was made by the time of a scan. If there's been no scan, every renewal is in time.
