@@ -243,6 +243,7 @@ fn close(edit state: State, through: time.Date, now: Moment, local: Zone) -> Clo
         }
     }
 
+    invariant every i in 0..place { at_first.closing_rows.row((through, i)) is none }
     invariant every i in 0..place { settles(state, rows[i].loan, Amounts {}, rows[i].line.fine) }
     invariant every key: LoanKey {
       state.billed.row(key) == at_first.billed.row(key) or any i in 0..place { rows[i].loan == key }

@@ -94,7 +94,7 @@ pub fn advance(edit state: State, edit tx: Tx, title: Str) {
 
 // Records that a copy has gone out or come back.
 pub fn set_out(edit state: State, edit tx: Tx, barcode: Str, is_out: Bool) {
-  claim only_readies(old state, state)
+  claim only_readies(old state, state) and state.keeps_items_of(old state)
   claim notices.were_added(old state, state)
   claim if (old state).items.row(barcode) is some(was)
       and queues.are_fair_once_advanced(old state, was.title)

@@ -82,6 +82,9 @@ pub fn start_loan(
   claim if succeeds and (old state).knows_what_is_out() { state.knows_what_is_out() }
   claim if succeeds and queues.are_fair(old state) { queues.are_fair(state) }
   claim if succeeds { notices.were_added(old state, state) }
+  claim if succeeds and (start.is_stated or start.lent_at == (old tx).now) {
+    state.has_lent_in_turn(old state, (old tx).now)
+  }
 
   // A loan that's over takes no copy from anybody, so the queue is no reason to refuse it.
   claim succeeds
@@ -111,6 +114,9 @@ pub fn start_loan(
       state.holds.row(key)?.patron == if is_collected { none } else { was?.patron }
     }
   }
+
+  // The rules can't tell a stated start of this very instant from an unstated one.
+  proof queues.unstated_start_leaves_enough(state, barcode, patron, start)
 
   item = named_by("item", state.items.get(barcode))
   _ = named_by("patron", state.patrons.get(patron))
@@ -335,8 +341,6 @@ fn add_loan(clerk: Clerk, request: Request, new: NewLoan) -> Response {
     error.check(time.date(lent_at).year >= earliest_loan_year, "lent_at is too long ago")
     error.check(new.due >= local.to_local(lent_at).date, "due is before the day of the loan")
 
-    // The rules can't tell a stated start of this very instant from an unstated one.
-    proof queues.unstated_start_leaves_enough(state, new.item, new.patron, start)
     loan = start_loan(edit state, edit tx, new.item, new.patron, start, new.due)
     http.json_of(201, view(state, (new.item, lent_at), loan, local))
   })

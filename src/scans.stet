@@ -32,6 +32,7 @@ type Outcome = recorded | duplicate | conflict | in_future | invalid
 fn record_scan(edit state: State, edit tx: Tx, key: ScanKey, scan: Scan) -> Outcome {
   claim if (old state).has_right_returns() { state.has_right_returns() }
   claim state.keeps_loans_of(old state) and queues.only_readies(old state, state)
+  claim state.keeps_items_of(old state)
   claim if (old state).knows_what_is_out() { state.knows_what_is_out() }
   claim if queues.are_fair(old state) { queues.are_fair(state) }
   claim notices.were_added(old state, state)
@@ -216,6 +217,7 @@ fn record_batch(
   spec at_first = state
   for done, sent in scans {
     invariant state.keeps_loans_of(at_first) and queues.only_readies(at_first, state)
+    invariant state.keeps_items_of(at_first)
     invariant if at_first.knows_what_is_out() { state.knows_what_is_out() }
     invariant if queues.are_fair(at_first) { queues.are_fair(state) }
     invariant if at_first.has_right_returns() { state.has_right_returns() }

@@ -46,13 +46,8 @@ pub State is saved_state.Stored {
   keeps_members = true
   keeps_jobs = true
 
-  // Each subject's rules are at the end of its part. A rule is written in one of three ways:
-  // - `keeps_rule` refuses a change that breaks it, and the `proved require` below it shows that no
-  //   route or job can, whatever rows it starts from. Use this where you can.
-  // - `guard_rule` only refuses. It's for the rules about mail, which aren't proved, and for those
-  //   that a route only keeps if the rows were right to begin with.
-  // - A `proved require` under `if not tx.skips_proof` is about every row, so it never runs. That's
-  //   how rows that were right are proved to stay so.
+  // A change that breaks one of the guards is refused. They're at the end of each subject's part.
+  // The proofs never run, and are listed here since a helper's wouldn't reach the routes.
   fn rules(before: State, after: State, edit tx: Tx) {
     // A new table won't compile until it's listed here, as a reminder to give it rules.
     State {
@@ -73,13 +68,37 @@ pub State is saved_state.Stored {
       billed: _,
     } = after
 
-    catalog_rules(before, after, edit tx)
-    loan_rules(before, after, edit tx)
-    scan_rules(before, after, edit tx)
-    turn_rules(before, after, edit tx)
-    queue_rules(before, after, edit tx)
-    mail_rules(before, after, edit tx)
-    closing_rules(before, after, edit tx)
+    guard_catalog(before, after, edit tx)
+    guard_loans(before, after, edit tx)
+    guard_scans(before, after, edit tx)
+    guard_holds(before, after, edit tx)
+    guard_mail(before, after, edit tx)
+    guard_closings(before, after, edit tx)
+
+    // No route or job can break these, whatever rows it starts from. The other guards aren't
+    // proved, since they're about mail, or only hold if the rows were right beforehand.
+    if not tx.skips_proof {
+      proved require catalog_stays(before, after)
+      proved require loans_are_fixed(before, after)
+      proved require renewals_extend(before, after, tx.now)
+      proved require terms_are_right(before, after)
+      proved require returns_have_happened(before, after, tx.now)
+      proved require scans_are_fixed(before, after)
+      proved require returns_stand(before, after)
+      proved require ready_stays(before, after)
+      proved require places_are_kept(before, after)
+      proved require later_holds_stay(before, after, tx.now)
+      proved require closings_are_fixed(before, after)
+      proved require closings_go_forward(before, after)
+
+      // Rows that were right stay so. These are about every row, so they have no guard.
+      proved require after.has_history_of(before, tx.now)
+      proved require if before.has_right_returns() { after.has_right_returns() }
+      proved require if before.knows_what_is_out() { after.knows_what_is_out() }
+      proved require after.has_lent_in_turn(before, tx.now)
+      proved require if queues.are_fair(before) { queues.are_fair(after) }
+      proved require if before.has_right_bills() { after.has_right_bills() }
+    }
   }
 }
 

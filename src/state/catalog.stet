@@ -78,23 +78,27 @@ spec fn State.has_history_of(self, earlier: State, now: Moment) -> Bool {
   }
 }
 
+// Whether this has just the items of an earlier State, each in the same class.
+pub spec fn State.keeps_items_of(self, earlier: State) -> Bool {
+  every barcode: Text {
+    @items.row(barcode)?.class == earlier.items.row(barcode)?.class
+  }
+}
+
 // Whether a charge is no more than the cap that the item's class had when the loan was returned.
 pub spec fn State.is_within_cap(self, barcode: Text, loan: Loan, charged: Money) -> Bool {
   loan.returned is some(stamp)
     and (@cap_at(barcode, stamp.scanned_at) is not some(cap) or charged <= cap)
 }
 
-inline fn catalog_rules(before: State, after: State, edit tx: Tx) {
-  catalog_stays = after.classes.all_changes(before.classes, (_, _, row) => row is not none)
+inline fn guard_catalog(before: State, after: State, edit tx: Tx) {
+  tx.guard_rule("the catalog's rows stay, since others refer to them", catalog_stays(before, after))
+}
+
+inline fn catalog_stays(before: State, after: State) -> Bool {
+  after.classes.all_changes(before.classes, (_, _, row) => row is not none)
     and after.titles.all_changes(before.titles, (_, _, row) => row is not none)
     and after.items.all_changes(before.items, (_, _, row) => row is not none)
     and after.patrons.all_changes(before.patrons, (_, _, row) => row is not none)
     and after.kiosks.all_changes(before.kiosks, (_, _, row) => row is not none)
-  kept_catalog_stays =
-    tx.keeps_rule("the catalog's rows stay, since others refer to them", catalog_stays)
-  proved require kept_catalog_stays
-
-  if not tx.skips_proof {
-    proved require after.has_history_of(before, tx.now)
-  }
 }

@@ -39,23 +39,27 @@ pub spec fn State.has_right_bills(self) -> Bool {
   }
 }
 
-inline fn closing_rules(before: State, after: State, edit tx: Tx) {
-  closings_are_fixed = after.closings.all_old_rows(before.closings, _ => false)
+inline fn guard_closings(before: State, after: State, edit tx: Tx) {
+  tx.guard_rule("a closing never changes", closings_are_fixed(before, after))
+  tx.guard_rule("a closing is later than the last", closings_go_forward(before, after))
+  tx.guard_rule("a loan has been billed the sum of its rows", bills_add_up(before, after))
+}
+
+inline fn closings_are_fixed(before: State, after: State) -> Bool {
+  after.closings.all_old_rows(before.closings, _ => false)
     and after.closing_rows.all_changes(before.closing_rows, ((through, _), earlier, _) => {
       earlier is none and after.closings.has(through) and not before.closings.has(through)
     })
+}
 
-  kept_closings_are_fixed = tx.keeps_rule("a closing never changes", closings_are_fixed)
-  proved require kept_closings_are_fixed
-
-  closings_go_forward = after.closings.all_changes(before.closings, (through, _, _) => {
+inline fn closings_go_forward(before: State, after: State) -> Bool {
+  after.closings.all_changes(before.closings, (through, _, _) => {
     before.last_closing() is not some(last) or last < through
   })
+}
 
-  kept_closings_go_forward = tx.keeps_rule("a closing is later than the last", closings_go_forward)
-  proved require kept_closings_go_forward
-
-  bills_add_up = after.closing_rows.totals_match(
+inline fn bills_add_up(before: State, after: State) -> Bool {
+  after.closing_rows.totals_match(
     before.closing_rows,
     key: row => row.loan,
     amount: row => row.change.charged.units,
@@ -71,10 +75,4 @@ inline fn closing_rules(before: State, after: State, edit tx: Tx) {
       totals_before: before.billed,
       total: bill => bill.waived.units,
     )
-
-  tx.guard_rule("a loan has been billed the sum of its rows", bills_add_up)
-
-  if not tx.skips_proof {
-    proved require if before.has_right_bills() { after.has_right_bills() }
-  }
 }

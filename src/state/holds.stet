@@ -66,74 +66,73 @@ fn State.is_queue_fair(self, title: Str) -> Bool {
   @holds.all().under(title).before(first_waiting).count() == ready
 }
 
-inline fn queue_rules(before: State, after: State, edit tx: Tx) {
-  ready_stays = after.holds.all_changes(before.holds, (_, earlier, later) => {
-    not (earlier?.is_ready == true and later?.is_ready == false)
-  })
-
-  kept_ready_stays = tx.keeps_rule("a ready hold never goes back to waiting", ready_stays)
-  proved require kept_ready_stays
-
-  places_are_kept = after.holds.all_changes(before.holds, (key, earlier, later) => {
-    hold = later else return true
-    if earlier is some(was) { hold.patron == was.patron } else { before.is_at_back(key) }
-  })
-
-  kept_places_are_kept =
-    tx.keeps_rule("a hold begins at the back of its queue, and keeps its patron", places_are_kept)
-  proved require kept_places_are_kept
-
-  queues_are_fair = after.holds.all_changes(
-    before.holds,
-    ((title, _), _, _) => after.is_queue_fair(title),
-  )
-    and after.items.all_changes(before.items, (_, earlier, later) => {
-      (earlier is not some(was) or after.is_queue_fair(was.title))
-        and (later is not some(item) or after.is_queue_fair(item.title))
-    })
-
-  tx.guard_rule(
-    "the holds at the front of a queue are ready, one for each free copy",
-    queues_are_fair,
-  )
-
-  if not tx.skips_proof {
-    proved require if queues.are_fair(before) { queues.are_fair(after) }
+// Whether each loan that has taken a copy since an earlier State left one for everybody ahead.
+pub spec fn State.has_lent_in_turn(self, earlier: State, now: Moment) -> Bool {
+  every key: LoanKey {
+    if earlier.loans.row(key) is none and @loans.row(key) is some(loan) and loan.returned is none {
+      queues.leaves_enough(earlier, key.0, loan.patron, LoanStart.of_key(key, now))
+    }
   }
 }
 
-// What a new loan may do to its title's queue.
-inline fn turn_rules(before: State, after: State, edit tx: Tx) {
-  later_holds_stay = after.loans.all_changes(before.loans, (key, earlier, later) => {
-    start = LoanStart.of_key(key, tx.now)
+inline fn guard_holds(before: State, after: State, edit tx: Tx) {
+  tx.guard_rule("a ready hold never goes back to waiting", ready_stays(before, after))
+  tx.guard_rule(
+    "a hold begins at the back of its queue, and keeps its patron",
+    places_are_kept(before, after),
+  )
+  tx.guard_rule(
+    "a loan doesn't end a hold that was placed after it began",
+    later_holds_stay(before, after, tx.now),
+  )
+  tx.guard_rule(
+    "nobody borrows a copy while someone ahead of them is waiting",
+    nobody_is_passed(before, after, tx.now),
+  )
+  tx.guard_rule(
+    "the holds at the front of a queue are ready, one for each free copy",
+    queues_are_fair(before, after),
+  )
+}
+
+inline fn ready_stays(before: State, after: State) -> Bool {
+  after.holds.all_changes(before.holds, (_, earlier, later) => {
+    not (earlier?.is_ready == true and later?.is_ready == false)
+  })
+}
+
+inline fn places_are_kept(before: State, after: State) -> Bool {
+  after.holds.all_changes(before.holds, (key, earlier, later) => {
+    hold = later else return true
+    if earlier is some(was) { hold.patron == was.patron } else { before.is_at_back(key) }
+  })
+}
+
+inline fn later_holds_stay(before: State, after: State, now: Moment) -> Bool {
+  after.loans.all_changes(before.loans, (key, earlier, later) => {
+    start = LoanStart.of_key(key, now)
     if earlier is not none or not start.is_stated { return true }
     (item, loan) = (after.items.get(key.0) else return false, later else return true)
     (own, hold) = before.holds.find(it => it.patron, (item.title, loan.patron)) else return true
     hold.placed_at <= start.lent_at or after.holds.has(own)
   })
+}
 
-  kept_later_holds_stay =
-    tx.keeps_rule("a loan doesn't end a hold that was placed after it began", later_holds_stay)
-  proved require kept_later_holds_stay
-
-  // A loan that's already over when it's recorded takes no copy from the queue.
-  nobody_is_passed = after.loans.all_changes(before.loans, (key, earlier, later) => {
+// A loan that's already over when it's recorded takes no copy from the queue.
+inline fn nobody_is_passed(before: State, after: State, now: Moment) -> Bool {
+  after.loans.all_changes(before.loans, (key, earlier, later) => {
     if earlier is not none or later?.returned is not none { return true }
     (item, loan) = (after.items.get(key.0) else return false, later else return true)
-    own = before.collected_hold(item.title, loan.patron, LoanStart.of_key(key, tx.now))
+    own = before.collected_hold(item.title, loan.patron, LoanStart.of_key(key, now))
     waiting = after.holds.all_with_key(it => it.waiting, item.title)
     waiting.before(own).limit(1).keys().is_empty()
   })
+}
 
-  tx.guard_rule("nobody borrows a copy while someone ahead of them is waiting", nobody_is_passed)
-
-  if not tx.skips_proof {
-    proved require every key: LoanKey {
-      if before.loans.row(key) is none
-          and after.loans.row(key) is some(loan)
-          and loan.returned is none {
-        queues.leaves_enough(before, key.0, loan.patron, LoanStart.of_key(key, tx.now))
-      }
-    }
-  }
+inline fn queues_are_fair(before: State, after: State) -> Bool {
+  after.holds.all_changes(before.holds, ((title, _), _, _) => after.is_queue_fair(title))
+    and after.items.all_changes(before.items, (_, earlier, later) => {
+      (earlier is not some(was) or after.is_queue_fair(was.title))
+        and (later is not some(item) or after.is_queue_fair(item.title))
+    })
 }

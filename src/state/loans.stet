@@ -112,43 +112,47 @@ pub fn State.last_loan(self, barcode: Str, before: Moment? = none) -> (LoanKey, 
   loans.reversed().limit(1).to_list().first()
 }
 
-inline fn loan_rules(before: State, after: State, edit tx: Tx) {
-  loans_are_fixed = after.loans.all_changes(before.loans, (_, earlier, later) => {
+inline fn guard_loans(before: State, after: State, edit tx: Tx) {
+  tx.guard_rule(
+    "a loan keeps its patron, its first due date and its terms",
+    loans_are_fixed(before, after),
+  )
+  tx.guard_rule(
+    "a renewal extends an unreturned loan, from now and for good",
+    renewals_extend(before, after, tx.now),
+  )
+  tx.guard_rule("a new loan has the terms of its item's class", terms_are_right(before, after))
+}
+
+inline fn loans_are_fixed(before: State, after: State) -> Bool {
+  after.loans.all_changes(before.loans, (_, earlier, later) => {
     was = earlier else return true
     later is some(loan)
       and loan.patron == was.patron
       and loan.first_due == was.first_due
       and loan.terms == was.terms
   })
+}
 
-  kept_loans_are_fixed =
-    tx.keeps_rule("a loan keeps its patron, its first due date and its terms", loans_are_fixed)
-  proved require kept_loans_are_fixed
-
-  renewals_extend = after.loans.all_changes(before.loans, (_, earlier, later) => {
+inline fn renewals_extend(before: State, after: State, now: Moment) -> Bool {
+  after.loans.all_changes(before.loans, (_, earlier, later) => {
     loan = later else return true
     was = earlier else return loan.renewals.is_empty()
     if loan.renewals == was.renewals { return true }
     new = loan.renewals.last() else return false
     loan.renewals == was.renewals + [new]
-      and new.renewed_at == tx.now
+      and new.renewed_at == now
       and was.returned is none
       and was.due() <= new.due
-      and was.due_for_scan(tx.now) < new.due
+      and was.due_for_scan(now) < new.due
   })
+}
 
-  kept_renewals_extend =
-    tx.keeps_rule("a renewal extends an unreturned loan, from now and for good", renewals_extend)
-  proved require kept_renewals_extend
-
-  terms_are_right = after.loans.all_changes(before.loans, ((barcode, _), earlier, later) => {
+inline fn terms_are_right(before: State, after: State) -> Bool {
+  after.loans.all_changes(before.loans, ((barcode, _), earlier, later) => {
     if earlier is not none { return true }
     after.items.get(barcode) is some(item)
       and after.classes.get(item.class) is some(terms)
       and later?.terms == terms
   })
-
-  kept_terms_are_right =
-    tx.keeps_rule("a new loan has the terms of its item's class", terms_are_right)
-  proved require kept_terms_are_right
 }

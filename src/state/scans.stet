@@ -97,37 +97,38 @@ fn State.knows_if_out(self, barcode: Str) -> Bool {
   @items.get(barcode)?.is_out == has_open_loan
 }
 
-inline fn scan_rules(before: State, after: State, edit tx: Tx) {
-  // A kiosk's clock may be a little fast, so a scan that has arrived can still be in the future.
-  returns_have_happened = after.loans.all_changes(before.loans, (_, earlier, later) => {
-    earlier is not none or later?.returned is not some(stamp) or stamp.scanned_at <= tx.now
+inline fn guard_scans(before: State, after: State, edit tx: Tx) {
+  tx.guard_rule(
+    "a new loan isn't returned in the future",
+    returns_have_happened(before, after, tx.now),
+  )
+  tx.guard_rule("a scan is never replaced or removed", scans_are_fixed(before, after))
+  tx.guard_rule("a loan's return only ever moves to an earlier scan", returns_stand(before, after))
+  tx.guard_rule(
+    "an item is out just when its last loan hasn't been returned",
+    out_matches(before, after),
+  )
+}
+
+// A kiosk's clock may be a little fast, so a scan that has arrived can still be in the future.
+inline fn returns_have_happened(before: State, after: State, now: Moment) -> Bool {
+  after.loans.all_changes(before.loans, (_, earlier, later) => {
+    earlier is not none or later?.returned is not some(stamp) or stamp.scanned_at <= now
   })
+}
 
-  kept_returns_have_happened =
-    tx.keeps_rule("a new loan isn't returned in the future", returns_have_happened)
-  proved require kept_returns_have_happened
+inline fn scans_are_fixed(before: State, after: State) -> Bool {
+  after.scans.all_old_rows(before.scans, _ => false)
+}
 
-  scans_are_fixed = after.scans.all_old_rows(before.scans, _ => false)
-  kept_scans_are_fixed = tx.keeps_rule("a scan is never replaced or removed", scans_are_fixed)
-  proved require kept_scans_are_fixed
-
-  returns_stand = after.loans.all_changes(before.loans, (_, earlier, later) => {
+inline fn returns_stand(before: State, after: State) -> Bool {
+  after.loans.all_changes(before.loans, (_, earlier, later) => {
     was = earlier?.returned else return true
     later?.returned is some(stamp) and stamp <= was
   })
+}
 
-  kept_returns_stand =
-    tx.keeps_rule("a loan's return only ever moves to an earlier scan", returns_stand)
-  proved require kept_returns_stand
-
-  out_matches = after.items.all_changes(
-    before.items,
-    (barcode, _, _) => after.knows_if_out(barcode),
-  ) and after.loans.all_changes(before.loans, ((barcode, _), _, _) => after.knows_if_out(barcode))
-  tx.guard_rule("an item is out just when its last loan hasn't been returned", out_matches)
-
-  if not tx.skips_proof {
-    proved require if before.has_right_returns() { after.has_right_returns() }
-    proved require if before.knows_what_is_out() { after.knows_what_is_out() }
-  }
+inline fn out_matches(before: State, after: State) -> Bool {
+  after.items.all_changes(before.items, (barcode, _, _) => after.knows_if_out(barcode))
+    and after.loans.all_changes(before.loans, ((barcode, _), _, _) => after.knows_if_out(barcode))
 }
