@@ -327,7 +327,7 @@ pub fn view(state: State, key: LoanKey, loan: Loan, local: Zone) -> LoanView {
 }
 
 // A fine is worked out day by day, so this keeps a mistyped year from making that take long.
-const earliest_loan_year = 2000
+pub const earliest_start = time.parse("2000-01-01T00:00:00Z") else panic("that's a time")
 
 // `lent_at` is for a loan that's recorded after the fact.
 data NewLoan is Json { item: Code, patron: Code, due: time.Date, lent_at: Moment? = none }
@@ -338,7 +338,7 @@ fn add_loan(clerk: Clerk, request: Request, new: NewLoan) -> Response {
     start = LoanStart(new.lent_at, tx.now)
     lent_at = start.lent_at
     error.check(lent_at <= tx.now, "lent_at is in the future")
-    error.check(time.date(lent_at).year >= earliest_loan_year, "lent_at is too long ago")
+    error.check(lent_at >= earliest_start, "lent_at is too long ago")
     error.check(new.due >= local.to_local(lent_at).date, "due is before the day of the loan")
 
     loan = start_loan(edit state, edit tx, new.item, new.patron, start, new.due)

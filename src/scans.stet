@@ -7,6 +7,7 @@ import server/saved_state { Tx }
 import server/verbs { Verbs }
 import ./accounts { Clerk }
 import ./holds
+import ./loans
 import ./notices
 import ./paging { Page, Wanted }
 import ./queues
@@ -85,16 +86,14 @@ data RawScan is Json { sequence: Sequence, item: RawJson?, scanned_at: RawJson? 
 type RawScans = List<RawScan> where it.size <= 1_000, "must have at most 1,000 scans"
 data Batch is Json { scans: RawScans }
 
-// No loan is older than 2000-01-01T00:00:00Z, so an earlier scan is from a clock that's been reset.
-const earliest_scan = Moment.from_seconds(946_684_800)
+// No loan is older than this, so an earlier scan is from a clock that's been reset.
+type ScanTime = Moment where it >= loans.earliest_start
 
-type ScanTime = Moment where it >= earliest_scan
-
-// An item, and when it was scanned. An earlier release may have kept any text and any time.
-type Reading = (Text, Moment)
+// What a kiosk read, and when.
+data Reading { item: Code, scanned_at: ScanTime }
 
 // `reading` is none if the scan is invalid.
-data SentScan { sequence: Sequence, reading: (Code, ScanTime)? }
+data SentScan { sequence: Sequence, reading: Reading? }
 
 // This is as strict as a request's body. `try_decode` would take a number for a time.
 fn read_field<T: Json + Owned>(field: RawJson?) -> T? {
@@ -102,8 +101,8 @@ fn read_field<T: Json + Owned>(field: RawJson?) -> T? {
   json.decode_strict<T>(raw.text()) catch _ { return none }
 }
 
-fn RawScan.reading(self) -> (Code, ScanTime)? {
-  (try read_field<Code>(@item), try read_field<ScanTime>(@scanned_at))
+fn RawScan.reading(self) -> Reading? {
+  Reading { item: try read_field<Code>(@item), scanned_at: try read_field<ScanTime>(@scanned_at) }
 }
 
 fn Batch.sent(self) -> List<SentScan> {
@@ -113,21 +112,24 @@ fn Batch.sent(self) -> List<SentScan> {
 data Receipt is Json { sequence: Sequence, outcome: Outcome }
 data Receipts is Json { results: List<Receipt> }
 
-spec fn saved_under(state: State, key: ScanKey) -> Reading? {
-  state.scans.row(key).map(scan => (scan.item, scan.scanned_at))
+spec fn Reading.matches(self, scan: Scan) -> Bool {
+  scan.item == @item and scan.scanned_at == @scanned_at
 }
 
 // Whether this very scan is saved, under this kiosk and its number.
 spec fn is_kept(state: State, kiosk: Text, sent: SentScan) -> Bool {
-  sent.reading is not none and saved_under(state, (kiosk, sent.sequence)) == sent.reading
+  sent.reading is some(reading)
+    and state.scans.row((kiosk, sent.sequence)) is some(saved)
+    and reading.matches(saved)
 }
 
-// The reading of the scan that has this number, once the scans `sent` have been taken.
-spec fn first_under(key: ScanKey, before: State, sent: [SentScan], now: Moment) -> Reading? {
-  last = sent.last() else return saved_under(before, key)
+// The scan that has this number, once the scans `sent` have been taken.
+spec fn first_under(key: ScanKey, before: State, sent: [SentScan], now: Moment) -> Scan? {
+  last = sent.last() else return before.scans.row(key)
   if first_under(key, before, sent[..sent.size - 1], now) is some(first) { return first }
-  (item, scanned_at) = try last.reading
-  if last.sequence == key.1 and scanned_at <= now + 5m { (item, scanned_at) } else { none }
+  Reading { item, scanned_at } = try last.reading
+  if last.sequence != key.1 or scanned_at > now + 5m { return none }
+  Scan { item, scanned_at, received_at: now }
 }
 
 // This reads only the kiosk's own scans, so a receipt gives away nothing else about the library.
@@ -141,8 +143,8 @@ spec fn outcome_at(
   sent = try scans.get(at)
   reading = sent.reading else return :invalid
   match first_under((kiosk, sent.sequence), before, scans[..at], now) {
-    some(first) => if first == reading { :duplicate } else { :conflict }
-    none => if reading.1 <= now + 5m { :recorded } else { :in_future }
+    some(first) => if reading.matches(first) { :duplicate } else { :conflict }
+    none => if reading.scanned_at <= now + 5m { :recorded } else { :in_future }
   }
 }
 
@@ -195,7 +197,7 @@ fn record_batch(
     result.size == scans.size
       and adds_only(scans, kiosk, old state, state)
       and (every sequence: Sequence {
-        saved_under(state, (kiosk, sequence))
+        state.scans.row((kiosk, sequence))
           == first_under((kiosk, sequence), old state, scans, (old tx).now)
       })
       and every i, sent in scans {
@@ -224,7 +226,7 @@ fn record_batch(
     invariant notices.were_added(at_first, state)
     invariant results.size == done and adds_only(scans, kiosk, at_first, state)
     invariant every sequence: Sequence {
-      saved_under(state, (kiosk, sequence))
+      state.scans.row((kiosk, sequence))
         == first_under((kiosk, sequence), at_first, scans[..done], now)
     }
 
@@ -237,7 +239,7 @@ fn record_batch(
       if results[i].outcome is :recorded | :duplicate { is_kept(state, kiosk, scans[i]) }
     }
 
-    outcome: Outcome = if sent.reading is some((item, scanned_at)) {
+    outcome: Outcome = if sent.reading is some(Reading { item, scanned_at }) {
       scan = Scan { item, scanned_at, received_at: now }
       record_scan(edit state, edit tx, (kiosk, sent.sequence), scan)
     } else {
@@ -247,13 +249,16 @@ fn record_batch(
     results.push(Receipt { sequence: sent.sequence, outcome })
   }
 
+  log_refusals(edit tx, kiosk, results)
+  log_unknown_barcodes(state, edit tx, kiosk, scans, results)
+  results
+}
+
+fn log_refusals(edit tx: Tx, kiosk: Str, results: [Receipt]) {
   refused = results.count(result => result.outcome is :conflict | :in_future | :invalid)
   if refused > 0 {
     tx.log_after_commit("refused {refused} scans: check the clock and the counter of kiosk {kiosk}")
   }
-
-  log_unknown_barcodes(state, edit tx, kiosk, scans, results)
-  results
 }
 
 // These may be misreads, but only the log says so, since a kiosk mustn't learn what's catalogued.
@@ -266,7 +271,7 @@ fn log_unknown_barcodes(
 ) {
   var unknown = List<Sequence>()
   for i, sent in scans {
-    (item, _) = sent.reading else continue
+    item = sent.reading?.item else continue
     if results[i].outcome is :recorded and not state.items.has(item) { unknown.push(sent.sequence) }
   }
 
