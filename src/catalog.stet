@@ -10,7 +10,7 @@ import ./fines { Terms }
 import ./history
 import ./holds
 import ./notices
-import ./state { Code, database, Email, Item, Name, Patron, State, Title }
+import ./state { Code, database, Email, Name, Patron, State, Title }
 
 pub fn add_routes(edit router: http.Router<Text>) {
   // allow(mass-assignment): staff set all of the terms.

@@ -10,12 +10,13 @@ import server/http { Request, Response }
 import server/sheets
 import server/verbs { Verbs }
 import ./accounts { Clerk }
-import ./daily_sheet { end_of, line_for, local_time }
+import ./fine_sheets { cells_of, Column, line_for, local_time }
 import ./fines { Amounts, Fine, Money }
 import ./loans { fine_for }
 import ./paging { Page, Wanted }
 import ./stamps { comes_before }
 import ./state { Closing, ClosingRow, database, Loan, LoanKey, RowKey, RowKind, State }
+import ./time_zone { end_of }
 
 pub fn add_routes(edit router: http.Router<Text>) {
   router.read("GET /closings", list_closings)
@@ -295,15 +296,14 @@ fn list_closings(_: Clerk, request: Request, wanted: Wanted) -> Page<ClosingView
 }
 
 fn sheet_of(rows: [ClosingRow]) -> csv.Writer {
-  var columns: List<(Text, csv.ColumnFormat)> = [("kind", :general)]
-  columns.extend(daily_sheet.columns)
+  var columns: List<Column> = [("kind", :general)]
+  columns.extend(fine_sheets.columns)
   for name in ["lent_at", "charged_change", "waived_change"] { columns.push((name, :general)) }
 
-  var sheet = csv.Writer.for_people(',', columns.map(column => column.1))
-  sheet.write_row(columns.map(column => column.0))
+  var sheet = fine_sheets.with_heading(columns)
   for row in rows {
     var cells: List<Text> = [row.kind.name]
-    cells += row.line.cells()
+    cells += cells_of(row.line)
     cells += [row.lent_at, "{row.change.charged}", "{row.change.waived}"]
     sheet.write_row(cells)
   }

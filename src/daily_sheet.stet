@@ -7,10 +7,12 @@ import server/http { Request, Response }
 import server/sheets
 import server/verbs { Verbs }
 import ./accounts { Clerk }
+import ./fine_sheets { cells_of, line_for }
 import ./fines { Fine }
 import ./loans { fine_for }
-import ./stamps { is_earlier, Stamp }
-import ./state { database, Loan, LoanKey, Patron, State }
+import ./stamps { is_earlier }
+import ./state { database, Loan, LoanKey, State }
+import ./time_zone { end_of }
 
 pub fn add_routes(edit router: http.Router<Text>) { router.read("GET /fines/:date", download) }
 
@@ -20,69 +22,6 @@ fn download(_: Clerk, request: Request, date: time.Date) -> Response {
     request,
     state => sheets.download("fines-{date}.csv", sheet_for(state, date, local)),
   )
-}
-
-pub const columns: List<(Text, csv.ColumnFormat)> = [
-  ("scanned_at", :general),
-  ("kiosk", :codes),
-  ("sequence", :codes),
-  ("item", :codes),
-  ("patron", :codes),
-  ("patron_name", :words),
-  ("due", :general),
-  ("overdue_days", :general),
-  ("waived_days", :general),
-  ("charged", :general),
-  ("waived", :general),
-]
-
-// What a sheet says about a loan. `scanned_at` is by the library's clocks.
-pub data Line {
-  scanned_at: Text,
-  returned: Stamp,
-  item: Text,
-  patron: Text,
-  patron_name: Text,
-  due: time.Date,
-  fine: Fine,
-}
-
-pub fn local_time(moment: Moment, local: Zone) -> Text { local.format("%Y-%m-%d %H:%M:%S", moment) }
-
-pub fn line_for(state: State, item: Text, loan: Loan, fine: Fine, local: Zone) -> Line {
-  returned = loan.returned else panic("only a returned loan has a fine")
-  patron = state.patrons.get(loan.patron) else panic("a patron is never removed")
-  Line {
-    scanned_at: local_time(returned.scanned_at, local),
-    returned,
-    item,
-    patron: loan.patron,
-    patron_name: patron.name,
-    due: loan.due(),
-    fine,
-  }
-}
-
-// Returns a cell for each of the `columns`.
-pub fn Line.cells(self) -> List<Text> {
-  [
-    @scanned_at,
-    @returned.kiosk,
-    "{@returned.sequence}",
-    @item,
-    @patron,
-    @patron_name,
-    "{@due}",
-    "{@fine.overdue_days}",
-    "{@fine.waived_days}",
-    "{@fine.charged}",
-    "{@fine.waived}",
-  ]
-}
-
-// Returns none for the last date that there is.
-pub fn end_of(date: time.Date, local: Zone) -> Moment? {
-  date.plus_days(1).map(next => local.start_of_day(next))
 }
 
 spec fn is_returned_between(loan: Loan, from: Moment, until: Moment?) -> Bool {
@@ -168,11 +107,9 @@ fn entries_between(state: State, from: Moment, until: Moment?, local: Zone) -> L
 
 // Has a row for each overdue loan whose return was scanned on that date.
 fn sheet_for(state: State, date: time.Date, local: Zone) -> csv.Writer {
-  var sheet = csv.Writer.for_people(',', columns.map(column => column.1))
-  sheet.write_row(columns.map(column => column.0))
-
+  var sheet = fine_sheets.with_heading(fine_sheets.columns)
   for entry in entries_between(state, local.start_of_day(date), end_of(date, local), local) {
-    sheet.write_row(line_for(state, entry.key.0, entry.loan, entry.fine, local).cells())
+    sheet.write_row(cells_of(line_for(state, entry.key.0, entry.loan, entry.fine, local)))
   }
 
   sheet

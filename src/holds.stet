@@ -9,7 +9,7 @@ import ./accounts { Clerk }
 import ./catalog { named_by }
 import ./notices
 import ./queues {
-  counted, free_copies, holds_ahead, is_ahead, leaves_enough, only_readies, subset_is_no_larger,
+  counted, free_copies, holds_ahead, leaves_enough, only_readies, subset_is_no_larger,
 }
 import ./stamps { FreeCopy }
 import ./state { Code, database, Hold, HoldKey, Item, LoanStart, State }

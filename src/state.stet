@@ -13,8 +13,7 @@ import smtp
 import time
 import server/saved_state { Tx }
 import server/store
-import ./daily_sheet { Line }
-import ./fines { Amounts, Money, Price, Span, Terms }
+import ./fines { Amounts, Fine, Money, Price, Span, Terms }
 import ./history { had, History }
 import ./notices
 import ./queues

@@ -39,7 +39,7 @@ fn add_row(edit state: State, through: Int, place: Int = 0) {
     patron: "di",
     patron_name: "Di",
     due: day(0),
-    fine: fines.Fine { overdue_days: 3, waived_days: 2, charged: 1, waived: 2 },
+    fine: Fine { overdue_days: 3, waived_days: 2, charged: 1, waived: 2 },
   }
 
   row = ClosingRow { loan, kind: :new, line, lent_at: "", change }

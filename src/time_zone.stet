@@ -1,5 +1,6 @@
 // The library's time zone. Past fines go by it too, so the data remembers it.
 import settings
+import time
 import tzdata
 import zone { Zone }
 import server/rules
@@ -29,4 +30,9 @@ pub fn settle(take named: Zone?) -> Zone {
   })
 
   local
+}
+
+// Returns none for the last date that there is.
+pub fn end_of(date: time.Date, local: Zone) -> Moment? {
+  date.plus_days(1).map(next => local.start_of_day(next))
 }

@@ -9,6 +9,18 @@ pub type RowKey = (time.Date, Int)
 
 pub type RowKind = new | late | correction
 
+// What a sheet says about a loan. `scanned_at` is by the library's clocks. A day's sheet uses
+// this too, but it's saved in every closing, so editing it or its Fine changes the stored data.
+pub data Line {
+  scanned_at: Text,
+  returned: Stamp,
+  item: Text,
+  patron: Text,
+  patron_name: Text,
+  due: time.Date,
+  fine: Fine,
+}
+
 // A row has all that its sheet shows, with the times already written by the library's clocks, so
 // that nothing later can change it. `change` is the line's amounts, less what had been billed.
 pub data ClosingRow { loan: LoanKey, kind: RowKind, line: Line, lent_at: Text, change: Amounts }
