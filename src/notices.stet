@@ -52,6 +52,12 @@ pub fn reissue_for(edit state: State, edit tx: Tx, patron: Str) {
     }
   }
 
+  // Nobody's place in a queue changes.
+  claim every key: HoldKey {
+    state.holds.row(key)?.patron == (old state).holds.row(key)?.patron
+      and state.holds.row(key)?.is_ready == (old state).holds.row(key)?.is_ready
+  }
+
   spec at_first = state
   ready = state.holds.all_with_key(it => it.ready_for, patron).to_list()
   prove every (key, hold) in ready {
