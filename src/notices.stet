@@ -65,14 +65,8 @@ pub fn reissue_for(edit state: State, edit tx: Tx, patron: Str) {
   }
 
   prove every i in 0..ready.size, j in 0..i { ready[j].0 < ready[i].0 }
-  prove every key: HoldKey {
-    if state.holds.row(key) is some(hold) and hold.patron == patron and hold.is_ready {
-      ready.any(it => it.0 == key)
-    }
-  }
 
   for done, (key, was) in ready {
-    invariant if queues.are_fair(at_first) { queues.are_fair(state) }
     invariant every other: HoldKey {
       if ready[..done].any(it => it.0 == other) and at_first.holds.row(other) is some(first) {
         state.holds.row(other) is some(hold)

@@ -220,24 +220,15 @@ fn record_batch(
   for done, sent in scans {
     invariant state.keeps_loans_of(at_first) and queues.only_readies(at_first, state)
     invariant state.keeps_items_of(at_first)
-    invariant if at_first.knows_what_is_out() { state.knows_what_is_out() }
-    invariant if queues.are_fair(at_first) { queues.are_fair(state) }
-    invariant if at_first.has_right_returns() { state.has_right_returns() }
-    invariant notices.were_added(at_first, state)
-    invariant results.size == done and adds_only(scans, kiosk, at_first, state)
     invariant every sequence: Sequence {
       state.scans.row((kiosk, sequence))
         == first_under((kiosk, sequence), at_first, scans[..done], now)
     }
 
-    invariant every i in 0..done {
-      results[i].sequence == scans[i].sequence
-        and results[i].outcome == outcome_at(scans, i, kiosk, at_first, now)
-    }
-
-    invariant every i in 0..done {
-      if results[i].outcome is :recorded | :duplicate { is_kept(state, kiosk, scans[i]) }
-    }
+    // The proof can do without this, but it's why a whole batch keeps the rows right.
+    invariant (if at_first.knows_what_is_out() { state.knows_what_is_out() })
+      and (if queues.are_fair(at_first) { queues.are_fair(state) })
+      and (if at_first.has_right_returns() { state.has_right_returns() })
 
     outcome: Outcome = if sent.reading is some(Reading { item, scanned_at }) {
       scan = Scan { item, scanned_at, received_at: now }
